@@ -1,0 +1,100 @@
+// All that the clerk has entered. Who holds a grave is never stored, but worked out from this.
+import json { Json }
+import ./bylaws { Bylaws }
+import ./when { When }
+
+pub type PersonId = distinct Int
+pub type GraveId = distinct Int
+pub type TransferId = distinct Int
+
+// Someone who's untraced may be alive, or may have died on any day since they were last seen.
+pub type Fate = living | died(When) | untraced(last_seen: When)
+
+pub data Person {
+  name: Text,
+  born: When = when.unknown,
+  fate: Fate = :untraced(when.unknown),
+  mother: PersonId? = none,
+  father: PersonId? = none,
+  // Until the clerk says so, a holder who has no heir on record may just have a record missing.
+  has_no_other_kin: Bool = false,
+}
+
+// A marriage needs no dates, since both it and any divorce come before either partner's death.
+pub data Marriage { one: PersonId, other: PersonId, is_divorced: Bool = false }
+
+pub data Deed { date: When, grantees: List<PersonId>, reference: Text = "" }
+
+// The giver hands over their whole part. To share it, they name themselves as a recipient too.
+pub data Transfer {
+  key id: TransferId,
+  date: When,
+  giver: PersonId,
+  recipients: List<PersonId>,
+  reference: Text = "",
+}
+
+pub data Burial { key person: PersonId, date: When }
+
+// A family's request to bury someone, with those who have agreed to it so far.
+pub data Request { person: PersonId, consents: List<PersonId> = [] }
+
+pub type Spaces = Int where 1 <= it <= 99, "A grave has from 1 to 99 spaces."
+
+pub data Grave {
+  section: Text,
+  number: Int,
+  spaces: Spaces,
+  deed: Deed? = none,
+  transfers: List<Transfer> = [],
+  burials: List<Burial> = [],
+  request: Request? = none,
+}
+
+pub data Register {
+  name: Text,
+  bylaws: Bylaws = bylaws.customary,
+  people: Map<PersonId, Person> = Map(),
+  marriages: List<Marriage> = [],
+  graves: Map<GraveId, Grave> = Map(),
+  // Every kind of record takes its id from this, so a removed record's id is never used again.
+  last_id: Int = 0,
+}
+
+pub Register is Json
+
+pub fn Person.parents(self) -> List<PersonId> { [@mother, @father].filter_map(parent => parent) }
+
+pub fn Marriage.partner_of(self, person: PersonId) -> PersonId? {
+  if @one == person { @other } else if @other == person { @one } else { none }
+}
+
+pub fn Grave.label(self) -> Text { "{@section} {@number}" }
+
+// Everyone who's named in one of this grave's records.
+pub fn Grave.people(self) -> List<PersonId> {
+  var named = @burials.map(burial => burial.person)
+  if @deed is some(deed) { named.extend(deed.grantees) }
+  for transfer in @transfers { named.extend([transfer.giver] + transfer.recipients) }
+  if @request is some(request) { named.extend([request.person] + request.consents) }
+  named
+}
+
+pub fn Register.new_id(edit self) -> Int {
+  @last_id += 1
+  @last_id
+}
+
+pub fn Register.add_person(edit self, take person: Person) -> PersonId {
+  id = PersonId(@new_id())
+  @people[id] = person
+  id
+}
+
+pub fn Register.add_grave(edit self, take grave: Grave) -> GraveId {
+  id = GraveId(@new_id())
+  @graves[id] = grave
+  id
+}
+
+pub fn Register.name_of(self, id: PersonId) -> Text { @people.get(id)?.name else "Someone unknown" }
