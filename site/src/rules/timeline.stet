@@ -1,0 +1,79 @@
+// Events whose days may be uncertain, and what can be said about their order.
+import time
+import ./register { GraveId, PersonId, TransferId }
+
+pub type Day = time.DayNumber
+
+pub type Subject =
+  | birth(PersonId)
+  | death(PersonId)
+  | burial(GraveId, PersonId)
+  | deed(GraveId)
+  | transfer(GraveId, TransferId)
+  | tomorrow
+
+// Something that happened on one day, which the records put between these two.
+pub data Event { subject: Subject, earliest: Day, latest: Day } where earliest <= latest
+
+pub fn Event.is_exact(self) -> Bool { @earliest == @latest }
+
+// The range has room for a lifetime either way, and for the opposite of every fact.
+pub type Gap = Int where -50_000 <= it <= 50_001
+
+// Says that `then` came at least `gap` days after `first`.
+pub data Fact { first: Event, then: Event, gap: Gap }
+
+pub fn Event.before(self, other: Event) -> Fact { Fact { first: self, then: other, gap: 1 } }
+pub fn Event.no_later_than(self, other: Event) -> Fact { Fact { first: self, then: other, gap: 0 } }
+pub fn Fact.opposite(self) -> Fact { Fact { first: @then, then: @first, gap: 1 - @gap } }
+
+// Whether the two recorded dates are enough to show this.
+pub fn Fact.is_certain(self) -> Bool { @first.latest + @gap <= @then.earliest }
+
+// One way to fill in the missing dates. The claims here and in other files range over all of them.
+pub data Timeline { days: Map<Subject, Day> = Map() }
+
+pub fn Timeline.day(self, event: Event) -> Day {
+  claim event.earliest <= result <= event.latest
+
+  if event.is_exact() { return event.earliest }
+  (@days.get(event.subject) else event.earliest).clamp(event.earliest, event.latest)
+}
+
+pub fn Timeline.keeps(self, fact: Fact) -> Bool { @day(fact.first) + fact.gap <= @day(fact.then) }
+pub fn Timeline.keeps_all(self, facts: [Fact]) -> Bool { facts.all(fact => @keeps(fact)) }
+
+// The dates don't say whether this fact is true.
+pub data Doubt { fact: Fact }
+
+// Says whether a fact is true, given some that are assumed, and fails where it would have to guess.
+// The rules of succession compare dates in no other way.
+pub fn is_so(fact: Fact, assumed: [Fact]) -> Bool {
+  claim if succeeds {
+    every timeline: Timeline {
+      if timeline.keeps_all(assumed) { result == timeline.keeps(fact) }
+    }
+  }
+
+  if fact.is_certain() { return true }
+  if fact.opposite().is_certain() { return false }
+  if assumed.has(fact) { return true }
+  if assumed.has(fact.opposite()) { return false }
+  fail Doubt { fact }
+}
+
+pub fn are_so(facts: [Fact], assumed: [Fact]) -> Bool {
+  claim if succeeds {
+    every timeline: Timeline {
+      if timeline.keeps_all(assumed) { result == timeline.keeps_all(facts) }
+    }
+  }
+
+  // One that's certainly false spares us any doubts about the others.
+  if facts.any(fact => fact.opposite().is_certain()) { return false }
+  for fact in facts {
+    if not is_so(fact, assumed) { return false }
+  }
+
+  true
+}
