@@ -1,0 +1,83 @@
+// A register that has been indexed for following rights, and the terms in which they're followed.
+import time { Date }
+import ./bylaws { Kin }
+import ./chronology { Chronology }
+import ./family { Family, Relative }
+import ./register { Deed, Grave, GraveId, PersonId, Register, Transfer }
+import ./timeline { Event, Fact }
+
+pub type Archive {
+  pub readonly register: Register,
+  pub readonly family: Family,
+  pub readonly chronology: Chronology,
+  pub readonly conflict: Fact?,
+}
+
+pub fn Archive.new(register: Register, today: Date) -> Archive {
+  chronology = Chronology(register, today)
+  Archive { register, family: Family(register), conflict: chronology.conflict(), chronology }
+}
+
+pub fn Archive.birth(self, person: PersonId) -> Event { @chronology.life(person).birth }
+pub fn Archive.death(self, person: PersonId) -> Event { @chronology.life(person).death }
+
+// Everyone who could inherit from a holder, dead or alive, in the tiers that the bylaws set.
+pub fn Archive.line_of_heirs(self, holder: PersonId, holders: [PersonId]) -> List<List<Relative>> {
+  @register.bylaws.tiers().map(tier => tier.flat_map(kin => @relatives(holder, holders, kin)))
+}
+
+fn Archive.relatives(self, holder: PersonId, holders: [PersonId], kin: Kin) -> List<Relative> {
+  if kin == :other_holders {
+    holders.filter(person => person != holder).map(person => Relative { person, kin })
+  } else {
+    @family.relatives(holder, kin, @register.bylaws.children_stand_in)
+  }
+}
+
+// Something that can move the right to a grave.
+pub type Cause = deed(Deed) | transfer(Transfer) | death(PersonId)
+pub data Entry { event: Event, cause: Cause }
+
+// Who holds a grave at some point, and which of its papers are still to come.
+pub data Standing { holders: List<PersonId>, papers: List<Entry> }
+
+// How a grave stood before it was sold.
+pub fn Archive.opening(self, id: GraveId, grave: Grave) -> Standing {
+  var papers = List<Entry>()
+  if grave.deed is some(deed) {
+    papers.push(Entry { event: @chronology.event(:deed(id), deed.date), cause: :deed(deed) })
+  }
+
+  for transfer in grave.transfers {
+    event = @chronology.event(:transfer(id, transfer.id), transfer.date)
+    papers.push(Entry { event, cause: :transfer(transfer) })
+  }
+
+  Standing { holders: [], papers }
+}
+
+// All that could move the right next. Things that share a day take effect in this order, so a paper
+// that was signed on the day of its giver's death counts.
+pub fn Archive.agenda(self, standing: Standing) -> List<Entry> {
+  standing.papers
+    + standing.holders.map(holder => Entry { event: @death(holder), cause: :death(holder) })
+}
+
+pub type Effect =
+  | conveyed(to: List<PersonId>)
+  | inherited(by: List<Relative>)
+  | giver_held_nothing
+  | no_living_recipient
+
+pub fn Effect.receivers(self) -> List<PersonId> {
+  match self {
+    :conveyed(people) => people
+    :inherited(heirs) => heirs.map(heir => heir.person)
+    :giver_held_nothing | :no_living_recipient => []
+  }
+}
+
+pub fn Effect.is_void(self) -> Bool { self is :giver_held_nothing | :no_living_recipient }
+
+// One link in a grave's trail.
+pub data Step { entry: Entry, effect: Effect, before: Standing, after: Standing }

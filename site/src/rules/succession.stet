@@ -1,0 +1,177 @@
+// Follows the right to a grave from its deed to today. Each function takes some facts about dates
+// as `assumed`, and fails with a Doubt if it needs one more.
+import ./archive { Archive, Effect, Entry, Standing, Step }
+import ./family { Relative, united }
+import ./law
+import ./register { PersonId }
+import ./timeline { Event, Fact, Timeline, are_so, is_so }
+
+pub data Trail { steps: List<Step>, end: Standing }
+
+pub fn follow(archive: Archive, opening: Standing, assumed: [Fact]) -> Trail {
+  claim if succeeds {
+    every timeline: Timeline {
+      if timeline.keeps_all(assumed) {
+        law.is_lawful_trail(archive, timeline, opening, result.steps, result.end)
+      }
+    }
+  }
+
+  var steps = List<Step>(), standing = opening
+  while next_step(archive, standing, assumed) is some(step) {
+    invariant law.is_unbroken(opening, steps, standing)
+    invariant every timeline: Timeline {
+      if timeline.keeps_all(assumed) {
+        every done in steps { law.is_lawful_step(archive, timeline, done) }
+      }
+    }
+
+    standing = step.after
+    steps.push(step)
+  }
+
+  Trail { steps, end: standing }
+}
+
+fn next_step(archive: Archive, standing: Standing, assumed: [Fact]) -> Step? {
+  claim if succeeds and result is some(step) { step.before == standing }
+  claim if succeeds {
+    every timeline: Timeline {
+      if timeline.keeps_all(assumed) {
+        match result {
+          some(step) => law.is_lawful_step(archive, timeline, step)
+          none => law.is_all_to_come(archive, timeline, archive.agenda(standing))
+        }
+      }
+    }
+  }
+
+  agenda = archive.agenda(standing)
+  entry = agenda[try find_next(archive, agenda, assumed)]
+  take_step(standing, entry, effect_of(archive, standing.holders, entry, assumed))
+}
+
+fn find_next(archive: Archive, agenda: [Entry], assumed: [Fact]) -> Size? {
+  claim if succeeds {
+    every timeline: Timeline {
+      if timeline.keeps_all(assumed) {
+        match result {
+          some(at) => law.is_next(archive, timeline, agenda, at)
+          none => law.is_all_to_come(archive, timeline, agenda)
+        }
+      }
+    }
+  }
+
+  var next: Size? = none, soonest = archive.chronology.tomorrow
+  for at, entry in agenda {
+    invariant match next {
+      some(found) => found < at and soonest == agenda[found].event
+      none => soonest == archive.chronology.tomorrow
+    }
+
+    invariant every timeline: Timeline {
+      if timeline.keeps_all(assumed) {
+        match next {
+          some(found) => law.is_next(archive, timeline, agenda[..at], found)
+          none => law.is_all_to_come(archive, timeline, agenda[..at])
+        }
+      }
+    }
+
+    if is_so(entry.event.before(soonest), assumed) {
+      next = at
+      soonest = entry.event
+    }
+  }
+
+  next
+}
+
+fn effect_of(archive: Archive, holders: List<PersonId>, entry: Entry, assumed: [Fact]) -> Effect {
+  claim if succeeds {
+    every timeline: Timeline {
+      if timeline.keeps_all(assumed) { law.has_effect(archive, timeline, holders, entry, result) }
+    }
+  }
+
+  match entry.cause {
+    :deed(deed) => :conveyed(deed.grantees)
+    :death(holder) => {
+      :inherited(first_heirs(archive, archive.line_of_heirs(holder, holders), entry.event, assumed))
+    }
+    :transfer(transfer) => {
+      if not holders.has(transfer.giver) { return :giver_held_nothing }
+      living =
+        transfer.recipients.filter(person => can_receive(archive, person, entry.event, assumed))
+      if living.is_empty() { :no_living_recipient } else { :conveyed(living) }
+    }
+  }
+}
+
+fn can_receive(archive: Archive, person: PersonId, transfer: Event, assumed: [Fact]) -> Bool {
+  was_born = archive.birth(person).no_later_than(transfer)
+  are_so([transfer.no_later_than(archive.death(person)), was_born], assumed)
+}
+
+fn first_heirs(
+  archive: Archive,
+  tiers: [List<Relative>],
+  death: Event,
+  assumed: [Fact],
+) -> List<Relative> {
+  claim if succeeds {
+    every timeline: Timeline {
+      if timeline.keeps_all(assumed) {
+        result == law.heirs(archive, timeline, tiers, timeline.day(death))
+      }
+    }
+  }
+
+  tier = tiers.first() else return []
+  var heirs = List<Relative>()
+  for at, relative in tier {
+    invariant every timeline: Timeline {
+      if timeline.keeps_all(assumed) {
+        heirs == tier[..at].filter(it => law.qualifies(archive, timeline, it, timeline.day(death)))
+      }
+    }
+
+    if qualifies(archive, relative, death, assumed) { heirs.push(relative) }
+  }
+
+  if heirs.is_empty() { first_heirs(archive, tiers[1..], death, assumed) } else { heirs }
+}
+
+fn qualifies(archive: Archive, relative: Relative, death: Event, assumed: [Fact]) -> Bool {
+  claim if succeeds {
+    every timeline: Timeline {
+      if timeline.keeps_all(assumed) {
+        result == law.qualifies(archive, timeline, relative, timeline.day(death))
+      }
+    }
+  }
+
+  had_died = relative.in_place_of.map(forebear => archive.death(forebear).no_later_than(death))
+  outlived = death.before(archive.death(relative.person))
+  was_born = archive.birth(relative.person).no_later_than(death)
+  are_so(had_died + [outlived, was_born], assumed)
+}
+
+fn take_step(before: Standing, entry: Entry, effect: Effect) -> Step {
+  claim law.moves_the_right(result)
+
+  staying = match entry.cause {
+    :death(holder) => before.holders.filter(person => person != holder)
+    :transfer(transfer) if not effect.is_void() =>
+      before.holders.filter(person => person != transfer.giver)
+    :transfer(_) | :deed(_) => before.holders
+  }
+
+  after = Standing {
+    holders: united(staying, effect.receivers()),
+    papers: before.papers.filter(paper => paper != entry),
+  }
+
+  Step { entry, effect, before, after }
+}
