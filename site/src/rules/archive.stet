@@ -59,6 +59,11 @@ pub fn Archive.opening(self, id: GraveId, grave: Grave) -> Standing {
 // All that could move the right next. Things that share a day take effect in this order, so a paper
 // that was signed on the day of its giver's death counts.
 pub fn Archive.agenda(self, standing: Standing) -> List<Entry> {
+  claim every paper in standing.papers { result.has(paper) }
+  claim every holder in standing.holders {
+    any entry in result { entry.event == @death(holder) }
+  }
+
   standing.papers
     + standing.holders.map(holder => Entry { event: @death(holder), cause: :death(holder) })
 }

@@ -93,6 +93,18 @@ pub spec fn is_lawful_step(archive: Archive, timeline: Timeline, step: Step) -> 
     and step.after.papers == step.before.papers.filter(paper => paper != step.entry)
 }
 
+pub spec fn are_alive_today(archive: Archive, timeline: Timeline, people: [PersonId]) -> Bool {
+  every person in people {
+    timeline.day(archive.death(person)) >= timeline.day(archive.chronology.tomorrow)
+  }
+}
+
+// No paper is left to apply, and no holder has died.
+pub spec fn is_up_to_date(archive: Archive, timeline: Timeline, standing: Standing) -> Bool {
+  is_all_to_come(archive, timeline, standing.papers)
+    and are_alive_today(archive, timeline, standing.holders)
+}
+
 // Each step starts where the last one ended.
 pub spec fn is_unbroken(opening: Standing, steps: [Step], end: Standing) -> Bool {
   if steps.is_empty() { return end == opening }
@@ -111,5 +123,5 @@ pub spec fn is_lawful_trail(
 ) -> Bool {
   is_unbroken(opening, steps, end)
     and every step in steps { is_lawful_step(archive, timeline, step) }
-    and is_all_to_come(archive, timeline, archive.agenda(end))
+    and is_up_to_date(archive, timeline, end)
 }

@@ -40,7 +40,7 @@ fn next_step(archive: Archive, standing: Standing, assumed: [Fact]) -> Step? {
       if timeline.keeps_all(assumed) {
         match result {
           some(step) => law.is_lawful_step(archive, timeline, step)
-          none => law.is_all_to_come(archive, timeline, archive.agenda(standing))
+          none => law.is_up_to_date(archive, timeline, standing)
         }
       }
     }

@@ -1,0 +1,115 @@
+// The answer to "who holds this grave?", which is given only if every reading of the records
+// agrees.
+import ./archive { Archive, Standing }
+import ./law
+import ./readings { Inquiry, Reading }
+import ./register { Grave, GraveId, PersonId, Register, TransferId }
+import ./succession { Trail }
+import ./timeline { Timeline }
+
+pub const most_readings = 200
+
+// Nobody holds a grave whose every line of heirs has died out, so it's back with the cemetery.
+pub type Answer = held(by: List<PersonId>) | unsold | undecided
+
+pub data Finding { answer: Answer, inquiry: Inquiry }
+
+pub spec fn ends_with(trail: Trail, holders: [PersonId]) -> Bool {
+  every person: PersonId { holders.has(person) == trail.end.holders.has(person) }
+}
+
+pub fn find(archive: Archive, id: GraveId, grave: Grave, limit: Int = most_readings) -> Finding {
+  spec opening = archive.opening(id, grave)
+
+  // However the missing dates turn out, the law leads to just the holders who are named.
+  claim every timeline: Timeline {
+    if result.answer is :held(holders) and timeline.keeps_all(archive.chronology.facts) {
+      any reading in result.inquiry.readings {
+        law.is_lawful_trail(archive, timeline, opening, reading.trail.steps, reading.trail.end)
+          and ends_with(reading.trail, holders)
+      }
+    }
+  }
+
+  // The clerk is never sent for the consent of someone who has died, or who may have.
+  claim every timeline: Timeline {
+    if result.answer is :held(holders) and timeline.keeps_all(archive.chronology.facts) {
+      law.are_alive_today(archive, timeline, holders)
+    }
+  }
+
+  claim if result.answer is :held(_) { grave.deed is not none and archive.conflict is none }
+
+  nothing = Inquiry { readings: [], is_complete: true }
+  if grave.deed is none and grave.burials.is_empty() and grave.transfers.is_empty() {
+    return Finding { answer: :unsold, inquiry: nothing }
+  }
+
+  if grave.deed is none or archive.conflict is not none {
+    return Finding { answer: :undecided, inquiry: nothing }
+  }
+
+  inquiry = readings.inquire(archive, archive.opening(id, grave), limit)
+  Finding { answer: agreed_answer(archive.register, inquiry), inquiry }
+}
+
+fn agreed_answer(register: Register, inquiry: Inquiry) -> Answer {
+  claim if result is :held(holders) {
+    inquiry.is_complete and every reading in inquiry.readings { ends_with(reading.trail, holders) }
+  }
+
+  first = inquiry.readings.first() else return :undecided
+  holders = first.trail.end.holders
+  is_agreed = inquiry.readings.all(reading => {
+    are_same(reading.trail.end.holders, holders) and loose_ends(register, reading.trail).is_empty()
+  })
+
+  if inquiry.is_complete and is_agreed { :held(holders) } else { :undecided }
+}
+
+fn are_same(these: [PersonId], those: [PersonId]) -> Bool {
+  these.all(person => those.has(person)) and those.all(person => these.has(person))
+}
+
+// Holders who died with no heir on record, and whose family the clerk hasn't finished looking for.
+fn loose_ends(register: Register, trail: Trail) -> List<PersonId> {
+  trail.steps.filter_map(step => {
+    :death(holder) = step.entry.cause else return none
+    is_settled = register.people.get(holder)?.has_no_other_kin else false
+    if step.effect.receivers().is_empty() and not is_settled { some(holder) } else { none }
+  })
+}
+
+// One way that things might stand today, with the positions of the readings that lead there.
+pub data Outcome { holders: List<PersonId>, loose_ends: List<PersonId>, readings: List<Size> = [] }
+
+pub fn Finding.outcomes(self, register: Register) -> List<Outcome> {
+  var outcomes = Map<(List<PersonId>, List<PersonId>), Outcome>()
+  for at, reading in @inquiry.readings {
+    holders = reading.trail.end.holders.sorted_by(id => Int(id))
+    ends = loose_ends(register, reading.trail).sorted_by(id => Int(id))
+    outcomes.get_or_insert((holders, ends), Outcome { holders, loose_ends: ends }).readings.push(at)
+  }
+
+  outcomes.values()
+}
+
+pub type Flag = void | perhaps_void
+
+// Returns none for a transfer that takes effect in every reading.
+pub fn Finding.flag(self, transfer: TransferId) -> Flag? {
+  claim (result is none) == every reading in @inquiry.readings { not voids(reading, transfer) }
+  claim if result is some(:void) {
+    @inquiry.is_complete and every reading in @inquiry.readings { voids(reading, transfer) }
+  }
+
+  if not @inquiry.readings.any(reading => voids(reading, transfer)) { return none }
+  is_sure = @inquiry.is_complete and @inquiry.readings.all(reading => voids(reading, transfer))
+  if is_sure { :void } else { :perhaps_void }
+}
+
+fn voids(reading: Reading, id: TransferId) -> Bool {
+  reading.trail.steps.any(
+    step => step.entry.cause is :transfer(it) and it.id == id and step.effect.is_void()
+  )
+}

@@ -1,0 +1,76 @@
+// Where the dates leave an order open, the records can be read in more than one way. This follows
+// the right down both sides of every such doubt.
+import ./archive { Archive, Standing }
+import ./chronology { Chronology }
+import ./inference
+import ./law
+import ./succession { Trail }
+import ./timeline { Fact, Timeline }
+
+// `assumed` has the answer to every doubt so far. Those that could have gone the other way are in
+// `supposed` too, and the rest follow from them and from the records.
+pub data Premises { assumed: List<Fact> = [], supposed: List<Fact> = [] }
+
+pub data Reading { premises: Premises, trail: Trail }
+pub data Inquiry { readings: List<Reading>, is_complete: Bool }
+
+pub spec fn Reading.is_lawful(self, archive: Archive, opening: Standing) -> Bool {
+  every timeline: Timeline {
+    if timeline.keeps_all(@premises.assumed) {
+      law.is_lawful_trail(archive, timeline, opening, @trail.steps, @trail.end)
+    }
+  }
+}
+
+// Each doubt can double the readings, so this gives up once it has `limit` of them.
+pub fn inquire(archive: Archive, opening: Standing, limit: Int) -> Inquiry {
+  claim every reading in result.readings { reading.is_lawful(archive, opening) }
+  claim every timeline: Timeline {
+    if result.is_complete and timeline.keeps_all(archive.chronology.facts) {
+      any reading in result.readings { timeline.keeps_all(reading.premises.assumed) }
+    }
+  }
+
+  var readings = List<Reading>(), waiting: List<Premises> = [Premises {}]
+  while waiting.pop() is some(premises) {
+    invariant every reading in readings { reading.is_lawful(archive, opening) }
+    invariant every timeline: Timeline {
+      if timeline.keeps_all(archive.chronology.facts) {
+        readings.any(it => timeline.keeps_all(it.premises.assumed))
+          or waiting.any(it => timeline.keeps_all(it.assumed))
+      }
+    }
+
+    if readings.size >= limit { return Inquiry { readings, is_complete: false } }
+    trail = succession.follow(archive, opening, premises.assumed) catch doubt {
+      waiting.extend(premises.settle(doubt.fact, archive.chronology))
+      continue
+    }
+
+    readings.push(Reading { premises, trail })
+  }
+
+  Inquiry { readings, is_complete: true }
+}
+
+// Returns each way in which the doubt could turn out.
+fn Premises.settle(self, doubt: Fact, chronology: Chronology) -> List<Premises> {
+  claim every timeline: Timeline {
+    if timeline.keeps_all(chronology.facts) and timeline.keeps_all(@assumed) {
+      any premises in result { timeline.keeps_all(premises.assumed) }
+    }
+  }
+
+  known = @assumed + chronology.facts_around(@assumed + [doubt])
+  if inference.follows(doubt, known) { return [@concluding(doubt)] }
+  if inference.follows(doubt.opposite(), known) { return [@concluding(doubt.opposite())] }
+  [@supposing(doubt.opposite()), @supposing(doubt)]
+}
+
+fn Premises.concluding(self, fact: Fact) -> Premises {
+  Premises { ..self, assumed: @assumed + [fact] }
+}
+
+fn Premises.supposing(self, fact: Fact) -> Premises {
+  Premises { assumed: @assumed + [fact], supposed: @supposed + [fact] }
+}
