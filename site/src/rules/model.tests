@@ -6,6 +6,7 @@ import ./archive { Archive }
 import ./bylaws { Bylaws, Kin, Rank, Turn }
 import ./finding
 import ./helpers { today }
+import ./missing
 import ./register {
   Deed, Fate, Grave, GraveId, Marriage, Person, PersonId, Register, Transfer, TransferId,
 }
@@ -210,10 +211,12 @@ test "the page offers just the answers that some way of filling in the dates wou
     possible = Set.of(history.variants(blurred).map(variant => variant.holders()))
 
     register = history.recorded(blurred)
-    found = finding.find(Archive(register, today), GraveId(0), register.graves[GraveId(0)])
+    (archive, grave) = (Archive(register, today), register.graves[GraveId(0)])
+    found = finding.find(archive, GraveId(0), grave)
     offered = Set.of(found.outcomes(register).map(it => it.holders.map(id => Int(id))))
     expect (seed, offered) == (seed, possible)
     expect (found.answer == :undecided) == (possible.size > 1)
+    expect missing.records(archive, grave, found).is_empty() == (possible.size == 1)
     if possible.size > 1 { undecided += 1 }
   }
 
