@@ -5,7 +5,7 @@ import ./law
 import ./readings { Inquiry, Reading }
 import ./register { Grave, GraveId, PersonId, Register, TransferId }
 import ./succession { Trail }
-import ./timeline { Timeline }
+import ./timeline { Fact, Timeline }
 
 pub const most_readings = 200
 
@@ -92,6 +92,30 @@ pub fn Finding.outcomes(self, register: Register) -> List<Outcome> {
   }
 
   outcomes.values()
+}
+
+// Returns the suppositions of an outcome's first reading, less any that aren't needed to rule out
+// every other outcome.
+pub fn Finding.enough_for(self, outcome: Outcome) -> List<Fact> {
+  supposed = @inquiry.readings[outcome.readings[0]].premises.supposed
+  if not @inquiry.is_complete { return supposed }
+
+  var needed = supposed
+  for fact in supposed {
+    rest = needed.filter(other => other != fact)
+    if @leads_only_to(outcome, rest) { needed = rest }
+  }
+
+  needed
+}
+
+fn Finding.leads_only_to(self, outcome: Outcome, facts: [Fact]) -> Bool {
+  for at, reading in @inquiry.readings {
+    is_ruled_out = facts.any(fact => reading.premises.assumed.has(fact.opposite()))
+    if not is_ruled_out and not outcome.readings.has(at) { return false }
+  }
+
+  true
 }
 
 pub type Flag = void | perhaps_void

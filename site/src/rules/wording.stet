@@ -1,0 +1,136 @@
+// Puts events, conditions and conflicts into sentences.
+import ./chronology
+import ./finding { Finding, Outcome }
+import ./missing { Missing }
+import ./register { Person, PersonId, Register }
+import ./timeline { Event, Fact, Subject }
+import ./when { When }
+
+// What goes before the item at this position, in a list such as "Ann, Bob and Cy".
+pub fn separator(at: Int, count: Int) -> Str {
+  if at == 0 { "" } else if at == count - 1 { " and " } else { ", " }
+}
+
+pub fn listed(items: [Text]) -> Text {
+  List.filled_by(items.size, at => "{separator(at, items.size)}{items[at]}").join("")
+}
+
+pub fn names(register: Register, people: [PersonId]) -> Text {
+  listed(people.map(person => register.name_of(person)))
+}
+
+pub fn years(person: Person) -> Text {
+  born = year(person.born)
+  match person.fate {
+    :living => if born == "?" { "living" } else { "born {born}" }
+    :died(date) => "{born}–{year(date)}"
+    :untraced(_) => if born == "?" { "untraced" } else { "born {born}, untraced" }
+  }
+}
+
+fn year(date: When) -> Text {
+  if date.earliest is some(first) and date.latest?.year == first.year {
+    "{first.year}"
+  } else {
+    "?"
+  }
+}
+
+// The date as the clerk entered it.
+pub fn recorded_date(register: Register, subject: Subject) -> When {
+  date = match subject {
+    :birth(id) => register.people.get(id)?.born
+    :death(id) => if register.people.get(id)?.fate is some(:died(died)) { some(died) } else { none }
+    :burial(grave, id) => register.graves[grave].burials.first_where(it => it.person == id)?.date
+    :deed(grave) => register.graves[grave].deed?.date
+    :transfer(grave, id) => register.graves[grave].transfers.first_where(it => it.id == id)?.date
+    :tomorrow => none
+  }
+
+  date else when.unknown
+}
+
+// An event as a noun, and as a clause.
+fn phrases(register: Register, subject: Subject) -> (Text, Text) {
+  match subject {
+    :birth(id) => ("{register.name_of(id)}’s birth", "{register.name_of(id)} was born")
+    :death(id) => ("{register.name_of(id)}’s death", "{register.name_of(id)} died")
+    :burial(_, id) => ("{register.name_of(id)}’s burial", "{register.name_of(id)} was buried")
+    :deed(grave) => ("the deed to {register.graves[grave].label()}", "the deed was granted")
+    :transfer(grave, id) => {
+      transfer = register.graves[grave].transfers.first_where(it => it.id == id)
+        else panic("an event comes from the register")
+      noun =
+        "{register.name_of(transfer.giver)}’s transfer to {names(register, transfer.recipients)}"
+      (noun, "{noun} was signed")
+    }
+    :tomorrow => ("tomorrow", "tomorrow comes")
+  }
+}
+
+fn dated_noun(register: Register, event: Event) -> Text {
+  noun = phrases(register, event.subject).0
+  date = recorded_date(register, event.subject)
+  if date == when.unknown { noun } else { "{noun} ({date.text()})" }
+}
+
+fn supposition(register: Register, fact: Fact) -> Text {
+  Fact { first, then, gap } = fact
+  match (first.subject, then.subject) {
+    (:death(id), :tomorrow) => return "{register.name_of(id)} has died"
+    (:tomorrow, :death(id)) => return "{register.name_of(id)} is still alive"
+    else => {}
+  }
+
+  // The sentence is about whichever event has the vaguer date.
+  (vague, relation, other) = if first.latest - first.earliest >= then.latest - then.earliest {
+    (first, if gap > 0 { "before" } else { "no later than" }, then)
+  } else {
+    (then, if gap > 0 { "after" } else { "no earlier than" }, first)
+  }
+
+  "{phrases(register, vague.subject).1} {relation} {dated_noun(register, other)}"
+}
+
+// Says what would be enough to bring an outcome about, or nothing if it's the only one.
+pub fn condition(register: Register, finding: Finding, outcome: Outcome) -> Text {
+  facts = finding.enough_for(outcome)
+  if facts.is_empty() { return "" }
+  readings = finding.inquiry.readings
+  is_only_way = outcome.readings.all(at => facts.all(it => readings[at].premises.assumed.has(it)))
+  "{if is_only_way { "If" } else { "For example, if" }} {suppositions(register, facts)}"
+}
+
+pub fn suppositions(register: Register, facts: [Fact]) -> Text {
+  listed(facts.map(fact => supposition(register, fact)))
+}
+
+pub fn conflict(register: Register, fact: Fact) -> Text {
+  (first, then) = (dated_noun(register, fact.first), dated_noun(register, fact.then))
+  match (fact.first.subject, fact.then.subject) {
+    (_, :tomorrow) => "The records would put {first} in the future."
+    (:death(id), :birth(_)) => {
+      "{register.name_of(id)} would have lived for over {chronology.longest_life_years} years."
+    }
+    (:death(id), :burial(_, _)) if register.people[id].fate == :living => {
+      "{register.name_of(id)} can’t be both living and buried."
+    }
+    else => "The records would put {then} too early for {first}."
+  }
+}
+
+pub fn missing_record(register: Register, record: Missing) -> Text {
+  match record {
+    :deed => "The original deed"
+    :next_of_kin(id) => "The next of kin of {register.name_of(id)}"
+    :correction(fact) => "A correction. {conflict(register, fact)}"
+    :date(event) => {
+      if event.subject is :death(id) and register.people[id].fate is :untraced(_) {
+        return "What became of {register.name_of(id)}"
+      }
+
+      is_blank = recorded_date(register, event.subject) == when.unknown
+      "{if is_blank { "The date of" } else { "A closer date for" }} {dated_noun(register, event)}"
+    }
+  }
+}
