@@ -47,13 +47,13 @@ fn tipping_dates(archive: Archive, readings: [Reading], outcomes: [Outcome]) -> 
   for outcome in outcomes {
     rivals = outcomes.filter(other => other != outcome).flat_map(other => other.readings)
     for at in outcome.readings {
-      example = inference.middle_timeline(background + readings[at].premises.assumed)
+      example = inference.middle_timeline(copy background + readings[at].premises.assumed)
       for rival in rivals {
         wanted = readings[rival].premises.supposed
         broken = wanted.first_where(fact => not example.keeps(fact)) else continue
         for event in [broken.first, broken.then] {
           if tipping.has(event) or not can_move(example, event, wanted) { continue }
-          if can_move(example, event, wanted + background) { tipping.add(event) }
+          if can_move(example, event, copy wanted + copy background) { tipping.add(event) }
         }
       }
     }
