@@ -1,5 +1,4 @@
 import time { Date }
-import ./archive { Archive }
 import ./drafting { Book, died }
 import ./register { GraveId, PersonId }
 

@@ -1,0 +1,78 @@
+// The first screen: the map, and the graves that need the clerk's attention.
+import ../app { Layout }
+import ../office
+import ../rules/missing
+import ../rules/survey { Plot }
+import ../rules/wording
+import ./map { GroundsMap }
+
+view Grounds() at "/" in Layout {
+  <title>"{office.register.name} · Who Holds This Grave"</title>
+  <header class="heading">
+    <hgroup>
+      <h1>{office.register.name}</h1>
+      <p>"Choose a grave to see who holds it today, and how the right came down to them."</p>
+    </hgroup>
+  </header>
+  if office.plots.is_empty() {
+    <p class="empty">"There are no graves yet. Add one, and then enter its deed."</p>
+  } else {
+    <div class="spread">
+      <GroundsMap plots={office.plots}/>
+      <aside class="desk"><Desk/></aside>
+    </div>
+  }
+}
+
+view Desk() {
+  <Tray
+    title="Families waiting"
+    id="requests"
+    none_text="No burial has been asked for."
+    plots={office.plots.filter(plot => plot.grave.request is not none)}
+  >
+    view note(plot) {
+      if plot.grave.request is some(request) { "To bury {office.register.name_of(request.person)}" }
+    }
+  </Tray>
+  <Tray
+    title="Records to find"
+    id="wanted"
+    none_text="Every grave has an answer."
+    plots={office.plots.filter(plot => plot.status() == :undecided)}
+  >
+    view note(plot) { {first_wanted(plot)} }
+  </Tray>
+  <Tray
+    title="Flagged transfers"
+    id="flagged"
+    none_text="No transfer is flagged."
+    plots={office.plots.filter(plot => plot.flag_count() > 0)}
+  >
+    view note(plot) {
+      "{plot.flag_count()} of {plot.grave.transfers.size.with_noun("transfer", "transfers")}"
+    }
+  </Tray>
+}
+
+view Tray(title: Str, none_text: Str, plots: List<Plot>, note: view(Plot), ...section) {
+  <section ...>
+    <h2 class="overline">{title}</h2>
+    if plots.is_empty() { <p class="muted">{none_text}</p> }
+    <ul>
+      for plot in plots {
+        <li>
+          <a href="/graves/{Int(plot.id)}">
+            <b>{plot.surname}</b>" "<span>{plot.grave.label()}</span>" "<small>note(plot)</small>
+          </a>
+        </li>
+      }
+    </ul>
+  </section>
+}
+
+fn first_wanted(plot: Plot) -> Text {
+  records = missing.records(office.archive, plot.grave, plot.finding)
+  first = wording.missing_record(office.register, records.first() else return "")
+  if records.size == 1 { first } else { "{first}, and {records.size - 1} more" }
+}

@@ -1,0 +1,29 @@
+import test_tabs { css, open_tab }
+
+with test_tabs
+
+test "the map shows each grave's standing and its spaces" {
+  tab = open_tab("/")
+  counts = [".plot", ".plot.held", ".plot.undecided", ".plot.reverted", ".plot.unsold"].map(
+    it => tab.count(css(it))
+  )
+  expect counts == [32, 18, 5, 1, 8]
+  expect tab.texts(css(".undecided .surname"))
+    == ["Whitlock", "Voss", "Lindqvist", "Dunmore", "Sobol"]
+  lindqvist = `[aria-label="Old Ground 1: Undecided, 1 space left"]`
+  expect tab.count(css("{lindqvist} .space")) == 4 and tab.count(css("{lindqvist} .free")) == 1
+  expect tab.count(css(".mark.flag")) == 2
+}
+
+test "the desk lists what needs attention" {
+  tab = open_tab("/")
+  expect tab.texts(css("#requests small")) == ["To bury Walter Ames", "To bury Paul Brandt"]
+  expect tab.texts(css("#wanted small")) == [
+    "The date of Henry Calloway’s death",
+    "The next of kin of Emil Voss",
+    "A closer date for Nils Lindqvist’s death (Oct 1918), and 1 more",
+    "The original deed",
+    "What became of Marek Sobol",
+  ]
+  expect tab.texts(css("#flagged small")) == ["1 of 2 transfers", "2 of 3 transfers"]
+}
