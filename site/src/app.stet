@@ -2,6 +2,7 @@
 import calls { CallError }
 import icons { Icon }
 import router
+import ./grave/grave
 import ./grounds/grounds
 
 pub view Layout(children: view()) {

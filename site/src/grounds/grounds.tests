@@ -3,6 +3,7 @@ import test_tabs { css, open_tab }
 with test_tabs
 
 test "the map shows each grave's standing and its spaces" {
+  set_time_limit(120s)
   tab = open_tab("/")
   counts = [".plot", ".plot.held", ".plot.undecided", ".plot.reverted", ".plot.unsold"].map(
     it => tab.count(css(it))
@@ -13,9 +14,12 @@ test "the map shows each grave's standing and its spaces" {
   lindqvist = `[aria-label="Old Ground 1: Undecided, 1 space left"]`
   expect tab.count(css("{lindqvist} .space")) == 4 and tab.count(css("{lindqvist} .free")) == 1
   expect tab.count(css(".mark.flag")) == 2
+  tab.click(css(lindqvist))
+  expect tab.texts(css("h1")) == ["The Lindqvist grave"]
 }
 
 test "the desk lists what needs attention" {
+  set_time_limit(120s)
   tab = open_tab("/")
   expect tab.texts(css("#requests small")) == ["To bury Walter Ames", "To bury Paul Brandt"]
   expect tab.texts(css("#wanted small")) == [

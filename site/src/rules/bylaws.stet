@@ -1,14 +1,14 @@
 // The cemetery's own rules: which relatives it recognizes as heirs, and in what order.
 import json { Json }
 
-pub table Kin        | label: Str {
-  spouse             | "Spouse"
-  children           | "Children"
-  grandchildren      | "Grandchildren"
-  parents            | "Parents"
-  siblings           | "Brothers and sisters"
-  nieces_and_nephews | "Nieces and nephews"
-  other_holders      | "The other holders"
+pub table Kin        | label: Str             | noun: Str {
+  spouse             | "Spouse"               | "spouse"
+  children           | "Children"             | "child"
+  grandchildren      | "Grandchildren"        | "grandchild"
+  parents            | "Parents"              | "parent"
+  siblings           | "Brothers and sisters" | "sibling"
+  nieces_and_nephews | "Nieces and nephews"   | "niece or nephew"
+  other_holders      | "The other holders"    | "fellow holder"
 }
 
 pub Kin is Json

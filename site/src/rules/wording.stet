@@ -50,6 +50,14 @@ pub fn recorded_date(register: Register, subject: Subject) -> When {
   date else when.unknown
 }
 
+pub fn date_text(date: When) -> Text {
+  if date == when.unknown { "undated" } else { date.text() }
+}
+
+pub fn date_of(register: Register, event: Event) -> Text {
+  date_text(recorded_date(register, event.subject))
+}
+
 // An event as a noun, and as a clause.
 fn phrases(register: Register, subject: Subject) -> (Text, Text) {
   match subject {

@@ -1,0 +1,51 @@
+import test_tabs { css, open_tab }
+import ../visits { holders, open_grave, wanted }
+
+with test_tabs
+
+test "an undecided grave names nobody, and says what it turns on" {
+  tab = open_grave("Yew Walk 3")
+  expect holders(tab) == [] and wanted(tab) == ["The date of Henry Calloway’s death"]
+  expect tab.texts(css(".outcome b"))
+    == ["Margaret Ames, Dennis Calloway and Susan Okafor", "Margaret Ames and Susan Okafor"]
+  expect tab.texts(css(".outcome small")) == [
+    "If Henry Calloway died after Ruth Calloway’s death (4 Feb 1999):",
+    "If Henry Calloway died no later than Ruth Calloway’s death (4 Feb 1999):",
+  ]
+}
+
+test "the trail shows each date, what happened and who held the grave afterward" {
+  tab = open_grave("Yew Walk 3")
+  tab.click(css(".outcome:nth-of-type(2)"))
+  expect tab.texts(css("#trail .date"))
+    == ["14 May 1937", "17 Nov 1951", "3 Mar 1968", "2 Oct 1974", "19 Jun 1983", "4 Feb 1999"]
+  expect tab.texts(css("#trail .holders")) == [
+    "Held by Josiah Whitlock",
+    "Held by Edith Whitlock",
+    "Held by Margaret Ames, Ruth Calloway and Arthur Whitlock",
+    "Held by Margaret Ames and Ruth Calloway",
+    "Held by Margaret Ames and Ruth Calloway",
+    "Held by Margaret Ames and Susan Okafor, in this reading",
+  ]
+  expect tab.texts(css("#trail li:nth-of-type(3) .account p")) == [
+    "Edith Whitlock died, and was succeeded by Margaret Ames (in place of Thomas Whitlock), Ruth Calloway (child) and Arthur Whitlock (child).",
+    "Did not outlive them: Josiah Whitlock (spouse) and Thomas Whitlock (child).",
+  ]
+  tab.click("Next reading")
+  expect tab.texts(css("#trail .date")).last() == "undated"
+}
+
+test "a transfer with no effect is flagged, with the reason" {
+  tab = open_grave("Chapel Green 7")
+  expect holders(tab) == ["Daniel Adler"]
+  expect tab.texts(css(".verdict")) == [
+    "No effect: Victor Hale had already given up the right (6 Mar 1958).",
+    "No effect: Roy Tanner did not hold the right.",
+  ]
+}
+
+test "a grave can be reverted, unsold or not there at all" {
+  expect open_grave("Old Ground 4").is_visible("The right has gone back to the cemetery")
+  expect open_grave("Orchard 8").is_visible("This grave hasn’t been sold")
+  expect open_tab("/graves/9999").is_visible("This grave isn’t in the register.")
+}

@@ -1,0 +1,15 @@
+// Steps that the page tests share.
+import test_tabs { BrowserTab, css, open_tab }
+import ./sample/sample
+
+pub fn grave_address(label: Str) -> Text {
+  graves = sample.cemetery().graves
+  id = graves.keys().first_where(it => graves[it].label() == label) else panic("no such grave")
+  "/graves/{Int(id)}"
+}
+
+// This goes by the address, since the map needs Chromium, which is slower.
+pub fn open_grave(label: Str) -> BrowserTab { open_tab(grave_address(label)) }
+
+pub fn holders(tab: BrowserTab) -> List<Text> { tab.texts(css("#answer .person-card b")) }
+pub fn wanted(tab: BrowserTab) -> List<Text> { tab.texts(css("#answer .wanted b")) }
