@@ -17,7 +17,8 @@
 }
 
 body { background: var(--paper); }
-h1, h2, h3 { letter-spacing: 0; }
+h1, h2, h3 { font-family: var(--font-heading); letter-spacing: 0; }
+main :where(h2, h3, p) { margin-block: 0; }
 h1 { font-size: clamp(1.8rem, 4vw, 2.4rem); line-height: 1.1; }
 h2 { font-size: 1.35rem; }
 

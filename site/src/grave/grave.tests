@@ -49,3 +49,12 @@ test "a grave can be reverted, unsold or not there at all" {
   expect open_grave("Orchard 8").is_visible("This grave hasn’t been sold")
   expect open_tab("/graves/9999").is_visible("This grave isn’t in the register.")
 }
+
+test "the chart follows the reading that's chosen" {
+  tab = open_grave("Old Ground 1")
+  expect tab.texts(css(".lifeline"))
+    == ["Nils Lindqvist", "Nora Lindqvist", "Frank Doyle", "Maeve Doyle"]
+  tab.click("Previous reading")
+  expect tab.texts(css(".lifeline")) == ["Nils Lindqvist", "Sven Lindqvist", "Ingrid Holm"]
+  expect tab.count(css(".tenure")) == 3 and tab.count(css(".tenure.supposed")) == 2
+}

@@ -7,6 +7,7 @@ import ../rules/readings { Inquiry }
 import ../rules/register { PersonId, Transfer }
 import ../rules/story { Chapter }
 import ../rules/wording
+import ./lifelines { Lifelines }
 
 pub view TrailPanel(inquiry: Inquiry, edit reading: Int) {
   live chapters = story.tell(office.archive, inquiry, @reading)
@@ -16,6 +17,7 @@ pub view TrailPanel(inquiry: Inquiry, edit reading: Int) {
     if inquiry.readings.size > 1 {
       <ReadingPicker inquiry={inquiry} reading={edit @reading}/>
     }
+    <Lifelines chapters={@chapters}/>
     <ol>
       for at, chapter in @chapters key at { <Link chapter={chapter} number={at + 1}/> }
     </ol>

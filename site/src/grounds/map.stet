@@ -1,6 +1,7 @@
 import extra/zoomable { Zoomable }
 import ../rules/consent
 import ../rules/survey { Plot, Status }
+import ../rules/wording
 import ./plan { Spot }
 
 const most_dots = 6
@@ -50,7 +51,7 @@ view Stone(plot: Plot, spot: Spot) {
       <path class="stone" d={outline(Int(plot.id) + plot.surname.size)}/>
       <rect class="stone" x="-25" y="52" width="50" height="6" rx="1.5"/>
       <text class="numeral" y="42">"{plot.grave.number}"</text>
-      <text class="surname" y="75">{shortened(plot.surname)}</text>
+      <text class="surname" y="75">{wording.shortened(plot.surname, most_letters)}</text>
       <SpaceDots spaces={plot.grave.spaces} left={@left}/>
       if plot.status() == :undecided {
         <g class="mark doubt"><circle cx="-21" cy="18" r="8"/><text x="-21" y="22">"?"</text></g>
@@ -84,13 +85,5 @@ fn outline(variety: Int) -> Str {
     0 => "M-20 52V30a20 20 0 0 1 40 0V52Z"
     1 => "M-20 52V32Q-20 15 0 8Q20 15 20 32V52Z"
     else => "M-20 52V23H-13a13 13 0 0 1 26 0H20V52Z"
-  }
-}
-
-fn shortened(surname: Str) -> Text {
-  if surname.char_count() <= most_letters {
-    surname
-  } else {
-    "{surname.first_bytes(most_letters - 1)}…"
   }
 }

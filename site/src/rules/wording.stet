@@ -19,6 +19,17 @@ pub fn names(register: Register, people: [PersonId]) -> Text {
   listed(people.map(person => register.name_of(person)))
 }
 
+// A drawing can't wrap its text.
+pub fn shortened(text: Str, most_letters: Int) -> Text {
+  if text.char_count() <= most_letters { return text }
+  var start = ""
+  for letter in text.chars {
+    if start.char_count() < most_letters - 1 { start.push_char(letter) }
+  }
+
+  "{start}…"
+}
+
 pub fn years(person: Person) -> Text {
   born = year(person.born)
   match person.fate {
