@@ -4,6 +4,8 @@ import icons { Icon }
 import router
 import ./grave/grave
 import ./grounds/grounds
+import ./people/people
+import ./people/person
 
 pub view Layout(children: view()) {
   live area = router.segments().first() else ""
@@ -14,8 +16,11 @@ pub view Layout(children: view()) {
         <img src="/stone.svg" alt=""/><span>"Who Holds This Grave"</span>
       </a>
       <nav>
-        <a href="/" aria-current={if @area == "" { "page" }}>
+        <a href="/" aria-current={if @area is "" | "graves" { "page" }}>
           <Icon name={icons.map}/>"Grounds"
+        </a>
+        <a href="/people" aria-current={if @area == "people" { "page" }}>
+          <Icon name={icons.users}/>"People"
         </a>
       </nav>
     </header>

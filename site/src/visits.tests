@@ -11,5 +11,11 @@ pub fn grave_address(label: Str) -> Text {
 // This goes by the address, since the map needs Chromium, which is slower.
 pub fn open_grave(label: Str) -> BrowserTab { open_tab(grave_address(label)) }
 
+pub fn open_person(name: Str) -> BrowserTab {
+  people = sample.cemetery().people
+  id = people.keys().first_where(it => people[it].name == name) else panic("no such person")
+  open_tab("/people/{Int(id)}")
+}
+
 pub fn holders(tab: BrowserTab) -> List<Text> { tab.texts(css("#answer .person-card b")) }
 pub fn wanted(tab: BrowserTab) -> List<Text> { tab.texts(css("#answer .wanted b")) }

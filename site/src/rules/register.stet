@@ -98,3 +98,7 @@ pub fn Register.add_grave(edit self, take grave: Grave) -> GraveId {
 }
 
 pub fn Register.name_of(self, id: PersonId) -> Text { @people.get(id)?.name else "Someone unknown" }
+
+pub fn Register.partners(self, id: PersonId, is_divorced: Bool = false) -> List<PersonId> {
+  @marriages.filter(it => it.is_divorced == is_divorced).filter_map(it => it.partner_of(id))
+}

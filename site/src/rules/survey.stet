@@ -1,7 +1,7 @@
 // Every grave with its finding, in the order that someone would walk past them.
 import ./archive { Archive }
 import ./finding { Finding }
-import ./register { Grave, GraveId, Register }
+import ./register { Grave, GraveId, PersonId, Register }
 
 pub table Status | label: Str {
   held           | "Held"
@@ -40,4 +40,30 @@ pub fn Plot.status(self) -> Status {
 
 pub fn Plot.flag_count(self) -> Int {
   @grave.transfers.count(transfer => @finding.flag(transfer.id) is not none)
+}
+
+pub table Tie   | label: Str {
+  holds         | "Holds it now"
+  may_hold      | "May hold it now"
+  once_held     | "Once held it"
+  may_have_held | "May once have held it"
+  buried        | "Buried here"
+  named         | "Named in its papers"
+}
+
+pub fn Plot.ties_to(self, person: PersonId) -> List<Tie> {
+  var ties = List<Tie>()
+  if @right_of(person) is some(tie) { ties.push(tie) }
+  if @grave.burials.any(burial => burial.person == person) { ties.push(:buried) }
+  if ties.is_empty() and @grave.people().has(person) { ties.push(:named) }
+  ties
+}
+
+fn Plot.right_of(self, person: PersonId) -> Tie? {
+  if @finding.answer is :held(holders) and holders.has(person) { return :holds }
+  readings = @finding.inquiry.readings
+  if readings.any(reading => reading.trail.end.holders.has(person)) { return :may_hold }
+  times = readings.count(reading => reading.trail.steps.any(step => step.after.holders.has(person)))
+  if times == 0 { return none }
+  if times == readings.size and @finding.inquiry.is_complete { :once_held } else { :may_have_held }
 }

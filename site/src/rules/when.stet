@@ -19,6 +19,8 @@ fn are_in_order(earliest: Date?, latest: Date?) -> Bool {
 
 pub fn When.on(day: Date) -> When { When { earliest: day, latest: day } }
 
+pub fn When.rough_year(self) -> Int? { (try (@earliest else @latest)).year }
+
 // Reads what a clerk types. A blank is an unknown date. A date such as 3/4/1950 isn't read, since
 // it names two different days.
 pub fn When.parse(typed: Str) -> When? {

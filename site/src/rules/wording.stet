@@ -30,6 +30,22 @@ pub fn shortened(text: Str, most_letters: Int) -> Text {
   "{start}…"
 }
 
+pub fn life(person: Person) -> Text {
+  birth = if person.born == when.unknown {
+    "Date of birth unknown."
+  } else {
+    "Born {person.born.text()}."
+  }
+
+  match person.fate {
+    :living => "{birth} Living."
+    :died(date) if date == when.unknown => "{birth} Has died, date unknown."
+    :died(date) => "{birth} Died {date.text()}."
+    :untraced(seen) if seen == when.unknown => "{birth} Not known to be alive or dead."
+    :untraced(seen) => "{birth} Last known alive {seen.text()}."
+  }
+}
+
 pub fn years(person: Person) -> Text {
   born = year(person.born)
   match person.fate {

@@ -1,0 +1,40 @@
+import test_tabs { css, open_tab }
+import ../visits { open_grave, open_person }
+
+with test_tabs
+
+test "the clerk can go from a grave to its holder, to a relative, and back to the grave" {
+  tab = open_grave("Chapel Green 2")
+  tab.click(css(".person-card b", text: "Elena Brandt"))
+  expect tab.texts(css(".tie")) == ["Holds it now"]
+  tab.click(css(".person-card b", text: "Paul Brandt"))
+  tab.click(css(".person-card b", text: "Lucia Brandt"))
+  expect tab.is_visible("Born 1916. Died 27 Sep 2003.")
+    and tab.texts(css(".tie")) == ["Once held it"]
+  expect tab.texts(css("#family .person-card")) == [
+    "Rosa Marchetti 1886–?, parent",
+    "Aldo Marchetti 1880–1947, parent",
+    "Lucia Brandt 1916–2003",
+    "Paul Brandt 1944–2018, child",
+    "Elena Brandt born 1972, grandchild",
+    "Marcus Brandt born 1975, grandchild",
+    "Carlo Marchetti 1911–1979",
+  ]
+  tab.click("Marchetti, Chapel Green 2")
+  expect tab.is_visible("3 people hold this grave together")
+}
+
+test "a person's screen claims no more than the grave's does" {
+  expect open_person("Dennis Calloway").texts(css(".tie")) == ["May hold it now"]
+  expect open_person("Leonard Pike").texts(css(".tie")) == ["Named in its papers"]
+  expect open_person("Rosa Marchetti").texts(css(".tie"))
+    == ["May once have held it", "Buried here"]
+}
+
+test "the list of people can be searched" {
+  tab = open_tab("/people")
+  tab.type(css("main input[type=search]"), "adler")
+  expect tab.texts(css("tbody td")) == [
+    "Daniel Adler", "1952", "living", "Chapel Green 7", "Miriam Adler", "1920", "15 Jul 2008", "",
+  ]
+}
