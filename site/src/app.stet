@@ -2,8 +2,11 @@
 import calls { CallError }
 import icons { Icon }
 import router
+import widgets/tooltips
 import ./grave/grave
 import ./grounds/grounds
+import ./office
+import ./order/order
 import ./people/people
 import ./people/person
 
@@ -22,9 +25,40 @@ pub view Layout(children: view()) {
         <a href="/people" aria-current={if @area == "people" { "page" }}>
           <Icon name={icons.users}/>"People"
         </a>
+        <a href="/rules" aria-current={if @area == "rules" { "page" }}>
+          <Icon name={icons.scale}/>"Rules"
+        </a>
       </nav>
+      <div class="row tools">
+        <button
+          class="icon ghost"
+          aria-label="Undo"
+          data-tip="Undo"
+          disabled={not office.can_undo}
+          on.click={office.step_back()}
+        >
+          <Icon name={icons.undo_2}/>
+        </button>
+        <button
+          class="icon ghost"
+          aria-label="Redo"
+          data-tip="Redo"
+          disabled={not office.can_redo}
+          on.click={office.step_forward()}
+        >
+          <Icon name={icons.redo_2}/>
+        </button>
+      </div>
     </header>
-    <main>children()</main>
+    <main>
+      if office.is_unreadable {
+        <p class="alert danger">
+          "The register that was saved in this browser couldn’t be read, so this is the sample."
+        </p>
+      }
+      children()
+    </main>
+    <tooltips.Tooltips/>
   </div>
 }
 

@@ -1,15 +1,62 @@
 // The page's state: the register, and all that follows from it.
+import json
 import locale
+import storage
 import time { Date }
+import extra/undo
+import ./rules/amendment
 import ./rules/archive { Archive }
+import ./rules/integrity { Problem }
+import ./rules/register { Register }
 import ./rules/survey
 import ./sample/sample
 
-pub var register = sample.cemetery()
+var history = undo.History<Register>.new(max_steps: 50)
+
+live saved = storage.slot(
+  "register",
+  sample.cemetery(),
+  from_text: read_saved,
+  area: :unsent,
+  on.outside_change: @history.clear(),
+)
+
 pub var today = local_today()
 
+pub live register = @saved.value
 pub live archive = Archive(@register, @today)
 pub live plots = survey.plots(@archive)
+pub live is_unreadable = @saved.is_unreadable
+pub live can_undo = @history.can_undo()
+pub live can_redo = @history.can_redo()
+
+// Dates aren't checked here, or a clock that was set back would hide the whole register.
+fn read_saved(text: Str) -> Register? {
+  found = try json.try_decode<Register>(text)
+  integrity.verify(found) catch _ { return none }
+  found
+}
+
+// Makes a change and saves it as one step that can be undone, or else fails and changes nothing.
+pub fn amend(change: fn(edit Register) fails Problem) fails Problem {
+  @saved.read_again()
+  var next = copy @register
+  change(edit next)
+  if next == @register { return }
+  amendment.verify(next, @today, had_conflict: @archive.conflict is not none)
+  @history.record(@register)
+  @saved.set(next)
+}
+
+pub fn step_back() {
+  var earlier = copy @register
+  if @history.undo(edit earlier) { @saved.set(earlier) }
+}
+
+pub fn step_forward() {
+  var later = copy @register
+  if @history.redo(edit later) { @saved.set(later) }
+}
 
 fn local_today() -> Date { locale.local_date(Clock.now()) else time.date(Clock.now()) }
 

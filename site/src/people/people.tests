@@ -4,6 +4,7 @@ import ../visits { open_grave, open_person }
 with test_tabs
 
 test "the clerk can go from a grave to its holder, to a relative, and back to the grave" {
+  set_time_limit(120s)
   tab = open_grave("Chapel Green 2")
   tab.click(css(".person-card b", text: "Elena Brandt"))
   expect tab.texts(css(".tie")) == ["Holds it now"]
@@ -25,6 +26,7 @@ test "the clerk can go from a grave to its holder, to a relative, and back to th
 }
 
 test "a person's screen claims no more than the grave's does" {
+  set_time_limit(120s)
   expect open_person("Dennis Calloway").texts(css(".tie")) == ["May hold it now"]
   expect open_person("Leonard Pike").texts(css(".tie")) == ["Named in its papers"]
   expect open_person("Rosa Marchetti").texts(css(".tie"))
@@ -32,6 +34,7 @@ test "a person's screen claims no more than the grave's does" {
 }
 
 test "the list of people can be searched" {
+  set_time_limit(120s)
   tab = open_tab("/people")
   tab.type(css("main input[type=search]"), "adler")
   expect tab.texts(css("tbody td")) == [

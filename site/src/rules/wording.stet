@@ -1,6 +1,6 @@
 // Puts events, conditions and conflicts into sentences.
 import ./chronology
-import ./finding { Finding, Outcome }
+import ./finding { Answer, Finding, Outcome }
 import ./missing { Missing }
 import ./register { Person, PersonId, Register }
 import ./timeline { Event, Fact, Subject }
@@ -17,6 +17,15 @@ pub fn listed(items: [Text]) -> Text {
 
 pub fn names(register: Register, people: [PersonId]) -> Text {
   listed(people.map(person => register.name_of(person)))
+}
+
+pub fn answer(register: Register, found: Answer) -> Text {
+  match found {
+    :held(holders) if holders.is_empty() => "The cemetery"
+    :held(holders) => names(register, holders.sorted_by(id => Int(id)))
+    :undecided => "Undecided"
+    :unsold => "Unsold"
+  }
 }
 
 // A drawing can't wrap its text.

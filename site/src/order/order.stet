@@ -1,0 +1,103 @@
+// The screen where the clerk sets the order in which the cemetery recognizes heirs.
+import extra/sortable { Sortable }
+import ../app { Layout }
+import ../office
+import ../rules/bylaws { Rank, Turn }
+import ../rules/register { GraveId }
+import ../rules/wording
+
+view OrderOfHeirs() at "/rules" in Layout {
+  live rules = office.register.bylaws
+
+  <title>"Rules · Who Holds This Grave"</title>
+  <header class="heading">
+    <hgroup>
+      <h1>"The order of heirs"</h1>
+      <p>
+        "When a holder dies, their part goes to everyone alive that day in the first group that has anyone."
+      </p>
+    </hgroup>
+  </header>
+  <div class="spread">
+    <section class="panel">
+      <p class="muted">"Drag the groups into the order that your cemetery follows."</p>
+      <Sortable
+        items={@rules.order}
+        id={rank => rank.kin}
+        name={rank => rank.kin.label}
+        label="Order of heirs"
+        class="ranks"
+        on.move={office.amend(it => value.apply(edit it.bylaws.order, rank => rank.kin))}
+      >
+        view row(rank) { <RankRow rank={rank}/> }
+      </Sortable>
+      <label>
+        <input
+          type="checkbox"
+          role="switch"
+          checked={@rules.children_stand_in}
+          on.change={office.amend(it => it.bylaws.children_stand_in = checked)}
+        />
+        "Children take the place of a parent who died first"
+      </label>
+      <p class="muted">
+        "That applies to children, grandchildren, brothers, sisters, nieces and nephews. An heir has to outlive the holder by at least a day. A half-brother or half-sister counts, and a divorced spouse doesn’t."
+      </p>
+    </section>
+    <Consequences/>
+  </div>
+}
+
+view RankRow(rank: Rank) {
+  live place = office.register.bylaws.tiers().find_where(tier => tier.has(rank.kin))
+
+  fn set_turn(turn: Turn) {
+    office.amend(it => {
+      for edit other in it.bylaws.order {
+        if other.kin == rank.kin { other.turn = turn }
+      }
+    })
+  }
+
+  <div class="rank" class.excluded={@place is none}>
+    <span class="place">
+      if @place is some(at) { "{at + 1}" } else { "–" }
+    </span>
+    <b>{rank.kin.label}</b>
+    <select aria-label="Turn of {rank.kin.label}" value={rank.turn} on.change={set_turn(value)}>
+      <option value="own">"in their own turn"</option>
+      <option value="shared">"with the group above"</option>
+      <option value="excluded">"not recognized"</option>
+    </select>
+  </div>
+}
+
+fn answers() -> Map<GraveId, Text> {
+  Map.of(office.plots, plot => (plot.id, wording.answer(office.register, plot.finding.answer)))
+}
+
+view Consequences() {
+  var at_first = answers()
+  live now = answers()
+  live changed = office.plots.filter(
+    plot => @at_first.has(plot.id) and @at_first.get(plot.id) != @now.get(plot.id)
+  )
+
+  <section id="consequences" class="panel">
+    <h2>"What this changes"</h2>
+    <p class="muted" role="status">
+      if @changed.is_empty() {
+        "No grave’s answer has changed since you opened this screen."
+      } else {
+        "The answer is now different for {@changed.size.with_noun("grave", "graves")}."
+      }
+    </p>
+    for plot in @changed {
+      <p class="change">
+        <a href="/graves/{Int(plot.id)}">"{plot.surname}, {plot.grave.label()}"</a>
+        <del>{@at_first.get(plot.id) else ""}</del>
+        <ins>{@now.get(plot.id) else ""}</ins>
+      </p>
+    }
+  </section>
+}
