@@ -36,6 +36,9 @@ main { display: grid; grid-template-columns: minmax(0, 1fr); align-content: star
 .pile { display: grid; grid-template-columns: minmax(0, 1fr); gap: 1.25rem; }
 .panel { display: grid; grid-template-columns: minmax(0, 1fr); gap: 0.85rem; padding: 1.25rem; border: 1px solid var(--border); border-radius: 14px; background: var(--card); }
 
+.pair { display: grid; grid-template-columns: repeat(auto-fill, minmax(14rem, 1fr)); align-items: start; gap: 1rem; }
+.pair > * { margin: 0; }
+
 .cards { display: flex; flex-wrap: wrap; gap: 0.6rem; }
 .person-card { display: grid; min-width: 9rem; padding: 0.55rem 0.9rem; border: 1px solid var(--border); border-radius: 10px; background: var(--card); color: inherit; text-decoration: none; overflow-wrap: anywhere; }
 .person-card:hover { border-color: var(--right); }

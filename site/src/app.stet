@@ -2,7 +2,9 @@
 import calls { CallError }
 import icons { Icon }
 import router
+import widgets/toasts
 import widgets/tooltips
+import ./forms/forms { OpenForm }
 import ./grave/grave
 import ./grounds/grounds
 import ./office
@@ -58,6 +60,8 @@ pub view Layout(children: view()) {
       }
       children()
     </main>
+    <OpenForm/>
+    <toasts.ToastList/>
     <tooltips.Tooltips/>
   </div>
 }

@@ -7,8 +7,9 @@ import extra/undo
 import ./rules/amendment
 import ./rules/archive { Archive }
 import ./rules/integrity { Problem }
-import ./rules/register { Register }
-import ./rules/survey
+import ./rules/register { GraveId, Register }
+import ./rules/survey { Plot }
+import ./rules/wording
 import ./sample/sample
 
 var history = undo.History<Register>.new(max_steps: 50)
@@ -26,6 +27,7 @@ pub var today = local_today()
 pub live register = @saved.value
 pub live archive = Archive(@register, @today)
 pub live plots = survey.plots(@archive)
+pub live answers = Map.of(@plots, plot => (plot.id, wording.answer(@register, plot.finding.answer)))
 pub live is_unreadable = @saved.is_unreadable
 pub live can_undo = @history.can_undo()
 pub live can_redo = @history.can_redo()
@@ -46,6 +48,11 @@ pub fn amend(change: fn(edit Register) fails Problem) fails Problem {
   amendment.verify(next, @today, had_conflict: @archive.conflict is not none)
   @history.record(@register)
   @saved.set(next)
+}
+
+// The graves whose answers differ from these earlier ones.
+pub fn changed_since(earlier: Map<GraveId, Text>) -> List<Plot> {
+  @plots.filter(plot => earlier.has(plot.id) and earlier.get(plot.id) != @answers.get(plot.id))
 }
 
 pub fn step_back() {

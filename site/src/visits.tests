@@ -19,3 +19,9 @@ pub fn open_person(name: Str) -> BrowserTab {
 
 pub fn holders(tab: BrowserTab) -> List<Text> { tab.texts(css("#answer .person-card b")) }
 pub fn wanted(tab: BrowserTab) -> List<Text> { tab.texts(css("#answer .wanted b")) }
+
+// Sends the open form, and returns why it was refused.
+pub fn refusal(tab: BrowserTab, button: Str = "Save") -> Text {
+  tab.click(button)
+  tab.texts(css("dialog .alert")).join("")
+}

@@ -1,9 +1,12 @@
 // The top of a grave's screen, which says who holds it or why that can't be said.
+import ../forms/editing
+import ../forms/person_draft { PersonDraft }
 import ../links { PersonCard }
 import ../office
 import ../rules/finding { Outcome }
-import ../rules/missing
+import ../rules/missing { Missing }
 import ../rules/survey { Plot }
+import ../rules/timeline { Subject }
 import ../rules/wording
 
 const most_outcomes = 6
@@ -49,9 +52,33 @@ view Wanted(plot: Plot) {
 
   <ul class="wanted">
     for at, record in @records key at {
-      <li><b>{wording.missing_record(office.register, record)}</b></li>
+      <li><b>{wording.missing_record(office.register, record)}</b><Remedy record={record}/></li>
     }
   </ul>
+}
+
+view Remedy(record: Missing) {
+  match record {
+    :date(wanted) => <button class="primary small" on.click={open_record(wanted.subject)}>
+      "Enter it"
+    </button>
+    :next_of_kin(person) => {
+      <button
+        class="small"
+        on.click={editing.save(it => it.people[person].has_no_other_kin = true)}
+      >
+        "There are none"
+      </button>
+      <a class="button primary small" href="/people/{Int(person)}">"Enter relatives"</a>
+    }
+    else => {}
+  }
+}
+
+fn open_record(subject: Subject) {
+  if subject is :birth(id) | :death(id) {
+    editing.open(:person(PersonDraft.of(office.register, id)))
+  }
 }
 
 view Outcomes(plot: Plot, edit reading: Int) {

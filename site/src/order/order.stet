@@ -3,8 +3,6 @@ import extra/sortable { Sortable }
 import ../app { Layout }
 import ../office
 import ../rules/bylaws { Rank, Turn }
-import ../rules/register { GraveId }
-import ../rules/wording
 
 view OrderOfHeirs() at "/rules" in Layout {
   live rules = office.register.bylaws
@@ -72,16 +70,9 @@ view RankRow(rank: Rank) {
   </div>
 }
 
-fn answers() -> Map<GraveId, Text> {
-  Map.of(office.plots, plot => (plot.id, wording.answer(office.register, plot.finding.answer)))
-}
-
 view Consequences() {
-  var at_first = answers()
-  live now = answers()
-  live changed = office.plots.filter(
-    plot => @at_first.has(plot.id) and @at_first.get(plot.id) != @now.get(plot.id)
-  )
+  var at_first = office.answers
+  live changed = office.changed_since(@at_first)
 
   <section id="consequences" class="panel">
     <h2>"What this changes"</h2>
@@ -96,7 +87,7 @@ view Consequences() {
       <p class="change">
         <a href="/graves/{Int(plot.id)}">"{plot.surname}, {plot.grave.label()}"</a>
         <del>{@at_first.get(plot.id) else ""}</del>
-        <ins>{@now.get(plot.id) else ""}</ins>
+        <ins>{office.answers.get(plot.id) else ""}</ins>
       </p>
     }
   </section>

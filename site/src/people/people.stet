@@ -1,6 +1,9 @@
 import fields
+import icons { Icon }
 import extra/data_table { DataTable }
 import ../app { Layout }
+import ../forms/editing
+import ../forms/person_draft { PersonDraft }
 import ../office
 import ../rules/register { PersonId }
 import ../rules/wording
@@ -54,6 +57,9 @@ view People() at "/people" in Layout {
     <hgroup>
       <h1>"People"</h1><p>"Everyone in the register, whether they hold a grave or not."</p>
     </hgroup>
+    <button on.click={editing.open(:person(PersonDraft {}))}>
+      <Icon name={icons.plus}/>"Add a person"
+    </button>
   </header>
   <div class="panel">
     <DataTable table={@table} label="People" empty="Nobody has been entered yet.">

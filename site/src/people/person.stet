@@ -1,4 +1,8 @@
+import icons { Icon }
+import widgets/menus { Menu, MenuItem }
 import ../app { Layout }
+import ../forms/editing
+import ../forms/person_draft { PersonDraft }
 import ../links { PersonCard }
 import ../office
 import ../rules/register { Person, PersonId }
@@ -18,10 +22,40 @@ view PersonSheet(id: PersonId, person: Person) {
   <title>"{person.name} · Who Holds This Grave"</title>
   <header class="heading">
     <hgroup><h1>{person.name}</h1><p>{wording.life(person)}</p></hgroup>
+    <Actions id={id}/>
   </header>
   <div class="spread">
     <FamilyTree id={id}/>
     <Graves id={id}/>
+  </div>
+}
+
+view Actions(id: PersonId) {
+  fn own_draft() -> PersonDraft { PersonDraft.of(office.register, id) }
+  fn open(draft: PersonDraft) { editing.open(:person(draft)) }
+
+  <div class="row">
+    <Menu>
+      view label() { <Icon name={icons.plus}/>"Add a relative" }
+      <MenuItem on.click={open(PersonDraft { spouses: [:known(id)] })}>"A spouse"</MenuItem>
+      <MenuItem on.click={open(PersonDraft { mother: [:known(id)] })}>
+        "A child, as its mother"
+      </MenuItem>
+      <MenuItem on.click={open(PersonDraft { father: [:known(id)] })}>
+        "A child, as its father"
+      </MenuItem>
+      <MenuItem on.click={open(own_draft())}>"A parent"</MenuItem>
+      if office.archive.family.members(id, :parents).is_empty() {
+        <MenuItem disabled>"A brother or sister (add a parent first)"</MenuItem>
+      } else {
+        <MenuItem
+          on.click={open(PersonDraft { mother: own_draft().mother, father: own_draft().father })}
+        >
+          "A brother or sister"
+        </MenuItem>
+      }
+    </Menu>
+    <button on.click={open(own_draft())}><Icon name={icons.pencil}/>"Edit"</button>
   </div>
 }
 

@@ -1,0 +1,77 @@
+import test_tabs { css }
+import ../visits { grave_address, holders, open_grave, open_person, refusal, wanted }
+
+with test_tabs
+
+test "entering the missing date decides the grave, either way" {
+  tab = open_grave("Yew Walk 3")
+  tab.click("Enter it")
+  tab.type("Date of death", "before 1999")
+  tab.click("Save")
+  expect holders(tab) == ["Margaret Ames", "Susan Okafor"]
+  expect tab.is_visible("New answer for Yew Walk 3: Margaret Ames and Susan Okafor")
+
+  tab.click("Undo")
+  tab.click("Enter it")
+  tab.type("Date of death", "Feb 1999")
+  tab.click("Save")
+  expect wanted(tab) == ["A closer date for Henry Calloway’s death (Feb 1999)"]
+  tab.click("Enter it")
+  tab.type("Date of death", "5 Feb 1999")
+  tab.click("Save")
+  expect holders(tab) == ["Margaret Ames", "Dennis Calloway", "Susan Okafor"]
+}
+
+test "a date that can't be right is refused, and Cancel keeps nothing" {
+  tab = open_grave("Yew Walk 3")
+  tab.click("Enter it")
+  tab.type("Date of death", "3/4/1990")
+  expect refusal(tab).starts_with("“3/4/1990” can’t be read as a date.")
+  tab.type("Date of death", "1899")
+  expect refusal(tab)
+    == "The records would put Henry Calloway’s death (1899) too early for Henry Calloway’s birth (1914)."
+  tab.type("Date of death", "2099")
+  expect refusal(tab) == "The records would put Henry Calloway’s death (2099) in the future."
+  tab.click("Cancel")
+  expect tab.is_disabled("Undo")
+  tab.click("Enter it")
+  expect tab.value("Date of death") == "" and tab.count(css(".alert")) == 0
+  tab.click("Save")
+  expect tab.is_disabled("Undo")
+}
+
+test "a missing family can be declared not to exist, or be entered" {
+  set_time_limit(120s)
+  tab = open_grave("Yew Walk 5")
+  tab.click("There are none")
+  expect tab.is_visible("The right has gone back to the cemetery")
+  tab.click("Undo")
+  tab.click("Enter relatives")
+  tab.click("Add a relative")
+  tab.click("A child, as its father")
+  tab.type("Name", "Lotte Voss")
+  tab.type("Alive today?", "Living")
+  tab.type("Date of birth", "1940")
+  tab.type("Mother", "Anna Voss")
+  tab.click("Save")
+  tab.click(css(".person-card b", text: "Lotte Voss"))
+  expect tab.texts(css("#family .person-card"))[..2]
+    == ["Anna Voss untraced, parent", "Emil Voss 1899–1962, parent"]
+  tab.visit(grave_address("Yew Walk 5"))
+  expect holders(tab) == ["Lotte Voss"]
+}
+
+test "someone can be removed, unless a grave's records name them" {
+  set_time_limit(120s)
+  tab = open_person("Ruth Calloway")
+  tab.click("Edit")
+  expect refusal(tab, "Remove")
+    == "Ruth Calloway is named in the records of Yew Walk 3. Change those first."
+  tab.click("Cancel")
+  tab.click(css(".person-card b", text: "Henry Calloway"))
+  tab.click("Edit")
+  tab.click("Remove")
+  expect tab.address() == "/people"
+  tab.visit(grave_address("Yew Walk 3"))
+  expect holders(tab) == ["Margaret Ames", "Susan Okafor"]
+}

@@ -1,0 +1,49 @@
+// Reads what has been typed into a form's fields.
+import unicode
+import ../rules/integrity { Problem, insist }
+import ../rules/family { united }
+import ../rules/register { Fate, Person, PersonId, Register }
+import ../rules/when { When }
+
+// Someone who was chosen from the list, or whose name was only typed.
+pub type Pick = known(PersonId) | named(Text)
+
+pub fn picks(people: [PersonId]) -> List<Pick> { people.map(id => Pick.known(id)) }
+pub fn pick(person: PersonId?) -> List<Pick> { [:known(person else return [])] }
+
+pub fn namesakes(register: Register, name: Str) -> List<PersonId> {
+  wanted = unicode.name_key(name)
+  register.people.keys().filter(id => unicode.name_key(register.people[id].name) == wanted)
+}
+
+// A name that isn't in the register is added to it, as someone with this fate.
+pub fn people(
+  edit register: Register,
+  chosen: [Pick],
+  fate: Fate = :untraced(when.unknown),
+) -> List<PersonId> {
+  var found = List<PersonId>()
+  for choice in chosen {
+    match choice {
+      :known(id) => found.push(id)
+      :named(name) => {
+        matches = namesakes(register, name)
+        insist(matches.size <= 1, "Several people are called {name}. Choose one from the list.")
+        found.push(matches.first()
+          else register.add_person(Person { name: unicode.trim(name), fate }))
+      }
+    }
+  }
+
+  united([], found)
+}
+
+pub fn date(text: Str) -> When {
+  When.parse(text) else fail Problem {
+    message: "“{text}” can’t be read as a date. Write it as 3 Mar 1961, 1961, before 1961 or 1958 to 1961.",
+  }
+}
+
+pub fn date_field(recorded: When) -> Text {
+  if recorded == when.unknown { "" } else { recorded.text() }
+}
