@@ -2,7 +2,7 @@
 form { max-width: none; }
 h2 { margin: 0; }
 .remove { margin-inline-end: auto; }
-.hint { margin-top: -0.5rem; }
+form :global(.hint) { margin-top: -0.5rem; }
 .people-field { display: grid; align-content: start; gap: 0.35rem; min-width: 0; }
 .people-field > span { font-weight: 500; }
 .people-field small { margin-inline-start: 0.2rem; }

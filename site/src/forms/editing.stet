@@ -2,10 +2,17 @@
 import widgets/toasts
 import ../office
 import ../rules/integrity { Problem }
-import ../rules/register { GraveId, Register }
+import ../rules/register { Burial, Deed, Grave, GraveId, Register, Transfer }
+import ../rules/timeline { Subject }
 import ./person_draft { PersonDraft }
 
-pub type Form = person(PersonDraft)
+// Each has the record that it starts from, or none for a new one.
+pub type Form =
+  | person(PersonDraft)
+  | grave(GraveId?, Grave)
+  | deed(GraveId, Deed?)
+  | transfer(GraveId, Transfer?)
+  | burial(GraveId, Burial?)
 
 pub var current: Form? = none
 pub var problem = ""
@@ -13,6 +20,20 @@ pub var problem = ""
 pub fn open(form: Form) {
   @current = form
   @problem = ""
+}
+
+// Opens the form that has the date of this event.
+pub fn open_record_of(subject: Subject) {
+  graves = office.register.graves
+  match subject {
+    :birth(id) | :death(id) => open(:person(PersonDraft.of(office.register, id)))
+    :deed(id) => open(:deed(id, graves[id].deed))
+    :transfer(id, which) =>
+      open(:transfer(id, graves[id].transfers.first_where(it => it.id == which)))
+    :burial(id, whose) =>
+      open(:burial(id, graves[id].burials.first_where(it => it.person == whose)))
+    :tomorrow => {}
+  }
 }
 
 pub fn close() { @current = none }

@@ -1,4 +1,5 @@
 import ./editing
+import ./grave_forms { BurialForm, DeedForm, GraveForm, TransferForm }
 import ./person_form { PersonForm }
 
 pub view OpenForm() {
@@ -6,5 +7,9 @@ pub view OpenForm() {
 
   match current {
     :person(draft) => <PersonForm initial={draft}/>
+    :grave(id, grave) => <GraveForm id={id} initial={grave}/>
+    :deed(id, deed) => <DeedForm id={id} initial={deed}/>
+    :transfer(id, transfer) => <TransferForm key={transfer?.id} id={id} initial={transfer}/>
+    :burial(id, burial) => <BurialForm key={burial?.person} id={id} initial={burial}/>
   }
 }

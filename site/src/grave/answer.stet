@@ -1,12 +1,11 @@
 // The top of a grave's screen, which says who holds it or why that can't be said.
 import ../forms/editing
-import ../forms/person_draft { PersonDraft }
 import ../links { PersonCard }
 import ../office
 import ../rules/finding { Outcome }
 import ../rules/missing { Missing }
+import ../rules/register { GraveId }
 import ../rules/survey { Plot }
-import ../rules/timeline { Subject }
 import ../rules/wording
 
 const most_outcomes = 6
@@ -52,15 +51,30 @@ view Wanted(plot: Plot) {
 
   <ul class="wanted">
     for at, record in @records key at {
-      <li><b>{wording.missing_record(office.register, record)}</b><Remedy record={record}/></li>
+      <li>
+        <b>{wording.missing_record(office.register, record)}</b>
+        <Remedy grave={plot.id} record={record}/>
+      </li>
     }
   </ul>
 }
 
-view Remedy(record: Missing) {
+view Remedy(grave: GraveId, record: Missing) {
   match record {
-    :date(wanted) => <button class="primary small" on.click={open_record(wanted.subject)}>
+    :deed => <button class="primary small" on.click={editing.open(:deed(grave, none))}>
       "Enter it"
+    </button>
+    :date(wanted) => <button
+      class="primary small"
+      on.click={editing.open_record_of(wanted.subject)}
+    >
+      "Enter it"
+    </button>
+    :correction(fact) => <button
+      class="primary small"
+      on.click={editing.open_record_of(fact.first.subject)}
+    >
+      "Correct it"
     </button>
     :next_of_kin(person) => {
       <button
@@ -71,13 +85,6 @@ view Remedy(record: Missing) {
       </button>
       <a class="button primary small" href="/people/{Int(person)}">"Enter relatives"</a>
     }
-    else => {}
-  }
-}
-
-fn open_record(subject: Subject) {
-  if subject is :birth(id) | :death(id) {
-    editing.open(:person(PersonDraft.of(office.register, id)))
   }
 }
 

@@ -1,8 +1,11 @@
+import icons { Icon }
 import ../app { Layout }
+import ../forms/editing
 import ../office
 import ../rules/consent
 import ../rules/survey { Plot }
 import ./answer { AnswerPanel }
+import ./records { PapersPanel, SpacesPanel }
 import ./trail { TrailPanel }
 
 view GraveScreen(id: Int) at "/graves/{id}" in Layout {
@@ -36,6 +39,11 @@ view GraveSheet(plot: Plot) {
         "{plot.grave.label()}, {office.register.name} · {consent.spaces_left(plot.grave).with_noun("space", "spaces")} left"
       </p>
     </hgroup>
+    <div class="row">
+      <button on.click={editing.open(:grave(plot.id, plot.grave))}>
+        <Icon name={icons.pencil}/>"Edit grave"
+      </button>
+    </div>
   </header>
   <div class="spread">
     <div class="pile">
@@ -43,6 +51,10 @@ view GraveSheet(plot: Plot) {
       if @reading_count > 0 {
         <TrailPanel inquiry={plot.finding.inquiry} reading={edit @reading}/>
       }
+    </div>
+    <div class="pile">
+      <SpacesPanel plot={plot}/>
+      <PapersPanel plot={plot}/>
     </div>
   </div>
 }

@@ -1,7 +1,10 @@
 // The first screen: the map, and the graves that need the clerk's attention.
+import icons { Icon }
 import ../app { Layout }
+import ../forms/editing
 import ../office
 import ../rules/missing
+import ../rules/register { Grave }
 import ../rules/survey { Plot }
 import ../rules/wording
 import ./map { GroundsMap }
@@ -13,6 +16,9 @@ view Grounds() at "/" in Layout {
       <h1>{office.register.name}</h1>
       <p>"Choose a grave to see who holds it today, and how the right came down to them."</p>
     </hgroup>
+    <button on.click={editing.open(:grave(none, next_grave()))}>
+      <Icon name={icons.plus}/>"Add a grave"
+    </button>
   </header>
   if office.plots.is_empty() {
     <p class="empty">"There are no graves yet. Add one, and then enter its deed."</p>
@@ -22,6 +28,12 @@ view Grounds() at "/" in Layout {
       <aside class="desk"><Desk/></aside>
     </div>
   }
+}
+
+// A new grave is most likely to lie beside the one that was entered last.
+fn next_grave() -> Grave {
+  last = office.register.graves.values().last()
+  Grave { section: last?.section else "", number: last?.number.checked_add(1) else 1, spaces: 2 }
 }
 
 view Desk() {

@@ -40,7 +40,7 @@ fn verify_ids(register: Register) {
 fn verify_person(register: Register, id: PersonId, person: Person) {
   insist(not person.name.is_blank(), "A person needs a name.")
   verify_known(register, person.parents())
-  insist(are_distinct(person.parents()), "{person.name} can't have one person as both parents.")
+  insist(are_distinct(person.parents()), "{person.name} can’t have one person as both parents.")
   insist(not ancestors(register, person).has(id), "{person.name} would be their own ancestor.")
 }
 
@@ -60,7 +60,7 @@ fn verify_marriages(register: Register) {
   for marriage in register.marriages {
     (one, other) = (marriage.one, marriage.other)
     verify_known(register, [one, other])
-    insist(one != other, "{register.name_of(one)} can't be their own spouse.")
+    insist(one != other, "{register.name_of(one)} can’t be their own spouse.")
     insist(
       not couples.has((one, other)) and not couples.has((other, one)),
       "The marriage of {register.name_of(one)} and {register.name_of(other)} is listed twice.",
@@ -77,7 +77,7 @@ fn verify_grave(register: Register, grave: Grave) {
   verify_known(register, grave.people())
   insist(
     grave.burials.size <= grave.spaces,
-    "{grave.label()} can't take {grave.burials.size} burials in {grave.spaces.with_noun("space", "spaces")}.",
+    "{grave.label()} can’t take {grave.burials.size} burials in {grave.spaces.with_noun("space", "spaces")}.",
   )
   if grave.deed is some(deed) {
     insist(not deed.grantees.is_empty(), "A deed has to name who it was granted to.")
@@ -97,7 +97,7 @@ fn verify_grounds(register: Register) {
   var labels = Set<Text>(), buried = Set<PersonId>()
   for _, grave in register.graves {
     label = unicode.name_key(grave.label())
-    insist(not labels.has(label), "There's already a grave at {grave.label()}.")
+    insist(not labels.has(label), "There’s already a grave at {grave.label()}.")
     labels.add(label)
     for burial in grave.burials {
       insist(
@@ -112,7 +112,7 @@ fn verify_grounds(register: Register) {
 fn verify_known(register: Register, people: [PersonId]) {
   insist(
     people.all(id => register.people.has(id)),
-    "A record names someone who isn't in the register.",
+    "A record names someone who isn’t in the register.",
   )
 }
 

@@ -13,7 +13,7 @@ test "nobody can be their own ancestor, or have one person as both parents" {
   cat = book.person("Cat", "", :living, mother: bea)
   expect problem(book) is none
   book.register.people[cat].father = bea
-  expect problem(book) == "Cat can't have one person as both parents."
+  expect problem(book) == "Cat can’t have one person as both parents."
   book.register.people[ann].mother = cat
   expect problem(book) == "Ann would be their own ancestor."
 }
@@ -36,14 +36,14 @@ test "a grave takes no more burials than it has spaces, and nobody is buried twi
   expect problem(book) == "Ann already has a burial on record."
   bob = book.person("Bob", "", died(""))
   book.bury(small, bob, "")
-  expect problem(book) == "Yew 1 can't take 2 burials in 1 space."
+  expect problem(book) == "Yew 1 can’t take 2 burials in 1 space."
 }
 
 test "two graves can't share a place, however it's spelled" {
   var book = Book {}
   book.grave("Yew", 1)
   book.grave("YEW", 1)
-  expect problem(book) == "There's already a grave at YEW 1."
+  expect problem(book) == "There’s already a grave at YEW 1."
 }
 
 test "a deed and a transfer have to name people who are in the register" {
@@ -55,7 +55,7 @@ test "a deed and a transfer have to name people who are in the register" {
   book.deed(grave, "", [])
   expect problem(book) == "A deed has to name who it was granted to."
   book.deed(grave, "", [PersonId(99)])
-  expect problem(book) == "A record names someone who isn't in the register."
+  expect problem(book) == "A record names someone who isn’t in the register."
 }
 
 test "a register that would give out an id twice is refused" {

@@ -1,0 +1,94 @@
+import test_tabs { BrowserTab, css, open_tab }
+import ../visits { holders, open_grave, refusal, wanted }
+
+with test_tabs
+
+fn add_transfer(tab: BrowserTab, from: Str, to: Str, date: Str) {
+  tab.click("Add a transfer")
+  tab.type("From", from)
+  tab.type("To", to)
+  tab.type("Date", date)
+  tab.click("Save")
+}
+
+test "a lost deed is entered by choosing its buyer from the list" {
+  set_time_limit(120s)
+  tab = open_grave("Old Ground 6")
+  tab.click("Enter it")
+  expect refusal(tab) == "A deed has to name who it was granted to."
+  tab.type("Granted to", "dunm")
+  tab.click(css("[role=option]"))
+  tab.type("Date", "1940")
+  expect refusal(tab)
+    == "The records would put Silas Dunmore’s death (1933) too early for the deed to Old Ground 6 (1940)."
+  tab.type("Date", "1920")
+  tab.click("Save")
+  expect wanted(tab) == ["The next of kin of Silas Dunmore"]
+}
+
+test "a transfer moves the right, and the same one entered again is flagged" {
+  set_time_limit(120s)
+  tab = open_grave("Yew Walk 2")
+  for _ in 0..2 {
+    add_transfer(tab, "colm brennan", "Joan Ashby", "3 Mar 2020")
+  }
+
+  expect holders(tab) == ["Sheila Brennan", "Joan Ashby"]
+  expect tab.texts(css("#papers .badge")) == ["No effect"]
+}
+
+test "a vaguely dated transfer leaves the grave undecided until it's corrected" {
+  set_time_limit(120s)
+  tab = open_grave("Chapel Green 7")
+  add_transfer(tab, "Miriam Adler", "Gail Tanner", "2008")
+  expect wanted(tab) == ["A closer date for Miriam Adler’s transfer to Gail Tanner (2008)"]
+  expect tab.texts(css("#papers .badge")) == ["No effect", "No effect", "May have no effect"]
+  tab.click("Enter it")
+  tab.type("Date", "Aug 2008")
+  tab.click("Save")
+  expect holders(tab) == ["Daniel Adler"]
+  expect tab.is_visible("No effect: Miriam Adler had already died (15 Jul 2008).")
+}
+
+test "removing the first sale lets the second stand" {
+  tab = open_grave("Chapel Green 7")
+  tab.click("Edit the transfer from Victor Hale to Miriam Adler")
+  tab.click("Remove")
+  expect holders(tab) == ["Gail Tanner"] and tab.count(css("#papers .badge")) == 0
+}
+
+test "burials use up the spaces, and no more than there are" {
+  set_time_limit(120s)
+  tab = open_grave("Old Ground 1")
+  expect tab.is_visible("1 of 4 spaces left")
+  tab.click("Add a past burial")
+  tab.type("Who was buried", "Ingrid Holm")
+  expect refusal(tab) == "Ingrid Holm can’t be both living and buried."
+  tab.type("Who was buried", "Sven Lindqvist")
+  tab.click("Save")
+  expect tab.is_visible("0 of 4 spaces left")
+  tab.click("Add a past burial")
+  tab.type("Who was buried", "Frank Doyle")
+  expect refusal(tab) == "Old Ground 1 can’t take 5 burials in 4 spaces."
+}
+
+test "a new grave joins its section's lawn, and can't take another's place" {
+  set_time_limit(120s)
+  tab = open_tab("/")
+  tab.click("Add a grave")
+  tab.type("Section", " yew walk")
+  tab.type("Number", "3")
+  expect refusal(tab) == "There’s already a grave at Yew Walk 3."
+  tab.type("Number", "9")
+  tab.click("Save")
+  expect tab.count(css(".lawn")) == 4 and tab.is_visible("Yew Walk 9: Unsold, 2 spaces left")
+}
+
+test "a form for a grave that another tab has removed says so" {
+  set_time_limit(120s)
+  (tab, other) = (open_grave("Yew Walk 1"), open_grave("Yew Walk 1"))
+  tab.click("Edit the deed")
+  other.click("Edit grave")
+  other.click("Remove")
+  expect refusal(tab) == "This grave has been removed from the register."
+}
