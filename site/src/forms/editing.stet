@@ -2,7 +2,7 @@
 import widgets/toasts
 import ../office
 import ../rules/integrity { Problem }
-import ../rules/register { Burial, Deed, Grave, GraveId, Register, Transfer }
+import ../rules/register { Burial, Deed, Grave, GraveId, PersonId, Register, Transfer }
 import ../rules/timeline { Subject }
 import ./person_draft { PersonDraft }
 
@@ -13,6 +13,8 @@ pub type Form =
   | deed(GraveId, Deed?)
   | transfer(GraveId, Transfer?)
   | burial(GraveId, Burial?)
+  | request(GraveId)
+  | new_burial(GraveId, PersonId)
 
 pub var current: Form? = none
 pub var problem = ""

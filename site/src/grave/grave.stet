@@ -6,6 +6,7 @@ import ../rules/consent
 import ../rules/survey { Plot }
 import ./answer { AnswerPanel }
 import ./records { PapersPanel, SpacesPanel }
+import ./request { RequestPanel }
 import ./trail { TrailPanel }
 
 view GraveScreen(id: Int) at "/graves/{id}" in Layout {
@@ -53,6 +54,7 @@ view GraveSheet(plot: Plot) {
       }
     </div>
     <div class="pile">
+      <RequestPanel plot={plot}/>
       <SpacesPanel plot={plot}/>
       <PapersPanel plot={plot}/>
     </div>

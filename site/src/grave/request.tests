@@ -1,0 +1,54 @@
+import test_tabs { BrowserTab, css }
+import ../visits { open_grave, open_person, refusal }
+
+with test_tabs
+
+fn status(tab: BrowserTab) -> Text { tab.texts(css("#request .alert")).join("") }
+
+test "a burial can be recorded once every holder has agreed, and takes a space" {
+  tab = open_grave("Chapel Green 2")
+  expect status(tab) == "Waiting for Elena Brandt and Marcus Brandt."
+  for name in ["Gina Marchetti", "Elena Brandt", "Marcus Brandt"] { tab.click("{name} has agreed") }
+  expect status(tab) == "Waiting for Gina Marchetti." and tab.is_disabled("Record the burial")
+  tab.click("Gina Marchetti has agreed")
+  tab.click("Record the burial")
+  tab.click("Save")
+  expect tab.is_visible("1 of 4 spaces left") and tab.is_visible("Start a request")
+  expect tab.texts(css("#spaces a")) == ["Aldo Marchetti", "Rosa Marchetti", "Paul Brandt"]
+}
+
+test "no consent is taken while the holders are undecided" {
+  tab = open_grave("Yew Walk 3")
+  expect status(tab) == "Consent can’t be taken until the holders are known."
+  expect tab.count(css("#request input")) == 0 and tab.is_disabled("Record the burial")
+}
+
+test "a burial is refused if the holders come into doubt while its form is open" {
+  (tab, other) = (open_grave("Chapel Green 2"), open_person("Gina Marchetti"))
+  for name in ["Elena Brandt", "Marcus Brandt"] { tab.click("{name} has agreed") }
+  tab.click("Record the burial")
+  other.click("Edit")
+  other.type("Alive today?", "Not known")
+  other.click("Save")
+  expect refusal(tab) == "This burial is no longer cleared to go ahead."
+}
+
+test "a request is for someone who has died, and can't be passed off as a past burial" {
+  set_time_limit(120s)
+  tab = open_grave("Yew Walk 2")
+  tab.click("Start a request")
+  tab.type("Who is to be buried", "Colm Brennan")
+  expect refusal(tab)
+    == "Enter Colm Brennan’s death first, since it may change who holds the grave."
+  tab.type("Who is to be buried", "Iris Brennan")
+  expect refusal(tab) == "Iris Brennan is buried in Yew Walk 2."
+  tab.type("Who is to be buried", "Una Brennan")
+  tab.click("Save")
+  expect status(tab) == "Waiting for Colm Brennan and Sheila Brennan."
+  tab.click("Add a past burial")
+  tab.type("Who was buried", "Una Brennan")
+  expect refusal(tab) == "There’s an open request to bury Una Brennan in Yew Walk 2."
+  tab.click("Cancel")
+  tab.click("Withdraw")
+  expect tab.is_visible("Start a request")
+}
