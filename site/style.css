@@ -24,6 +24,8 @@ h2 { font-size: 1.35rem; }
 
 .shell > header { padding-inline: max(clamp(1rem, 3vw, 2rem), (100% - 78rem) / 2); }
 .brand { font-family: var(--font-heading); font-size: 1.2rem; }
+.shell > header > .tools { flex-wrap: nowrap; gap: 0.15rem; }
+.tools .search { width: 14rem; min-width: 0; margin-inline-end: 0.4rem; }
 .brand img { width: 28px; height: 28px; }
 
 main { display: grid; grid-template-columns: minmax(0, 1fr); align-content: start; gap: 1.5rem; width: 100%; max-width: 82rem; margin: 0 auto; padding: 1.75rem clamp(1rem, 3vw, 2rem) 4rem; overflow-wrap: break-word; }

@@ -7,10 +7,12 @@ import widgets/tooltips
 import ./forms/forms { OpenForm }
 import ./grave/grave
 import ./grounds/grounds
+import ./grounds/listing
 import ./office
 import ./order/order
 import ./people/people
 import ./people/person
+import ./search { Search }
 
 pub view Layout(children: view()) {
   live area = router.segments().first() else ""
@@ -21,8 +23,11 @@ pub view Layout(children: view()) {
         <img src="/stone.svg" alt=""/><span>"Who Holds This Grave"</span>
       </a>
       <nav>
-        <a href="/" aria-current={if @area is "" | "graves" { "page" }}>
+        <a href="/" aria-current={if @area == "" { "page" }}>
           <Icon name={icons.map}/>"Grounds"
+        </a>
+        <a href="/graves" aria-current={if @area == "graves" { "page" }}>
+          <Icon name={icons.book_open}/>"Graves"
         </a>
         <a href="/people" aria-current={if @area == "people" { "page" }}>
           <Icon name={icons.users}/>"People"
@@ -32,6 +37,7 @@ pub view Layout(children: view()) {
         </a>
       </nav>
       <div class="row tools">
+        <Search/>
         <button
           class="icon ghost"
           aria-label="Undo"

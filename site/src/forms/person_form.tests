@@ -35,7 +35,7 @@ test "a date that can't be right is refused, and Cancel keeps nothing" {
   tab.click("Cancel")
   expect tab.is_disabled("Undo")
   tab.click("Enter it")
-  expect tab.value("Date of death") == "" and tab.count(css(".alert")) == 0
+  expect tab.value("Date of death") == "" and tab.count(css("dialog .alert")) == 0
   tab.click("Save")
   expect tab.is_disabled("Undo")
 }

@@ -104,8 +104,8 @@ fn tenures(chapters: [Chapter], person: PersonId, scale: Scale) -> List<Stretch>
       continue
     }
 
-    end = chapters[at..].first_where(later => not later.step.after.holders.has(person))
-    to = scale.x(end?.day else scale.last)
+    end = chapters[at..].first_where(later => not later.step.after.holders.has(person))?.day
+    to = scale.x(end else scale.last)
     found.push(Stretch { from: scale.x(chapter.day), to, is_certain: chapter.is_certain })
   }
 

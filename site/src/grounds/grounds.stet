@@ -32,8 +32,8 @@ view Grounds() at "/" in Layout {
 
 // A new grave is most likely to lie beside the one that was entered last.
 fn next_grave() -> Grave {
-  last = office.register.graves.values().last()
-  Grave { section: last?.section else "", number: last?.number.checked_add(1) else 1, spaces: 2 }
+  last = office.register.graves.values().last() else Grave { section: "", number: 0, spaces: 2 }
+  Grave { section: last.section, number: last.number.checked_add(1) else 1, spaces: 2 }
 }
 
 view Desk() {

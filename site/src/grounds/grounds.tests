@@ -31,3 +31,12 @@ test "the desk lists what needs attention" {
   ]
   expect tab.texts(css("#flagged small")) == ["1 of 2 transfers", "2 of 3 transfers"]
 }
+
+test "the list of graves has each one's holders and spaces" {
+  set_time_limit(120s)
+  tab = open_tab("/graves")
+  expect tab.texts(css("tbody td"))[5..15] == [
+    "Yew Walk 2", "Brennan", "Held", "Colm Brennan and Sheila Brennan", "1",
+    "Yew Walk 3", "Whitlock", "Undecided", "", "2",
+  ]
+}
