@@ -2,8 +2,10 @@
 import calls { CallError }
 import icons { Icon }
 import router
+import widgets/dialog
 import widgets/toasts
 import widgets/tooltips
+import ./cabinet { RegisterMenu }
 import ./forms/forms { OpenForm }
 import ./grave/grave
 import ./grounds/grounds
@@ -56,6 +58,7 @@ pub view Layout(children: view()) {
         >
           <Icon name={icons.redo_2}/>
         </button>
+        <RegisterMenu/>
       </div>
     </header>
     <main>
@@ -67,6 +70,7 @@ pub view Layout(children: view()) {
       children()
     </main>
     <OpenForm/>
+    <dialog.ConfirmDialog/>
     <toasts.ToastList/>
     <tooltips.Tooltips/>
   </div>

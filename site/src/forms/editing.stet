@@ -15,6 +15,8 @@ pub type Form =
   | burial(GraveId, Burial?)
   | request(GraveId)
   | new_burial(GraveId, PersonId)
+  | rename
+  | restore
 
 pub var current: Form? = none
 pub var problem = ""

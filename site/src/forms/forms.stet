@@ -1,3 +1,4 @@
+import ../cabinet { RenameForm, RestoreForm }
 import ./editing
 import ./grave_forms { BurialForm, DeedForm, GraveForm, TransferForm }
 import ./person_form { PersonForm }
@@ -14,5 +15,7 @@ pub view OpenForm() {
     :burial(id, burial) => <BurialForm key={burial?.person} id={id} initial={burial}/>
     :request(id) => <RequestForm id={id}/>
     :new_burial(id, person) => <NewBurialForm id={id} person={person}/>
+    :rename => <RenameForm/>
+    :restore => <RestoreForm/>
   }
 }

@@ -1,12 +1,14 @@
 // The first screen: the map, and the graves that need the clerk's attention.
 import icons { Icon }
 import ../app { Layout }
+import ../cabinet
 import ../forms/editing
 import ../office
 import ../rules/missing
 import ../rules/register { Grave }
 import ../rules/survey { Plot }
 import ../rules/wording
+import ../sample/sample
 import ./map { GroundsMap }
 
 view Grounds() at "/" in Layout {
@@ -14,7 +16,13 @@ view Grounds() at "/" in Layout {
   <header class="heading">
     <hgroup>
       <h1>{office.register.name}</h1>
-      <p>"Choose a grave to see who holds it today, and how the right came down to them."</p>
+      <p>
+        "Choose a grave to see who holds it today, and how the right came down to them."
+        if office.register.name == sample.cemetery_name {
+          " This cemetery is invented. "
+          <button class="link" on.click={cabinet.start_empty()}>"Start your own"</button>
+        }
+      </p>
     </hgroup>
     <button on.click={editing.open(:grave(none, next_grave()))}>
       <Icon name={icons.plus}/>"Add a grave"

@@ -5,7 +5,7 @@ import ./register {
 }
 import ./when { When }
 
-pub data Book { register: Register = Register { name: "Test Cemetery" } }
+pub data Book { register: Register = Register("Test Cemetery") }
 
 pub fn dated(text: Str) -> When {
   When.parse(text) else panic("a date in the source is misspelled")

@@ -148,7 +148,7 @@ fn date(day: Int, spread: Int) -> When {
 
 fn History.recorded(self, blurred: [Int]) -> Register {
   dates = List.filled_by(@days.size, at => date(@days[at], if blurred.has(at) { blur } else { 0 }))
-  var register = Register { name: "Model", bylaws: @bylaws }
+  var register = Register { ..Register("Model"), bylaws: @bylaws }
   for person in everyone() {
     fate: Fate = if @died(person) == still_alive {
       :living

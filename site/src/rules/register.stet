@@ -51,17 +51,29 @@ pub data Grave {
   request: Request? = none,
 }
 
+// No part has a default, so that some other file with a name in it isn't read as an empty register.
 pub data Register {
   name: Text,
-  bylaws: Bylaws = bylaws.customary,
-  people: Map<PersonId, Person> = Map(),
-  marriages: List<Marriage> = [],
-  graves: Map<GraveId, Grave> = Map(),
+  bylaws: Bylaws,
+  people: Map<PersonId, Person>,
+  marriages: List<Marriage>,
+  graves: Map<GraveId, Grave>,
   // Every kind of record takes its id from this, so a removed record's id is never used again.
-  last_id: Int = 0,
+  last_id: Int,
 }
 
 pub Register is Json
+
+pub fn Register.new(name: Str) -> Register {
+  Register {
+    name,
+    bylaws: bylaws.customary,
+    people: Map(),
+    marriages: [],
+    graves: Map(),
+    last_id: 0,
+  }
+}
 
 pub fn Person.parents(self) -> List<PersonId> { [@mother, @father].filter_map(parent => parent) }
 

@@ -3,11 +3,12 @@ import ../rules/drafting { Book, died }
 import ../rules/register { GraveId, Register }
 import ./stories
 
+pub const cemetery_name = "Alder Hill Cemetery"
 const sections: List<Text> = ["Yew Walk", "Chapel Green", "Old Ground", "Orchard"]
 const graves_per_section = 8
 
 pub fn cemetery() -> Register {
-  var book = Book { register: Register { name: "Alder Hill Cemetery" } }
+  var book = Book { register: Register(cemetery_name) }
   var graves = List<GraveId>()
   for section in sections {
     for number in 1..=graves_per_section { graves.push(book.grave(section, number)) }

@@ -1,0 +1,44 @@
+import test_tabs { BrowserTab, css, open_tab }
+import ./visits { refusal }
+
+with test_tabs
+
+fn choose(tab: BrowserTab, item: Str) {
+  tab.click("Register")
+  tab.click(item)
+}
+
+fn offer(tab: BrowserTab, name: Str, text: Str) {
+  tab.add_file(name, "application/json", text.bytes)
+  tab.drop_files(css(".drop-zone"), [name])
+}
+
+test "a backup brings back a register that has been emptied" {
+  set_time_limit(120s)
+  tab = open_tab("/")
+  choose(tab, "Rename the cemetery")
+  tab.type("Name", "St Anne’s")
+  tab.click("Save")
+  choose(tab, "Download a backup")
+  choose(tab, "Start an empty register")
+  tab.click("Replace")
+  expect tab.is_visible("There are no graves yet. Add one, and then enter its deed.")
+
+  choose(tab, "Open a backup")
+  offer(tab, "backup.json", tab.downloads()[0].text())
+  tab.click("Save")
+  expect tab.texts(css("h1")) == ["St Anne’s"] and tab.count(css(".plot.held")) == 18
+}
+
+test "a file that's not a backup, or has records missing, replaces nothing" {
+  set_time_limit(120s)
+  tab = open_tab("/rules")
+  choose(tab, "Open a backup")
+  offer(tab, "package.json", `{"name": "something else"}`)
+  expect tab.is_visible("That file isn’t a backup from this page.")
+  expect refusal(tab) == "Choose a backup first."
+  offer(tab, "torn.json", json.encode(Register { ..sample.cemetery(), people: Map() }))
+  expect refusal(tab) == "A record names someone who isn’t in the register."
+  tab.click("Cancel")
+  expect tab.is_disabled("Undo")
+}
