@@ -34,7 +34,8 @@ main { display: grid; grid-template-columns: minmax(0, 1fr); align-content: star
 .overline { font: 600 0.75rem var(--font-sans); letter-spacing: 0.09em; text-transform: uppercase; color: var(--muted-foreground); }
 
 /* A main column with a narrow one beside it. */
-.spread { display: grid; grid-template-columns: minmax(0, 1fr) 20rem; align-items: start; gap: 1.75rem; }
+.spread { display: grid; grid-template-columns: minmax(0, 1fr) var(--beside, 20rem); align-items: start; gap: 1.75rem; }
+.spread.even { --beside: minmax(0, 1fr); }
 .pile { display: grid; grid-template-columns: minmax(0, 1fr); gap: 1.25rem; }
 .panel { display: grid; grid-template-columns: minmax(0, 1fr); gap: 0.85rem; padding: 1.25rem; border: 1px solid var(--border); border-radius: 14px; background: var(--card); }
 

@@ -39,7 +39,7 @@ pub fn lay_out(archive: Archive, chapters: [Chapter]) -> Chart {
   scale = scale_for(chapters, archive.chronology.today)
   people = united(
     [],
-    chapters.flat_map(it => [story.source(it.step)].filter_map(id => id) + targets(it.step)),
+    chapters.flat_map(it => [story.source(it.step)].filter_map(id => id) + story.targets(it.step)),
   )
   heights =
     Map.of_pairs(List.filled_by(people.size, at => (people[at], top + 18 + at * row_height)))
@@ -52,7 +52,7 @@ pub fn lay_out(archive: Archive, chapters: [Chapter]) -> Chart {
 
   passages = List.filled_by(chapters.size, at => {
     Chapter { step, day, is_certain, .. } = chapters[at]
-    to = targets(step).map(person => heights[person])
+    to = story.targets(step).map(person => heights[person])
     from = if story.source(step) is some(person) { heights[person] } else { to[0] }
     Passage {
       number: at + 1,
@@ -65,14 +65,6 @@ pub fn lay_out(archive: Archive, chapters: [Chapter]) -> Chart {
   })
 
   Chart { height: top + 6 + people.size * row_height, rows, passages, ticks: ticks(scale) }
-}
-
-fn targets(step: Step) -> List<PersonId> {
-  if step.entry.cause is :transfer(transfer) and step.effect.is_void() {
-    transfer.recipients
-  } else {
-    step.effect.receivers()
-  }
 }
 
 // The chart starts a little before the first step. A date with an open start could be centuries

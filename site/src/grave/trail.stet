@@ -24,6 +24,28 @@ pub view TrailPanel(inquiry: Inquiry, edit reading: Int) {
   </section>
 }
 
+// The steps of a trail that one person had a part in, from the first reading that gives them the
+// right.
+pub view TrailExcerpt(inquiry: Inquiry, person: PersonId) {
+  live reading = inquiry.readings.find_where(
+    it => it.trail.steps.any(step => step.after.holders.has(person))
+  ) else 0
+  live chapters = story.tell(office.archive, inquiry, @reading)
+
+  if @chapters.any(it => it.involves(person) and not it.is_certain) {
+    <p class="reading">
+      "Suppose that {wording.suppositions(office.register, inquiry.readings[@reading].premises.supposed)}."
+    </p>
+  }
+  if @chapters.any(it => it.involves(person)) {
+    <ol>
+      for at, chapter in @chapters if chapter.involves(person) key at {
+        <Link chapter={chapter} number={at + 1}/>
+      }
+    </ol>
+  }
+}
+
 view ReadingPicker(inquiry: Inquiry, edit reading: Int) {
   live count = inquiry.readings.size
   live supposed = inquiry.readings.get(@reading)?.premises.supposed else []

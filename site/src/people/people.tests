@@ -21,6 +21,9 @@ test "the clerk can go from a grave to its holder, to a relative, and back to th
     "Marcus Brandt born 1975, grandchild",
     "Carlo Marchetti 1911–1979",
   ]
+  expect tab.texts(css(".date")) == ["1945 to 1950", "27 Sep 2003"]
+  expect tab.texts(css(".reading"))
+    == ["Suppose that Rosa Marchetti died after Aldo Marchetti’s death (8 Jan 1947)."]
   tab.click("Marchetti, Chapel Green 2")
   expect tab.is_visible("3 people hold this grave together")
 }

@@ -3,6 +3,7 @@ import widgets/menus { Menu, MenuItem }
 import ../app { Layout }
 import ../forms/editing
 import ../forms/person_draft { PersonDraft }
+import ../grave/trail { TrailExcerpt }
 import ../links { PersonCard }
 import ../office
 import ../rules/register { Person, PersonId }
@@ -24,7 +25,7 @@ view PersonSheet(id: PersonId, person: Person) {
     <hgroup><h1>{person.name}</h1><p>{wording.life(person)}</p></hgroup>
     <Actions id={id}/>
   </header>
-  <div class="spread">
+  <div class="spread even">
     <FamilyTree id={id}/>
     <Graves id={id}/>
   </div>
@@ -109,16 +110,18 @@ view Branch(child: PersonId) {
 view Graves(id: PersonId) {
   live plots = office.plots.filter(plot => not plot.ties_to(id).is_empty())
 
-  <section id="graves" class="panel">
-    <h2>"Graves"</h2>
+  <div class="pile">
     if @plots.is_empty() {
-      <p class="muted">"No grave has come to them, and no paper names them."</p>
+      <p class="panel muted">"No grave has come to them, and no paper names them."</p>
     }
     for plot in @plots {
-      <p>
-        <a href="/graves/{Int(plot.id)}">"{plot.surname}, {plot.grave.label()}"</a>
-        for tie in plot.ties_to(id) { <small class="tie {tie.name}">{tie.label}</small> }
-      </p>
+      <section class="panel">
+        <hgroup>
+          <h2><a href="/graves/{Int(plot.id)}">"{plot.surname}, {plot.grave.label()}"</a></h2>
+          for tie in plot.ties_to(id) { <p class="tie {tie.name}">{tie.label}</p> }
+        </hgroup>
+        <TrailExcerpt inquiry={plot.finding.inquiry} person={id}/>
+      </section>
     }
-  </section>
+  </div>
 }

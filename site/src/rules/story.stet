@@ -85,3 +85,16 @@ pub fn source(step: Step) -> PersonId? {
     :death(holder) => holder
   }
 }
+
+// Who a step passes the right to, or tries to.
+pub fn targets(step: Step) -> List<PersonId> {
+  if step.entry.cause is :transfer(transfer) and step.effect.is_void() {
+    transfer.recipients
+  } else {
+    step.effect.receivers()
+  }
+}
+
+pub fn Chapter.involves(self, person: PersonId) -> Bool {
+  source(@step) == person or targets(@step).has(person)
+}
