@@ -23,7 +23,7 @@ h1 { font-size: clamp(1.8rem, 4vw, 2.4rem); line-height: 1.1; }
 h2 { font-size: 1.35rem; }
 
 .shell > header { padding-inline: max(clamp(1rem, 3vw, 2rem), (100% - 78rem) / 2); }
-.brand { font-family: var(--font-heading); font-size: 1.2rem; }
+.brand { flex: none; font-family: var(--font-heading); font-size: 1.2rem; }
 .shell > header > .tools { flex-wrap: nowrap; gap: 0.15rem; }
 .tools .search { width: 14rem; min-width: 0; margin-inline-end: 0.4rem; }
 .brand img { width: 28px; height: 28px; }
@@ -49,6 +49,18 @@ main { display: grid; grid-template-columns: minmax(0, 1fr); align-content: star
 .person-card small { color: var(--muted-foreground); }
 .person-card.living small { color: var(--right); }
 
+@media (max-width: 66rem) {
+  .brand span { display: none; }
+}
+
 @media (max-width: 60rem) {
+  .shell > header > .tools { flex: 1; justify-content: end; min-width: 0; }
+  .tools .search { flex: 1; width: 0; max-width: 16rem; }
   .spread { grid-template-columns: minmax(0, 1fr); }
+}
+
+@media print {
+  body { background: none; }
+  main { padding: 0; }
+  .shell > header, main :is(button:not(.outcome), .button) { display: none; }
 }

@@ -21,7 +21,7 @@ pub view Layout(children: view()) {
 
   <div class="shell">
     <header>
-      <a class="brand" href="/">
+      <a class="brand" href="/" aria-label="Who Holds This Grave">
         <img src="/stone.svg" alt=""/><span>"Who Holds This Grave"</span>
       </a>
       <nav>

@@ -41,6 +41,7 @@ view GraveSheet(plot: Plot) {
       </p>
     </hgroup>
     <div class="row">
+      <button class="ghost" on.click={Window.print()}><Icon name={icons.printer}/>"Print"</button>
       <button on.click={editing.open(:grave(plot.id, plot.grave))}>
         <Icon name={icons.pencil}/>"Edit grave"
       </button>

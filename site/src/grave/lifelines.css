@@ -9,7 +9,7 @@ svg { display: block; width: 100%; min-width: 40rem; }
 .grid-line text { fill: var(--muted-foreground); font-size: 11px; text-anchor: middle; }
 .lifeline text { fill: var(--foreground); font: 14.5px var(--font-heading); text-anchor: end; }
 .life { stroke: var(--life); stroke-width: 2; }
-.life.perhaps { stroke-dasharray: 2 4; }
+.life.perhaps { stroke-width: 1.2; stroke-dasharray: 2 4; }
 .tenure { stroke: var(--tone); stroke-width: 9; stroke-linecap: round; }
 
 .handover { fill: var(--tone); }

@@ -18,7 +18,9 @@ pub fn lay_out(plots: [Plot]) -> Plan {
   var sections = Map<Text, List<Size>>()
   for at, plot in plots { sections.get_or_insert(plot.grave.section, []).push(at) }
 
-  columns = columns_for(sections.map((_, members) => members.size).max() else 0)
+  // A lone section takes the width of two.
+  abreast = sections.size.clamp(1, 2)
+  columns = columns_for(sections.map((_, members) => members.size).max() else 0) * 2 / abreast
   lawn_width = columns * plot_width + 2 * lawn_padding
   var lawns = List<Lawn>(), y = margin
   for pair in sections.into_list().chunks(2) {
@@ -38,7 +40,8 @@ pub fn lay_out(plots: [Plot]) -> Plan {
     y += height + path_width
   }
 
-  (width, height) = (2 * (margin + lawn_width) + path_width, y - path_width + margin)
+  width = 2 * margin + abreast * (lawn_width + path_width) - path_width
+  height = y - path_width + margin
   Plan { width, height, lawns, trees: boundary_trees(width, height) }
 }
 
