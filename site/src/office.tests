@@ -1,0 +1,70 @@
+import test_tabs { BrowserTab, css, open_tab }
+import ./rules/drafting { Book, died }
+import ./rules/register { PersonId }
+import ./visits { holders, wanted }
+
+with test_tabs
+
+fn open_with(book: Book, address: Str) -> BrowserTab {
+  tab = open_tab("/rules")
+  tab.store(:unsent, "register", json.encode(book.register))
+  tab.visit(address)
+  tab
+}
+
+// Adds a spouse and three children, and so on down, with no dates at all.
+fn add_line(edit book: Book, father: PersonId, generations: Int) {
+  if generations == 0 { return }
+  mother = book.spouse(father, "Wife {Int(father)}", "", died(""))
+  for n in 0..3 {
+    child = book.person(
+      "Child {n} of {Int(father)}",
+      "",
+      if generations == 1 { :living } else { died("") },
+      mother,
+      father,
+    )
+    add_line(edit book, child, generations - 1)
+  }
+}
+
+test "a large family with no dates is undecided, and the page says why" {
+  set_time_limit(120s)
+  var book = Book {}
+  grave = book.grave("Yew", 1)
+  founder = book.person("Founder", "", died(""))
+  book.deed(grave, "1920", [founder])
+  add_line(edit book, founder, 3)
+  tab = open_with(book, "/graves/1")
+  expect holders(tab) == [] and wanted(tab).has("The date of Founder’s death")
+  expect tab.has_text(css("#answer"), "can be read in over 200 ways")
+}
+
+test "a cemetery of a thousand graves opens" {
+  set_time_limit(120s)
+  var book = Book {}
+  for number in 1..=1000 {
+    grave = book.grave("Section {number % 8}", number)
+    buyer = book.person("Buyer {number}", "1900", died("1970"))
+    widow = book.spouse(buyer, "Widow {number}", "1905", died(""))
+    book.person("Heir {number}", "1940", :living, widow, buyer)
+    book.deed(grave, "1935", [buyer])
+  }
+
+  expect holders(open_with(book, "/graves/3997")) == ["Heir 1000"]
+}
+
+test "saved dates that conflict withhold every answer until they're corrected" {
+  set_time_limit(120s)
+  var book = Book {}
+  grave = book.grave("Yew", 1)
+  buyer = book.person("Buyer", "1950", :living)
+  book.deed(grave, "1990", [buyer])
+  book.person("Unborn", "2099", :living)
+  tab = open_with(book, "/graves/1")
+  expect wanted(tab) == ["A correction. The records would put Unborn’s birth (2099) in the future."]
+  tab.click("Correct it")
+  tab.type("Date of birth", "1999")
+  tab.click("Save")
+  expect holders(tab) == ["Buyer"]
+}
