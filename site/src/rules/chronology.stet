@@ -22,7 +22,7 @@ pub type Chronology {
   lives: Map<PersonId, Life> = Map(),
   // Those that the dates themselves make certain are left out.
   pub readonly facts: List<Fact> = [],
-  facts_by_subject: Map<Subject, List<Size>> = Map(),
+  facts_by_subject: Map<Int, List<Size>> = Map(),
 }
 
 pub fn Chronology.new(register: Register, today: Date) -> Chronology {
@@ -76,7 +76,7 @@ fn Chronology.death_by(self, person: PersonId, fate: Fate) -> Event {
 fn Chronology.note(edit self, fact: Fact) {
   if fact.is_certain() { return }
   for event in inference.vague_events([fact]) {
-    @facts_by_subject.get_or_insert(event.subject, []).push(@facts.size)
+    @facts_by_subject.get_or_insert(event.subject.code(), []).push(@facts.size)
   }
 
   @facts.push(fact)
@@ -137,14 +137,19 @@ pub fn Chronology.conflict(self) -> Fact? {
 pub fn Chronology.facts_around(self, facts: [Fact]) -> List<Fact> {
   claim every fact in result { @facts.has(fact) }
 
-  var found = Set<Size>(), waiting = inference.vague_events(facts), around = List<Fact>()
-  while waiting.pop() is some(event) {
-    positions = @facts_by_subject.get(event.subject) else continue
+  var waiting = inference.vague_events(facts).map(event => event.subject.code())
+  var visited = Set<Int>(), found = Set<Size>(), around = List<Fact>()
+  while waiting.pop() is some(code) {
+    if visited.has(code) { continue }
+    visited.add(code)
+
+    // An event with an exact date has no facts listed, so a chain stops there.
+    positions = @facts_by_subject.get(code) else continue
     for at in positions {
       if found.has(at) { continue }
       found.add(at)
       around.push(@facts[at])
-      waiting.extend(inference.vague_events([@facts[at]]))
+      waiting.extend([@facts[at].first.subject.code(), @facts[at].then.subject.code()])
     }
   }
 

@@ -2,12 +2,12 @@
 // this is a search for longest paths, by the Bellman-Ford method.
 import ./timeline { Event, Fact, Timeline }
 
-// Lower bounds on how many days after `origin` other events came.
-type Distances { origin: Event, latest_origin: Int, gaps: Map<Event, Int> }
+// Lower bounds on how many days after `origin` other events came, by their subjects' codes.
+type Distances { origin: Event, latest_origin: Int, gaps: Map<Int, (Event, Int)> }
 
 spec fn Distances.hold_in(self, timeline: Timeline) -> Bool {
   start = timeline.day(@origin)
-  start <= @latest_origin and every event, gap in @gaps { start + gap <= timeline.day(event) }
+  start <= @latest_origin and every _, bound in @gaps { start + bound.1 <= timeline.day(bound.0) }
 }
 
 spec fn Distances.follow_from(self, facts: [Fact]) -> Bool {
@@ -22,7 +22,8 @@ fn Distances.to(self, event: Event) -> Int {
   }
 
   by_calendar = event.earliest - @latest_origin
-  max(@gaps.get(event) else by_calendar, by_calendar)
+  (found, gap) = @gaps.get(event.subject.code()) else return by_calendar
+  if gap > by_calendar and found == event { gap } else { by_calendar }
 }
 
 // Makes one pass over the facts, and returns true if they told it something new.
@@ -34,7 +35,7 @@ fn Distances.learn(edit self, facts: [Fact]) -> Bool {
   for fact in facts {
     gap = @to(fact.first) + fact.gap
     if gap <= @to(fact.then) { continue }
-    @gaps[fact.then] = gap
+    @gaps[fact.then.subject.code()] = (fact.then, gap)
     @latest_origin = min(@latest_origin, fact.then.latest - gap)
     has_learned = true
   }
@@ -51,9 +52,9 @@ pub fn follows(goal: Fact, facts: [Fact]) -> Bool {
   }
 
   var distances = Distances { origin: goal.first, latest_origin: goal.first.latest, gaps: Map() }
-  distances.gaps[goal.first] = 0
+  distances.gaps[goal.first.subject.code()] = (goal.first, 0)
   for _ in 0..=facts.size {
-    if not distances.learn(facts) { break }
+    if distances.to(goal.then) >= goal.gap or not distances.learn(facts) { break }
   }
 
   distances.to(goal.then) >= goal.gap

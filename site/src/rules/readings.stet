@@ -31,23 +31,32 @@ pub fn inquire(archive: Archive, opening: Standing, limit: Int) -> Inquiry {
     }
   }
 
-  var readings = List<Reading>(), waiting: List<Premises> = [Premises {}]
-  while waiting.pop() is some(premises) {
+  var readings = List<Reading>()
+  var waiting: List<Reading> = [
+    Reading { premises: Premises {}, trail: Trail { steps: [], end: opening } },
+  ]
+  while waiting.pop() is some(unfinished) {
     invariant every reading in readings { reading.is_lawful(archive, opening) }
+    invariant every it in waiting {
+      it.trail.is_lawful_so_far(archive, opening, it.premises.assumed)
+    }
+
     invariant every timeline: Timeline {
       if timeline.keeps_all(archive.chronology.facts) {
         readings.any(it => timeline.keeps_all(it.premises.assumed))
-          or waiting.any(it => timeline.keeps_all(it.assumed))
+          or waiting.any(it => timeline.keeps_all(it.premises.assumed))
       }
     }
 
     if readings.size >= limit { return Inquiry { readings, is_complete: false } }
-    trail = succession.follow(archive, opening, premises.assumed) catch doubt {
-      waiting.extend(premises.settle(doubt.fact, archive.chronology))
+    var current = unfinished
+    current.trail.follow(archive, opening, current.premises.assumed) catch doubt {
+      ways = current.premises.settle(doubt.fact, archive.chronology)
+      waiting.extend(ways.map(premises => Reading { premises, trail: copy current.trail }))
       continue
     }
 
-    readings.push(Reading { premises, trail })
+    readings.push(current)
   }
 
   Inquiry { readings, is_complete: true }
@@ -55,6 +64,12 @@ pub fn inquire(archive: Archive, opening: Standing, limit: Int) -> Inquiry {
 
 // Returns each way in which the doubt could turn out.
 fn Premises.settle(self, doubt: Fact, chronology: Chronology) -> List<Premises> {
+  claim every premises in result {
+    every timeline: Timeline {
+      if timeline.keeps_all(premises.assumed) { timeline.keeps_all(@assumed) }
+    }
+  }
+
   claim every timeline: Timeline {
     if timeline.keeps_all(chronology.facts) and timeline.keeps_all(@assumed) {
       any premises in result { timeline.keeps_all(premises.assumed) }

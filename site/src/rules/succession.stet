@@ -8,29 +8,35 @@ import ./timeline { Event, Fact, Timeline, are_so, is_so }
 
 pub data Trail { steps: List<Step>, end: Standing }
 
-pub fn follow(archive: Archive, opening: Standing, assumed: [Fact]) -> Trail {
+pub spec fn Trail.is_lawful_so_far(
+  self,
+  archive: Archive,
+  opening: Standing,
+  assumed: [Fact],
+) -> Bool {
+  law.is_unbroken(opening, @steps, @end) and every timeline: Timeline {
+    if timeline.keeps_all(assumed) {
+      every step in @steps { law.is_lawful_step(archive, timeline, step) }
+    }
+  }
+}
+
+// Carries a trail on to today. At a doubt, it keeps the steps that it has taken.
+pub fn Trail.follow(edit self, archive: Archive, opening: Standing, assumed: [Fact]) {
+  proved require @is_lawful_so_far(archive, opening, assumed)
+  claim @is_lawful_so_far(archive, opening, assumed)
   claim if succeeds {
     every timeline: Timeline {
-      if timeline.keeps_all(assumed) {
-        law.is_lawful_trail(archive, timeline, opening, result.steps, result.end)
-      }
+      if timeline.keeps_all(assumed) { law.is_up_to_date(archive, timeline, @end) }
     }
   }
 
-  var steps = List<Step>(), standing = opening
-  while next_step(archive, standing, assumed) is some(step) {
-    invariant law.is_unbroken(opening, steps, standing)
-    invariant every timeline: Timeline {
-      if timeline.keeps_all(assumed) {
-        every done in steps { law.is_lawful_step(archive, timeline, done) }
-      }
-    }
+  while next_step(archive, @end, assumed) is some(step) {
+    invariant @is_lawful_so_far(archive, opening, assumed)
 
-    standing = step.after
-    steps.push(step)
+    @end = step.after
+    @steps.push(step)
   }
-
-  Trail { steps, end: standing }
 }
 
 fn next_step(archive: Archive, standing: Standing, assumed: [Fact]) -> Step? {

@@ -7,7 +7,9 @@ import ./timeline { Doubt }
 // The holders after each step, with a mark on any step that had no effect.
 fn story(book: Book, grave: GraveId) -> List<Text> {
   archive = Archive(book.register, today)
-  trail = follow(archive, archive.opening(grave, book.register.graves[grave]), [])
+  opening = archive.opening(grave, book.register.graves[grave])
+  var trail = Trail { steps: [], end: opening }
+  trail.follow(archive, opening, [])
   trail.steps.map(
     step => names(book, step.after.holders) + if step.effect.is_void() { "!" } else { "" }
   )

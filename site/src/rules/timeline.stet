@@ -12,6 +12,18 @@ pub type Subject =
   | transfer(GraveId, TransferId)
   | tomorrow
 
+// A number for a subject, which makes a much quicker key in a browser than the subject itself.
+pub fn Subject.code(self) -> Int {
+  match self {
+    :tomorrow => 0
+    :birth(person) => Int(person) * 8 + 1
+    :death(person) => Int(person) * 8 + 2
+    :burial(_, person) => Int(person) * 8 + 3
+    :deed(grave) => Int(grave) * 8 + 4
+    :transfer(_, transfer) => Int(transfer) * 8 + 5
+  }
+}
+
 // Something that happened on one day, which the records put between these two.
 pub data Event { subject: Subject, earliest: Day, latest: Day } where earliest <= latest
 
