@@ -56,7 +56,6 @@ fn PersonDraft.fate(self) -> Fate {
 pub fn PersonDraft.enter(self, edit register: Register) {
   name = unicode.trim(@name)
   id = @id else register.add_person(Person { name })
-  insist(register.people.has(id), "This person has been removed from the register.")
   person = Person {
     name,
     born: typed.date(@born),

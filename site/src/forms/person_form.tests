@@ -75,3 +75,13 @@ test "someone can be removed, unless a grave's records name them" {
   tab.visit(grave_address("Yew Walk 3"))
   expect holders(tab) == ["Margaret Ames", "Susan Okafor"]
 }
+
+test "a form that was left open can't undo a death that another tab entered" {
+  set_time_limit(120s)
+  (tab, other) = (open_person("Joan Ashby"), open_person("Joan Ashby"))
+  tab.click("Edit")
+  other.click("Edit")
+  other.type("Alive today?", "Has died")
+  other.click("Save")
+  expect refusal(tab) == "This record was changed in another tab. Cancel, and open it again."
+}

@@ -48,6 +48,8 @@ pub fn Chronology.new(register: Register, today: Date) -> Chronology {
   chronology
 }
 
+// The claims ask this about every possible id, so it has an answer for someone who isn't in the
+// register, which is that they were never born. integrity.stet keeps records from naming them.
 pub fn Chronology.life(self, person: PersonId) -> Life {
   @lives.get(person) else Life { birth: @tomorrow, death: @tomorrow }
 }
