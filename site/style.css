@@ -28,22 +28,71 @@ h2 { font-size: 1.35rem; }
 .tools .search { width: 14rem; min-width: 0; margin-inline-end: 0.4rem; }
 .brand img { width: 28px; height: 28px; }
 
-main { display: grid; grid-template-columns: minmax(0, 1fr); align-content: start; gap: 1.5rem; width: 100%; max-width: 82rem; margin: 0 auto; padding: 1.75rem clamp(1rem, 3vw, 2rem) 4rem; overflow-wrap: break-word; }
+main {
+  display: grid;
+  grid-template-columns: minmax(0, 1fr);
+  align-content: start;
+  gap: 1.5rem;
+  width: 100%;
+  max-width: 82rem;
+  margin: 0 auto;
+  padding: 1.75rem clamp(1rem, 3vw, 2rem) 4rem;
+  overflow-wrap: break-word;
+}
 
-.heading { display: flex; flex-wrap: wrap; align-items: center; justify-content: space-between; gap: 0.5rem 1rem; }
-.overline { font: 600 0.75rem var(--font-sans); letter-spacing: 0.09em; text-transform: uppercase; color: var(--muted-foreground); }
+.heading {
+  display: flex;
+  flex-wrap: wrap;
+  align-items: center;
+  justify-content: space-between;
+  gap: 0.5rem 1rem;
+}
+.overline {
+  font: 600 0.75rem var(--font-sans);
+  letter-spacing: 0.09em;
+  text-transform: uppercase;
+  color: var(--muted-foreground);
+}
 
 /* A main column with a narrow one beside it. */
-.spread { display: grid; grid-template-columns: minmax(0, 1fr) var(--beside, 20rem); align-items: start; gap: 1.75rem; }
-.spread.even { --beside: minmax(0, 1fr); }
+.spread {
+  display: grid;
+  grid-template-columns: minmax(0, 1fr) var(--beside, 20rem);
+  align-items: start;
+  gap: 1.75rem;
+}
+.spread.even { --beside: minmax(0, 0.8fr); }
 .pile { display: grid; grid-template-columns: minmax(0, 1fr); gap: 1.25rem; }
-.panel { display: grid; grid-template-columns: minmax(0, 1fr); gap: 0.85rem; padding: 1.25rem; border: 1px solid var(--border); border-radius: 14px; background: var(--card); }
+.panel {
+  display: grid;
+  grid-template-columns: minmax(0, 1fr);
+  gap: 0.85rem;
+  padding: 1.25rem;
+  border: 1px solid var(--border);
+  border-radius: 14px;
+  background: var(--card);
+}
 
-.pair { display: grid; grid-template-columns: repeat(auto-fill, minmax(14rem, 1fr)); align-items: start; gap: 1rem; }
+.pair {
+  display: grid;
+  grid-template-columns: repeat(auto-fill, minmax(14rem, 1fr));
+  align-items: start;
+  gap: 1rem;
+}
 .pair > * { margin: 0; }
 
 .cards { display: flex; flex-wrap: wrap; gap: 0.6rem; }
-.person-card { display: grid; min-width: 9rem; padding: 0.55rem 0.9rem; border: 1px solid var(--border); border-radius: 10px; background: var(--card); color: inherit; text-decoration: none; overflow-wrap: anywhere; }
+.person-card {
+  display: grid;
+  min-width: 9rem;
+  padding: 0.55rem 0.9rem;
+  border: 1px solid var(--border);
+  border-radius: 10px;
+  background: var(--card);
+  color: inherit;
+  text-decoration: none;
+  overflow-wrap: anywhere;
+}
 .person-card:hover { border-color: var(--right); }
 .person-card b { font-family: var(--font-heading); font-size: 1.15rem; }
 .person-card small { color: var(--muted-foreground); }

@@ -1,16 +1,9 @@
-import test_tabs { BrowserTab, css, open_tab }
+import test_tabs { css }
 import ./rules/drafting { Book, died }
 import ./rules/register { PersonId }
-import ./visits { holders, wanted }
+import ./visits { holders, open_with, wanted }
 
 with test_tabs
-
-fn open_with(book: Book, address: Str) -> BrowserTab {
-  tab = open_tab("/rules")
-  tab.store(:unsent, "register", json.encode(book.register))
-  tab.visit(address)
-  tab
-}
 
 // Adds a spouse and three children, and so on down, with no dates at all.
 fn add_line(edit book: Book, father: PersonId, generations: Int) {

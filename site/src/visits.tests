@@ -1,5 +1,7 @@
 // Steps that the page tests share.
+import json
 import test_tabs { BrowserTab, css, open_tab }
+import ./rules/drafting { Book }
 import ./sample/sample
 
 pub fn grave_address(label: Str) -> Text {
@@ -15,6 +17,13 @@ pub fn open_person(name: Str) -> BrowserTab {
   people = sample.cemetery().people
   id = people.keys().first_where(it => people[it].name == name) else panic("no such person")
   open_tab("/people/{Int(id)}")
+}
+
+pub fn open_with(book: Book, address: Str) -> BrowserTab {
+  tab = open_tab("/rules")
+  tab.store(:unsent, "register", json.encode(book.register))
+  tab.visit(address)
+  tab
 }
 
 pub fn holders(tab: BrowserTab) -> List<Text> { tab.texts(css("#answer .person-card b")) }

@@ -1,5 +1,7 @@
 import test_tabs { css, open_tab }
-import ../visits { holders, open_grave, wanted }
+import ../rules/drafting { died, last_seen }
+import ../rules/helpers { bought_by_ada }
+import ../visits { holders, open_grave, open_with, wanted }
 
 with test_tabs
 
@@ -57,4 +59,27 @@ test "the chart follows the reading that's chosen" {
   tab.click("Previous reading")
   expect tab.texts(css(".lifeline")) == ["Nils Lindqvist", "Sven Lindqvist", "Ingrid Holm"]
   expect tab.count(css(".tenure")) == 3 and tab.count(css(".tenure.supposed")) == 2
+}
+
+test "the trail says who was passed over, and the answer allows for heirs not yet found" {
+  set_time_limit(120s)
+  var (book, grave, ada) = bought_by_ada("1990")
+  ben = book.person("Ben", "1920", died("1 Jan 1960"))
+  gone = book.person("Gone", "1900", died("1940"))
+  book.person("Cy", "1950", last_seen("2000"), father: ben)
+  book.person("Late", "Mar 1960", :living, father: ben)
+  book.transfer(grave, "1 Jan 1950", ada, [ben, gone])
+  book.bury(grave, ben, "1960")
+  book.register.bylaws.order[4].turn = :excluded
+  tab = open_with(book, "/graves/1")
+
+  expect tab.texts(css(".aside"))
+    == ["Not alive to receive it: Gone.", "Not yet born: Late (child)."]
+  expect tab.texts(css(".outcome b")) == ["any heirs of Cy", "Cy"]
+  expect tab.count(css(".ground i")) == 4 and tab.count(css(".ground .used")) == 1
+
+  // The chart has nine years and today, and then Ada's row and Ben's. His bar is from 1950 to 1960.
+  bar = css("#trail figure g:nth-of-type(12) .tenure")
+  expect tab.attribute(bar, "x1") == tab.attribute(css(".grid-line:nth-of-type(2) line"), "x1")
+  expect tab.attribute(bar, "x2") == tab.attribute(css(".grid-line:nth-of-type(3) line"), "x1")
 }

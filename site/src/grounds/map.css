@@ -1,4 +1,10 @@
-.map { margin: 0; border: 1px solid var(--border); border-radius: 14px; overflow: hidden; background: var(--card); }
+.map {
+  margin: 0;
+  border: 1px solid var(--border);
+  border-radius: 14px;
+  overflow: hidden;
+  background: var(--card);
+}
 svg { display: block; width: 100%; }
 text { text-anchor: middle; font-family: var(--font-heading); fill: var(--map-ink); }
 
@@ -33,9 +39,22 @@ text { text-anchor: middle; font-family: var(--font-heading); fill: var(--map-in
 .doubt circle { fill: #7a5208; }
 .flag circle { fill: #b23a2b; }
 
-figcaption { display: flex; flex-wrap: wrap; gap: 0.3rem 1.2rem; margin: 0; padding: 0.7rem 1rem; font-size: 0.85rem; }
+figcaption {
+  display: flex;
+  flex-wrap: wrap;
+  gap: 0.3rem 1.2rem;
+  margin: 0;
+  padding: 0.7rem 1rem;
+  font-size: 0.85rem;
+}
 figcaption span { display: inline-flex; align-items: center; gap: 0.4rem; }
-.swatch { width: 13px; height: 15px; border: 1px solid var(--edge); border-radius: 7px 7px 1px 1px; background: var(--face); }
+.swatch {
+  width: 13px;
+  height: 15px;
+  border: 1px solid var(--edge);
+  border-radius: 7px 7px 1px 1px;
+  background: var(--face);
+}
 .swatch.unsold { border-style: dashed; }
 .dot { width: 10px; height: 10px; border: 1px solid #4c5f45; border-radius: 50%; background: #fff; }
 .dot.flag { border: none; background: #b23a2b; }
