@@ -73,13 +73,17 @@ test "the trail says who was passed over, and the answer allows for heirs not ye
   book.register.bylaws.order[4].turn = :excluded
   tab = open_with(book, "/graves/1")
 
-  expect tab.texts(css(".aside"))
-    == ["Not alive to receive it: Gone.", "Not yet born: Late (child)."]
+  expect tab.texts(css(".aside")) == [
+    "Not alive to receive it: Gone.",
+    "Not yet born: Late (child).",
+    "Did not outlive them: Ben (parent).",
+  ]
   expect tab.texts(css(".outcome b")) == ["any heirs of Cy", "Cy"]
   expect tab.count(css(".ground i")) == 4 and tab.count(css(".ground .used")) == 1
 
-  // The chart has nine years and today, and then Ada's row and Ben's. His bar is from 1950 to 1960.
-  bar = css("#trail figure g:nth-of-type(12) .tenure")
-  expect tab.attribute(bar, "x1") == tab.attribute(css(".grid-line:nth-of-type(2) line"), "x1")
-  expect tab.attribute(bar, "x2") == tab.attribute(css(".grid-line:nth-of-type(3) line"), "x1")
+  // The chart has ten years and today, and then Ada's row and Ben's. His bar is from 1950 to 1960.
+  expect tab.texts(css(".grid-line"))[..4] == ["1930", "1940", "1950", "1960"]
+  bar = css("#trail figure g:nth-of-type(13) .tenure")
+  expect tab.attribute(bar, "x1") == tab.attribute(css(".grid-line:nth-of-type(3) line"), "x1")
+  expect tab.attribute(bar, "x2") == tab.attribute(css(".grid-line:nth-of-type(4) line"), "x1")
 }
