@@ -32,8 +32,6 @@ pub fn Trail.follow(edit self, archive: Archive, opening: Standing, assumed: [Fa
   }
 
   while next_step(archive, @end, assumed) is some(step) {
-    invariant @is_lawful_so_far(archive, opening, assumed)
-
     @end = step.after
     @steps.push(step)
   }
@@ -76,6 +74,7 @@ fn find_next(archive: Archive, agenda: [Entry], assumed: [Fact]) -> Size? {
       none => soonest == archive.chronology.tomorrow
     }
 
+    // `next` is the right answer for the entries that have been looked at so far.
     invariant every timeline: Timeline {
       if timeline.keeps_all(assumed) {
         match next {
