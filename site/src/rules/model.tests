@@ -5,30 +5,38 @@ import time { Date }
 import ./archive { Archive }
 import ./bylaws { Bylaws, Kin, Rank, Turn }
 import ./finding
-import ./helpers { today }
 import ./missing
 import ./register {
-  Deed, Fate, Grave, GraveId, Marriage, Person, PersonId, Register, Transfer, TransferId,
+  Burial, Deed, Fate, Grave, GraveId, Marriage, Person, PersonId, Register, Transfer, TransferId,
 }
 import ./when { When }
 
 const head_count = 8
 const still_alive = 99
-const deed_day = 4
+const last_day = 20
+const today = Date.from_day_number(last_day)
+
+// An open date goes back this far, which lets three of them come before all else, in any order.
+const first_day = -6
 
 data Sale { giver: Int, buyers: List<Int> }
+data Couple { one: Int, other: Int, is_divorced: Bool }
 
-// `days` has everyone's birth, then everyone's death, and then the day of each sale.
+// `days` has everyone's birth, everyone's death, the deed, each sale and then each burial.
 data History {
   days: List<Int>,
   mothers: List<Int?> = [],
   fathers: List<Int?> = [],
-  couples: List<(Int, Int)> = [],
+  couples: List<Couple> = [],
+  grantees: List<Int>,
   sales: List<Sale> = [],
+  buried: List<Int> = [],
   bylaws: Bylaws,
 }
 
-const first_holder = 2
+const deed_position = 2 * head_count
+fn sale_position(sale: Int) -> Int { deed_position + 1 + sale }
+fn History.burial_position(self, burial: Int) -> Int { sale_position(@sales.size) + burial }
 
 fn History.born(self, person: Int) -> Int { @days[person] }
 fn History.died(self, person: Int) -> Int { @days[head_count + person] }
@@ -41,7 +49,9 @@ fn History.is_parent(self, parent: Int, child: Int) -> Bool {
 
 fn History.is_kin(self, kin: Kin, person: Int, holder: Int, holders: Set<Int>) -> Bool {
   match kin {
-    :spouse => @couples.has((person, holder)) or @couples.has((holder, person))
+    :spouse => @couples.any(
+      it => not it.is_divorced and Set.of([it.one, it.other]) == Set.of([person, holder])
+    )
     :children => @is_parent(holder, person)
     :grandchildren => everyone().any(it => @is_parent(holder, it) and @is_parent(it, person))
     :parents => @is_parent(person, holder)
@@ -78,10 +88,10 @@ fn History.heirs(self, holder: Int, holders: Set<Int>) -> List<Int> {
 
 fn History.holders(self) -> List<Int> {
   var holders = Set<Int>()
-  for day in 0..still_alive {
-    if day == deed_day { holders.add(first_holder) }
+  for day in first_day..=last_day {
+    if day == @days[deed_position] { holders = Set.of(@grantees) }
     for at, sale in @sales {
-      if @days[2 * head_count + at] != day or not holders.has(sale.giver) { continue }
+      if @days[sale_position(at)] != day or not holders.has(sale.giver) { continue }
       buyers = sale.buyers.filter(it => @born(it) <= day <= @died(it))
       if not buyers.is_empty() { holders.swap_remove(sale.giver) }
       for buyer in buyers { holders.add(buyer) }
@@ -108,8 +118,12 @@ fn History.is_possible(self) -> Bool {
     if @fathers[person] is some(father) and @born(father) >= born { return false }
   }
 
-  @born(first_holder) <= deed_day <= @died(first_holder)
-    and @couples.all(((one, other)) => @born(one) <= @died(other) and @born(other) <= @died(one))
+  for at, person in @buried {
+    if @days[@burial_position(at)] < @died(person) { return false }
+  }
+
+  @grantees.all(it => @born(it) <= @days[deed_position] <= @died(it))
+    and @couples.all(it => @born(it.one) <= @died(it.other) and @born(it.other) <= @died(it.one))
 }
 
 fn invent(seed: u32) -> History {
@@ -120,7 +134,8 @@ fn invent(seed: u32) -> History {
   var order = Kin.all.map(kin => Rank { kin, turn: Turn.all[max(0, rng.below(5) - 2)] })
   rng.shuffle(edit order)
   var history = History {
-    days: births + deaths,
+    days: births + deaths + [4],
+    grantees: [2],
     bylaws: Bylaws { order, children_stand_in: rng.below(2) == 0 },
   }
 
@@ -128,7 +143,9 @@ fn invent(seed: u32) -> History {
     (mother, father, spouse) = (rng.below(person + 1), rng.below(person + 1), rng.below(head_count))
     history.mothers.push(if births[mother] < born <= deaths[mother] { mother } else { none })
     history.fathers.push(if births[father] < born and father != mother { father } else { none })
-    if spouse < person and born <= deaths[spouse] { history.couples.push((spouse, person)) }
+    if spouse < person and born <= deaths[spouse] {
+      history.couples.push(Couple { one: spouse, other: person, is_divorced: rng.below(4) == 0 })
+    }
   }
 
   for _ in 0..rng.below(4) {
@@ -136,21 +153,67 @@ fn invent(seed: u32) -> History {
     history.days.push(3 + rng.below(10))
   }
 
+  for person, died in deaths {
+    if died == still_alive or rng.below(4) > 0 { continue }
+    history.buried.push(person)
+    history.days.push(died + rng.below(2))
+  }
+
   history
 }
 
-// A blurred day is recorded only to within this many days either way.
-const blur = 3
+// What the records say of a day that they don't give exactly. An end that's none is open. If it's
+// the death of someone untraced, `from` is when they were last seen.
+data Blur { from: Int? = none, to: Int? = none, is_untraced: Bool = false }
 
-fn date(day: Int, spread: Int) -> When {
-  When { earliest: Date.from_day_number(day - spread), latest: Date.from_day_number(day + spread) }
+// These go by their positions in a History's days.
+type Blurs = Map<Int, Blur>
+
+fn History.blur_three(self, seed: u32) -> Blurs {
+  var rng = random.new(seed), blurs = Blurs()
+  while blurs.size < 3 {
+    at = rng.below(@days.size)
+    day = @days[at]
+    is_death = head_count <= at < 2 * head_count
+    blurs[at] = if day == still_alive or (is_death and rng.below(4) == 0) {
+      seen = min(day, last_day) - rng.below(12)
+      Blur { from: if seen < 0 { none } else { seen }, is_untraced: true }
+    } else {
+      match rng.below(8) {
+        0 => Blur {}
+        1 => Blur { from: day - 2 }
+        2 => Blur { to: day + 2 }
+        else => Blur { from: day - 3, to: day + 3 }
+      }
+    }
+  }
+
+  blurs
 }
 
-fn History.recorded(self, blurred: [Int]) -> Register {
-  dates = List.filled_by(@days.size, at => date(@days[at], if blurred.has(at) { blur } else { 0 }))
+fn Blur.days(self) -> List<Int> {
+  var days: List<Int> = if @is_untraced { [still_alive] } else { [] }
+  for day in (@from else first_day)..=min(@to else last_day, last_day) { days.push(day) }
+  days
+}
+
+fn History.date(self, at: Int, blurs: Blurs) -> When {
+  Blur { from, to, .. } = blurs.get(at) else return When.on(Date.from_day_number(@days[at]))
+  When {
+    earliest: from.map(day => Date.from_day_number(day)),
+    latest: to.map(day => Date.from_day_number(day)),
+  }
+}
+
+fn ids(people: [Int]) -> List<PersonId> { people.map(person => PersonId(person)) }
+
+fn History.recorded(self, blurs: Blurs) -> Register {
+  dates = List.filled_by(@days.size, at => @date(at, blurs))
   var register = Register { ..Register("Model"), bylaws: @bylaws }
   for person in everyone() {
-    fate: Fate = if @died(person) == still_alive {
+    fate: Fate = if blurs.get(head_count + person)?.is_untraced == true {
+      :untraced(dates[head_count + person])
+    } else if @died(person) == still_alive {
       :living
     } else {
       :died(dates[head_count + person])
@@ -168,38 +231,51 @@ fn History.recorded(self, blurred: [Int]) -> Register {
     }
   }
 
-  register.marriages =
-    @couples.map(((one, other)) => Marriage { one: PersonId(one), other: PersonId(other) })
-  transfers = List.filled_by(@sales.size, at => Transfer {
-    id: TransferId(at),
-    date: dates[2 * head_count + at],
-    giver: PersonId(@sales[at].giver),
-    recipients: @sales[at].buyers.map(it => PersonId(it)),
+  register.marriages = @couples.map(it => Marriage {
+    one: PersonId(it.one),
+    other: PersonId(it.other),
+    is_divorced: it.is_divorced,
   })
 
-  deed = Deed { date: date(deed_day, 0), grantees: [PersonId(first_holder)] }
-  register.graves[GraveId(0)] = Grave { section: "Yew", number: 1, spaces: 1, deed, transfers }
+  transfers = List.filled_by(@sales.size, at => Transfer {
+    id: TransferId(at),
+    date: dates[sale_position(at)],
+    giver: PersonId(@sales[at].giver),
+    recipients: ids(@sales[at].buyers),
+  })
+
+  burials = List.filled_by(@buried.size, at => Burial {
+    person: PersonId(@buried[at]),
+    date: dates[@burial_position(at)],
+  })
+
+  deed = Deed { date: dates[deed_position], grantees: ids(@grantees) }
+  register.graves[GraveId(0)] = Grave {
+    section: "Yew",
+    number: 1,
+    spaces: head_count,
+    deed,
+    transfers,
+    burials,
+  }
+
   register
 }
 
 // Every history that would have left the same records.
-fn History.variants(self, blurred: [Int]) -> List<History> {
-  at = blurred.first() else return if @is_possible() { [self] } else { [] }
-  var found = List<History>()
-  for shift in -blur..=blur {
-    var shifted = copy self
-    shifted.days[at] += shift
-    found.extend(shifted.variants(blurred[1..]))
+fn History.variants(self, blurs: Blurs) -> List<History> {
+  var found: List<History> = [self]
+  for at, blur in blurs {
+    found = found.flat_map(history => blur.days().map(day => history.moving(at, day)))
   }
 
-  found
+  found.filter(history => history.is_possible())
 }
 
-fn History.some_days(self, seed: u32) -> List<Int> {
-  var rng = random.new(seed)
-  var positions = List.filled_by(@days.size, at => at).filter(at => @days[at] != still_alive)
-  rng.shuffle(edit positions)
-  positions[..3]
+fn History.moving(self, at: Int, day: Int) -> History {
+  var moved = copy self
+  moved.days[at] = day
+  moved
 }
 
 test "the page offers just the answers that some way of filling in the dates would give" {
@@ -207,10 +283,10 @@ test "the page offers just the answers that some way of filling in the dates wou
   var undecided = 0
   for seed in 0..2000 {
     history = invent(u32(seed))
-    blurred = history.some_days(u32(seed))
-    possible = Set.of(history.variants(blurred).map(variant => variant.holders()))
+    blurs = history.blur_three(u32(seed))
+    possible = Set.of(history.variants(blurs).map(variant => variant.holders()))
 
-    register = history.recorded(blurred)
+    register = history.recorded(blurs)
     (archive, grave) = (Archive(register, today), register.graves[GraveId(0)])
     found = finding.find(archive, GraveId(0), grave)
     offered = Set.of(found.outcomes(register).map(it => it.holders.map(id => Int(id))))
