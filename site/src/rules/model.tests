@@ -4,11 +4,12 @@ import random
 import time { Date }
 import ./archive { Archive }
 import ./bylaws { Bylaws, Kin, Rank, Turn }
-import ./finding
-import ./missing
+import ./finding { Finding, Flag }
+import ./missing { Missing }
 import ./register {
   Burial, Deed, Fate, Grave, GraveId, Marriage, Person, PersonId, Register, Transfer, TransferId,
 }
+import ./timeline { Subject }
 import ./when { When }
 
 const head_count = 8
@@ -31,6 +32,8 @@ data History {
   grantees: List<Int>,
   sales: List<Sale> = [],
   buried: List<Int> = [],
+  // The people whose relatives the clerk is still looking for.
+  unsearched: List<Int> = [],
   bylaws: Bylaws,
 }
 
@@ -86,25 +89,38 @@ fn History.heirs(self, holder: Int, holders: Set<Int>) -> List<Int> {
   heirs
 }
 
-fn History.holders(self) -> List<Int> {
-  var holders = Set<Int>()
+// `loose_ends` has the unsearched people who held the right and left no heir.
+data Ending { holders: List<Int>, loose_ends: List<Int> }
+data Run { days: List<Int>, ending: Ending, good_sales: List<Int> }
+
+fn History.run(self) -> Run {
+  var holders = Set<Int>(), heirless = Set<Int>(), good_sales = List<Int>()
   for day in first_day..=last_day {
     if day == @days[deed_position] { holders = Set.of(@grantees) }
     for at, sale in @sales {
       if @days[sale_position(at)] != day or not holders.has(sale.giver) { continue }
       buyers = sale.buyers.filter(it => @born(it) <= day <= @died(it))
-      if not buyers.is_empty() { holders.swap_remove(sale.giver) }
+      if buyers.is_empty() { continue }
+      good_sales.push(at)
+      holders.swap_remove(sale.giver)
       for buyer in buyers { holders.add(buyer) }
     }
 
     for person in 0..head_count {
       if @died(person) != day or not holders.has(person) { continue }
       holders.swap_remove(person)
-      for heir in @heirs(person, holders) { holders.add(heir) }
+      heirs = @heirs(person, holders)
+      if heirs.is_empty() { heirless.add(person) }
+      for heir in heirs { holders.add(heir) }
     }
   }
 
-  everyone().filter(person => holders.has(person))
+  ending = Ending {
+    holders: everyone().filter(person => holders.has(person)),
+    loose_ends: @unsearched.filter(person => heirless.has(person)),
+  }
+
+  Run { days: @days, ending, good_sales }
 }
 
 fn History.is_possible(self) -> Bool {
@@ -159,6 +175,7 @@ fn invent(seed: u32) -> History {
     history.days.push(died + rng.below(2))
   }
 
+  history.unsearched = everyone().filter(_ => rng.below(4) == 0)
   history
 }
 
@@ -227,7 +244,7 @@ fn History.recorded(self, blurs: Blurs) -> Register {
       fate,
       mother,
       father,
-      has_no_other_kin: true,
+      has_no_other_kin: not @unsearched.has(person),
     }
   }
 
@@ -278,24 +295,134 @@ fn History.moving(self, at: Int, day: Int) -> History {
   moved
 }
 
-test "the page offers just the answers that some way of filling in the dates would give" {
-  set_time_limit(120s)
-  var undecided = 0
-  for seed in 0..2000 {
-    history = invent(u32(seed))
-    blurs = history.blur_three(u32(seed))
-    possible = Set.of(history.variants(blurs).map(variant => variant.holders()))
+fn History.position(self, subject: Subject) -> Int? {
+  match subject {
+    :birth(person) => Int(person)
+    :death(person) => head_count + Int(person)
+    :deed(_) => deed_position
+    :transfer(_, sale) => sale_position(Int(sale))
+    :burial(_, person) => @burial_position(try @buried.find(Int(person)))
+    :tomorrow => none
+  }
+}
 
-    register = history.recorded(blurs)
-    (archive, grave) = (Archive(register, today), register.graves[GraveId(0)])
-    found = finding.find(archive, GraveId(0), grave)
-    offered = Set.of(found.outcomes(register).map(it => it.holders.map(id => Int(id))))
-    expect (seed, offered) == (seed, possible)
-    expect (found.answer == :undecided) == (possible.size > 1)
-    expect missing.records(archive, grave, found).is_empty() == (possible.size == 1)
-    if possible.size > 1 { undecided += 1 }
+// One family, as the model sees it in `runs` and as the page does in the rest.
+data Trial {
+  seed: u32,
+  history: History,
+  blurs: Blurs,
+  runs: List<Run>,
+  found: Finding,
+  offered: Set<Ending>,
+  wanted: List<Missing>,
+}
+
+fn Trial.new(seed: u32, history: History, blurs: Blurs) -> Trial {
+  register = history.recorded(blurs)
+  (archive, grave) = (Archive(register, today), register.graves[GraveId(0)])
+  found = finding.find(archive, GraveId(0), grave)
+  offered = Set.of(found.outcomes(register).map(it => Ending {
+    holders: it.holders.map(id => Int(id)),
+    loose_ends: it.loose_ends.map(id => Int(id)),
+  }))
+
+  runs = history.variants(blurs).map(variant => variant.run())
+  wanted = missing.records(archive, grave, found)
+  Trial { seed, history, blurs, runs, found, offered, wanted }
+}
+
+fn Trial.endings(self) -> Set<Ending> { Set.of(@runs.map(run => run.ending)) }
+
+fn Trial.wanted_dates(self) -> List<Int> {
+  @wanted.filter_map(it => if it is :date(event) { @history.position(event.subject) } else { none })
+}
+
+fn Trial.wanted_kin(self) -> List<Int> {
+  @wanted.filter_map(it => if it is :next_of_kin(person) { some(Int(person)) } else { none })
+}
+
+fn Trial.flags(self) -> List<Flag?> {
+  List.filled_by(@history.sales.size, sale => @found.flag(TransferId(sale)))
+}
+
+fn Trial.check_answer(self) {
+  expect (@seed, @offered) == (@seed, @endings())
+  Ending { holders, loose_ends } = @runs[0].ending
+  expected = if @endings().size == 1 and loose_ends.is_empty() { some(holders) } else { none }
+  named = if @found.answer is :held(by) { some(by.map(id => Int(id)).sorted()) } else { none }
+  expect (@seed, named) == (@seed, expected) and @found.answer != :unsold
+}
+
+fn Trial.check_flags(self) {
+  for sale, flag in @flags() {
+    good = @runs.count(run => run.good_sales.has(sale))
+    expected: Flag? = if good == 0 {
+      :void
+    } else if good < @runs.size {
+      :perhaps_void
+    } else {
+      none
+    }
+
+    expect (@seed, flag) == (@seed, expected)
+  }
+}
+
+// Whether two histories that differ in just this day end differently.
+fn Trial.turns_on(self, at: Int) -> Bool {
+  var endings = Map<List<Int>, Ending>()
+  for run in @runs {
+    other_days = run.days[..at] + run.days[at + 1..]
+    if endings.get_or_insert(other_days, run.ending) != run.ending { return true }
   }
 
-  // Both kinds of answer have to be common for this to show much.
-  expect 300 < undecided < 1200
+  false
+}
+
+fn Trial.check_missing_records(self) {
+  (kin, dates) = (@wanted_kin(), @wanted_dates())
+  expect @wanted.size == kin.size + dates.size
+  unsearched = everyone().filter(it => @runs.any(run => run.ending.loose_ends.has(it)))
+  expect (@seed, kin.sorted()) == (@seed, unsearched)
+  expect (@seed, dates.is_empty()) == (@seed, @endings().size == 1)
+  expect (@seed, dates) == (@seed, dates.filter(at => @turns_on(at)))
+}
+
+// The clerk finds the records that the page asked for.
+fn Trial.after_search(self) -> Trial {
+  var (history, blurs) = (copy @history, copy @blurs)
+  history.unsearched.retain(person => not @wanted_kin().has(person))
+  blurs.retain((at, _) => not @wanted_dates().has(at))
+  Trial(@seed, history, blurs)
+}
+
+test "answers, flags and missing records agree with every way of filling in the dates" {
+  set_time_limit(120s)
+  var undecided = 0, lacking_kin = 0, doubtful_sales = 0, partly_listed = 0
+  for seed in 0..2000 {
+    history = invent(u32(seed))
+    var trial = Trial(u32(seed), history, history.blur_three(u32(seed)))
+    if trial.found.answer == :undecided { undecided += 1 }
+    if not trial.wanted_kin().is_empty() { lacking_kin += 1 }
+    if trial.flags().has(some(:perhaps_void)) { doubtful_sales += 1 }
+    if trial.blurs.any((at, _) => not trial.wanted_dates().has(at) and trial.turns_on(at)) {
+      partly_listed += 1
+    }
+
+    // Finding what's asked for has to lead to an answer.
+    loop {
+      trial.check_answer()
+      trial.check_flags()
+      trial.check_missing_records()
+      if trial.found.answer is :held(_) { break }
+      trial = trial.after_search()
+    }
+  }
+
+  // Each kind of answer has to be common for this to show much.
+  expect 300 < undecided < 1200 and lacking_kin > 100 and doubtful_sales > 100
+
+  // missing.stet looks at one example of each reading, so now and then a date that matters is asked
+  // for only after the others have been found.
+  expect partly_listed <= 2
 }
