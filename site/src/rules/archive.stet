@@ -38,8 +38,11 @@ fn Archive.relatives(self, holder: PersonId, holders: [PersonId], kin: Kin) -> L
 pub type Cause = deed(Deed) | transfer(Transfer) | death(PersonId)
 pub data Entry { event: Event, cause: Cause }
 
+// Someone who wasn't a holder until this death made them one.
+pub data Newcomer { person: PersonId, since: Event }
+
 // Who holds a grave at some point, and which of its papers are still to come.
-pub data Standing { holders: List<PersonId>, papers: List<Entry> }
+pub data Standing { holders: List<PersonId>, papers: List<Entry>, newcomers: List<Newcomer> = [] }
 
 // How a grave stood before it was sold.
 pub fn Archive.opening(self, id: GraveId, grave: Grave) -> Standing {

@@ -6,23 +6,37 @@ import ./family { Relative }
 import ./register { PersonId }
 import ./timeline { Timeline }
 
+// Someone who came to the right by a death isn't one of "the other holders" until the next day.
+// Otherwise, of two holders who died on one day, the first to be listed would pass on both parts.
+pub spec fn is_new(timeline: Timeline, standing: Standing, person: PersonId, day: Int) -> Bool {
+  any it in standing.newcomers { it.person == person and timeline.day(it.since) >= day }
+}
+
 // An heir has been born by the day of the death and outlives it, and nobody they stand in for does.
-pub spec fn qualifies(archive: Archive, timeline: Timeline, relative: Relative, day: Int) -> Bool {
+pub spec fn qualifies(
+  archive: Archive,
+  timeline: Timeline,
+  standing: Standing,
+  relative: Relative,
+  day: Int,
+) -> Bool {
   born = timeline.day(archive.birth(relative.person))
   born <= day < timeline.day(archive.death(relative.person))
     and every forebear in relative.in_place_of { timeline.day(archive.death(forebear)) <= day }
+    and not (relative.kin == :other_holders and is_new(timeline, standing, relative.person, day))
 }
 
 // The heirs are all who qualify in the first tier that has any.
 pub spec fn heirs(
   archive: Archive,
   timeline: Timeline,
+  standing: Standing,
   tiers: [List<Relative>],
   day: Int,
 ) -> [Relative] {
   tier = tiers.first() else return []
-  found = tier.filter(relative => qualifies(archive, timeline, relative, day))
-  if found.is_empty() { heirs(archive, timeline, tiers[1..], day) } else { found }
+  found = tier.filter(relative => qualifies(archive, timeline, standing, relative, day))
+  if found.is_empty() { heirs(archive, timeline, standing, tiers[1..], day) } else { found }
 }
 
 pub spec fn can_receive(archive: Archive, timeline: Timeline, person: PersonId, day: Int) -> Bool {
@@ -32,7 +46,7 @@ pub spec fn can_receive(archive: Archive, timeline: Timeline, person: PersonId, 
 pub spec fn has_effect(
   archive: Archive,
   timeline: Timeline,
-  holders: List<PersonId>,
+  standing: Standing,
   entry: Entry,
   effect: Effect,
 ) -> Bool {
@@ -41,10 +55,16 @@ pub spec fn has_effect(
     :deed(deed) => effect is :conveyed(to) and to == deed.grantees
     :death(holder) => {
       effect is :inherited(by)
-        and by == heirs(archive, timeline, archive.line_of_heirs(holder, holders), day)
+        and by == heirs(
+          archive,
+          timeline,
+          standing,
+          archive.line_of_heirs(holder, standing.holders),
+          day,
+        )
     }
     :transfer(transfer) => {
-      if not holders.has(transfer.giver) { return effect is :giver_held_nothing }
+      if not standing.holders.has(transfer.giver) { return effect is :giver_held_nothing }
       living = transfer.recipients.filter(person => can_receive(archive, timeline, person, day))
       if living.is_empty() { return effect is :no_living_recipient }
       effect is :conveyed(to) and to == living
@@ -88,7 +108,7 @@ pub spec fn is_lawful_step(archive: Archive, timeline: Timeline, step: Step) -> 
   }
 
   is_due
-    and has_effect(archive, timeline, step.before.holders, step.entry, step.effect)
+    and has_effect(archive, timeline, step.before, step.entry, step.effect)
     and moves_the_right(step)
     and step.after.papers == step.before.papers.filter(paper => paper != step.entry)
 }

@@ -36,30 +36,41 @@ fn deciding_dates(archive: Archive, finding: Finding, outcomes: [Outcome]) -> Li
   if outcomes.size == 1 { return [] }
 
   // Sometimes the answer changes only when two dates move together, and then all are asked for.
-  tipping = tipping_dates(archive, readings, outcomes)
+  tipping = tipping_dates(archive, readings, outcomes, doubted)
   if tipping.is_empty() { doubted } else { doubted.filter(event => tipping.has(event)) }
 }
 
-// Takes an example of each reading, and tries to reach another outcome by moving just one date.
-fn tipping_dates(archive: Archive, readings: [Reading], outcomes: [Outcome]) -> Set<Event> {
+// Takes a few examples of each reading, and tries to reach another outcome by moving just one date.
+fn tipping_dates(
+  archive: Archive,
+  readings: [Reading],
+  outcomes: [Outcome],
+  doubted: [Event],
+) -> Set<Event> {
   background = archive.chronology.facts_around(readings.flat_map(it => it.premises.assumed))
   var tipping = Set<Event>()
   for outcome in outcomes {
     rivals = outcomes.filter(other => other != outcome).flat_map(other => other.readings)
     for at in outcome.readings {
-      example = inference.middle_timeline(copy background + readings[at].premises.assumed)
-      for rival in rivals {
-        wanted = readings[rival].premises.supposed
-        broken = wanted.first_where(fact => not example.keeps(fact)) else continue
-        for event in [broken.first, broken.then] {
-          if tipping.has(event) or not can_move(example, event, wanted) { continue }
-          if can_move(example, event, copy wanted + copy background) { tipping.add(event) }
+      if doubted.all(event => tipping.has(event)) { return tipping }
+      for example in inference.example_timelines(copy background + readings[at].premises.assumed) {
+        for rival in rivals {
+          add_tipping(edit tipping, example, readings[rival].premises.supposed, background)
         }
       }
     }
   }
 
   tipping
+}
+
+// Adds any event that, moved by itself, makes the example keep the wanted facts.
+fn add_tipping(edit tipping: Set<Event>, example: Timeline, wanted: [Fact], background: [Fact]) {
+  broken = wanted.first_where(fact => not example.keeps(fact)) else return
+  for event in [broken.first, broken.then] {
+    if tipping.has(event) or not can_move(example, event, wanted) { continue }
+    if can_move(example, event, copy wanted + copy background) { tipping.add(event) }
+  }
 }
 
 // Whether there's a day for `event` that keeps all these facts, while everything else stays put.

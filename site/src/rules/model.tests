@@ -106,10 +106,12 @@ fn History.run(self) -> Run {
       for buyer in buyers { holders.add(buyer) }
     }
 
-    for person in 0..head_count {
-      if @died(person) != day or not holders.has(person) { continue }
+    // A day's deaths all happen at once.
+    at_dusk = copy holders
+    for person in at_dusk {
+      if @died(person) != day { continue }
       holders.swap_remove(person)
-      heirs = @heirs(person, holders)
+      heirs = @heirs(person, at_dusk)
       if heirs.is_empty() { heirless.add(person) }
       for heir in heirs { holders.add(heir) }
     }
@@ -175,6 +177,12 @@ fn invent(seed: u32) -> History {
     history.days.push(died + rng.below(2))
   }
 
+  // Others who were alive on the day of the deed may share it, and are named in any order.
+  for person in [1, 3, 4] {
+    if births[person] <= 4 and rng.below(3) == 0 { history.grantees.push(person) }
+  }
+
+  rng.shuffle(edit history.grantees)
   history.unsearched = everyone().filter(_ => rng.below(4) == 0)
   history
 }
@@ -385,7 +393,7 @@ fn Trial.check_missing_records(self) {
   unsearched = everyone().filter(it => @runs.any(run => run.ending.loose_ends.has(it)))
   expect (@seed, kin.sorted()) == (@seed, unsearched)
   expect (@seed, dates.is_empty()) == (@seed, @endings().size == 1)
-  expect (@seed, dates) == (@seed, dates.filter(at => @turns_on(at)))
+  expect (@seed, dates.sorted()) == (@seed, @blurs.keys().filter(at => @turns_on(at)).sorted())
 }
 
 // The clerk finds the records that the page asked for.
@@ -398,16 +406,13 @@ fn Trial.after_search(self) -> Trial {
 
 test "answers, flags and missing records agree with every way of filling in the dates" {
   set_time_limit(120s)
-  var undecided = 0, lacking_kin = 0, doubtful_sales = 0, partly_listed = 0
+  var undecided = 0, lacking_kin = 0, doubtful_sales = 0
   for seed in 0..2000 {
     history = invent(u32(seed))
     var trial = Trial(u32(seed), history, history.blur_three(u32(seed)))
     if trial.found.answer == :undecided { undecided += 1 }
     if not trial.wanted_kin().is_empty() { lacking_kin += 1 }
     if trial.flags().has(some(:perhaps_void)) { doubtful_sales += 1 }
-    if trial.blurs.any((at, _) => not trial.wanted_dates().has(at) and trial.turns_on(at)) {
-      partly_listed += 1
-    }
 
     // Finding what's asked for has to lead to an answer.
     loop {
@@ -421,8 +426,4 @@ test "answers, flags and missing records agree with every way of filling in the 
 
   // Each kind of answer has to be common for this to show much.
   expect 300 < undecided < 1200 and lacking_kin > 100 and doubtful_sales > 100
-
-  // missing.stet looks at one example of each reading, so now and then a date that matters is asked
-  // for only after the others have been found.
-  expect partly_listed <= 2
 }

@@ -1,6 +1,6 @@
 // Follows the right to a grave from its deed to today. Each function takes some facts about dates
 // as `assumed`, and fails with a Doubt if it needs one more.
-import ./archive { Archive, Effect, Entry, Standing, Step }
+import ./archive { Archive, Effect, Entry, Newcomer, Standing, Step }
 import ./family { Relative, united }
 import ./law
 import ./register { PersonId }
@@ -52,7 +52,7 @@ fn next_step(archive: Archive, standing: Standing, assumed: [Fact]) -> Step? {
 
   agenda = archive.agenda(standing)
   entry = agenda[try find_next(archive, agenda, assumed)]
-  take_step(standing, entry, effect_of(archive, standing.holders, entry, assumed))
+  take_step(standing, entry, effect_of(archive, standing, entry, assumed))
 }
 
 fn find_next(archive: Archive, agenda: [Entry], assumed: [Fact]) -> Size? {
@@ -93,20 +93,21 @@ fn find_next(archive: Archive, agenda: [Entry], assumed: [Fact]) -> Size? {
   next
 }
 
-fn effect_of(archive: Archive, holders: List<PersonId>, entry: Entry, assumed: [Fact]) -> Effect {
+fn effect_of(archive: Archive, standing: Standing, entry: Entry, assumed: [Fact]) -> Effect {
   claim if succeeds {
     every timeline: Timeline {
-      if timeline.keeps_all(assumed) { law.has_effect(archive, timeline, holders, entry, result) }
+      if timeline.keeps_all(assumed) { law.has_effect(archive, timeline, standing, entry, result) }
     }
   }
 
   match entry.cause {
     :deed(deed) => :conveyed(deed.grantees)
     :death(holder) => {
-      :inherited(first_heirs(archive, archive.line_of_heirs(holder, holders), entry.event, assumed))
+      tiers = archive.line_of_heirs(holder, standing.holders)
+      :inherited(first_heirs(archive, standing, tiers, entry.event, assumed))
     }
     :transfer(transfer) => {
-      if not holders.has(transfer.giver) { return :giver_held_nothing }
+      if not standing.holders.has(transfer.giver) { return :giver_held_nothing }
       living =
         transfer.recipients.filter(person => can_receive(archive, person, entry.event, assumed))
       if living.is_empty() { :no_living_recipient } else { :conveyed(living) }
@@ -121,6 +122,7 @@ fn can_receive(archive: Archive, person: PersonId, transfer: Event, assumed: [Fa
 
 fn first_heirs(
   archive: Archive,
+  standing: Standing,
   tiers: [List<Relative>],
   death: Event,
   assumed: [Fact],
@@ -128,7 +130,7 @@ fn first_heirs(
   claim if succeeds {
     every timeline: Timeline {
       if timeline.keeps_all(assumed) {
-        result == law.heirs(archive, timeline, tiers, timeline.day(death))
+        result == law.heirs(archive, timeline, standing, tiers, timeline.day(death))
       }
     }
   }
@@ -138,21 +140,29 @@ fn first_heirs(
   for at, relative in tier {
     invariant every timeline: Timeline {
       if timeline.keeps_all(assumed) {
-        heirs == tier[..at].filter(it => law.qualifies(archive, timeline, it, timeline.day(death)))
+        heirs == tier[..at].filter(
+          it => law.qualifies(archive, timeline, standing, it, timeline.day(death))
+        )
       }
     }
 
-    if qualifies(archive, relative, death, assumed) { heirs.push(relative) }
+    if qualifies(archive, standing, relative, death, assumed) { heirs.push(relative) }
   }
 
-  if heirs.is_empty() { first_heirs(archive, tiers[1..], death, assumed) } else { heirs }
+  if heirs.is_empty() { first_heirs(archive, standing, tiers[1..], death, assumed) } else { heirs }
 }
 
-fn qualifies(archive: Archive, relative: Relative, death: Event, assumed: [Fact]) -> Bool {
+fn qualifies(
+  archive: Archive,
+  standing: Standing,
+  relative: Relative,
+  death: Event,
+  assumed: [Fact],
+) -> Bool {
   claim if succeeds {
     every timeline: Timeline {
       if timeline.keeps_all(assumed) {
-        result == law.qualifies(archive, timeline, relative, timeline.day(death))
+        result == law.qualifies(archive, timeline, standing, relative, timeline.day(death))
       }
     }
   }
@@ -161,6 +171,26 @@ fn qualifies(archive: Archive, relative: Relative, death: Event, assumed: [Fact]
   outlived = death.before(archive.death(relative.person))
   was_born = archive.birth(relative.person).no_later_than(death)
   are_so(had_died + [outlived, was_born], assumed)
+    and (relative.kin != :other_holders or not is_new(standing, relative.person, death, assumed))
+}
+
+// Whether it was another death on the same day that made this person a holder.
+fn is_new(standing: Standing, person: PersonId, death: Event, assumed: [Fact]) -> Bool {
+  claim if succeeds {
+    every timeline: Timeline {
+      if timeline.keeps_all(assumed) {
+        result == law.is_new(timeline, standing, person, timeline.day(death))
+      }
+    }
+  }
+
+  for newcomer in standing.newcomers {
+    if newcomer.person == person and not is_so(newcomer.since.before(death), assumed) {
+      return true
+    }
+  }
+
+  false
 }
 
 fn take_step(before: Standing, entry: Entry, effect: Effect) -> Step {
@@ -173,9 +203,12 @@ fn take_step(before: Standing, entry: Entry, effect: Effect) -> Step {
     :transfer(_) | :deed(_) => before.holders
   }
 
+  arriving =
+    effect.receivers().filter(it => entry.cause is :death(_) and not before.holders.has(it))
   after = Standing {
     holders: united(staying, effect.receivers()),
     papers: before.papers.filter(paper => paper != entry),
+    newcomers: before.newcomers + arriving.map(person => Newcomer { person, since: entry.event }),
   }
 
   Step { entry, effect, before, after }

@@ -63,6 +63,29 @@ test "the other holders can come before a joint holder's family" {
   expect story(book, grave) == ["Ada", "Ada Friend", "Friend"]
 }
 
+test "if joint holders die on one day, it doesn't matter whom the deed names first" {
+  (ben_died, expected) = each(("1 Jun 1960", "Cy Di"), ("2 Jun 1960", "Di"))
+  var (book, grave, ada) = bought_by_ada("1 Jun 1960")
+  ben = book.person("Ben", "1900", died(ben_died))
+  book.person("Cy", "1930", :living, mother: ada)
+  book.person("Di", "1930", :living, father: ben)
+  book.deed(grave, "1 May 1935", each([ada, ben], [ben, ada]))
+  put_first(edit book, :other_holders)
+  expect story(book, grave).last() == expected
+}
+
+test "an heir is one of the other holders from the day after inheriting" {
+  (ben_died, expected) = each(("1 Jun 1960", "Cy Di"), ("2 Jun 1960", "Cy"))
+  var (book, grave, ada) = bought_by_ada("1 Jun 1960")
+  ben = book.person("Ben", "1900", died(ben_died))
+  book.person("Cy", "1930", :living, mother: ada)
+  book.spouse(ben, "Di", "1930", :living)
+  book.deed(grave, "1 May 1935", [ada, ben])
+  put_first(edit book, :other_holders)
+  put_first(edit book, :children)
+  expect story(book, grave).last() == expected
+}
+
 test "a second sale has no effect, and nor has its buyer's, in whatever order they were entered" {
   var (book, grave, ada) = bought_by_ada("1990")
   ben = book.person("Ben", "1930", :living)
