@@ -3,6 +3,7 @@ import time { Date }
 import ./bylaws { Kin }
 import ./chronology { Chronology }
 import ./family { Family, Relative }
+import ./law
 import ./register { Deed, Grave, GraveId, PersonId, Register, Transfer }
 import ./timeline { Event, Fact }
 
@@ -46,6 +47,8 @@ pub data Standing { holders: List<PersonId>, papers: List<Entry>, newcomers: Lis
 
 // How a grave stood before it was sold.
 pub fn Archive.opening(self, id: GraveId, grave: Grave) -> Standing {
+  claim law.is_opening(self, id, grave, result)
+
   var papers = List<Entry>()
   if grave.deed is some(deed) {
     papers.push(Entry { event: @chronology.event(:deed(id), deed.date), cause: :deed(deed) })
@@ -62,13 +65,27 @@ pub fn Archive.opening(self, id: GraveId, grave: Grave) -> Standing {
 // All that could move the right next. Things that share a day take effect in this order, so a paper
 // that was signed on the day of its giver's death counts.
 pub fn Archive.agenda(self, standing: Standing) -> List<Entry> {
-  claim every paper in standing.papers { result.has(paper) }
-  claim every holder in standing.holders {
-    any entry in result { entry.event == @death(holder) }
-  }
+  claim @is_agenda(standing, result)
 
-  standing.papers
-    + standing.holders.map(holder => Entry { event: @death(holder), cause: :death(holder) })
+  holders = standing.holders.sorted_by(holder => Int(holder))
+  standing.papers + holders.map(holder => Entry { event: @death(holder), cause: :death(holder) })
+}
+
+pub spec fn Archive.is_agenda(self, standing: Standing, agenda: [Entry]) -> Bool {
+  papers = standing.papers.size
+  papers <= agenda.size
+    and every at in 0..papers { agenda[at] == standing.papers[at] }
+    and every holder in standing.holders {
+      any at in papers..agenda.size { agenda[at].cause == :death(holder) }
+    }
+    and every at in papers..agenda.size {
+      agenda[at].cause is :death(holder)
+        and standing.holders.has(holder)
+        and agenda[at].event == @death(holder)
+        and every later in at..agenda.size {
+          agenda[later].cause is :death(other) and Int(holder) <= Int(other)
+        }
+    }
 }
 
 pub type Effect =

@@ -1,9 +1,9 @@
 // The rules of succession as they read when every date is known. This file never runs. It's what
 // succession.stet is proved to follow, however the missing dates are filled in, so keep the two
 // apart.
-import ./archive { Archive, Effect, Entry, Standing, Step }
+import ./archive { Archive, Effect, Entry, Newcomer, Standing, Step }
 import ./family { Relative }
-import ./register { PersonId }
+import ./register { Grave, GraveId, PersonId }
 import ./timeline { Timeline }
 
 // Someone who came to the right by a death isn't one of "the other holders" until the next day.
@@ -72,13 +72,46 @@ pub spec fn has_effect(
   }
 }
 
-// The entry at `at` has happened, nothing else came before it, and it's listed first of its day.
-pub spec fn is_next(archive: Archive, timeline: Timeline, agenda: [Entry], at: Int) -> Bool {
-  if not 0 <= at < agenda.size { return false }
-  day = timeline.day(agenda[at].event)
-  day < timeline.day(archive.chronology.tomorrow)
-    and every other in 0..at { day < timeline.day(agenda[other].event) }
-    and every other in at..agenda.size { day <= timeline.day(agenda[other].event) }
+// Within a day, papers come in the order that they're listed, and before any death.
+spec fn is_paper_due(
+  archive: Archive,
+  timeline: Timeline,
+  standing: Standing,
+  entry: Entry,
+) -> Bool {
+  (papers, day) = (standing.papers, timeline.day(entry.event))
+  is_first_of_its_day = any at in 0..papers.size {
+    papers[at] == entry and every earlier in 0..at { day < timeline.day(papers[earlier].event) }
+  }
+
+  is_first_of_its_day
+    and every paper in papers { day <= timeline.day(paper.event) }
+    and every holder in standing.holders { day <= timeline.day(archive.death(holder)) }
+}
+
+// One day's deaths are told in the order that those people were entered in the register.
+spec fn is_death_due(
+  archive: Archive,
+  timeline: Timeline,
+  standing: Standing,
+  entry: Entry,
+) -> Bool {
+  :death(holder) = entry.cause else return false
+  day = timeline.day(entry.event)
+  standing.holders.has(holder)
+    and entry.event == archive.death(holder)
+    and every paper in standing.papers { day < timeline.day(paper.event) }
+    and every other in standing.holders {
+      other_day = timeline.day(archive.death(other))
+      day < other_day or (day == other_day and Int(holder) <= Int(other))
+    }
+}
+
+// This entry has happened, and nothing else that could move the right came before it.
+pub spec fn is_due(archive: Archive, timeline: Timeline, standing: Standing, entry: Entry) -> Bool {
+  timeline.day(entry.event) < timeline.day(archive.chronology.tomorrow)
+    and (is_paper_due(archive, timeline, standing, entry)
+      or is_death_due(archive, timeline, standing, entry))
 }
 
 pub spec fn is_all_to_come(archive: Archive, timeline: Timeline, agenda: [Entry]) -> Bool {
@@ -87,30 +120,59 @@ pub spec fn is_all_to_come(archive: Archive, timeline: Timeline, agenda: [Entry]
   }
 }
 
+pub spec fn receives(effect: Effect, person: PersonId) -> Bool {
+  (effect is :conveyed(to) and to.has(person))
+    or (effect is :inherited(by) and any heir in by { heir.person == person })
+}
+
 // The receivers join the holders, and only someone who died or gave up the right leaves them.
 pub spec fn moves_the_right(step: Step) -> Bool {
   every person: PersonId {
     leaves = match step.entry.cause {
       :deed(_) => false
       :death(holder) => person == holder
-      :transfer(transfer) => person == transfer.giver and not step.effect.is_void()
+      :transfer(transfer) =>
+        person == transfer.giver and step.effect is :conveyed(_) | :inherited(_)
     }
 
     stays = step.before.holders.has(person) and not leaves
-    step.after.holders.has(person) == (stays or step.effect.receivers().has(person))
+    step.after.holders.has(person) == (stays or receives(step.effect, person))
+  }
+}
+
+pub spec fn notes_newcomers(step: Step) -> Bool {
+  every it: Newcomer {
+    arrives = step.entry.cause is :death(_)
+      and it.since == step.entry.event
+      and receives(step.effect, it.person)
+      and not step.before.holders.has(it.person)
+    step.after.newcomers.has(it) == (step.before.newcomers.has(it) or arrives)
   }
 }
 
 pub spec fn is_lawful_step(archive: Archive, timeline: Timeline, step: Step) -> Bool {
-  agenda = archive.agenda(step.before)
-  is_due = any at in 0..agenda.size {
-    step.entry == agenda[at] and is_next(archive, timeline, agenda, at)
-  }
-
-  is_due
+  is_due(archive, timeline, step.before, step.entry)
     and has_effect(archive, timeline, step.before, step.entry, step.effect)
     and moves_the_right(step)
+    and notes_newcomers(step)
     and step.after.papers == step.before.papers.filter(paper => paper != step.entry)
+}
+
+// Nobody holds a grave at first. Its papers are any deed, and then the transfers as they were
+// entered.
+pub spec fn is_opening(archive: Archive, id: GraveId, grave: Grave, standing: Standing) -> Bool {
+  (papers, chronology) = (standing.papers, archive.chronology)
+  deeds = if grave.deed is none { 0 } else { 1 }
+  standing.holders.is_empty()
+    and standing.newcomers.is_empty()
+    and papers.size == deeds + grave.transfers.size
+    and every at, it in grave.transfers {
+      papers[deeds + at]
+        == Entry { event: chronology.event(:transfer(id, it.id), it.date), cause: :transfer(it) }
+    }
+    and if grave.deed is some(deed) {
+      papers[0] == Entry { event: chronology.event(:deed(id), deed.date), cause: :deed(deed) }
+    }
 }
 
 pub spec fn are_alive_today(archive: Archive, timeline: Timeline, people: [PersonId]) -> Bool {

@@ -50,9 +50,33 @@ fn next_step(archive: Archive, standing: Standing, assumed: [Fact]) -> Step? {
     }
   }
 
-  agenda = archive.agenda(standing)
-  entry = agenda[try find_next(archive, agenda, assumed)]
+  entry = try next_entry(archive, standing, assumed)
   take_step(standing, entry, effect_of(archive, standing, entry, assumed))
+}
+
+fn next_entry(archive: Archive, standing: Standing, assumed: [Fact]) -> Entry? {
+  claim if succeeds {
+    every timeline: Timeline {
+      if timeline.keeps_all(assumed) {
+        match result {
+          some(entry) => law.is_due(archive, timeline, standing, entry)
+          none => law.is_up_to_date(archive, timeline, standing)
+        }
+      }
+    }
+  }
+
+  agenda = archive.agenda(standing)
+  agenda[try find_next(archive, agenda, assumed)]
+}
+
+// The entry at `at` has happened, nothing else came before it, and it's listed first of its day.
+spec fn is_next(archive: Archive, timeline: Timeline, agenda: [Entry], at: Int) -> Bool {
+  if not 0 <= at < agenda.size { return false }
+  day = timeline.day(agenda[at].event)
+  day < timeline.day(archive.chronology.tomorrow)
+    and every other in 0..at { day < timeline.day(agenda[other].event) }
+    and every other in at..agenda.size { day <= timeline.day(agenda[other].event) }
 }
 
 fn find_next(archive: Archive, agenda: [Entry], assumed: [Fact]) -> Size? {
@@ -60,7 +84,7 @@ fn find_next(archive: Archive, agenda: [Entry], assumed: [Fact]) -> Size? {
     every timeline: Timeline {
       if timeline.keeps_all(assumed) {
         match result {
-          some(at) => law.is_next(archive, timeline, agenda, at)
+          some(at) => is_next(archive, timeline, agenda, at)
           none => law.is_all_to_come(archive, timeline, agenda)
         }
       }
@@ -78,7 +102,7 @@ fn find_next(archive: Archive, agenda: [Entry], assumed: [Fact]) -> Size? {
     invariant every timeline: Timeline {
       if timeline.keeps_all(assumed) {
         match next {
-          some(found) => law.is_next(archive, timeline, agenda[..at], found)
+          some(found) => is_next(archive, timeline, agenda[..at], found)
           none => law.is_all_to_come(archive, timeline, agenda[..at])
         }
       }
@@ -195,6 +219,7 @@ fn is_new(standing: Standing, person: PersonId, death: Event, assumed: [Fact]) -
 
 fn take_step(before: Standing, entry: Entry, effect: Effect) -> Step {
   claim law.moves_the_right(result)
+  claim law.notes_newcomers(result)
 
   staying = match entry.cause {
     :death(holder) => before.holders.filter(person => person != holder)
