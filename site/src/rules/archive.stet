@@ -13,6 +13,7 @@ pub type Archive {
   pub readonly chronology: Chronology,
   pub readonly conflict: Fact?,
 }
+  claim identical(@family.register, @register)
 
 pub fn Archive.new(register: Register, today: Date) -> Archive {
   chronology = Chronology(register, today)
