@@ -25,10 +25,45 @@ pub fn Archive.death(self, person: PersonId) -> Event { @chronology.life(person)
 
 // Everyone who could inherit from a holder, dead or alive, in the tiers that the bylaws set.
 pub fn Archive.line_of_heirs(self, holder: PersonId, holders: [PersonId]) -> List<List<Relative>> {
-  @register.bylaws.tiers().map(tier => tier.flat_map(kin => @relatives(holder, holders, kin)))
+  claim @is_line_of_heirs(holder, holders, result)
+
+  @register.bylaws.tiers().map(tier => @relatives_in(holder, holders, tier))
+}
+
+pub spec fn Archive.is_line_of_heirs(
+  self,
+  holder: PersonId,
+  holders: [PersonId],
+  tiers: [List<Relative>],
+) -> Bool {
+  order = @register.bylaws.order
+  tiers.size == bylaws.tier_count(order, order.size) and every at, tier in tiers {
+    every it: Relative {
+      tier.has(it)
+        == (bylaws.is_in_tier(order, order.size, it.kin, at)
+          and law.is_relative(self, holders, holder, it))
+    }
+  }
+}
+
+fn Archive.relatives_in(
+  self,
+  holder: PersonId,
+  holders: [PersonId],
+  tier: [Kin],
+) -> List<Relative> {
+  claim every it: Relative {
+    result.has(it) == (tier.has(it.kin) and law.is_relative(self, holders, holder, it))
+  }
+
+  tier.flat_map(kin => @relatives(holder, holders, kin))
 }
 
 fn Archive.relatives(self, holder: PersonId, holders: [PersonId], kin: Kin) -> List<Relative> {
+  claim every it: Relative {
+    result.has(it) == (it.kin == kin and law.is_relative(self, holders, holder, it))
+  }
+
   if kin == :other_holders {
     holders.filter(person => person != holder).map(person => Relative { person, kin })
   } else {

@@ -2,7 +2,9 @@
 // succession.stet is proved to follow, however the missing dates are filled in, so keep the two
 // apart.
 import ./archive { Archive, Effect, Entry, Newcomer, Standing, Step }
+import ./bylaws { Kin, Rank }
 import ./family { Relative }
+import ./kinship
 import ./register { Grave, GraveId, PersonId }
 import ./timeline { Timeline }
 
@@ -26,17 +28,49 @@ pub spec fn qualifies(
     and not (relative.kin == :other_holders and is_new(timeline, standing, relative.person, day))
 }
 
-// The heirs are all who qualify in the first tier that has any.
-pub spec fn heirs(
+// Whether the records make this one of the holder's relatives or fellow holders, dead or alive.
+pub spec fn is_relative(
+  archive: Archive,
+  holders: [PersonId],
+  holder: PersonId,
+  relative: Relative,
+) -> Bool {
+  if relative.kin == :other_holders {
+    holders.has(relative.person) and relative.person != holder and relative.in_place_of.is_empty()
+  } else {
+    kinship.is_family(archive.register, holder, archive.register.bylaws.children_stand_in, relative)
+  }
+}
+
+pub spec fn recognizes(rank: Rank, kin: Kin) -> Bool { rank.kin == kin and rank.turn != :excluded }
+
+// One class comes before another if a new turn begins on the way down to that one.
+pub spec fn outranks(order: [Rank], higher: Int, lower: Int) -> Bool {
+  any at, rank in order { higher < at <= lower and rank.turn == :own }
+}
+
+// An heir is a recognized relative who qualifies, and isn't outranked by another who does.
+pub spec fn inherits(
   archive: Archive,
   timeline: Timeline,
   standing: Standing,
-  tiers: [List<Relative>],
+  holder: PersonId,
   day: Int,
-) -> [Relative] {
-  tier = tiers.first() else return []
-  found = tier.filter(relative => qualifies(archive, timeline, standing, relative, day))
-  if found.is_empty() { heirs(archive, timeline, standing, tiers[1..], day) } else { found }
+  heir: Relative,
+) -> Bool {
+  order = archive.register.bylaws.order
+  is_relative(archive, standing.holders, holder, heir)
+    and qualifies(archive, timeline, standing, heir, day)
+    and any at in 0..order.size {
+      recognizes(order[at], heir.kin) and every rival: Relative {
+        if is_relative(archive, standing.holders, holder, rival)
+            and qualifies(archive, timeline, standing, rival, day) {
+          every above in 0..order.size {
+            not (recognizes(order[above], rival.kin) and outranks(order, above, at))
+          }
+        }
+      }
+    }
 }
 
 pub spec fn can_receive(archive: Archive, timeline: Timeline, person: PersonId, day: Int) -> Bool {
@@ -54,14 +88,9 @@ pub spec fn has_effect(
   match entry.cause {
     :deed(deed) => effect is :conveyed(to) and to == deed.grantees
     :death(holder) => {
-      effect is :inherited(by)
-        and by == heirs(
-          archive,
-          timeline,
-          standing,
-          archive.line_of_heirs(holder, standing.holders),
-          day,
-        )
+      effect is :inherited(by) and every it: Relative {
+        by.has(it) == inherits(archive, timeline, standing, holder, day, it)
+      }
     }
     :transfer(transfer) => {
       if not standing.holders.has(transfer.giver) { return effect is :giver_held_nothing }

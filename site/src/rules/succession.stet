@@ -1,10 +1,13 @@
 // Follows the right to a grave from its deed to today. Each function takes some facts about dates
 // as `assumed`, and fails with a Doubt if it needs one more.
 import ./archive { Archive, Effect, Entry, Newcomer, Standing, Step }
+import ./bylaws
 import ./family { Relative, united }
 import ./law
 import ./register { PersonId }
 import ./timeline { Event, Fact, Timeline, are_so, is_so }
+
+part proofs/succession
 
 pub data Trail { steps: List<Step>, end: Standing }
 
@@ -126,10 +129,7 @@ fn effect_of(archive: Archive, standing: Standing, entry: Entry, assumed: [Fact]
 
   match entry.cause {
     :deed(deed) => :conveyed(deed.grantees)
-    :death(holder) => {
-      tiers = archive.line_of_heirs(holder, standing.holders)
-      :inherited(first_heirs(archive, standing, tiers, entry.event, assumed))
-    }
+    :death(holder) => :inherited(heirs_of(archive, standing, holder, entry.event, assumed))
     :transfer(transfer) => {
       if not standing.holders.has(transfer.giver) { return :giver_held_nothing }
       living =
@@ -144,6 +144,38 @@ fn can_receive(archive: Archive, person: PersonId, transfer: Event, assumed: [Fa
   are_so([transfer.no_later_than(archive.death(person)), was_born], assumed)
 }
 
+fn heirs_of(
+  archive: Archive,
+  standing: Standing,
+  holder: PersonId,
+  death: Event,
+  assumed: [Fact],
+) -> List<Relative> {
+  claim if succeeds {
+    every timeline: Timeline {
+      if timeline.keeps_all(assumed) {
+        every it: Relative {
+          result.has(it)
+            == law.inherits(archive, timeline, standing, holder, timeline.day(death), it)
+        }
+      }
+    }
+  }
+
+  tiers = archive.line_of_heirs(holder, standing.holders)
+  prove every timeline: Timeline {
+    day = timeline.day(death)
+    every it: Relative {
+      first_to_qualify(archive, timeline, standing, tiers, day).has(it)
+        == law.inherits(archive, timeline, standing, holder, day, it)
+    }
+  } by {
+    first_tier_inherits(archive, timeline, standing, holder, tiers, timeline.day(death))
+  }
+
+  first_heirs(archive, standing, tiers, death, assumed)
+}
+
 fn first_heirs(
   archive: Archive,
   standing: Standing,
@@ -154,7 +186,7 @@ fn first_heirs(
   claim if succeeds {
     every timeline: Timeline {
       if timeline.keeps_all(assumed) {
-        result == law.heirs(archive, timeline, standing, tiers, timeline.day(death))
+        result == first_to_qualify(archive, timeline, standing, tiers, timeline.day(death))
       }
     }
   }
