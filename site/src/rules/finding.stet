@@ -2,10 +2,13 @@
 // agrees.
 import ./archive { Archive, Standing }
 import ./law
+import ./proofs/one_trail
 import ./readings { Inquiry, Reading }
 import ./register { Grave, GraveId, PersonId, Register, TransferId }
 import ./succession { Trail }
 import ./timeline { Fact, Timeline }
+
+part proofs/finding
 
 pub const most_readings = 200
 
@@ -18,6 +21,14 @@ pub spec fn ends_with(trail: Trail, holders: [PersonId]) -> Bool {
   every person: PersonId { holders.has(person) == trail.end.holders.has(person) }
 }
 
+// This is how the right passed under the law, for some way of filling in the missing dates.
+pub spec fn is_possible(archive: Archive, opening: Standing, trail: Trail) -> Bool {
+  any timeline: Timeline {
+    timeline.keeps_all(archive.chronology.facts)
+      and law.is_lawful_trail(archive, timeline, opening, trail.steps, trail.end)
+  }
+}
+
 pub fn find(archive: Archive, id: GraveId, grave: Grave, limit: Int = most_readings) -> Finding {
   spec opening = archive.opening(id, grave)
 
@@ -28,6 +39,13 @@ pub fn find(archive: Archive, id: GraveId, grave: Grave, limit: Int = most_readi
         law.is_lawful_trail(archive, timeline, opening, reading.trail.steps, reading.trail.end)
           and ends_with(reading.trail, holders)
       }
+    }
+  }
+
+  // Nor is there any other way to apply the law that leads to someone else.
+  claim every trail: Trail {
+    if result.answer is :held(holders) and is_possible(archive, opening, trail) {
+      ends_with(trail, holders)
     }
   }
 
@@ -50,6 +68,7 @@ pub fn find(archive: Archive, id: GraveId, grave: Grave, limit: Int = most_readi
   }
 
   inquiry = readings.inquire(archive, archive.opening(id, grave), limit)
+  proof every_trail_is_read(archive, opening, inquiry)
   Finding { answer: agreed_answer(archive.register, inquiry), inquiry }
 }
 
