@@ -81,6 +81,18 @@ pub data Newcomer { person: PersonId, since: Event }
 // Who holds a grave at some point, and which of its papers are still to come.
 pub data Standing { holders: List<PersonId>, papers: List<Entry>, newcomers: List<Newcomer> = [] }
 
+pub spec fn Archive.has_exact_lives(self) -> Bool {
+  @chronology.tomorrow.is_exact()
+    and every person: PersonId { @birth(person).is_exact() and @death(person).is_exact() }
+}
+
+// No birth, death or paper is left without a day.
+pub spec fn Archive.is_exact(self, standing: Standing) -> Bool {
+  @has_exact_lives()
+    and every paper in standing.papers { paper.event.is_exact() }
+    and every newcomer in standing.newcomers { newcomer.since.is_exact() }
+}
+
 // How a grave stood before it was sold.
 pub fn Archive.opening(self, id: GraveId, grave: Grave) -> Standing {
   claim law.is_opening(self, id, grave, result)
@@ -131,6 +143,8 @@ pub type Effect =
   | no_living_recipient
 
 pub fn Effect.receivers(self) -> List<PersonId> {
+  claim every person: PersonId { result.has(person) == law.receives(self, person) }
+
   match self {
     :conveyed(people) => people
     :inherited(heirs) => heirs.map(heir => heir.person)

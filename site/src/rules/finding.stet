@@ -29,6 +29,23 @@ pub spec fn is_possible(archive: Archive, opening: Standing, trail: Trail) -> Bo
   }
 }
 
+// Each holder who died either left an heir, or is known to have had no other relatives.
+pub spec fn is_search_over(register: Register, trail: Trail) -> Bool {
+  every step in trail.steps {
+    if step.entry.cause is :death(holder) {
+      (register.people.get(holder) is some(person) and person.has_no_other_kin)
+        or any heir: PersonId { law.receives(step.effect, heir) }
+    }
+  }
+}
+
+pub spec fn are_agreed(register: Register, inquiry: Inquiry) -> Bool {
+  inquiry.is_complete and inquiry.readings.size > 0 and every reading in inquiry.readings {
+    is_search_over(register, reading.trail)
+      and ends_with(reading.trail, inquiry.readings[0].trail.end.holders)
+  }
+}
+
 pub fn find(archive: Archive, id: GraveId, grave: Grave, limit: Int = most_readings) -> Finding {
   spec opening = archive.opening(id, grave)
 
@@ -58,6 +75,30 @@ pub fn find(archive: Archive, id: GraveId, grave: Grave, limit: Int = most_readi
 
   claim if result.answer is :held(_) { grave.deed is not none and archive.conflict is none }
 
+  // A grave is unsold just when nothing at all is on file for it.
+  claim (result.answer is :unsold)
+    == (grave.deed is none and grave.transfers.size + grave.burials.size == 0)
+
+  // There's no answer while a holder who may have died with no heir is still being looked into.
+  claim every trail: Trail {
+    if result.answer is :held(_) and is_possible(archive, opening, trail) {
+      is_search_over(archive.register, trail)
+    }
+  }
+
+  // Vague dates don't hold up an answer that every reading agrees on.
+  claim (result.answer is :held(_)) == are_agreed(archive.register, result.inquiry)
+
+  // If every date is exact, an unfinished search is all that keeps a sold grave from having an
+  // answer.
+  claim if grave.deed is not none
+      and archive.conflict is none
+      and archive.is_exact(opening)
+      and limit > 0 {
+    result.inquiry.readings is [only]
+      and (result.answer is :held(_)) == is_search_over(archive.register, only.trail)
+  }
+
   nothing = Inquiry { readings: [], is_complete: true }
   if grave.deed is none and grave.burials.is_empty() and grave.transfers.is_empty() {
     return Finding { answer: :unsold, inquiry: nothing }
@@ -77,6 +118,9 @@ fn agreed_answer(register: Register, inquiry: Inquiry) -> Answer {
     inquiry.is_complete and every reading in inquiry.readings { ends_with(reading.trail, holders) }
   }
 
+  claim result is not :unsold
+  claim (result is :held(_)) == are_agreed(register, inquiry)
+
   first = inquiry.readings.first() else return :undecided
   holders = first.trail.end.holders
   is_agreed = inquiry.readings.all(reading => {
@@ -92,6 +136,8 @@ fn are_same(these: [PersonId], those: [PersonId]) -> Bool {
 
 // Holders who died with no heir on record, and whose family the clerk hasn't finished looking for.
 fn loose_ends(register: Register, trail: Trail) -> List<PersonId> {
+  claim result.is_empty() == is_search_over(register, trail)
+
   trail.steps.filter_map(step => {
     :death(holder) = step.entry.cause else return none
     is_settled = register.people.get(holder)?.has_no_other_kin else false

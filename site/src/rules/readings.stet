@@ -31,6 +31,10 @@ pub fn inquire(archive: Archive, opening: Standing, limit: Int) -> Inquiry {
     }
   }
 
+  claim if archive.is_exact(opening) and limit > 0 {
+    result.is_complete and result.readings.size == 1
+  }
+
   var readings = List<Reading>()
   var waiting: List<Reading> = [
     Reading { premises: Premises {}, trail: Trail { steps: [], end: opening } },
@@ -46,6 +50,10 @@ pub fn inquire(archive: Archive, opening: Standing, limit: Int) -> Inquiry {
         readings.any(it => timeline.keeps_all(it.premises.assumed))
           or waiting.any(it => timeline.keeps_all(it.premises.assumed))
       }
+    }
+
+    invariant if archive.is_exact(opening) {
+      readings.size + waiting.size == 1 and every it in waiting { it.trail.end == opening }
     }
 
     if readings.size >= limit { return Inquiry { readings, is_complete: false } }

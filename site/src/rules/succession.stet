@@ -27,6 +27,7 @@ pub spec fn Trail.is_lawful_so_far(
 // Carries a trail on to today. At a doubt, it keeps the steps that it has taken.
 pub fn Trail.follow(edit self, archive: Archive, opening: Standing, assumed: [Fact]) {
   proved require @is_lawful_so_far(archive, opening, assumed)
+  claim if archive.is_exact(old @end) { succeeds }
   claim @is_lawful_so_far(archive, opening, assumed)
   claim if succeeds {
     every timeline: Timeline {
@@ -35,12 +36,18 @@ pub fn Trail.follow(edit self, archive: Archive, opening: Standing, assumed: [Fa
   }
 
   while next_step(archive, @end, assumed) is some(step) {
+    invariant if archive.is_exact(old @end) { archive.is_exact(@end) }
+
     @end = step.after
     @steps.push(step)
   }
 }
 
 fn next_step(archive: Archive, standing: Standing, assumed: [Fact]) -> Step? {
+  claim if archive.is_exact(standing) {
+    succeeds and if result is some(step) { archive.is_exact(step.after) }
+  }
+
   claim if succeeds and result is some(step) { step.before == standing }
   claim if succeeds {
     every timeline: Timeline {
@@ -58,6 +65,10 @@ fn next_step(archive: Archive, standing: Standing, assumed: [Fact]) -> Step? {
 }
 
 fn next_entry(archive: Archive, standing: Standing, assumed: [Fact]) -> Entry? {
+  claim if archive.is_exact(standing) {
+    succeeds and if result is some(entry) { entry.event.is_exact() }
+  }
+
   claim if succeeds {
     every timeline: Timeline {
       if timeline.keeps_all(assumed) {
@@ -83,6 +94,10 @@ spec fn is_next(archive: Archive, timeline: Timeline, agenda: [Entry], at: Int) 
 }
 
 fn find_next(archive: Archive, agenda: [Entry], assumed: [Fact]) -> Size? {
+  claim if archive.chronology.tomorrow.is_exact() and agenda.all(it => it.event.is_exact()) {
+    succeeds
+  }
+
   claim if succeeds {
     every timeline: Timeline {
       if timeline.keeps_all(assumed) {
@@ -121,6 +136,7 @@ fn find_next(archive: Archive, agenda: [Entry], assumed: [Fact]) -> Size? {
 }
 
 fn effect_of(archive: Archive, standing: Standing, entry: Entry, assumed: [Fact]) -> Effect {
+  claim if archive.is_exact(standing) and entry.event.is_exact() { succeeds }
   claim if succeeds {
     every timeline: Timeline {
       if timeline.keeps_all(assumed) { law.has_effect(archive, timeline, standing, entry, result) }
@@ -132,11 +148,29 @@ fn effect_of(archive: Archive, standing: Standing, entry: Entry, assumed: [Fact]
     :death(holder) => :inherited(heirs_of(archive, standing, holder, entry.event, assumed))
     :transfer(transfer) => {
       if not standing.holders.has(transfer.giver) { return :giver_held_nothing }
-      living =
-        transfer.recipients.filter(person => can_receive(archive, person, entry.event, assumed))
+      living = living_recipients(archive, transfer.recipients, entry.event, assumed)
       if living.is_empty() { :no_living_recipient } else { :conveyed(living) }
     }
   }
+}
+
+fn living_recipients(
+  archive: Archive,
+  people: [PersonId],
+  transfer: Event,
+  assumed: [Fact],
+) -> List<PersonId> {
+  claim if archive.has_exact_lives() and transfer.is_exact() { succeeds }
+  claim if succeeds {
+    every timeline: Timeline {
+      if timeline.keeps_all(assumed) {
+        result
+          == people.filter(it => law.can_receive(archive, timeline, it, timeline.day(transfer)))
+      }
+    }
+  }
+
+  people.filter(person => can_receive(archive, person, transfer, assumed))
 }
 
 fn can_receive(archive: Archive, person: PersonId, transfer: Event, assumed: [Fact]) -> Bool {
@@ -151,6 +185,7 @@ fn heirs_of(
   death: Event,
   assumed: [Fact],
 ) -> List<Relative> {
+  claim if archive.is_exact(standing) and death.is_exact() { succeeds }
   claim if succeeds {
     every timeline: Timeline {
       if timeline.keeps_all(assumed) {
@@ -183,6 +218,7 @@ fn first_heirs(
   death: Event,
   assumed: [Fact],
 ) -> List<Relative> {
+  claim if archive.is_exact(standing) and death.is_exact() { succeeds }
   claim if succeeds {
     every timeline: Timeline {
       if timeline.keeps_all(assumed) {
@@ -215,6 +251,7 @@ fn qualifies(
   death: Event,
   assumed: [Fact],
 ) -> Bool {
+  claim if archive.is_exact(standing) and death.is_exact() { succeeds }
   claim if succeeds {
     every timeline: Timeline {
       if timeline.keeps_all(assumed) {
@@ -232,6 +269,7 @@ fn qualifies(
 
 // Whether it was another death on the same day that made this person a holder.
 fn is_new(standing: Standing, person: PersonId, death: Event, assumed: [Fact]) -> Bool {
+  claim if standing.newcomers.all(it => it.since.is_exact()) and death.is_exact() { succeeds }
   claim if succeeds {
     every timeline: Timeline {
       if timeline.keeps_all(assumed) {

@@ -39,6 +39,8 @@ pub fn Event.before(self, other: Event) -> Fact { Fact { first: self, then: othe
 pub fn Event.no_later_than(self, other: Event) -> Fact { Fact { first: self, then: other, gap: 0 } }
 pub fn Fact.opposite(self) -> Fact { Fact { first: @then, then: @first, gap: 1 - @gap } }
 
+pub spec fn Fact.is_exact(self) -> Bool { @first.is_exact() and @then.is_exact() }
+
 // Whether the two recorded dates are enough to show this.
 pub fn Fact.is_certain(self) -> Bool { @first.latest + @gap <= @then.earliest }
 
@@ -61,6 +63,7 @@ pub data Doubt { fact: Fact }
 // Says whether a fact is true, given some that are assumed, and fails where it would have to guess.
 // The rules of succession compare dates in no other way.
 pub fn is_so(fact: Fact, assumed: [Fact]) -> Bool {
+  claim if fact.is_exact() { succeeds }
   claim if succeeds {
     every timeline: Timeline {
       if timeline.keeps_all(assumed) { result == timeline.keeps(fact) }
@@ -75,6 +78,7 @@ pub fn is_so(fact: Fact, assumed: [Fact]) -> Bool {
 }
 
 pub fn are_so(facts: [Fact], assumed: [Fact]) -> Bool {
+  claim if every fact in facts { fact.is_exact() } { succeeds }
   claim if succeeds {
     every timeline: Timeline {
       if timeline.keeps_all(assumed) { result == timeline.keeps_all(facts) }
