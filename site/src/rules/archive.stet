@@ -2,10 +2,11 @@
 import time { Date }
 import ./bylaws { Kin }
 import ./chronology { Chronology }
+import ./dates
 import ./family { Family, Relative }
 import ./law
 import ./register { Deed, Grave, GraveId, PersonId, Register, Transfer }
-import ./timeline { Event, Fact }
+import ./timeline { Event, Fact, Timeline }
 
 pub type Archive {
   pub readonly register: Register,
@@ -16,6 +17,15 @@ pub type Archive {
   claim identical(@family.register, @register)
 
 pub fn Archive.new(register: Register, today: Date) -> Archive {
+  claim identical(result.register, register)
+  claim result.chronology.today == today.day_number() and result.chronology.has_lives_of(register)
+  claim every timeline: Timeline {
+    timeline.keeps_all(result.chronology.facts)
+      == dates.fits(register, today.day_number(), timeline)
+  }
+
+  claim result.conflict == result.chronology.conflict()
+
   chronology = Chronology(register, today)
   Archive { register, family: Family(register), conflict: chronology.conflict(), chronology }
 }
@@ -91,6 +101,11 @@ pub spec fn Archive.is_exact(self, standing: Standing) -> Bool {
   @has_exact_lives()
     and every paper in standing.papers { paper.event.is_exact() }
     and every newcomer in standing.newcomers { newcomer.since.is_exact() }
+}
+
+pub proof fn exact_records_stay_exact(register: Register, today: Date, id: GraveId, grave: Grave) {
+  require dates.are_exact(register, grave)
+  claim if Archive(register, today) returns archive { archive.is_exact(archive.opening(id, grave)) }
 }
 
 // How a grave stood before it was sold.

@@ -1,8 +1,9 @@
 // Turns the register's dates into events, and collects what else the records imply about their
 // order, such as that nobody is buried before they die.
 import time { Date }
+import ./dates
 import ./inference
-import ./register { Fate, Grave, GraveId, Person, PersonId, Register }
+import ./register { Fate, Grave, GraveId, Marriage, Person, PersonId, Register }
 import ./timeline { Day, Event, Fact, Subject, Timeline }
 import ./when { When }
 
@@ -25,24 +26,41 @@ pub type Chronology {
   facts_by_subject: Map<Int, List<Size>> = Map(),
 }
 
+pub spec fn Chronology.has_lives_of(self, register: Register) -> Bool {
+  @tomorrow == dates.to_come(@today, :tomorrow)
+    and @tomorrow.earliest == @today + 1
+    and every id: PersonId {
+      @life(id).birth == dates.birth(register, @today, id)
+        and @life(id).death == dates.death(register, @today, id)
+    }
+}
+
 pub fn Chronology.new(register: Register, today: Date) -> Chronology {
-  day = today.day_number()
+  claim result.today == today.day_number() and result.has_lives_of(register)
+
+  // The facts rule out just those ways of filling in the dates that don't fit the records.
+  claim every timeline: Timeline {
+    timeline.keeps_all(result.facts) == dates.fits(register, result.today, timeline)
+  }
+
+  var chronology = Chronology.of_lives(register, today.day_number())
+  chronology.note_people(register)
+  chronology.note_graves(register)
+  chronology.note_marriages(register)
+  chronology
+}
+
+fn Chronology.of_lives(register: Register, today: Day) -> Chronology {
+  claim result.today == today and result.has_lives_of(register) and result.facts.is_empty()
+
   var chronology = Chronology {
-    today: day,
-    tomorrow: Event { subject: :tomorrow, earliest: day + 1, latest: day + 1 },
+    today,
+    tomorrow: Event { subject: :tomorrow, earliest: today + 1, latest: today + 1 },
   }
 
   for id, person in register.people {
     birth = chronology.event(:birth(id), person.born)
     chronology.lives[id] = Life { birth, death: chronology.death_by(id, person.fate) }
-  }
-
-  for id, person in register.people { chronology.note_person(id, person) }
-  for id, grave in register.graves { chronology.note_grave(id, grave) }
-  for marriage in register.marriages {
-    (one, other) = (chronology.life(marriage.one), chronology.life(marriage.other))
-    chronology.note(one.birth.no_later_than(other.death))
-    chronology.note(other.birth.no_later_than(one.death))
   }
 
   chronology
@@ -56,6 +74,8 @@ pub fn Chronology.life(self, person: PersonId) -> Life {
 
 // A date whose end is open, or hasn't come yet, ends today.
 pub fn Chronology.event(self, subject: Subject, date: When) -> Event {
+  claim result == dates.event(@today, subject, date)
+
   earliest = date.earliest?.day_number() else dawn
   latest = min(date.latest?.day_number() else @today, @today)
   Event { subject, earliest, latest: max(earliest, latest) }
@@ -75,7 +95,19 @@ fn Chronology.death_by(self, person: PersonId, fate: Fate) -> Event {
   }
 }
 
+// All that's new since `before` is facts, which say no more and no less than `rule` does.
+spec fn Chronology.adds(self, before: Chronology, rule: fn(Timeline) -> Bool) -> Bool {
+  @today == before.today
+    and @tomorrow == before.tomorrow
+    and identical(@lives, before.lives)
+    and every it: Timeline {
+      it.keeps_all(@facts) == (it.keeps_all(before.facts) and rule(it))
+    }
+}
+
 fn Chronology.note(edit self, fact: Fact) {
+  claim @adds(old self, it => it.keeps(fact))
+
   if fact.is_certain() { return }
   for event in inference.vague_events([fact]) {
     @facts_by_subject.get_or_insert(event.subject.code(), []).push(@facts.size)
@@ -86,7 +118,19 @@ fn Chronology.note(edit self, fact: Fact) {
 
 fn Chronology.note_past(edit self, event: Event) { @note(event.before(@tomorrow)) }
 
-fn Chronology.note_person(edit self, id: PersonId, person: Person) {
+fn Chronology.note_people(edit self, register: Register) {
+  proved require @has_lives_of(register)
+  claim @adds(old self, it => every id, person in register.people {
+    dates.fits_person(register, @today, it, id, person)
+  })
+
+  for id, person in register.people { @note_person(register, id, person) }
+}
+
+fn Chronology.note_person(edit self, register: Register, id: PersonId, person: Person) {
+  proved require @has_lives_of(register)
+  claim @adds(old self, it => dates.fits_person(register, @today, it, id, person))
+
   Life { birth, death } = @life(id)
   @note_past(birth)
   @note(birth.no_later_than(death))
@@ -102,20 +146,68 @@ fn Chronology.note_person(edit self, id: PersonId, person: Person) {
   }
 }
 
-// A transfer says nothing about when its giver was alive, since it may be one that has no effect.
-fn Chronology.note_grave(edit self, id: GraveId, grave: Grave) {
-  if grave.deed is some(deed) {
-    grant = @event(:deed(id), deed.date)
-    @note_past(grant)
-    for grantee in deed.grantees {
-      @note(@life(grantee).birth.no_later_than(grant))
-      @note(grant.no_later_than(@life(grantee).death))
-    }
+fn Chronology.note_marriages(edit self, register: Register) {
+  proved require @has_lives_of(register)
+  claim @adds(old self, it => every marriage in register.marriages {
+    dates.fits_marriage(register, @today, it, marriage)
+  })
+
+  for marriage in register.marriages {
+    (one, other) = (@life(marriage.one), @life(marriage.other))
+    @note(one.birth.no_later_than(other.death))
+    @note(other.birth.no_later_than(one.death))
   }
+}
+
+fn Chronology.note_graves(edit self, register: Register) {
+  proved require @has_lives_of(register)
+  claim @adds(old self, it => every id, grave in register.graves {
+    dates.fits_grave(register, @today, it, id, grave)
+  })
+
+  for id, grave in register.graves { @note_grave(register, id, grave) }
+}
+
+fn Chronology.note_grave(edit self, register: Register, id: GraveId, grave: Grave) {
+  proved require @has_lives_of(register)
+  claim @adds(old self, it => dates.fits_grave(register, @today, it, id, grave))
+
+  @note_deed(register, id, grave)
+  @note_transfers(id, grave)
+  @note_burials(register, id, grave)
+}
+
+fn Chronology.note_deed(edit self, register: Register, id: GraveId, grave: Grave) {
+  proved require @has_lives_of(register)
+  claim @adds(old self, it => dates.fits_deed(register, @today, it, id, grave))
+
+  deed = grave.deed else return
+  grant = @event(:deed(id), deed.date)
+  @note_past(grant)
+  spec before = self
+  for at, grantee in deed.grantees {
+    invariant @adds(before, it => every person in deed.grantees[..at] {
+      it.day(before.life(person).birth) <= it.day(grant) <= it.day(before.life(person).death)
+    })
+
+    @note(@life(grantee).birth.no_later_than(grant))
+    @note(grant.no_later_than(@life(grantee).death))
+  }
+}
+
+// A transfer says nothing about when its giver was alive, since it may be one that has no effect.
+fn Chronology.note_transfers(edit self, id: GraveId, grave: Grave) {
+  proved require @tomorrow.earliest == @tomorrow.latest == @today + 1
+  claim @adds(old self, it => dates.fits_transfers(@today, it, id, grave))
 
   for transfer in grave.transfers {
     @note_past(@event(:transfer(id, transfer.id), transfer.date))
   }
+}
+
+fn Chronology.note_burials(edit self, register: Register, id: GraveId, grave: Grave) {
+  proved require @has_lives_of(register)
+  claim @adds(old self, it => dates.fits_burials(register, @today, it, id, grave))
 
   for burial in grave.burials {
     event = @event(:burial(id, burial.person), burial.date)
@@ -128,6 +220,11 @@ fn Chronology.note_grave(edit self, id: GraveId, grave: Grave) {
 pub fn Chronology.conflict(self) -> Fact? {
   claim if result is none {
     any timeline: Timeline { timeline.keeps_all(@facts) }
+  }
+
+  // Exact dates are said to conflict only if they do.
+  claim if result is some(fact) and fact.is_exact() {
+    every timeline: Timeline { not timeline.keeps_all(@facts) }
   }
 
   example = inference.earliest_timeline(@facts)

@@ -49,6 +49,9 @@ pub data Timeline { days: Map<Subject, Day> = Map() }
 
 pub fn Timeline.day(self, event: Event) -> Day {
   claim event.earliest <= result <= event.latest
+  claim if @days.get(event.subject) is some(day) and event.earliest <= day <= event.latest {
+    result == day
+  }
 
   if event.is_exact() { return event.earliest }
   (@days.get(event.subject) else event.earliest).clamp(event.earliest, event.latest)
