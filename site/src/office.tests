@@ -61,3 +61,13 @@ test "saved dates that conflict withhold every answer until they're corrected" {
   tab.click("Save")
   expect holders(tab) == ["Buyer"]
 }
+
+test "a transfer of a grave with no deed is marked, and the dates aren't blamed" {
+  var book = Book {}
+  grave = book.grave("Yew", 1)
+  (ann, bob) = (book.person("Ann", "1950", :living), book.person("Bob", "1950", :living))
+  book.transfer(grave, "1990", ann, [bob])
+  tab = open_with(book, "/graves/1")
+  expect tab.texts(css("#papers .badge")) == ["May have no effect"]
+  expect not tab.has_text(css("#answer"), "can be read in")
+}

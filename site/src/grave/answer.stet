@@ -91,7 +91,7 @@ view Remedy(grave: GraveId, record: Missing) {
 view Outcomes(plot: Plot, edit reading: Int) {
   live outcomes = plot.finding.outcomes(office.register)
 
-  if not plot.finding.inquiry.is_complete {
+  if plot.finding.inquiry.is_cut_short() {
     <p>
       "So many dates are open that the records can be read in over {finding.most_readings} ways. Even a year for some of them will help."
     </p>

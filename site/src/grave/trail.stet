@@ -52,7 +52,7 @@ view ReadingPicker(inquiry: Inquiry, edit reading: Int) {
 
   <div class="reading">
     <p aria-live="polite">
-      <b>"Reading {@reading + 1} of {@count}{if inquiry.is_complete { "" } else { "+" }}. "</b>
+      <b>"Reading {@reading + 1} of {@count}{if inquiry.is_complete() { "" } else { "+" }}. "</b>
       "Suppose that {wording.suppositions(office.register, @supposed)}."
     </p>
     <button

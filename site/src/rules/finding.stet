@@ -40,7 +40,7 @@ pub spec fn is_search_over(register: Register, trail: Trail) -> Bool {
 }
 
 pub spec fn are_agreed(register: Register, inquiry: Inquiry) -> Bool {
-  inquiry.is_complete and inquiry.readings.size > 0 and every reading in inquiry.readings {
+  inquiry.is_complete() and inquiry.readings.size > 0 and every reading in inquiry.readings {
     is_search_over(register, reading.trail)
       and ends_with(reading.trail, inquiry.readings[0].trail.end.holders)
   }
@@ -99,23 +99,31 @@ pub fn find(archive: Archive, id: GraveId, grave: Grave, limit: Int = most_readi
       and (result.answer is :held(_)) == is_search_over(archive.register, only.trail)
   }
 
-  nothing = Inquiry { readings: [], is_complete: true }
-  if grave.deed is none and grave.burials.is_empty() and grave.transfers.is_empty() {
-    return Finding { answer: :unsold, inquiry: nothing }
+  // A transfer is flagged if the law voids it for any way of filling in the dates, and is called
+  // void only if the law does so for every way.
+  claim every trail: Trail {
+    if is_possible(archive, opening, trail) { result.flags_fairly(trail) }
   }
 
-  if grave.deed is none or archive.conflict is not none {
-    return Finding { answer: :undecided, inquiry: nothing }
+  start = archive.opening(id, grave)
+  can_begin = grave.deed is not none and archive.conflict is none
+  inquiry = if can_begin {
+    readings.inquire(archive, start, limit)
+  } else {
+    Inquiry.not_begun(start)
   }
 
-  inquiry = readings.inquire(archive, archive.opening(id, grave), limit)
-  proof every_trail_is_read(archive, opening, inquiry)
-  Finding { answer: agreed_answer(archive.register, inquiry), inquiry }
+  is_unused = grave.deed is none and grave.burials.is_empty() and grave.transfers.is_empty()
+  answer: Answer = if is_unused { :unsold } else { agreed_answer(archive.register, inquiry) }
+  finding = Finding { answer, inquiry }
+  proof every_trail_is_read(archive, opening, finding)
+  finding
 }
 
 fn agreed_answer(register: Register, inquiry: Inquiry) -> Answer {
   claim if result is :held(holders) {
-    inquiry.is_complete and every reading in inquiry.readings { ends_with(reading.trail, holders) }
+    inquiry.is_complete()
+      and every reading in inquiry.readings { ends_with(reading.trail, holders) }
   }
 
   claim result is not :unsold
@@ -127,7 +135,7 @@ fn agreed_answer(register: Register, inquiry: Inquiry) -> Answer {
     are_same(reading.trail.end.holders, holders) and loose_ends(register, reading.trail).is_empty()
   })
 
-  if inquiry.is_complete and is_agreed { :held(holders) } else { :undecided }
+  if inquiry.is_complete() and is_agreed { :held(holders) } else { :undecided }
 }
 
 fn are_same(these: [PersonId], those: [PersonId]) -> Bool {
@@ -163,7 +171,7 @@ pub fn Finding.outcomes(self, register: Register) -> List<Outcome> {
 // every other outcome.
 pub fn Finding.enough_for(self, outcome: Outcome) -> List<Fact> {
   supposed = @inquiry.readings[outcome.readings[0]].premises.supposed
-  if not @inquiry.is_complete { return supposed }
+  if not @inquiry.is_complete() { return supposed }
 
   var needed = supposed
   for fact in supposed {
@@ -185,16 +193,34 @@ fn Finding.leads_only_to(self, outcome: Outcome, facts: [Fact]) -> Bool {
 
 pub type Flag = void | perhaps_void
 
-// Returns none for a transfer that takes effect in every reading.
+pub spec fn Finding.flags_fairly(self, trail: Trail) -> Bool {
+  every id: TransferId {
+    if law.voids(trail.steps, id) { @flag(id) is not none } else { @flag(id) is not some(:void) }
+  }
+}
+
+// Returns none for a transfer that takes effect in every reading, even those that are unfinished.
 pub fn Finding.flag(self, transfer: TransferId) -> Flag? {
-  claim (result is none) == every reading in @inquiry.readings { not voids(reading, transfer) }
-  claim if result is some(:void) {
-    @inquiry.is_complete and every reading in @inquiry.readings { voids(reading, transfer) }
+  claim (result is none)
+    == (every reading in @inquiry.readings { not voids(reading, transfer) }
+      and every reading in @inquiry.unfinished { not may_void(reading, transfer) })
+
+  claim if result is some(flag) {
+    (flag == :void)
+      == (@inquiry.is_complete()
+        and every reading in @inquiry.readings { voids(reading, transfer) })
   }
 
-  if not @inquiry.readings.any(reading => voids(reading, transfer)) { return none }
-  is_sure = @inquiry.is_complete and @inquiry.readings.all(reading => voids(reading, transfer))
+  is_doubted = @inquiry.readings.any(reading => voids(reading, transfer))
+    or @inquiry.unfinished.any(reading => may_void(reading, transfer))
+  if not is_doubted { return none }
+  is_sure = @inquiry.is_complete() and @inquiry.readings.all(reading => voids(reading, transfer))
   if is_sure { :void } else { :perhaps_void }
+}
+
+fn may_void(reading: Reading, id: TransferId) -> Bool {
+  voids(reading, id)
+    or reading.trail.end.papers.any(paper => paper.cause is :transfer(it) and it.id == id)
 }
 
 fn voids(reading: Reading, id: TransferId) -> Bool {

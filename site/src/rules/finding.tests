@@ -65,3 +65,28 @@ test "a transfer is flagged if it's void, and also if it might be" {
   book.transfer(grave, date, ada, [ben])
   expect look_up(book, grave).flag(book.register.graves[grave].transfers[0].id) == expected
 }
+
+test "past the limit on readings, a transfer is flagged unless it's sure to have taken effect" {
+  var (book, grave, ada) = bought_by_ada("1 Jun 1960")
+  (ben, cy) = (book.person("Ben", "1930", :living), book.person("Cy", "1930", died("1950")))
+  book.transfer(grave, "1940", ada, [ben])
+  book.transfer(grave, "1950", ben, [cy])
+  found = look_up(book, grave, limit: 1)
+  expect found.inquiry.readings is [only] and only.trail.steps.all(it => not it.effect.is_void())
+  expect book.register.graves[grave].transfers.map(it => found.flag(it.id))
+    == [none, some(:perhaps_void)]
+}
+
+test "a void transfer stays flagged when the deed goes missing, or other dates conflict" {
+  var (book, grave, ada) = bought_by_ada("1 Jun 1960")
+  ben = book.person("Ben", "1930", :living)
+  book.transfer(grave, "1961", ada, [ben])
+  if each(true, false) {
+    book.register.graves[grave].deed = none
+  } else {
+    book.person("Unborn", "2099", :living)
+  }
+
+  expect look_up(book, grave).flag(book.register.graves[grave].transfers[0].id)
+    == some(:perhaps_void)
+}

@@ -5,7 +5,7 @@ import ./archive { Archive, Effect, Entry, Newcomer, Standing, Step }
 import ./bylaws { Kin, Rank }
 import ./family { Relative }
 import ./kinship
-import ./register { Grave, GraveId, PersonId }
+import ./register { Grave, GraveId, PersonId, TransferId }
 import ./timeline { Timeline }
 
 // Someone who came to the right by a death isn't one of "the other holders" until the next day.
@@ -235,4 +235,12 @@ pub spec fn is_lawful_trail(
   is_unbroken(opening, steps, end)
     and every step in steps { is_lawful_step(archive, timeline, step) }
     and is_up_to_date(archive, timeline, end)
+}
+
+pub spec fn voids(steps: [Step], transfer: TransferId) -> Bool {
+  any step in steps {
+    step.entry.cause is :transfer(it)
+      and it.id == transfer
+      and step.effect is :giver_held_nothing | :no_living_recipient
+  }
 }

@@ -32,7 +32,7 @@ fn deciding_dates(archive: Archive, finding: Finding, outcomes: [Outcome]) -> Li
   }
 
   doubted.sort_by(event => event.earliest - event.latest)
-  if not finding.inquiry.is_complete { return doubted }
+  if not finding.inquiry.is_complete() { return doubted }
   if outcomes.size == 1 { return [] }
 
   // Sometimes the answer changes only when two dates move together, and then all are asked for.

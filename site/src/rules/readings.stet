@@ -12,7 +12,17 @@ import ./timeline { Fact, Timeline }
 pub data Premises { assumed: List<Fact> = [], supposed: List<Fact> = [] }
 
 pub data Reading { premises: Premises, trail: Trail }
-pub data Inquiry { readings: List<Reading>, is_complete: Bool }
+
+// `readings` have been followed up to today, and `unfinished` ones only part of the way.
+pub data Inquiry { readings: List<Reading>, unfinished: List<Reading> }
+
+pub fn Inquiry.not_begun(opening: Standing) -> Inquiry {
+  start = Reading { premises: Premises {}, trail: Trail { steps: [], end: opening } }
+  Inquiry { readings: [], unfinished: [start] }
+}
+
+pub fn Inquiry.is_complete(self) -> Bool { @unfinished.is_empty() }
+pub fn Inquiry.is_cut_short(self) -> Bool { not @is_complete() and not @readings.is_empty() }
 
 pub spec fn Reading.is_lawful(self, archive: Archive, opening: Standing) -> Bool {
   every timeline: Timeline {
@@ -22,23 +32,30 @@ pub spec fn Reading.is_lawful(self, archive: Archive, opening: Standing) -> Bool
   }
 }
 
+// Each reading follows the law as far as it goes, and however the dates turn out, one of them
+// applies.
+pub spec fn Inquiry.is_sound(self, archive: Archive, opening: Standing) -> Bool {
+  every it in @readings { it.is_lawful(archive, opening) }
+    and every it in @unfinished {
+      it.trail.is_lawful_so_far(archive, opening, it.premises.assumed)
+    }
+    and every timeline: Timeline {
+      if timeline.keeps_all(archive.chronology.facts) {
+        @readings.any(it => timeline.keeps_all(it.premises.assumed))
+          or @unfinished.any(it => timeline.keeps_all(it.premises.assumed))
+      }
+    }
+}
+
 // Each doubt can double the readings, so this gives up once it has `limit` of them.
 pub fn inquire(archive: Archive, opening: Standing, limit: Int) -> Inquiry {
-  claim every reading in result.readings { reading.is_lawful(archive, opening) }
-  claim every timeline: Timeline {
-    if result.is_complete and timeline.keeps_all(archive.chronology.facts) {
-      any reading in result.readings { timeline.keeps_all(reading.premises.assumed) }
-    }
-  }
-
+  claim result.is_sound(archive, opening)
+  claim result.is_complete() or result.readings.size >= limit
   claim if archive.is_exact(opening) and limit > 0 {
-    result.is_complete and result.readings.size == 1
+    result.is_complete() and result.readings.size == 1
   }
 
-  var readings = List<Reading>()
-  var waiting: List<Reading> = [
-    Reading { premises: Premises {}, trail: Trail { steps: [], end: opening } },
-  ]
+  var readings = List<Reading>(), waiting = Inquiry.not_begun(opening).unfinished
   while waiting.pop() is some(unfinished) {
     invariant every reading in readings { reading.is_lawful(archive, opening) }
     invariant every it in waiting {
@@ -56,7 +73,10 @@ pub fn inquire(archive: Archive, opening: Standing, limit: Int) -> Inquiry {
       readings.size + waiting.size == 1 and every it in waiting { it.trail.end == opening }
     }
 
-    if readings.size >= limit { return Inquiry { readings, is_complete: false } }
+    if readings.size >= limit {
+      return Inquiry { readings, unfinished: waiting + [unfinished] }
+    }
+
     var current = unfinished
     current.trail.follow(archive, opening, current.premises.assumed) catch doubt {
       ways = current.premises.settle(doubt.fact, archive.chronology)
@@ -67,7 +87,7 @@ pub fn inquire(archive: Archive, opening: Standing, limit: Int) -> Inquiry {
     readings.push(current)
   }
 
-  Inquiry { readings, is_complete: true }
+  Inquiry { readings, unfinished: [] }
 }
 
 // Returns each way in which the doubt could turn out.

@@ -43,7 +43,7 @@ pub fn tell(archive: Archive, inquiry: Inquiry, which: Int) -> List<Chapter> {
 
 fn is_in_every_reading(inquiry: Inquiry, step: Step) -> Bool {
   holders = Set.of(step.after.holders)
-  inquiry.is_complete and inquiry.readings.all(reading => {
+  inquiry.is_complete() and inquiry.readings.all(reading => {
     same = reading.trail.steps.first_where(other => other.entry == step.entry) else return false
     same.effect == step.effect and Set.of(same.after.holders) == holders
   })

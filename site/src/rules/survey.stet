@@ -65,5 +65,9 @@ fn Plot.right_of(self, person: PersonId) -> Tie? {
   if readings.any(reading => reading.trail.end.holders.has(person)) { return :may_hold }
   times = readings.count(reading => reading.trail.steps.any(step => step.after.holders.has(person)))
   if times == 0 { return none }
-  if times == readings.size and @finding.inquiry.is_complete { :once_held } else { :may_have_held }
+  if times == readings.size and @finding.inquiry.is_complete() {
+    :once_held
+  } else {
+    :may_have_held
+  }
 }

@@ -4,28 +4,97 @@ spec fn tell_one_story(one: Trail, other: Trail) -> Bool {
   one.steps.size == other.steps.size and one_trail.begins_with(one, other)
 }
 
-proof fn every_trail_is_read(archive: Archive, opening: Standing, inquiry: Inquiry) {
-  require every reading in inquiry.readings { reading.is_lawful(archive, opening) }
-  require every timeline: Timeline {
-    if inquiry.is_complete and timeline.keeps_all(archive.chronology.facts) {
-      any reading in inquiry.readings { timeline.keeps_all(reading.premises.assumed) }
-    }
+// A transfer that's applied at some step was among the papers at every earlier one.
+proof fn papers_only_dwindle(
+  archive: Archive,
+  timeline: Timeline,
+  opening: Standing,
+  trail: Trail,
+  earlier: Int,
+  at: Int,
+) {
+  require one_trail.is_lawful_start(archive, timeline, opening, trail)
+  require 0 <= earlier <= at < trail.steps.size and trail.steps[at].entry.cause is :transfer(_)
+  decreases at - earlier
+  claim trail.steps[earlier].before.papers.has(trail.steps[at].entry)
+
+  prove law.is_lawful_step(archive, timeline, trail.steps[earlier])
+
+  if earlier < at {
+    papers_only_dwindle(archive, timeline, opening, trail, earlier + 1, at)
+    prove trail.steps[earlier + 1].before == trail.steps[earlier].after
+  }
+}
+
+// A reading foresees any transfer that the rest of its trail voids.
+proof fn voids_are_foreseen(
+  archive: Archive,
+  timeline: Timeline,
+  opening: Standing,
+  reading: Reading,
+  trail: Trail,
+) {
+  require one_trail.is_lawful_start(archive, timeline, opening, reading.trail)
+  require law.is_lawful_trail(archive, timeline, opening, trail.steps, trail.end)
+  claim every id: TransferId {
+    if law.voids(trail.steps, id) { may_void(reading, id) }
   }
 
-  claim every trail: Trail {
-    if inquiry.is_complete and is_possible(archive, opening, trail) {
-      any reading in inquiry.readings { tell_one_story(trail, reading.trail) }
+  done = reading.trail.steps.size
+  one_trail.trails_agree(archive, timeline, opening, reading.trail, trail)
+  prove every at in done..trail.steps.size {
+    if trail.steps[at].entry.cause is :transfer(_) {
+      reading.trail.end.papers.has(trail.steps[at].entry)
     }
   } by {
-    prove every timeline: Timeline {
-      every reading in inquiry.readings {
-        if timeline.keeps_all(reading.premises.assumed)
-            and law.is_lawful_trail(archive, timeline, opening, trail.steps, trail.end) {
-          tell_one_story(trail, reading.trail)
-        }
-      }
-    } by {
-      one_trail.trails_agree(archive, timeline, opening, reading.trail, trail)
+    papers_only_dwindle(archive, timeline, opening, trail, done, at)
+  }
+}
+
+proof fn one_story_voids_alike(trail: Trail, reading: Reading) {
+  require tell_one_story(trail, reading.trail)
+  claim every id: TransferId { law.voids(trail.steps, id) == voids(reading, id) }
+}
+
+spec fn Finding.accounts_for(self, trail: Trail) -> Bool {
+  @flags_fairly(trail)
+    and if @inquiry.is_complete() {
+      any reading in @inquiry.readings { tell_one_story(trail, reading.trail) }
     }
+}
+
+proof fn trail_is_read(
+  archive: Archive,
+  timeline: Timeline,
+  opening: Standing,
+  finding: Finding,
+  trail: Trail,
+) {
+  require finding.inquiry.is_sound(archive, opening)
+    and timeline.keeps_all(archive.chronology.facts)
+  require law.is_lawful_trail(archive, timeline, opening, trail.steps, trail.end)
+  claim finding.accounts_for(trail)
+
+  inquiry = finding.inquiry
+  if inquiry.readings.first_where(it => timeline.keeps_all(it.premises.assumed)) is some(reading) {
+    one_trail.trails_agree(archive, timeline, opening, reading.trail, trail)
+    one_story_voids_alike(trail, reading)
+  } else if inquiry.unfinished.first_where(it => timeline.keeps_all(it.premises.assumed))
+      is some(reading) {
+    voids_are_foreseen(archive, timeline, opening, reading, trail)
+  }
+}
+
+proof fn every_trail_is_read(archive: Archive, opening: Standing, finding: Finding) {
+  require finding.inquiry.is_sound(archive, opening)
+  claim every trail: Trail {
+    every timeline: Timeline {
+      if timeline.keeps_all(archive.chronology.facts)
+          and law.is_lawful_trail(archive, timeline, opening, trail.steps, trail.end) {
+        finding.accounts_for(trail)
+      }
+    }
+  } by {
+    trail_is_read(archive, timeline, opening, finding, trail)
   }
 }
