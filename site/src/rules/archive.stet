@@ -15,6 +15,9 @@ pub type Archive {
   pub readonly conflict: Fact?,
 }
   claim identical(@family.register, @register)
+  claim if @conflict is none {
+    any timeline: Timeline { timeline.keeps_all(@chronology.facts) }
+  }
 
 pub fn Archive.new(register: Register, today: Date) -> Archive {
   claim identical(result.register, register)

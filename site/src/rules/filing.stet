@@ -6,6 +6,7 @@ import ./consent
 import ./finding
 import ./integrity { Problem, insist }
 import ./register { Burial, Grave, GraveId, PersonId, Register, Request, Transfer }
+import ./succession { Trail }
 
 // Another tab may have removed the grave while its form was open.
 pub fn change_grave(edit register: Register, id: GraveId, change: fn(edit Grave)) {
@@ -36,6 +37,9 @@ pub fn file_transfer(edit grave: Grave, transfer: Transfer) {
 }
 
 pub fn file_burial(edit register: Register, id: GraveId, burial: Burial, replacing: PersonId?) {
+  // A requested burial can't be passed off as a past one.
+  claim if is_requested(old register, burial.person) { fails and identical(register, old register) }
+
   insist_not_requested(register, burial.person)
   change_grave(edit register, id, grave => {
     match grave.burials.find_where(other => other.person == replacing) {
@@ -45,7 +49,13 @@ pub fn file_burial(edit register: Register, id: GraveId, burial: Burial, replaci
   })
 }
 
+spec fn is_requested(register: Register, person: PersonId) -> Bool {
+  any _, grave in register.graves { grave.request is some(request) and request.person == person }
+}
+
 fn insist_not_requested(register: Register, person: PersonId) {
+  claim fails == is_requested(register, person)
+
   for _, grave in register.graves {
     insist(
       grave.request?.person != person,
@@ -55,6 +65,12 @@ fn insist_not_requested(register: Register, person: PersonId) {
 }
 
 pub fn open_request(edit register: Register, id: GraveId, person: PersonId) {
+  // Nobody's consent to an earlier request carries over.
+  claim if succeeds {
+    register.graves.get(id) is some(grave)
+      and grave.request == some(Request { person, consents: [] })
+  }
+
   name = register.name_of(person)
   insist(
     register.people.get(person)?.fate is some(:died(_)),
@@ -69,14 +85,71 @@ pub fn open_request(edit register: Register, id: GraveId, person: PersonId) {
 }
 
 pub fn set_consent(edit grave: Grave, holder: PersonId, is_given: Bool) {
+  // It gives or takes back this one consent, and changes nothing else.
+  claim grave == Grave { ..old grave, request: grave.request }
+  claim grave.request?.person == (old grave).request?.person
+  claim if old grave.request is some(was) and grave.request is some(now) {
+    every it: PersonId {
+      now.consents.has(it) == if it == holder { is_given } else { was.consents.has(it) }
+    }
+  }
+
   if edit grave.request is some(request) {
     request.consents.retain(other => other != holder)
     if is_given { request.consents.push(holder) }
   }
 }
 
+// The law gives this grave to someone, and however the missing dates turn out, all its holders
+// agree.
+spec fn has_consent(archive: Archive, id: GraveId, grave: Grave, consents: [PersonId]) -> Bool {
+  opening = archive.opening(id, grave)
+  any trail: Trail { finding.is_possible(archive, opening, trail) } and every trail: Trail {
+    if finding.is_possible(archive, opening, trail) {
+      finding.is_search_over(archive.register, trail)
+        and any holder: PersonId { trail.end.holders.has(holder) }
+        and every holder in trail.end.holders { consents.has(holder) }
+    }
+  }
+}
+
+// There's a request for this person and a space, and the holders whom the page names have agreed.
+spec fn is_ready(register: Register, id: GraveId, person: PersonId, today: Date) -> Bool {
+  grave = register.graves.get(id) else return false
+  request = grave.request else return false
+  request.person == person
+    and grave.burials.size < grave.spaces
+    and finding.find(Archive(register, today), id, grave).answer is :held(holders)
+    and holders.size > 0
+    and every holder in holders { request.consents.has(holder) }
+}
+
 // The holders are found afresh, since the records may have changed while the form was open.
 pub fn close_request(edit register: Register, id: GraveId, burial: Burial, today: Date) {
+  spec was = old register
+  claim succeeds == is_ready(was, id, burial.person, today)
+
+  // Nobody is buried without the consent of someone who might hold the grave.
+  claim if succeeds {
+    was.graves.get(id) is some(grave)
+      and grave.request is some(request)
+      and has_consent(Archive(was, today), id, grave, request.consents)
+  }
+
+  // The burial uses up the request, and nothing else changes.
+  claim if fails { identical(register, was) }
+  claim identical(register, Register { ..was, graves: register.graves })
+  claim every other: GraveId {
+    other == id or register.graves.get(other) == was.graves.get(other)
+  }
+
+  claim if succeeds {
+    was.graves.get(id) is some(before)
+      and register.graves.get(id) is some(after)
+      and after.burials == before.burials + [burial]
+      and after == Grave { ..before, burials: after.burials, request: none }
+  }
+
   insist(
     is_cleared(register, id, burial.person, today),
     "This burial is no longer cleared to go ahead.",
@@ -90,6 +163,13 @@ pub fn close_request(edit register: Register, id: GraveId, burial: Burial, today
 fn is_cleared(register: Register, id: GraveId, person: PersonId, today: Date) -> Bool {
   grave = register.graves.get(id) else return false
   request = grave.request else return false
-  answer = finding.find(Archive(register, today), id, grave).answer
-  request.person == person and consent.clearance(grave, answer, request.consents) == :cleared
+  request.person == person and may_be_used(Archive(register, today), id, grave, request.consents)
+}
+
+fn may_be_used(archive: Archive, id: GraveId, grave: Grave, consents: [PersonId]) -> Bool {
+  claim if result { has_consent(archive, id, grave, consents) }
+
+  answer = finding.find(archive, id, grave).answer
+  prove if answer is :held(holders) and holders.size > 0 { holders.has(holders[0]) }
+  consent.clearance(grave, answer, consents) == :cleared
 }

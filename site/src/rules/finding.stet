@@ -66,6 +66,11 @@ pub fn find(archive: Archive, id: GraveId, grave: Grave, limit: Int = most_readi
     }
   }
 
+  // The claims here aren't empty, since there's at least one way for the dates to turn out.
+  claim if result.answer is :held(_) {
+    any trail: Trail { is_possible(archive, opening, trail) }
+  }
+
   // The clerk is never sent for the consent of someone who has died, or who may have.
   claim every timeline: Timeline {
     if result.answer is :held(holders) and timeline.keeps_all(archive.chronology.facts) {

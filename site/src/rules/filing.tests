@@ -1,0 +1,52 @@
+import ./drafting { Book, dated, died, last_seen }
+import ./helpers { bought_by_ada, today }
+
+// Ada has just died, and her two children have agreed to her burial.
+fn agreed() -> (Book, GraveId, PersonId, PersonId) {
+  var (book, id, ada) = bought_by_ada("1 Jan 2020")
+  children = ["Cy", "Di"].map(name => book.person(name, "1940", :living, mother: ada))
+  open_request(edit book.register, id, ada)
+  for child in children { set_consent(edit book.register.graves[id], child, true) }
+  (book, id, ada, children[1])
+}
+
+test "a request that every holder has agreed to makes one burial" {
+  var (book, id, ada, _) = agreed()
+  burial = Burial { person: ada, date: dated("5 Jan 2020") }
+  close_request(edit book.register, id, burial, today)
+  expect close_request(edit book.register, id, burial, today) fails Problem { .. }
+  expect book.register.graves[id].burials == [burial]
+}
+
+type Change =
+  | consent_withdrawn
+  | heir_found
+  | heir_untraced
+  | grave_filled
+  | request_replaced
+  | grave_removed
+
+test "a burial is refused if the records have changed since it was cleared" {
+  for change in Change.all {
+    var (book, id, ada, di) = agreed()
+    stranger = book.person("Stranger", "1900", died("1950"))
+    match change {
+      :consent_withdrawn => set_consent(edit book.register.graves[id], di, false)
+      :heir_found => { book.person("Eve", "1942", :living, mother: ada) }
+      :heir_untraced => book.register.people[di].fate = last_seen("2021")
+      :grave_filled => {
+        book.register.graves[id].spaces = 1
+        book.bury(id, stranger, "1950")
+      }
+      :request_replaced => if edit book.register.graves[id].request is some(it) {
+        it.person = stranger
+      }
+      :grave_removed => book.register.graves.clear()
+    }
+
+    before = copy book.register
+    burial = Burial { person: ada, date: dated("5 Jan 2020") }
+    expect close_request(edit book.register, id, burial, today) fails Problem { .. }
+    expect book.register == before
+  }
+}
