@@ -14,7 +14,12 @@ import ./office
 import ./order/order
 import ./people/people
 import ./people/person
+import ./rules/integrity
 import ./search { Search }
+
+// Whatever the clerk does, no grave is saved with more burials than spaces.
+claim before office.save(register) { integrity.has_no_overfull_grave(register) }
+claim never uses Storage.set except [office.save]
 
 pub view Layout(children: view()) {
   live area = router.segments().first() else ""

@@ -34,10 +34,15 @@ pub live can_redo = @history.can_redo()
 
 // Dates aren't checked here, or a clock that was set back would hide the whole register.
 fn read_saved(text: Str) -> Register? {
+  claim if result is some(found) { integrity.has_no_overfull_grave(found) }
+
   found = try json.try_decode<Register>(text)
   integrity.verify(found) catch _ { return none }
   found
 }
+
+// app.stet has the claims about all that's saved.
+fn save(register: Register) { @saved.set(register) }
 
 // Makes a change and saves it as one step that can be undone, or else fails and changes nothing.
 pub fn amend(change: fn(edit Register) fails Problem) fails Problem {
@@ -47,7 +52,7 @@ pub fn amend(change: fn(edit Register) fails Problem) fails Problem {
   if next == @register { return }
   amendment.verify(next, @today, had_conflict: @archive.conflict is not none)
   @history.record(@register)
-  @saved.set(next)
+  save(next)
 }
 
 // The graves whose answers differ from these earlier ones.
@@ -57,12 +62,17 @@ pub fn changed_since(earlier: Map<GraveId, Text>) -> List<Plot> {
 
 pub fn step_back() {
   var earlier = copy @register
-  if @history.undo(edit earlier) { @saved.set(earlier) }
+  if @history.undo(edit earlier) { restore(earlier) }
 }
 
 pub fn step_forward() {
   var later = copy @register
-  if @history.redo(edit later) { @saved.set(later) }
+  if @history.redo(edit later) { restore(later) }
+}
+
+fn restore(version: Register) {
+  integrity.verify(version) catch _ { panic("the history has a register that was never valid") }
+  save(version)
 }
 
 fn local_today() -> Date { locale.local_date(Clock.now()) else time.date(Clock.now()) }

@@ -71,3 +71,16 @@ test "a transfer of a grave with no deed is marked, and the dates aren't blamed"
   expect tab.texts(css("#papers .badge")) == ["May have no effect"]
   expect not tab.has_text(css("#answer"), "can be read in")
 }
+
+test "a saved register with an overfull grave isn't opened" {
+  var book = Book {}
+  grave = book.grave("Yew", 1, spaces: 1)
+  count = each(1, 2)
+  for n in 0..count {
+    person = book.person("Person {n}", "", died(""))
+    book.bury(grave, person, "")
+  }
+
+  tab = open_with(book, "/rules")
+  expect tab.has_text(css("main"), "couldn’t be read") == (count == 2)
+}

@@ -10,8 +10,14 @@ pub fn insist(is_so: Bool, message: Str) {
   if not is_so { fail Problem { message } }
 }
 
+pub spec fn has_no_overfull_grave(register: Register) -> Bool {
+  every _, grave in register.graves { grave.burials.size <= grave.spaces }
+}
+
 // Fails with the first problem that it finds.
 pub fn verify(register: Register) {
+  claim if succeeds { has_no_overfull_grave(register) }
+
   insist(not register.name.is_blank(), "The cemetery needs a name.")
   insist(
     Kin.all.all(kin => register.bylaws.order.count(rank => rank.kin == kin) == 1),
@@ -70,6 +76,8 @@ fn verify_marriages(register: Register) {
 }
 
 fn verify_grave(register: Register, grave: Grave) {
+  claim if succeeds { grave.burials.size <= grave.spaces }
+
   insist(
     not grave.section.is_blank() and grave.number > 0,
     "A grave needs a section, and a number from 1 up.",
