@@ -95,8 +95,6 @@ pub proof fn tiers_follow_ranks(order: [Rank]) {
     if order[at].turn != :excluded {
       1 <= tier_count(order, at + 1) <= tier_count(order, order.size)
     }
-  } by {
-    tiers_follow_rank(order, at, order.size - 1)
   }
 
   claim every one in 0..order.size {

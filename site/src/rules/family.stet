@@ -201,6 +201,5 @@ proof fn has_just_the_lines(
   if not relative.in_place_of.is_empty() {
     parent = kinship.forebear(relative)
     has_just_the_lines(register, holder, kin, found, parent)
-    prove found.has(relative) == (found.has(parent) and is_next_in_line(register, parent, relative))
   }
 }

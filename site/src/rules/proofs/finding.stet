@@ -18,11 +18,8 @@ proof fn papers_only_dwindle(
   decreases at - earlier
   claim trail.steps[earlier].before.papers.has(trail.steps[at].entry)
 
-  prove law.is_lawful_step(archive, timeline, trail.steps[earlier])
-
   if earlier < at {
     papers_only_dwindle(archive, timeline, opening, trail, earlier + 1, at)
-    prove trail.steps[earlier + 1].before == trail.steps[earlier].after
   }
 }
 

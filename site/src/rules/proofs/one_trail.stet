@@ -100,14 +100,7 @@ proof fn starts_agree(
   if count > 0 {
     starts_agree(archive, timeline, opening, one, other, count - 1)
     steps_agree(archive, timeline, one.steps[count - 1], other.steps[count - 1])
-    prove standing_after(one, count) == one.steps[count - 1].after
-    prove standing_after(other, count) == other.steps[count - 1].after
   }
-}
-
-proof fn nothing_follows_the_end(archive: Archive, timeline: Timeline, end: Standing, step: Step) {
-  require stand_alike(end, step.before) and law.is_lawful_step(archive, timeline, step)
-  claim not law.is_up_to_date(archive, timeline, end)
 }
 
 pub spec fn begins_with(whole: Trail, start: Trail) -> Bool {
@@ -130,11 +123,4 @@ pub proof fn trails_agree(
 
   count = min(start.steps.size, whole.steps.size)
   starts_agree(archive, timeline, opening, start, whole, count)
-  if count < start.steps.size {
-    nothing_follows_the_end(archive, timeline, whole.end, start.steps[count])
-  }
-
-  if count < whole.steps.size {
-    nothing_follows_the_end(archive, timeline, start.end, whole.steps[count])
-  }
 }
