@@ -131,19 +131,38 @@ fn Chronology.note_person(edit self, register: Register, id: PersonId, person: P
   proved require @has_lives_of(register)
   claim @adds(old self, it => dates.fits_person(register, @today, it, id, person))
 
+  @note_life(register, id, person.fate)
+  @note_parent(register, id, person.mother, 0)
+  @note_parent(register, id, person.father, longest_pregnancy_days)
+}
+
+fn Chronology.note_life(edit self, register: Register, id: PersonId, fate: Fate) {
+  proved require @has_lives_of(register)
+  claim @adds(old self, it => dates.fits_life(register, @today, it, id, fate))
+
   Life { birth, death } = @life(id)
   @note_past(birth)
   @note(birth.no_later_than(death))
-  if person.fate is :died(date) | :untraced(date) {
+  if fate is :died(date) | :untraced(date) {
     @note_past(@event(:death(id), date))
     @note(Fact { first: death, then: birth, gap: -longest_life_days })
   }
+}
 
-  for parent in person.parents() { @note(@life(parent).birth.before(birth)) }
-  if person.mother is some(mother) { @note(birth.no_later_than(@life(mother).death)) }
-  if person.father is some(father) {
-    @note(Fact { first: birth, then: @life(father).death, gap: -longest_pregnancy_days })
-  }
+// The child may have been born up to `grace` days after the parent's death.
+fn Chronology.note_parent(
+  edit self,
+  register: Register,
+  child: PersonId,
+  parent: PersonId?,
+  grace: Int,
+) {
+  proved require @has_lives_of(register)
+  claim @adds(old self, it => dates.fits_parent(register, @today, it, child, parent, grace))
+
+  (birth, elder) = (@life(child).birth, @life(parent else return))
+  @note(elder.birth.before(birth))
+  @note(Fact { first: birth, then: elder.death, gap: -grace })
 }
 
 fn Chronology.note_marriages(edit self, register: Register) {

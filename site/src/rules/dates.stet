@@ -1,6 +1,6 @@
 // What the recorded dates mean, and which ways of filling them in fit the records. Like law.stet,
 // this file never runs. It's what chronology.stet is proved to follow, so keep the two apart.
-import ./register { Grave, GraveId, Marriage, Person, PersonId, Register }
+import ./register { Fate, Grave, GraveId, Marriage, Person, PersonId, Register }
 import ./timeline { Day, Event, Subject, Timeline }
 import ./when { When }
 
@@ -47,6 +47,37 @@ pub spec fn are_exact(register: Register, grave: Grave) -> Bool {
     and if grave.deed is some(deed) { is_one_day(deed.date) }
 }
 
+// 45,656 days are 125 years.
+pub spec fn fits_life(
+  register: Register,
+  today: Day,
+  timeline: Timeline,
+  id: PersonId,
+  fate: Fate,
+) -> Bool {
+  born = timeline.day(birth(register, today, id))
+  died = timeline.day(death(register, today, id))
+  born <= min(today, died)
+    and if fate is :died(date) | :untraced(date) {
+      first_day(date) <= today and died - born <= 45_656
+    }
+}
+
+// A child is born after its parent was, and at most `grace` days after that parent's death.
+pub spec fn fits_parent(
+  register: Register,
+  today: Day,
+  timeline: Timeline,
+  child: PersonId,
+  parent: PersonId?,
+  grace: Int,
+) -> Bool {
+  id = parent else return true
+  born = timeline.day(birth(register, today, child))
+  died = timeline.day(death(register, today, id))
+  timeline.day(birth(register, today, id)) < born <= died + grace
+}
+
 pub spec fn fits_person(
   register: Register,
   today: Day,
@@ -54,31 +85,9 @@ pub spec fn fits_person(
   id: PersonId,
   person: Person,
 ) -> Bool {
-  (born, died) =
-    (timeline.day(birth(register, today, id)), timeline.day(death(register, today, id)))
-
-  // 45,656 days are 125 years.
-  fits_fate = if person.fate is :died(date) | :untraced(date) {
-    first_day(date) <= today and died - born <= 45_656
-  } else {
-    true
-  }
-
-  fits_mother = if person.mother is some(it) {
-    timeline.day(birth(register, today, it)) < born <= timeline.day(death(register, today, it))
-  } else {
-    true
-  }
-
-  fits_father = if person.father is some(it) {
-    timeline.day(birth(register, today, it))
-      < born
-      <= timeline.day(death(register, today, it)) + 300
-  } else {
-    true
-  }
-
-  born <= today and born <= died and fits_fate and fits_mother and fits_father
+  fits_life(register, today, timeline, id, person.fate)
+    and fits_parent(register, today, timeline, id, person.mother, 0)
+    and fits_parent(register, today, timeline, id, person.father, 300)
 }
 
 pub spec fn fits_deed(

@@ -121,6 +121,7 @@ pub proof fn trails_agree(
   claim begins_with(whole, start)
   claim if law.is_up_to_date(archive, timeline, start.end) { start.steps.size == whole.steps.size }
 
+  // They agree as far as both go, and no step is due once things are up to date.
   count = min(start.steps.size, whole.steps.size)
   starts_agree(archive, timeline, opening, start, whole, count)
 }
