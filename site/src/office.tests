@@ -1,5 +1,6 @@
 import test_tabs { css }
 import ./rules/drafting { Book, died }
+import ./rules/helpers { village }
 import ./rules/register { PersonId }
 import ./visits { holders, open_with, wanted }
 
@@ -45,6 +46,14 @@ test "a cemetery of a thousand graves opens" {
   }
 
   expect holders(open_with(book, "/graves/3997")) == ["Heir 1000"]
+}
+
+test "a village whose families are all related opens, whichever of its dates are missing" {
+  set_time_limit(120s)
+  (blank_births, blank_deaths) = each((100, 0), (100, 30))
+  tab = open_with(village(50, blank_births, blank_deaths), "/")
+  expect tab.count(css(".plot")) == 50
+  expect tab.count(css("#wanted li")) == tab.count(css(".plot.undecided")) > 10
 }
 
 test "saved dates that conflict withhold every answer until they're corrected" {

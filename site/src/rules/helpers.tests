@@ -1,6 +1,7 @@
+import random
 import time { Date }
 import ./drafting { Book, died }
-import ./register { GraveId, PersonId }
+import ./register { Fate, GraveId, Marriage, PersonId }
 
 pub const today = Date { year: 2027, month: 1, day: 8 }
 
@@ -15,4 +16,33 @@ pub fn bought_by_ada(ada_died: Str) -> (Book, GraveId, PersonId) {
 
 pub fn names(book: Book, people: [PersonId]) -> Text {
   people.map(person => book.register.name_of(person)).sorted().join(" ")
+}
+
+// Four generations who marry among themselves, with a grave for each couple of the first. Dates are
+// years, and these percentages of them are blank.
+pub fn village(couples: Int, blank_births: Int, blank_deaths: Int, seed: u32 = 1) -> Book {
+  var book = Book {}, rng = random.new(seed), pairs = List<(PersonId, PersonId)>()
+  for generation in 0..4 {
+    var people = List<PersonId>()
+    for n in 0..2 * couples {
+      born = 1880 + 28 * generation + rng.below(5)
+      end = born + 45 + rng.below(40)
+      birth = if rng.below(100) < blank_births { "" } else { "{born}" }
+      death = if rng.below(100) < blank_deaths { "" } else { "{end}" }
+      fate: Fate = if end >= today.year { :living } else { died(death) }
+      parents = pairs.get(n / 2)
+      people.push(book.person("Villager {generation}.{n}", birth, fate, parents?.0, parents?.1))
+    }
+
+    rng.shuffle(edit people)
+    pairs = List.filled_by(couples, at => (people[2 * at], people[2 * at + 1]))
+    for at, (one, other) in pairs {
+      book.register.marriages.push(Marriage { one, other })
+      if generation > 0 { continue }
+      grave = book.grave("Yew", at + 1)
+      book.deed(grave, "1920", [other])
+    }
+  }
+
+  book
 }
