@@ -109,6 +109,12 @@ pub spec fn Archive.is_exact(self, standing: Standing) -> Bool {
 pub proof fn exact_records_stay_exact(register: Register, today: Date, id: GraveId, grave: Grave) {
   require dates.are_exact(register, grave)
   claim if Archive(register, today) returns archive { archive.is_exact(archive.opening(id, grave)) }
+
+  // Without these two steps, the proof takes over a minute's search.
+  if Archive(register, today) returns archive {
+    prove archive.has_exact_lives()
+    prove every paper in archive.opening(id, grave).papers { paper.event.is_exact() }
+  }
 }
 
 // How a grave stood before it was sold.

@@ -24,6 +24,8 @@ pub type Chronology {
   // Those that the dates themselves make certain are left out.
   pub readonly facts: List<Fact> = [],
   facts_by_subject: Map<Int, List<Size>> = Map(),
+  // For each event that the facts make later than its own date does, the first day that they allow.
+  earliest_days: Map<Int, Day> = Map(),
 }
 
 pub spec fn Chronology.has_lives_of(self, register: Register) -> Bool {
@@ -47,6 +49,9 @@ pub fn Chronology.new(register: Register, today: Date) -> Chronology {
   chronology.note_people(register)
   chronology.note_graves(register)
   chronology.note_marriages(register)
+  earliest = inference.earliest_timeline(chronology.facts)
+  chronology.earliest_days =
+    Map.of_pairs(earliest.days.map((subject, day) => (subject.code(), day)))
   chronology
 }
 
@@ -250,8 +255,20 @@ pub fn Chronology.conflict(self) -> Fact? {
   @facts.first_where(fact => not example.keeps(fact))
 }
 
-// The facts that bear on these ones, through any chain of uncertain dates. Reasoning from just
-// those keeps one grave's cost apart from the size of the cemetery.
+// The first day that all the records together allow.
+pub fn Chronology.earliest_day(self, event: Event) -> Day {
+  @earliest_days.get(event.subject.code()) else event.earliest
+}
+
+// The facts that mention an event. None are listed for one whose date is exact.
+pub fn Chronology.facts_about(self, event: Event) -> List<Fact> {
+  claim every fact in result { @facts.has(fact) }
+
+  positions = @facts_by_subject.get(event.subject.code()) else return []
+  positions.map(at => @facts[at])
+}
+
+// The facts that bear on these ones, through any chain of uncertain dates.
 pub fn Chronology.facts_around(self, facts: [Fact]) -> List<Fact> {
   claim every fact in result { @facts.has(fact) }
 

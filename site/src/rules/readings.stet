@@ -4,12 +4,17 @@ import ./archive { Archive, Standing }
 import ./chronology { Chronology }
 import ./inference
 import ./law
+import ./schedule { Schedule }
 import ./succession { Trail }
 import ./timeline { Fact, Timeline }
 
 // `assumed` has the answer to every doubt so far. Those that could have gone the other way are in
 // `supposed` too, and the rest follow from them and from the records.
-pub data Premises { assumed: List<Fact> = [], supposed: List<Fact> = [] }
+pub data Premises {
+  assumed: List<Fact> = [],
+  supposed: List<Fact> = [],
+  schedule: Schedule = Schedule(),
+}
 
 pub data Reading { premises: Premises, trail: Trail }
 
@@ -104,16 +109,18 @@ fn Premises.settle(self, doubt: Fact, chronology: Chronology) -> List<Premises> 
     }
   }
 
-  known = @assumed + chronology.facts_around(@assumed + [doubt])
+  var if_so = @schedule, if_not = @schedule
+  known =
+    if_so.admit(doubt, @assumed, chronology) + if_not.admit(doubt.opposite(), @assumed, chronology)
   if inference.follows(doubt, known) { return [@concluding(doubt)] }
   if inference.follows(doubt.opposite(), known) { return [@concluding(doubt.opposite())] }
-  [@supposing(doubt.opposite()), @supposing(doubt)]
+  [@supposing(doubt.opposite(), if_not), @supposing(doubt, if_so)]
 }
 
 fn Premises.concluding(self, fact: Fact) -> Premises {
   Premises { ..self, assumed: @assumed + [fact] }
 }
 
-fn Premises.supposing(self, fact: Fact) -> Premises {
-  Premises { assumed: @assumed + [fact], supposed: @supposed + [fact] }
+fn Premises.supposing(self, fact: Fact, take schedule: Schedule) -> Premises {
+  Premises { assumed: @assumed + [fact], supposed: @supposed + [fact], schedule }
 }
