@@ -37,6 +37,15 @@ test "a transfer moves the right, and the same one entered again is flagged" {
   expect tab.texts(css("#papers .badge")) == ["No effect"]
 }
 
+test "a name with a comma in it is one person" {
+  set_time_limit(120s)
+  tab = open_grave("Yew Walk 2")
+  add_transfer(tab, "Colm Brennan", "John Smith, Jr.", "3 Mar 2020")
+  add_transfer(tab, "John Smith, Jr.", "Joan Ashby", "4 Mar 2020")
+  expect tab.texts(css("#papers .entry p"))[1..].map(it => it.cut_text(" 2020").0)
+    == ["Colm Brennan to John Smith, Jr. 3 Mar", "John Smith, Jr. to Joan Ashby 4 Mar"]
+}
+
 test "a vaguely dated transfer leaves the grave undecided until it's corrected" {
   set_time_limit(120s)
   tab = open_grave("Chapel Green 7")
