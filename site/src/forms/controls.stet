@@ -1,6 +1,7 @@
 // The dialog and the fields that every form is made of.
 import text_search
-import widgets/combobox { Option }
+import unicode
+import widgets/combobox { Combobox }
 import widgets/dialog
 import ../office
 import ../rules/register { PersonId }
@@ -38,55 +39,72 @@ pub view DateHint() {
   </small>
 }
 
-// A name that's typed and not chosen is kept too, and stands for a new person.
-pub view PeopleField(label: Str, edit chosen: List<Pick>, is_single: Bool = false) {
+// A name that's typed and not chosen is kept too, and may stand for a new person. This isn't a
+// MultiSelect, since that would make two people of "John Smith, Jr."
+pub view PeopleField(label: Str, edit chosen: List<Pick>, is_single: Bool = false, ...Combobox) {
   var search = ""
-  live offered = office.register.people.keys()
-    .filter(id => text_search.contains(office.register.name_of(id), @search))
+  live offered = office.register.people.keys().filter(
+    id => text_search.contains(office.register.name_of(id), @search) and not @chosen.has(:known(id))
+  )
 
-  fn choose(options: [Option]) {
-    kept = if is_single { options[max(0, options.size - 1)..] } else { options }
-    @chosen = kept.map(from_option)
+  fn choose(pick: Pick) {
+    if is_single { @chosen.clear() }
+    if not @chosen.has(pick) { @chosen.push(pick) }
+    @search = ""
+  }
+
+  fn keep_typed() -> ignorable Bool {
+    name: Text = unicode.trim(@search)
+    if name == "" { return false }
+    choose(if typed.namesakes(office.register, name) is [id] { :known(id) } else { :named(name) })
+    true
   }
 
   <div class="people-field">
     <span aria-hidden="true">{label}</span>
-    <combobox.MultiSelect
-      aria-label={label}
-      allows_custom={true}
-      no_options="Nobody has that name, so they’ll be added."
-      chosen={@chosen.map(to_option)}
-      options={typed.picks(@offered[..min(@offered.size, most_suggestions)]).map(to_option)}
-      on.search={@search = value}
-      on.change={choose(value)}
-    >
-      view row(option) {
-        {option.label} <small class="muted">" {detail(option)}"</small>
+    <div class="multi-select" on.keydown.enter={if keep_typed() { event.prevent_default() }}>
+      for at, pick in @chosen key at {
+        <span class="chip">
+          <Choice pick={pick}/>
+          <button
+            type="button"
+            class="chip-remove"
+            aria-label="Remove {name_of(pick)}"
+            on.click={_ = @chosen.remove(at)}
+          >
+            "×"
+          </button>
+        </span>
       }
-      view chip(option) {
-        {option.label} <small class="muted">" {detail(option)}"</small>
-      }
-    </combobox.MultiSelect>
+      <Combobox
+        aria-label={label}
+        no_options="Nobody has that name, so they’ll be added."
+        text={@search}
+        options={typed.picks(@offered[..min(@offered.size, most_suggestions)])}
+        on.input={@search = value}
+        on.pick={choose(value)}
+        on.focusout={keep_typed()}
+        ...
+      >
+        view row(pick) { <Choice pick={pick}/> }
+      </Combobox>
+    </div>
   </div>
 }
 
-fn to_option(pick: Pick) -> Option {
+view Choice(pick: Pick) {
+  <span>{name_of(pick)} <small class="muted">" {detail(pick)}"</small></span>
+}
+
+fn name_of(pick: Pick) -> Text {
   match pick {
-    :known(id) => Option { value: "#{Int(id)}", label: office.register.name_of(id) }
-    :named(name) => Option { value: name, label: name }
+    :known(id) => office.register.name_of(id)
+    :named(name) => name
   }
 }
 
-fn from_option(option: Option) -> Pick {
-  if option.value != option.label and option.value.strip_prefix("#")?.to_int() is some(id) {
-    :known(PersonId(id))
-  } else {
-    :named(option.label)
-  }
-}
-
-fn detail(option: Option) -> Text {
-  matches: List<PersonId> = match from_option(option) {
+fn detail(pick: Pick) -> Text {
+  matches: List<PersonId> = match pick {
     :known(id) => [id]
     :named(name) => typed.namesakes(office.register, name)
   }

@@ -38,3 +38,14 @@ test "a field takes several people, whether they're typed or picked, and no half
   expect papers(tab)[1].cut_text(" undated").0
     == "Colm Brennan to Joan Ashby, Ann Lee, Sheila Brennan and Bob Lee"
 }
+
+test "a form opens at its first field, and a name can be taken out by the keyboard" {
+  set_time_limit(120s)
+  tab = open_grave("Yew Walk 2")
+  tab.click("Edit the deed")
+  expect tab.is_focused("Granted to")
+  for key in ["shift+tab", "enter"] { tab.press(key) }
+  tab.type("Granted to", "iris brennan")
+  for _ in 0..2 { tab.press("enter") }
+  expect papers(tab)[0].starts_with("Deed to Iris Brennan 6 Jun 1953")
+}

@@ -63,7 +63,7 @@ pub view DeedForm(id: GraveId, initial: Deed?) {
     on.save={editing.save(it => enter(edit it))}
     on.remove={editing.save(it => change_grave(edit it, id, grave => grave.deed = none))}
   >
-    <PeopleField label="Granted to" chosen={edit @grantees}/>
+    <PeopleField label="Granted to" chosen={edit @grantees} autofocus/>
     <PaperFields date={edit @date} reference={edit @reference}/>
   </FormDialog>
 }
@@ -101,7 +101,7 @@ pub view TransferForm(id: GraveId, initial: Transfer?) {
     on.remove={editing.save(it => remove(edit it))}
   >
     <div class="pair">
-      <PeopleField label="From" is_single={true} chosen={edit @giver}/>
+      <PeopleField label="From" is_single={true} chosen={edit @giver} autofocus/>
       <PeopleField label="To" chosen={edit @recipients}/>
     </div>
     <small class="muted hint">
@@ -149,7 +149,7 @@ pub view BurialForm(id: GraveId, initial: Burial?) {
     on.remove={editing.save(it => remove(edit it))}
   >
     <div class="pair">
-      <PeopleField label="Who was buried" is_single={true} chosen={edit @chosen}/>
+      <PeopleField label="Who was buried" is_single={true} chosen={edit @chosen} autofocus/>
       <DateField label="Date" text={edit @date}/>
     </div>
     <DateHint/>
