@@ -101,3 +101,15 @@ test "a form for a grave that another tab has removed says so" {
   other.click("Remove")
   expect refusal(tab) == "This grave has been removed from the register."
 }
+
+test "a form that was left open can't bring back a transfer that another tab removed" {
+  set_time_limit(120s)
+  (tab, other) = (open_grave("Chapel Green 7"), open_grave("Chapel Green 7"))
+  for it in [tab, other] {
+    it.click("Edit the transfer from Victor Hale to Miriam Adler")
+  }
+
+  other.click("Remove")
+  tab.click("Save")
+  expect holders(other) == ["Gail Tanner"]
+}

@@ -52,3 +52,16 @@ test "a request is for someone who has died, and can't be passed off as a past b
   tab.click("Withdraw")
   expect tab.is_visible("Start a request")
 }
+
+test "a request can't be started over one that another tab has started" {
+  set_time_limit(120s)
+  (tab, other) = (open_grave("Yew Walk 2"), open_grave("Yew Walk 2"))
+  tab.click("Start a request")
+  other.click("Start a request")
+  other.type("Who is to be buried", "Una Brennan")
+  other.click("Save")
+  other.click("Colm Brennan has agreed")
+  tab.type("Who is to be buried", "Vic Brennan")
+  expect refusal(tab) == "There’s an open request to bury Una Brennan in Yew Walk 2."
+  expect status(other) == "Waiting for Sheila Brennan."
+}
