@@ -71,6 +71,13 @@ pub fn open_request(edit register: Register, id: GraveId, person: PersonId) {
       and grave.request == some(Request { person, consents: [] })
   }
 
+  // No family's request is lost, and nor is any consent to it.
+  claim every other: GraveId {
+    if (old register).graves.get(other) is some(grave) and grave.request is not none {
+      register.graves.get(other) == grave
+    }
+  }
+
   name = register.name_of(person)
   insist(
     register.people.get(person)?.fate is some(:died(_)),
