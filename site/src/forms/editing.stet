@@ -1,7 +1,7 @@
 // Which form is open, and what happens when it's sent.
 import widgets/toasts
 import ../office
-import ../rules/integrity { Problem }
+import ../rules/integrity { Problem, insist }
 import ../rules/register { Burial, Deed, Grave, GraveId, PersonId, Register, Transfer }
 import ../rules/timeline { Subject }
 import ./person_draft { PersonDraft }
@@ -17,6 +17,24 @@ pub type Form =
   | new_burial(GraveId, PersonId)
   | rename
   | restore
+
+// A form has every field of its record, so saving it over a newer one would undo that without a
+// word. filing.stet has its own answers for a request, and for a grave that's gone.
+fn Form.is_current(self, register: Register) -> Bool {
+  graves = register.graves
+  match self {
+    :person(draft) => {
+      id = draft.id else return true
+      register.people.has(id) and PersonDraft.of(register, id) == draft
+    }
+    :grave(some(id), grave) if graves.has(id) => graves[id] == grave
+    :deed(id, deed) if graves.has(id) => graves[id].deed == deed
+    :transfer(id, some(transfer)) if graves.has(id) => graves[id].transfers.has(transfer)
+    :burial(id, some(burial)) if graves.has(id) => graves[id].burials.has(burial)
+    :grave(_, _) | :deed(_, _) | :transfer(_, _) | :burial(_, _) => true
+    :request(_) | :new_burial(_, _) | :rename | :restore => true
+  }
+}
 
 pub var current: Form? = none
 pub var problem = ""
@@ -45,7 +63,11 @@ pub fn close() { @current = none }
 // If the change is refused, the form stays open and says why.
 pub fn save(change: fn(edit Register) fails Problem) -> ignorable Bool {
   before = copy office.answers
-  office.amend(change) catch refusal {
+  office.amend(it => {
+    is_current = @current?.is_current(it) else true
+    insist(is_current, "This record was changed in another tab. Cancel, and open it again.")
+    change(edit it)
+  }) catch refusal {
     @problem = refusal.message
     return false
   }

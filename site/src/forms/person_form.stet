@@ -1,23 +1,10 @@
 import router
-import ../rules/integrity { insist }
-import ../rules/register { Register }
 import ./controls { DateField, DateHint, FormDialog, PeopleField }
 import ./editing
 import ./person_draft { Known, PersonDraft }
 
 pub view PersonForm(initial: PersonDraft) {
-  var as_opened = initial
   var draft = initial
-
-  // The form has every field, so saving it over a newer record could undo a death without a word.
-  fn enter(edit register: Register) {
-    if @as_opened.id is some(id) {
-      is_unchanged = register.people.has(id) and PersonDraft.of(register, id) == @as_opened
-      insist(is_unchanged, "This record was changed in another tab. Cancel, and open it again.")
-    }
-
-    @draft.enter(edit register)
-  }
 
   fn remove() {
     id = initial.id else return
@@ -30,7 +17,7 @@ pub view PersonForm(initial: PersonDraft) {
   <FormDialog
     title={if initial.id is none { "New person" } else { initial.name }}
     can_remove={initial.id is not none}
-    on.save={editing.save(it => enter(edit it))}
+    on.save={editing.save(it => @draft.enter(edit it))}
     on.remove={remove()}
   >
     <div class="pair">
