@@ -46,6 +46,22 @@ test "a transfer with no effect is flagged, with the reason" {
   ]
 }
 
+test "a transfer isn't called void while its giver could be the heir who's being looked for" {
+  set_time_limit(120s)
+  var (book, grave, _) = bought_by_ada("1960")
+  (son, buyer) = (book.person("Son", "1930", :living), book.person("Buyer", "1930", :living))
+  book.transfer(grave, "1970", son, [buyer])
+  tab = open_with(book, "/graves/1")
+  expect tab.texts(css("#papers .badge")) == ["May have no effect"]
+  expect tab.texts(css(".verdict"))
+    == ["May have no effect: Son isn’t on record as a holder, but could be a missing heir."]
+  expect not tab.has_text(css("main"), "No effect")
+
+  tab.click("There are none")
+  expect tab.texts(css("#papers .badge")) == ["No effect"]
+  expect tab.texts(css(".verdict")) == ["No effect: Son did not hold the right."]
+}
+
 test "a grave can be reverted, unsold or not there at all" {
   expect open_grave("Old Ground 4").is_visible("The right has gone back to the cemetery")
   expect open_grave("Orchard 8").is_visible("This grave hasn’t been sold")
