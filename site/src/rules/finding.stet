@@ -1,6 +1,6 @@
 // The answer to "who holds this grave?", which is given only if every reading of the records
 // agrees.
-import ./archive { Archive, Standing }
+import ./archive { Archive, Standing, Step }
 import ./law
 import ./proofs/one_trail
 import ./readings { Inquiry, Reading }
@@ -29,13 +29,26 @@ pub spec fn is_possible(archive: Archive, opening: Standing, trail: Trail) -> Bo
   }
 }
 
-// Each holder who died either left an heir, or is known to have had no other relatives.
+// A holder who died either left an heir, or is known to have had no other relatives.
+spec fn is_searched(register: Register, step: Step) -> Bool {
+  :death(holder) = step.entry.cause else return true
+  (register.people.get(holder) is some(person) and person.has_no_other_kin)
+    or any heir: PersonId { law.receives(step.effect, heir) }
+}
+
 pub spec fn is_search_over(register: Register, trail: Trail) -> Bool {
-  every step in trail.steps {
-    if step.entry.cause is :death(holder) {
-      (register.people.get(holder) is some(person) and person.has_no_other_kin)
-        or any heir: PersonId { law.receives(step.effect, heir) }
-    }
+  every step in trail.steps { is_searched(register, step) }
+}
+
+// This transfer's giver isn't a holder on record, but a holder's heir is still being looked for,
+// and the trail doesn't show that the giver had died.
+spec fn may_be_by_heir(register: Register, trail: Trail, id: TransferId) -> Bool {
+  any at, step in trail.steps {
+    step.entry.cause is :transfer(it)
+      and it.id == id
+      and step.effect is :giver_held_nothing
+      and any earlier in 0..at { not is_searched(register, trail.steps[earlier]) }
+      and every earlier in 0..at { trail.steps[earlier].entry.cause != :death(it.giver) }
   }
 }
 
@@ -108,6 +121,15 @@ pub fn find(archive: Archive, id: GraveId, grave: Grave, limit: Int = most_readi
   // void only if the law does so for every way.
   claim every trail: Trail {
     if is_possible(archive, opening, trail) { result.flags_fairly(trail) }
+  }
+
+  // Nobody is told that their paper is void while its giver may turn out to be a missing heir.
+  claim every trail: Trail {
+    every transfer: TransferId {
+      if is_possible(archive, opening, trail) and may_be_by_heir(archive.register, trail, transfer) {
+        result.flag(transfer) is not some(:void)
+      }
+    }
   }
 
   start = archive.opening(id, grave)

@@ -91,14 +91,23 @@ fn History.heirs(self, holder: Int, holders: Set<Int>) -> List<Int> {
 
 // `loose_ends` has the unsearched people who held the right and left no heir.
 data Ending { holders: List<Int>, loose_ends: List<Int> }
-data Run { days: List<Int>, ending: Ending, good_sales: List<Int> }
+
+// `open_sales` were made by someone who could be an heir that the clerk is still looking for.
+data Run { days: List<Int>, ending: Ending, good_sales: List<Int>, open_sales: List<Int> }
 
 fn History.run(self) -> Run {
   var holders = Set<Int>(), heirless = Set<Int>(), good_sales = List<Int>()
+  var late_holders = Set<Int>(), open_sales = List<Int>()
   for day in first_day..=last_day {
     if day == @days[deed_position] { holders = Set.of(@grantees) }
     for at, sale in @sales {
-      if @days[sale_position(at)] != day or not holders.has(sale.giver) { continue }
+      if @days[sale_position(at)] != day { continue }
+      if not holders.has(sale.giver) {
+        is_searching = @unsearched.any(it => heirless.has(it))
+        if is_searching and not late_holders.has(sale.giver) { open_sales.push(at) }
+        continue
+      }
+
       buyers = sale.buyers.filter(it => @born(it) <= day <= @died(it))
       if buyers.is_empty() { continue }
       good_sales.push(at)
@@ -111,6 +120,7 @@ fn History.run(self) -> Run {
     for person in at_dusk {
       if @died(person) != day { continue }
       holders.swap_remove(person)
+      late_holders.add(person)
       heirs = @heirs(person, at_dusk)
       if heirs.is_empty() { heirless.add(person) }
       for heir in heirs { holders.add(heir) }
@@ -122,7 +132,7 @@ fn History.run(self) -> Run {
     loose_ends: @unsearched.filter(person => heirless.has(person)),
   }
 
-  Run { days: @days, ending, good_sales }
+  Run { days: @days, ending, good_sales, open_sales }
 }
 
 fn History.is_possible(self) -> Bool {
@@ -364,7 +374,7 @@ fn Trial.check_answer(self) {
 fn Trial.check_flags(self) {
   for sale, flag in @flags() {
     good = @runs.count(run => run.good_sales.has(sale))
-    expected: Flag? = if good == 0 {
+    expected: Flag? = if good == 0 and not @runs.any(run => run.open_sales.has(sale)) {
       :void
     } else if good < @runs.size {
       :perhaps_void
