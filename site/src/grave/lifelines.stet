@@ -30,7 +30,10 @@ pub view Lifelines(chapters: List<Chapter>) {
         <span><i class="supposed"></i>"In this reading"</span>
       }
       if chapters.any(it => it.step.effect.is_void()) {
-        <span><i class="void dotted"></i>"No effect"</span>
+        <span>
+          <i class="void dotted"></i>
+          if chapters.any(it => it.awaits_kin) { "May have no effect" } else { "No effect" }
+        </span>
       }
     </figcaption>
   </figure>

@@ -105,6 +105,9 @@ view TransferAccount(transfer: Transfer, chapter: Chapter) {
     <Names people={transfer.recipients}/> "."
   </p>
   match chapter.step.effect {
+    :giver_held_nothing if chapter.awaits_kin => <p class="verdict">
+      "May have no effect: {office.register.name_of(transfer.giver)} isn’t on record as a holder, but could be a missing heir."
+    </p>
     :giver_held_nothing => <p class="verdict">
       "No effect: {office.register.name_of(transfer.giver)} {loss(chapter)}."
     </p>

@@ -90,7 +90,10 @@ pub fn open_request(edit register: Register, id: GraveId, person: PersonId) {
   insist_not_requested(register, person)
 
   // Another tab may have started a request here while the form was open.
-  if register.graves.get(id)?.request is some(other) { insist_not_requested(register, other.person) }
+  if register.graves.get(id)?.request is some(other) {
+    insist_not_requested(register, other.person)
+  }
+
   change_grave(edit register, id, grave => grave.request = Request { person })
 }
 

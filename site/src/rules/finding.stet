@@ -15,7 +15,8 @@ pub const most_readings = 200
 // Nobody holds a grave whose every line of heirs has died out, so it's back with the cemetery.
 pub type Answer = held(by: List<PersonId>) | unsold | undecided
 
-pub data Finding { answer: Answer, inquiry: Inquiry }
+// `awaiting_kin` has the transfers that the search for an heir could still make good.
+pub data Finding { answer: Answer, inquiry: Inquiry, awaiting_kin: List<TransferId> }
 
 pub spec fn ends_with(trail: Trail, holders: [PersonId]) -> Bool {
   every person: PersonId { holders.has(person) == trail.end.holders.has(person) }
@@ -43,13 +44,16 @@ pub spec fn is_search_over(register: Register, trail: Trail) -> Bool {
 // This transfer's giver isn't a holder on record, but a holder's heir is still being looked for,
 // and the trail doesn't show that the giver had died.
 spec fn may_be_by_heir(register: Register, trail: Trail, id: TransferId) -> Bool {
-  any at, step in trail.steps {
-    step.entry.cause is :transfer(it)
-      and it.id == id
-      and step.effect is :giver_held_nothing
-      and any earlier in 0..at { not is_searched(register, trail.steps[earlier]) }
-      and every earlier in 0..at { trail.steps[earlier].entry.cause != :death(it.giver) }
-  }
+  any at in 0..trail.steps.size { is_by_heir_at(register, trail, at, id) }
+}
+
+spec fn is_by_heir_at(register: Register, trail: Trail, at: Int, id: TransferId) -> Bool {
+  step = trail.steps.get(at) else return false
+  step.entry.cause is :transfer(it)
+    and it.id == id
+    and step.effect is :giver_held_nothing
+    and any earlier in 0..at { not is_searched(register, trail.steps[earlier]) }
+    and every earlier in 0..at { trail.steps[earlier].entry.cause != :death(it.giver) }
 }
 
 pub spec fn are_agreed(register: Register, inquiry: Inquiry) -> Bool {
@@ -126,10 +130,16 @@ pub fn find(archive: Archive, id: GraveId, grave: Grave, limit: Int = most_readi
   // Nobody is told that their paper is void while its giver may turn out to be a missing heir.
   claim every trail: Trail {
     every transfer: TransferId {
-      if is_possible(archive, opening, trail) and may_be_by_heir(archive.register, trail, transfer) {
+      if is_possible(archive, opening, trail)
+          and may_be_by_heir(archive.register, trail, transfer) {
         result.flag(transfer) is not some(:void)
       }
     }
+  }
+
+  // No other transfer waits for a search.
+  claim every transfer in result.awaiting_kin {
+    any it in result.inquiry.readings { may_be_by_heir(archive.register, it.trail, transfer) }
   }
 
   start = archive.opening(id, grave)
@@ -142,8 +152,10 @@ pub fn find(archive: Archive, id: GraveId, grave: Grave, limit: Int = most_readi
 
   is_unused = grave.deed is none and grave.burials.is_empty() and grave.transfers.is_empty()
   answer: Answer = if is_unused { :unsold } else { agreed_answer(archive.register, inquiry) }
-  finding = Finding { answer, inquiry }
+  awaiting_kin = inquiry.readings.flat_map(it => transfers_awaiting_kin(archive.register, it.trail))
+  finding = Finding { answer, inquiry, awaiting_kin }
   proof every_trail_is_read(archive, opening, finding)
+  proof every_heir_is_allowed_for(archive, opening, finding)
   finding
 }
 
@@ -173,11 +185,47 @@ fn are_same(these: [PersonId], those: [PersonId]) -> Bool {
 fn loose_ends(register: Register, trail: Trail) -> List<PersonId> {
   claim result.is_empty() == is_search_over(register, trail)
 
-  trail.steps.filter_map(step => {
-    :death(holder) = step.entry.cause else return none
-    is_settled = register.people.get(holder)?.has_no_other_kin else false
-    if step.effect.receivers().is_empty() and not is_settled { some(holder) } else { none }
-  })
+  trail.steps.filter_map(step => loose_end(register, step))
+}
+
+fn loose_end(register: Register, step: Step) -> PersonId? {
+  claim (result is none) == is_searched(register, step)
+
+  :death(holder) = step.entry.cause else return none
+  is_settled = register.people.get(holder)?.has_no_other_kin else false
+  if step.effect.receivers().is_empty() and not is_settled { holder } else { none }
+}
+
+// The transfers whose givers held nothing as the register stands, but could be the heirs of a loose
+// end.
+pub fn transfers_awaiting_kin(register: Register, trail: Trail) -> List<TransferId> {
+  claim every id: TransferId { result.has(id) == may_be_by_heir(register, trail, id) }
+
+  var found = List<TransferId>(), late_holders = List<PersonId>(), is_searching = false
+  for at, step in trail.steps {
+    invariant is_searching
+      == any earlier in 0..at { not is_searched(register, trail.steps[earlier]) }
+    invariant every it: PersonId {
+      late_holders.has(it)
+        == any earlier in 0..at { trail.steps[earlier].entry.cause == :death(it) }
+    }
+
+    invariant every id: TransferId {
+      found.has(id) == any earlier in 0..at { is_by_heir_at(register, trail, earlier, id) }
+    }
+
+    match step.entry.cause {
+      :death(holder) => late_holders.push(holder)
+      :transfer(transfer) if is_searching and step.effect is :giver_held_nothing => {
+        if not late_holders.has(transfer.giver) { found.push(transfer.id) }
+      }
+      :transfer(_) | :deed(_) => {}
+    }
+
+    if loose_end(register, step) is not none { is_searching = true }
+  }
+
+  found
 }
 
 // One way that things might stand today, with the positions of the readings that lead there.
@@ -235,6 +283,7 @@ pub fn Finding.flag(self, transfer: TransferId) -> Flag? {
   claim if result is some(flag) {
     (flag == :void)
       == (@inquiry.is_complete()
+        and not @awaiting_kin.has(transfer)
         and every reading in @inquiry.readings { voids(reading, transfer) })
   }
 
@@ -242,7 +291,7 @@ pub fn Finding.flag(self, transfer: TransferId) -> Flag? {
     or @inquiry.unfinished.any(reading => may_void(reading, transfer))
   if not is_doubted { return none }
   is_sure = @inquiry.is_complete() and @inquiry.readings.all(reading => voids(reading, transfer))
-  if is_sure { :void } else { :perhaps_void }
+  if is_sure and not @awaiting_kin.has(transfer) { :void } else { :perhaps_void }
 }
 
 fn may_void(reading: Reading, id: TransferId) -> Bool {

@@ -1,6 +1,7 @@
 // One reading of a grave's records, with what a person needs in order to see why it went that way.
 import ./archive { Archive, Entry, Step }
 import ./family { Relative }
+import ./finding
 import ./inference
 import ./readings { Inquiry }
 import ./register { PersonId }
@@ -17,6 +18,8 @@ pub data Chapter {
   born_later: List<Relative>,
   // For a void transfer, what had already taken the right from its giver.
   lost_by: Entry?,
+  // Whether it's a void transfer whose giver could be an heir who's still being looked for.
+  awaits_kin: Bool,
 }
 
 pub fn tell(archive: Archive, inquiry: Inquiry, which: Int) -> List<Chapter> {
@@ -26,6 +29,7 @@ pub fn tell(archive: Archive, inquiry: Inquiry, which: Int) -> List<Chapter> {
   // These facts say nothing, but they get each step's event a day in the example.
   facts = reading.premises.assumed + steps.map(it => it.entry.event.no_later_than(it.entry.event))
   example = inference.middle_timeline(facts + archive.chronology.facts_around(facts))
+  awaiting_kin = finding.transfers_awaiting_kin(archive.register, reading.trail)
 
   List.filled_by(steps.size, at => {
     step = steps[at]
@@ -37,6 +41,7 @@ pub fn tell(archive: Archive, inquiry: Inquiry, which: Int) -> List<Chapter> {
       died_first,
       born_later,
       lost_by: earlier_loss(steps[..at], step),
+      awaits_kin: step.entry.cause is :transfer(transfer) and awaiting_kin.has(transfer.id),
     }
   })
 }

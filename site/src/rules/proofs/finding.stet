@@ -95,3 +95,39 @@ proof fn every_trail_is_read(archive: Archive, opening: Standing, finding: Findi
     trail_is_read(archive, timeline, opening, finding, trail)
   }
 }
+
+proof fn one_story_awaits_alike(register: Register, trail: Trail, other: Trail, id: TransferId) {
+  require tell_one_story(trail, other) and may_be_by_heir(register, trail, id)
+  claim may_be_by_heir(register, other, id)
+
+  prove every at in 0..trail.steps.size {
+    is_searched(register, trail.steps[at]) == is_searched(register, other.steps[at])
+  }
+
+  prove every at in 0..trail.steps.size {
+    is_by_heir_at(register, trail, at, id) == is_by_heir_at(register, other, at, id)
+  }
+}
+
+proof fn every_heir_is_allowed_for(archive: Archive, opening: Standing, finding: Finding) {
+  require finding.inquiry.is_sound(archive, opening)
+  require every reading in finding.inquiry.readings {
+    every id: TransferId {
+      if may_be_by_heir(archive.register, reading.trail, id) { finding.awaiting_kin.has(id) }
+    }
+  }
+
+  claim every trail: Trail {
+    every id: TransferId {
+      if is_possible(archive, opening, trail) and may_be_by_heir(archive.register, trail, id) {
+        finding.flag(id) is not some(:void)
+      }
+    }
+  } by {
+    every_trail_is_read(archive, opening, finding)
+    if finding.inquiry.readings.first_where(it => tell_one_story(trail, it.trail))
+        is some(reading) {
+      one_story_awaits_alike(archive.register, trail, reading.trail, id)
+    }
+  }
+}

@@ -18,6 +18,7 @@ pub spec fn act_alike(one: Step, other: Step) -> Bool {
   one.entry == other.entry
     and (one.effect is :conveyed(_) | :inherited(_))
       == (other.effect is :conveyed(_) | :inherited(_))
+    and (one.effect is :giver_held_nothing) == (other.effect is :giver_held_nothing)
     and every it: PersonId {
       law.receives(one.effect, it) == law.receives(other.effect, it)
     }
