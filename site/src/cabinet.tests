@@ -1,5 +1,7 @@
 import test_tabs { BrowserTab, css, open_tab }
-import ./visits { refusal }
+import ./rules/drafting { Book, died }
+import ./rules/helpers { bought_by_ada }
+import ./visits { open_with, refusal }
 
 with test_tabs
 
@@ -41,4 +43,22 @@ test "a file that's not a backup, or has records missing, replaces nothing" {
   expect refusal(tab) == "A record names someone who isn’t in the register."
   tab.click("Cancel")
   expect tab.is_disabled("Undo")
+}
+
+// Saves a register as if under another clock, backs it up, empties it and opens the backup.
+fn is_restored(register: Register) -> Bool {
+  tab = open_with(Book { register }, "/rules")
+  choose(tab, "Download a backup")
+  choose(tab, "Start an empty register")
+  tab.click("Replace")
+  choose(tab, "Open a backup")
+  offer(tab, "backup.json", tab.downloads()[0].text())
+  refusal(tab) == "" and tab.stored(:unsent, "register") == json.encode(register)
+}
+
+test "a backup opens though it has a date that this computer's clock hasn't reached" {
+  set_time_limit(120s)
+  var (book, grave, ada) = bought_by_ada("1 Jan 2027")
+  book.bury(grave, ada, "2 Mar 2027")
+  expect is_restored(book.register)
 }
