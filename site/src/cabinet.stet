@@ -73,10 +73,12 @@ pub view RestoreForm() {
     register = copy @backup else fail Problem { message: "Choose a backup first." }
   }
 
-  <FormDialog
-    title="Open a backup"
-    on.save={if editing.save(it => enter(edit it)) { router.push("/") }}
-  >
+  // A backup's dates can only be corrected once it's open.
+  fn restore() {
+    if editing.save(it => enter(edit it), allows_conflict: true) { router.push("/") }
+  }
+
+  <FormDialog title="Open a backup" on.save={restore()}>
     <p>{replacing}</p>
     <uploads.DropZone class="empty" on.files={for file in value { read_file(file) }}>
       <uploads.FileButton

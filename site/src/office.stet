@@ -45,12 +45,13 @@ fn read_saved(text: Str) -> Register? {
 fn save(register: Register) { @saved.set(register) }
 
 // Makes a change and saves it as one step that can be undone, or else fails and changes nothing.
-pub fn amend(change: fn(edit Register) fails Problem) fails Problem {
+// Dates that were in conflict already aren't checked, so that they can be mended one by one.
+pub fn amend(change: fn(edit Register) fails Problem, allows_conflict: Bool = false) fails Problem {
   @saved.read_again()
   var next = copy @register
   change(edit next)
   if next == @register { return }
-  amendment.verify(next, @today, had_conflict: @archive.conflict is not none)
+  amendment.verify(next, @today, allows_conflict: allows_conflict or @archive.conflict is not none)
   @history.record(@register)
   save(next)
 }

@@ -61,13 +61,16 @@ pub fn open_record_of(subject: Subject) {
 pub fn close() { @current = none }
 
 // If the change is refused, the form stays open and says why.
-pub fn save(change: fn(edit Register) fails Problem) -> ignorable Bool {
+pub fn save(
+  change: fn(edit Register) fails Problem,
+  allows_conflict: Bool = false,
+) -> ignorable Bool {
   before = copy office.answers
   office.amend(it => {
     is_current = @current?.is_current(it) else true
     insist(is_current, "This record was changed in another tab. Cancel, and open it again.")
     change(edit it)
-  }) catch refusal {
+  }, allows_conflict: allows_conflict) catch refusal {
     @problem = refusal.message
     return false
   }
