@@ -1,5 +1,6 @@
 import test_tabs { css, open_tab }
-import ../visits { grave_address, holders }
+import ../rules/helpers { bought_by_ada }
+import ../visits { grave_address, holders, open_with }
 
 with test_tabs
 
@@ -43,4 +44,13 @@ test "a saved register that's damaged is reported" {
   tab.store(:unsent, "register", `{"name": ""}`)
   tab.reload()
   expect tab.has_text(css(".alert"), "couldn’t be read")
+}
+
+test "a change from a father to a son of the same name is a change" {
+  var (book, _, ada) = bought_by_ada("1960")
+  father = book.spouse(ada, "John Smith", "1920", :living)
+  book.person("John Smith", "1940", :living, ada, father)
+  tab = open_with(book, "/rules")
+  tab.type("Turn of Spouse", "not recognized")
+  expect tab.texts(css(".change a")) == ["Ada, Yew 1"]
 }
