@@ -6,10 +6,10 @@ import time { Date }
 import extra/undo
 import ./rules/amendment
 import ./rules/archive { Archive }
+import ./rules/finding { Answer }
 import ./rules/integrity { Problem }
 import ./rules/register { GraveId, Register }
 import ./rules/survey { Plot }
-import ./rules/wording
 import ./sample/sample
 
 var history = undo.History<Register>.new(max_steps: 50)
@@ -27,7 +27,7 @@ pub var today = local_today()
 pub live register = @saved.value
 pub live archive = Archive(@register, @today)
 pub live plots = survey.plots(@archive)
-pub live answers = Map.of(@plots, plot => (plot.id, wording.answer(@register, plot.finding.answer)))
+pub live answers = Map.of(@plots, plot => (plot.id, plot.sorted_answer()))
 pub live is_unreadable = @saved.is_unreadable
 pub live can_undo = @history.can_undo()
 pub live can_redo = @history.can_redo()
@@ -57,7 +57,7 @@ pub fn amend(change: fn(edit Register) fails Problem, allows_conflict: Bool = fa
 }
 
 // The graves whose answers differ from these earlier ones.
-pub fn changed_since(earlier: Map<GraveId, Text>) -> List<Plot> {
+pub fn changed_since(earlier: Map<GraveId, Answer>) -> List<Plot> {
   @plots.filter(plot => earlier.has(plot.id) and earlier.get(plot.id) != @answers.get(plot.id))
 }
 

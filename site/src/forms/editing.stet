@@ -1,9 +1,11 @@
 // Which form is open, and what happens when it's sent.
 import widgets/toasts
 import ../office
+import ../rules/finding { Answer }
 import ../rules/integrity { Problem, insist }
 import ../rules/register { Burial, Deed, Grave, GraveId, PersonId, Register, Transfer }
 import ../rules/timeline { Subject }
+import ../rules/wording
 import ./person_draft { PersonDraft }
 
 // Each has the record that it starts from, or none for a new one.
@@ -81,10 +83,13 @@ pub fn save(
 }
 
 // One record can change the answer for a grave that isn't on the screen.
-fn announce_changes(before: Map<GraveId, Text>) {
+fn announce_changes(before: Map<GraveId, Answer>) {
   match office.changed_since(before) {
     [] => {}
-    [plot] => toasts.show("New answer for {plot.grave.label()}: {office.answers[plot.id]}")
+    [plot] => {
+      answer = wording.answer(office.register, plot.finding.answer)
+      toasts.show("New answer for {plot.grave.label()}: {answer}")
+    }
     changed => toasts.show("That changed the answer for {changed.size} graves.")
   }
 }

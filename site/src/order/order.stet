@@ -3,6 +3,7 @@ import extra/sortable { Sortable }
 import ../app { Layout }
 import ../office
 import ../rules/bylaws { Rank, Turn }
+import ../rules/wording
 
 view OrderOfHeirs() at "/rules" in Layout {
   live rules = office.register.bylaws
@@ -86,8 +87,8 @@ view Consequences() {
     for plot in @changed {
       <p class="change">
         <a href="/graves/{Int(plot.id)}">"{plot.surname}, {plot.grave.label()}"</a>
-        <del>{@at_first.get(plot.id) else ""}</del>
-        <ins>{office.answers.get(plot.id) else ""}</ins>
+        <del>{wording.answer(office.register, @at_first[plot.id])}</del>
+        <ins>{wording.answer(office.register, plot.finding.answer)}</ins>
       </p>
     }
   </section>

@@ -1,6 +1,6 @@
 // Every grave with its finding, in the order that someone would walk past them.
 import ./archive { Archive }
-import ./finding { Finding }
+import ./finding { Answer, Finding }
 import ./register { Grave, GraveId, PersonId, Register }
 
 pub table Status | label: Str {
@@ -28,6 +28,18 @@ pub fn plots(archive: Archive) -> List<Plot> {
 fn surname_on(register: Register, grave: Grave) -> Text {
   person = grave.people().first() else return ""
   register.name_of(person).words().list().last() else ""
+}
+
+// The answer in a form that can be compared with an earlier one. Names won't do, since a father and
+// a son may share one.
+pub fn Plot.sorted_answer(self) -> Answer {
+  claim match @finding.answer {
+    :held(holders) => result is :held(sorted) and is_permutation(sorted, holders)
+    else => result == @finding.answer
+  }
+
+  :held(holders) = @finding.answer else return @finding.answer
+  :held(holders.sorted_by(id => Int(id)))
 }
 
 pub fn Plot.status(self) -> Status {
