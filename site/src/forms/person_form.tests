@@ -85,3 +85,13 @@ test "a form that was left open can't undo a death that another tab entered" {
   other.click("Save")
   expect refusal(tab) == "This record was changed in another tab. Cancel, and open it again."
 }
+
+test "a father can be added who has his son's name" {
+  set_time_limit(120s)
+  tab = open_person("Emil Voss")
+  tab.click("Edit")
+  tab.type("Father or other parent", "Emil Voss")
+  expect refusal(tab) == ""
+  expect tab.texts(css("#family .person-card"))
+    == ["Emil Voss untraced, parent", "Emil Voss 1899–1962"]
+}
