@@ -30,3 +30,19 @@ test "a typed name that two people have isn't guessed at" {
   draft = PersonDraft { name: "Ann", father: [:named("John Smith")] }
   expect draft.enter(edit book.register) fails Problem { .. }
 }
+
+test "a relative's typed name never means the person whose form it is" {
+  var book = Book {}
+  namesake = if each(true, false) { some(book.person("Lee", "", :living)) } else { none }
+  id = if each(true, false) { some(book.person("Lee", "", :living)) } else { none }
+  (draft, typed_name) = (PersonDraft { id, name: "Lee" }, [Pick.named("lee")])
+  each(
+    PersonDraft { ..draft, mother: typed_name },
+    PersonDraft { ..draft, father: typed_name },
+    PersonDraft { ..draft, spouses: typed_name },
+    PersonDraft { ..draft, divorced: typed_name },
+  ).enter(edit book.register)
+  integrity.verify(book.register)
+  expect book.register.people.size == 2
+  if namesake is some(it) { expect book.register.people[it].fate == :living }
+}
