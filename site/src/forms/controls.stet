@@ -41,10 +41,10 @@ pub view DateHint() {
 
 // A name that's typed and not chosen is kept too, and may stand for a new person. This isn't a
 // MultiSelect, since that would make two people of "John Smith, Jr."
-pub view PeopleField(label: Str, edit chosen: List<Pick>, is_single: Bool = false, ...Combobox) {
+pub view PeopleField(label: Str, edit chosen: List<Pick>, is_single: Bool = false, except: PersonId? = none, ...Combobox) {
   var search = ""
   live offered = office.register.people.keys().filter(
-    id => text_search.contains(office.register.name_of(id), @search) and not @chosen.has(:known(id))
+    id => id != except and text_search.contains(office.register.name_of(id), @search) and not @chosen.has(:known(id))
   )
 
   fn choose(pick: Pick) {
@@ -56,7 +56,7 @@ pub view PeopleField(label: Str, edit chosen: List<Pick>, is_single: Bool = fals
   fn keep_typed() -> ignorable Bool {
     name: Text = unicode.trim(@search)
     if name == "" { return false }
-    choose(if typed.namesakes(office.register, name) is [id] { :known(id) } else { :named(name) })
+    choose(if typed.namesakes(office.register, name, except) is [id] { :known(id) } else { :named(name) })
     true
   }
 
@@ -65,7 +65,7 @@ pub view PeopleField(label: Str, edit chosen: List<Pick>, is_single: Bool = fals
     <div class="multi-select" on.keydown.enter={if keep_typed() { event.prevent_default() }}>
       for at, pick in @chosen key at {
         <span class="chip">
-          <Choice pick={pick}/>
+          <Choice pick={pick} except={except}/>
           <button
             type="button"
             class="chip-remove"
@@ -86,14 +86,14 @@ pub view PeopleField(label: Str, edit chosen: List<Pick>, is_single: Bool = fals
         on.focusout={keep_typed()}
         ...
       >
-        view row(pick) { <Choice pick={pick}/> }
+        view row(pick) { <Choice pick={pick} except={except}/> }
       </Combobox>
     </div>
   </div>
 }
 
-view Choice(pick: Pick) {
-  <span>{name_of(pick)} <small class="muted">" {detail(pick)}"</small></span>
+view Choice(pick: Pick, except: PersonId?) {
+  <span>{name_of(pick)} <small class="muted">" {detail(pick, except)}"</small></span>
 }
 
 fn name_of(pick: Pick) -> Text {
@@ -103,10 +103,10 @@ fn name_of(pick: Pick) -> Text {
   }
 }
 
-fn detail(pick: Pick) -> Text {
+fn detail(pick: Pick, except: PersonId?) -> Text {
   matches: List<PersonId> = match pick {
     :known(id) => [id]
-    :named(name) => typed.namesakes(office.register, name)
+    :named(name) => typed.namesakes(office.register, name, except)
   }
 
   match matches {

@@ -60,8 +60,8 @@ pub fn PersonDraft.enter(self, edit register: Register) {
     name,
     born: typed.date(@born),
     fate: @fate(),
-    mother: typed.people(edit register, @mother).first(),
-    father: typed.people(edit register, @father).first(),
+    mother: typed.people(edit register, @mother, except: id).first(),
+    father: typed.people(edit register, @father, except: id).first(),
     has_no_other_kin: @has_no_other_kin and @known != :living,
   }
 
@@ -71,7 +71,7 @@ pub fn PersonDraft.enter(self, edit register: Register) {
 }
 
 fn set_partners(edit register: Register, id: PersonId, chosen: [Pick], is_divorced: Bool) {
-  partners = typed.people(edit register, chosen)
+  partners = typed.people(edit register, chosen, except: id)
   register.marriages.retain(
     it => it.is_divorced != is_divorced or partners.has(it.partner_of(id) else return true)
   )

@@ -42,10 +42,19 @@ pub view PersonForm(initial: PersonDraft) {
     </div>
     <DateHint/>
     <div class="pair">
-      <PeopleField label="Mother" is_single={true} chosen={edit @draft.mother}/>
-      <PeopleField label="Father or other parent" is_single={true} chosen={edit @draft.father}/>
-      <PeopleField label="Married to, or widowed by" chosen={edit @draft.spouses}/>
-      <PeopleField label="Divorced from" chosen={edit @draft.divorced}/>
+      <PeopleField label="Mother" is_single={true} except={initial.id} chosen={edit @draft.mother}/>
+      <PeopleField
+        label="Father or other parent"
+        is_single={true}
+        except={initial.id}
+        chosen={edit @draft.father}
+      />
+      <PeopleField
+        label="Married to, or widowed by"
+        except={initial.id}
+        chosen={edit @draft.spouses}
+      />
+      <PeopleField label="Divorced from" except={initial.id} chosen={edit @draft.divorced}/>
     </div>
     if @draft.known != :living {
       <label>

@@ -11,9 +11,10 @@ pub type Pick = known(PersonId) | named(Text)
 pub fn picks(people: [PersonId]) -> List<Pick> { people.map(id => Pick.known(id)) }
 pub fn pick(person: PersonId?) -> List<Pick> { [:known(person else return [])] }
 
-pub fn namesakes(register: Register, name: Str) -> List<PersonId> {
+// `except` is the person whose own form it is, who can't be their own relative.
+pub fn namesakes(register: Register, name: Str, except: PersonId?) -> List<PersonId> {
   wanted = unicode.name_key(name)
-  register.people.keys().filter(id => unicode.name_key(register.people[id].name) == wanted)
+  register.people.keys().filter(id => id != except and unicode.name_key(register.people[id].name) == wanted)
 }
 
 // A name that isn't in the register is added to it, as someone with this fate.
@@ -21,13 +22,14 @@ pub fn people(
   edit register: Register,
   chosen: [Pick],
   fate: Fate = :untraced(when.unknown),
+  except: PersonId? = none,
 ) -> List<PersonId> {
   var found = List<PersonId>()
   for choice in chosen {
     match choice {
       :known(id) => found.push(id)
       :named(name) => {
-        matches = namesakes(register, name)
+        matches = namesakes(register, name, except)
         insist(matches.size <= 1, "Several people are called {name}. Choose one from the list.")
         found.push(matches.first()
           else register.add_person(Person { name: unicode.trim(name), fate }))
