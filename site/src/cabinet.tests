@@ -74,3 +74,15 @@ test "whatever the page will keep, it will take back from a backup" {
 
   expect is_restored(book.register)
 }
+
+test "a backup whose records have enormous numbers is refused" {
+  set_time_limit(120s)
+  var book = Book { register: Register { ..Register("Vast"), last_id: 2_000_000_000_000_000_000 } }
+  (grave, ada) = (book.grave("Yew", 1), book.person("Ada", "1900", died("1960")))
+  book.deed(grave, "1935", [ada])
+  book.spouse(ada, "Ben", "1900", died("1960"))
+  tab = open_tab("/rules")
+  choose(tab, "Open a backup")
+  offer(tab, "backup.json", json.encode(book.register))
+  expect refusal(tab) == "The records are misnumbered."
+}
