@@ -3,6 +3,9 @@ import unicode
 import ./bylaws { Kin }
 import ./register { Grave, Person, PersonId, Register }
 
+// Subject.code makes room for eight kinds of event with each id.
+const largest_id = Int.max_value() / 8 - 1
+
 // Says what's wrong, in words for the clerk.
 pub data Problem { message: Text }
 
@@ -38,7 +41,9 @@ fn verify_ids(register: Register) {
   }
 
   insist(
-    are_distinct(ids) and ids.all(id => id <= register.last_id),
+    0 <= register.last_id <= largest_id
+      and are_distinct(ids)
+      and ids.all(id => 0 <= id <= register.last_id),
     "The records are misnumbered.",
   )
 }
