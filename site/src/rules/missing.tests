@@ -1,4 +1,4 @@
-import ./drafting { Book, died }
+import ./drafting { Book, died, last_seen }
 import ./helpers { bought_by_ada, today }
 import ./register { GraveId }
 import ./timeline { Subject }
@@ -34,6 +34,13 @@ test "an undated birth matters after a father's death, but not after a mother's"
   book.register.people[di].mother = none
   book.register.people[di].father = ada
   expect dates(book, grave) == [:birth(di)]
+}
+
+test "someone who was seen alive before a death had been born by then" {
+  var (book, grave, ada) = bought_by_ada("1960")
+  book.person("Di", "1930", :living, father: ada)
+  cy = book.person("Cy", "", last_seen("1950"), father: ada)
+  expect dates(book, grave) == [:death(cy)]
 }
 
 test "a holder's family, a correction or a deed can be what's missing" {
