@@ -47,7 +47,7 @@ pub spec fn are_exact(register: Register, grave: Grave) -> Bool {
     and if grave.deed is some(deed) { is_one_day(deed.date) }
 }
 
-// 45,656 days are 125 years.
+// 45,656 days are 125 years. Someone who was seen alive had been born by then.
 pub spec fn fits_life(
   register: Register,
   today: Day,
@@ -61,6 +61,7 @@ pub spec fn fits_life(
     and if fate is :died(date) | :untraced(date) {
       first_day(date) <= today and died - born <= 45_656
     }
+    and if fate is :untraced(seen) { born <= event(today, :death(id), seen).latest }
 }
 
 // A child is born after its parent was, and at most `grace` days after that parent's death.

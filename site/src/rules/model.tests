@@ -198,7 +198,7 @@ fn invent(seed: u32) -> History {
 }
 
 // What the records say of a day that they don't give exactly. An end that's none is open. If it's
-// the death of someone untraced, `from` is when they were last seen.
+// the death of someone untraced, the range is when they were last seen.
 data Blur { from: Int? = none, to: Int? = none, is_untraced: Bool = false }
 
 // These go by their positions in a History's days.
@@ -212,7 +212,8 @@ fn History.blur_three(self, seed: u32) -> Blurs {
     is_death = head_count <= at < 2 * head_count
     blurs[at] = if day == still_alive or (is_death and rng.below(4) == 0) {
       seen = min(day, last_day) - rng.below(12)
-      Blur { from: if seen < 0 { none } else { seen }, is_untraced: true }
+      to = if seen % 2 == 0 { some(max(seen, @born(at - head_count))) } else { none }
+      Blur { from: if seen < 0 { none } else { seen }, to, is_untraced: true }
     } else {
       match rng.below(8) {
         0 => Blur {}
@@ -228,7 +229,8 @@ fn History.blur_three(self, seed: u32) -> Blurs {
 
 fn Blur.days(self) -> List<Int> {
   var days: List<Int> = if @is_untraced { [still_alive] } else { [] }
-  for day in (@from else first_day)..=min(@to else last_day, last_day) { days.push(day) }
+  end = if @is_untraced { last_day } else { min(@to else last_day, last_day) }
+  for day in (@from else first_day)..=end { days.push(day) }
   days
 }
 
@@ -304,7 +306,11 @@ fn History.variants(self, blurs: Blurs) -> List<History> {
     found = found.flat_map(history => blur.days().map(day => history.moving(at, day)))
   }
 
-  found.filter(history => history.is_possible())
+  found.filter(
+    history => history.is_possible() and blurs.all((at, blur) => {
+      not blur.is_untraced or history.born(at - head_count) <= (blur.to else last_day)
+    })
+  )
 }
 
 fn History.moving(self, at: Int, day: Int) -> History {
