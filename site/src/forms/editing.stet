@@ -50,7 +50,7 @@ pub fn open(form: Form) {
 pub fn open_record_of(subject: Subject) {
   graves = office.register.graves
   match subject {
-    :birth(id) | :death(id) => open(:person(PersonDraft.of(office.register, id)))
+    :birth(id) | :death(id) | :sighting(id) => open(:person(PersonDraft.of(office.register, id)))
     :deed(id) => open(:deed(id, graves[id].deed))
     :transfer(id, which) =>
       open(:transfer(id, graves[id].transfers.first_where(it => it.id == which)))

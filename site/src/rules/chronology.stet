@@ -152,6 +152,11 @@ fn Chronology.note_life(edit self, register: Register, id: PersonId, fate: Fate)
     @note_past(@event(:death(id), date))
     @note(Fact { first: death, then: birth, gap: -longest_life_days })
   }
+
+  if fate is :untraced(seen) {
+    sighting = @event(:sighting(id), seen)
+    @note(birth.no_later_than(Event { ..sighting, earliest: sighting.latest }))
+  }
 }
 
 // The child may have been born up to `grace` days after the parent's death.

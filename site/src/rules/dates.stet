@@ -61,7 +61,7 @@ pub spec fn fits_life(
     and if fate is :died(date) | :untraced(date) {
       first_day(date) <= today and died - born <= 45_656
     }
-    and if fate is :untraced(seen) { born <= event(today, :death(id), seen).latest }
+    and if fate is :untraced(seen) { born <= event(today, :sighting(id), seen).latest }
 }
 
 // A child is born after its parent was, and at most `grace` days after that parent's death.

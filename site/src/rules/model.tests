@@ -326,7 +326,7 @@ fn History.position(self, subject: Subject) -> Int? {
     :deed(_) => deed_position
     :transfer(_, sale) => sale_position(Int(sale))
     :burial(_, person) => @burial_position(try @buried.find(Int(person)))
-    :tomorrow => none
+    :sighting(_) | :tomorrow => none
   }
 }
 

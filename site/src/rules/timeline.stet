@@ -7,6 +7,8 @@ pub type Day = time.DayNumber
 pub type Subject =
   | birth(PersonId)
   | death(PersonId)
+  // The last day on which someone untraced may have been seen.
+  | sighting(PersonId)
   | burial(GraveId, PersonId)
   | deed(GraveId)
   | transfer(GraveId, TransferId)
@@ -21,6 +23,7 @@ pub fn Subject.code(self) -> Int {
     :burial(_, person) => Int(person) * 8 + 3
     :deed(grave) => Int(grave) * 8 + 4
     :transfer(_, transfer) => Int(transfer) * 8 + 5
+    :sighting(person) => Int(person) * 8 + 6
   }
 }
 

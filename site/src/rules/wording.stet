@@ -77,6 +77,11 @@ pub fn recorded_date(register: Register, subject: Subject) -> When {
   date = match subject {
     :birth(id) => register.people.get(id)?.born
     :death(id) => if register.people.get(id)?.fate is some(:died(died)) { some(died) } else { none }
+    :sighting(id) => if register.people.get(id)?.fate is some(:untraced(seen)) {
+      some(seen)
+    } else {
+      none
+    }
     :burial(grave, id) => register.graves[grave].burials.first_where(it => it.person == id)?.date
     :deed(grave) => register.graves[grave].deed?.date
     :transfer(grave, id) => register.graves[grave].transfers.first_where(it => it.id == id)?.date
@@ -99,6 +104,8 @@ fn phrases(register: Register, subject: Subject) -> (Text, Text) {
   match subject {
     :birth(id) => ("{register.name_of(id)}’s birth", "{register.name_of(id)} was born")
     :death(id) => ("{register.name_of(id)}’s death", "{register.name_of(id)} died")
+    :sighting(id) =>
+      ("the last sighting of {register.name_of(id)}", "{register.name_of(id)} was seen")
     :burial(_, id) => ("{register.name_of(id)}’s burial", "{register.name_of(id)} was buried")
     :deed(grave) => ("the deed to {register.graves[grave].label()}", "the deed was granted")
     :transfer(grave, id) => {

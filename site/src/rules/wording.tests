@@ -34,6 +34,14 @@ test "a condition is about the vaguer of its two dates" {
   ]
 }
 
+test "nobody is seen before they're born" {
+  var (book, grave, _) = bought_by_ada("1960")
+  book.person("Cy", "1951", last_seen("1950"))
+  expect sentences(book, grave) == [
+    "A correction. The records would put the last sighting of Cy (1950) too early for Cy’s birth (1951).",
+  ]
+}
+
 test "a conflict names both of its records" {
   var (book, grave, ada) = bought_by_ada("1960")
   book.bury(grave, ada, "1950")
