@@ -86,3 +86,17 @@ test "a backup whose records have enormous numbers is refused" {
   offer(tab, "backup.json", json.encode(book.register))
   expect refusal(tab) == "The records are misnumbered."
 }
+
+test "a saved register that can't be read can be downloaded, even after more has been entered" {
+  set_time_limit(120s)
+  damaged = json.encode(Register { ..sample.cemetery(), name: "" })
+  tab = open_tab("/rules")
+  tab.store(:unsent, "register", damaged)
+  tab.reload()
+  for step in 0..3 {
+    if step == 1 { tab.type("Turn of Spouse", "not recognized") }
+    if step == 2 { tab.reload() }
+    choose(tab, "Download the unreadable register")
+    expect tab.downloads()[step].text() == damaged
+  }
+}
