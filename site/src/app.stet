@@ -69,7 +69,7 @@ pub view Layout(children: view()) {
     <main>
       if office.is_unreadable {
         <p class="alert danger">
-          "The register that was saved in this browser couldn’t be read, so this is the sample."
+          "The register that was saved in this browser couldn’t be read, so this is the sample. You can download yours from the menu at the top right."
         </p>
       }
       children()

@@ -21,6 +21,11 @@ pub view RegisterMenu() {
     view label() { <Icon name={icons.archive}/> }
     <MenuItem on.click={editing.open(:rename)}>"Rename the cemetery"</MenuItem>
     <MenuItem on.click={download()}>"Download a backup"</MenuItem>
+    if office.has_unread {
+      <MenuItem on.click={Files.download(File([office.unread_text()], "unreadable-register.json"))}>
+        "Download the unreadable register"
+      </MenuItem>
+    }
     <MenuItem on.click={editing.open(:restore)}>"Open a backup"</MenuItem>
     <MenuItem on.click={start_empty()}>"Start an empty register"</MenuItem>
     <MenuItem on.click={replace_with(sample.cemetery(), "Go back to the sample?")}>

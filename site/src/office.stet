@@ -22,6 +22,9 @@ live saved = storage.slot(
   on.outside_change: @history.clear(),
 )
 
+// A slot sets aside any text that it couldn't read, before it saves over it.
+live set_aside = storage.slot("register.unread", "", from_text: as_it_is, area: :unsent)
+
 pub var today = local_today()
 
 pub live register = @saved.value
@@ -29,6 +32,7 @@ pub live archive = Archive(@register, @today)
 pub live plots = survey.plots(@archive)
 pub live answers = Map.of(@plots, plot => (plot.id, plot.sorted_answer()))
 pub live is_unreadable = @saved.is_unreadable
+pub live has_unread = @saved.is_unreadable or @set_aside.found is not none
 pub live can_undo = @history.can_undo()
 pub live can_redo = @history.can_redo()
 
@@ -39,6 +43,13 @@ fn read_saved(text: Str) -> Register? {
   found = try json.try_decode<Register>(text)
   integrity.verify(found) catch _ { return none }
   found
+}
+
+fn as_it_is(text: Str) -> Text? { text }
+
+// The register that couldn't be read, as it was saved.
+pub fn unread_text() -> Text {
+  (if @is_unreadable { Storage.get(:unsent, "register") } else { none }) else @set_aside.value
 }
 
 // app.stet has the claims about all that's saved.
