@@ -1,5 +1,6 @@
 import test_tabs { css, open_tab }
-import ../visits { open_grave, open_person }
+import ../rules/helpers { bought_by_ada }
+import ../visits { open_grave, open_person, open_with }
 
 with test_tabs
 
@@ -43,4 +44,13 @@ test "the list of people can be searched" {
   expect tab.texts(css("tbody td")) == [
     "Daniel Adler", "1952", "living", "Chapel Green 7", "Miriam Adler", "1920", "15 Jul 2008", "",
   ]
+}
+
+test "an heir isn't said to hold nothing while the right can't be followed" {
+  set_time_limit(120s)
+  var (book, _, ada) = bought_by_ada("1960")
+  cy = book.person("Cy", "1930", :living, mother: ada)
+  book.person("Unborn", "2099", :living)
+  expect open_with(book, "/people/{Int(cy)}").texts(css(".pile .muted"))
+    == ["No grave is known to have come to them, and no paper names them."]
 }
