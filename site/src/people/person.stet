@@ -112,7 +112,7 @@ view Graves(id: PersonId) {
 
   <div class="pile">
     if @plots.is_empty() {
-      <p class="panel muted">"No grave has come to them, and no paper names them."</p>
+      <p class="panel muted">"No grave is known to have come to them, and no paper names them."</p>
     }
     for plot in @plots {
       <section class="panel">
