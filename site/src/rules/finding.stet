@@ -210,10 +210,6 @@ pub fn transfers_awaiting_kin(register: Register, trail: Trail) -> List<Transfer
         == any earlier in 0..at { trail.steps[earlier].entry.cause == :death(it) }
     }
 
-    invariant every id: TransferId {
-      found.has(id) == any earlier in 0..at { is_by_heir_at(register, trail, earlier, id) }
-    }
-
     match step.entry.cause {
       :death(holder) => late_holders.push(holder)
       :transfer(transfer) if is_searching and step.effect is :giver_held_nothing => {

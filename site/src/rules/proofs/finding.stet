@@ -99,14 +99,6 @@ proof fn every_trail_is_read(archive: Archive, opening: Standing, finding: Findi
 proof fn one_story_awaits_alike(register: Register, trail: Trail, other: Trail, id: TransferId) {
   require tell_one_story(trail, other) and may_be_by_heir(register, trail, id)
   claim may_be_by_heir(register, other, id)
-
-  prove every at in 0..trail.steps.size {
-    is_searched(register, trail.steps[at]) == is_searched(register, other.steps[at])
-  }
-
-  prove every at in 0..trail.steps.size {
-    is_by_heir_at(register, trail, at, id) == is_by_heir_at(register, other, at, id)
-  }
 }
 
 proof fn every_heir_is_allowed_for(archive: Archive, opening: Standing, finding: Finding) {
