@@ -41,10 +41,18 @@ pub view DateHint() {
 
 // A name that's typed and not chosen is kept too, and may stand for a new person. This isn't a
 // MultiSelect, since that would make two people of "John Smith, Jr."
-pub view PeopleField(label: Str, edit chosen: List<Pick>, is_single: Bool = false, except: PersonId? = none, ...Combobox) {
+pub view PeopleField(
+  label: Str,
+  edit chosen: List<Pick>,
+  is_single: Bool = false,
+  except: PersonId? = none,
+  ...Combobox,
+) {
   var search = ""
   live offered = office.register.people.keys().filter(
-    id => id != except and text_search.contains(office.register.name_of(id), @search) and not @chosen.has(:known(id))
+    id => id != except
+      and text_search.contains(office.register.name_of(id), @search)
+      and not @chosen.has(:known(id))
   )
 
   fn choose(pick: Pick) {
@@ -56,7 +64,9 @@ pub view PeopleField(label: Str, edit chosen: List<Pick>, is_single: Bool = fals
   fn keep_typed() -> ignorable Bool {
     name: Text = unicode.trim(@search)
     if name == "" { return false }
-    choose(if typed.namesakes(office.register, name, except) is [id] { :known(id) } else { :named(name) })
+    choose(
+      if typed.namesakes(office.register, name, except) is [id] { :known(id) } else { :named(name) }
+    )
     true
   }
 

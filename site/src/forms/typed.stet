@@ -14,7 +14,8 @@ pub fn pick(person: PersonId?) -> List<Pick> { [:known(person else return [])] }
 // `except` is the person whose own form it is, who can't be their own relative.
 pub fn namesakes(register: Register, name: Str, except: PersonId?) -> List<PersonId> {
   wanted = unicode.name_key(name)
-  register.people.keys().filter(id => id != except and unicode.name_key(register.people[id].name) == wanted)
+  register.people.keys()
+    .filter(id => id != except and unicode.name_key(register.people[id].name) == wanted)
 }
 
 // A name that isn't in the register is added to it, as someone with this fate.

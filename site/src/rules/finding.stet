@@ -44,16 +44,13 @@ pub spec fn is_search_over(register: Register, trail: Trail) -> Bool {
 // This transfer's giver isn't a holder on record, but a holder's heir is still being looked for,
 // and the trail doesn't show that the giver had died.
 spec fn may_be_by_heir(register: Register, trail: Trail, id: TransferId) -> Bool {
-  any at in 0..trail.steps.size { is_by_heir_at(register, trail, at, id) }
-}
-
-spec fn is_by_heir_at(register: Register, trail: Trail, at: Int, id: TransferId) -> Bool {
-  step = trail.steps.get(at) else return false
-  step.entry.cause is :transfer(it)
-    and it.id == id
-    and step.effect is :giver_held_nothing
-    and any earlier in 0..at { not is_searched(register, trail.steps[earlier]) }
-    and every earlier in 0..at { trail.steps[earlier].entry.cause != :death(it.giver) }
+  any at, step in trail.steps {
+    step.entry.cause is :transfer(it)
+      and it.id == id
+      and step.effect is :giver_held_nothing
+      and any earlier in 0..at { not is_searched(register, trail.steps[earlier]) }
+      and every earlier in 0..at { trail.steps[earlier].entry.cause != :death(it.giver) }
+  }
 }
 
 pub spec fn are_agreed(register: Register, inquiry: Inquiry) -> Bool {
