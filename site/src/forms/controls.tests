@@ -49,3 +49,14 @@ test "a form opens at its first field, and a name can be taken out by the keyboa
   for _ in 0..2 { tab.press("enter") }
   expect papers(tab)[0].starts_with("Deed to Iris Brennan 6 Jun 1953")
 }
+
+test "Escape closes a field's list, and not the form round it" {
+  set_time_limit(120s)
+  tab = open_grave("Yew Walk 2")
+  tab.click("Add a transfer")
+  for name in ["Colm", "Nobody"] {
+    tab.type("From", name)
+    tab.press("escape")
+    expect tab.is_visible("A transfer")
+  }
+}
