@@ -105,6 +105,12 @@ pub fn find(archive: Archive, id: GraveId, grave: Grave, limit: Int = most_readi
     }
   }
 
+  // Each reading follows the law, and a sold grave's are all followed unless there are too many.
+  claim result.inquiry.is_sound(archive, opening)
+  claim if grave.deed is not none and archive.conflict is none {
+    result.inquiry.is_complete() or result.inquiry.readings.size >= limit
+  }
+
   // Vague dates don't hold up an answer that every reading agrees on.
   claim (result.answer is :held(_)) == are_agreed(archive.register, result.inquiry)
 
