@@ -24,8 +24,8 @@ pub type Chronology {
   // Those that the dates themselves make certain are left out.
   pub readonly facts: List<Fact> = [],
   facts_by_subject: Map<Int, List<Size>> = Map(),
-  // For each event that the facts make later than its own date does, the first day that they allow.
-  earliest_days: Map<Int, Day> = Map(),
+  // Each event on the first day that the facts allow.
+  pub readonly earliest: Timeline = Timeline {},
 }
 
 pub spec fn Chronology.has_lives_of(self, register: Register) -> Bool {
@@ -49,9 +49,7 @@ pub fn Chronology.new(register: Register, today: Date) -> Chronology {
   chronology.note_people(register)
   chronology.note_graves(register)
   chronology.note_marriages(register)
-  earliest = inference.earliest_timeline(chronology.facts)
-  chronology.earliest_days =
-    Map.of_pairs(earliest.days.map((subject, day) => (subject.code(), day)))
+  chronology.earliest = inference.earliest_timeline(chronology.facts)
   chronology
 }
 
@@ -256,13 +254,7 @@ pub fn Chronology.conflict(self) -> Fact? {
     every timeline: Timeline { not timeline.keeps_all(@facts) }
   }
 
-  example = inference.earliest_timeline(@facts)
-  @facts.first_where(fact => not example.keeps(fact))
-}
-
-// The first day that all the records together allow.
-pub fn Chronology.earliest_day(self, event: Event) -> Day {
-  @earliest_days.get(event.subject.code()) else event.earliest
+  @facts.first_where(fact => not @earliest.keeps(fact))
 }
 
 // The facts that mention an event. None are listed for one whose date is exact.

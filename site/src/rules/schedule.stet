@@ -66,7 +66,7 @@ fn Schedule.facts_behind(
 }
 
 fn Schedule.day(self, event: Event, chronology: Chronology) -> Int {
-  @delays.get(event.subject.code()) else chronology.earliest_day(event)
+  @delays.get(event.subject.code()) else chronology.earliest.day(event)
 }
 
 fn facts_about(event: Event, assumed: [Fact], chronology: Chronology) -> List<Fact> {
