@@ -3,6 +3,8 @@ import ../visits { open_grave, open_person, refusal }
 
 with test_tabs
 
+const needs_request = "A burial today needs a request, and the holders' consent."
+
 fn status(tab: BrowserTab) -> Text { tab.texts(css("#request .alert")).join("") }
 
 test "a burial can be recorded once every holder has agreed, and takes a space" {
@@ -64,4 +66,42 @@ test "a request can't be started over one that another tab has started" {
   tab.type("Who is to be buried", "Vic Brennan")
   expect refusal(tab) == "There’s an open request to bury Una Brennan in Yew Walk 2."
   expect status(other) == "Waiting for Sheila Brennan."
+}
+
+test "withdrawing a request doesn't let its burial in as a past one dated today" {
+  set_time_limit(120s)
+  tab = open_grave("Yew Walk 3")
+  tab.click("Withdraw")
+  tab.click("Add a past burial")
+  tab.type("Who was buried", "Walter Ames")
+  for date in ["1 Mar 2027", "Mar 2027", "after 28 Feb 2027"] {
+    tab.type("Date", date)
+    expect refusal(tab) == needs_request
+    expect tab.texts(css("#spaces h2")) == ["2 of 4 spaces left"]
+  }
+
+  tab.type("Date", each("28 Feb 2027", "2027", ""))
+  expect refusal(tab) == "" and tab.is_visible("1 of 4 spaces left")
+}
+
+test "today's burial can be saved as it is, but not given to someone else" {
+  set_time_limit(120s)
+  tab = open_grave("Chapel Green 2")
+  for name in ["Elena Brandt", "Marcus Brandt"] { tab.click("{name} has agreed") }
+  tab.click("Record the burial")
+  expect refusal(tab) == "" and tab.is_visible("Buried, 1 Mar 2027")
+  tab.click("Edit the burial of Paul Brandt")
+  expect refusal(tab) == ""
+  tab.click("Edit the burial of Paul Brandt")
+  tab.type("Who was buried", "Una Brandt")
+  expect refusal(tab) == needs_request
+  tab.click("Cancel")
+  expect tab.texts(css("#spaces a")) == ["Aldo Marchetti", "Rosa Marchetti", "Paul Brandt"]
+}
+
+test "an old burial can't be moved to today" {
+  tab = open_grave("Chapel Green 7")
+  tab.click("Edit the burial of Miriam Adler")
+  tab.type("Date", "1 Mar 2027")
+  expect refusal(tab) == needs_request
 }
