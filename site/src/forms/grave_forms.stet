@@ -131,6 +131,7 @@ pub view BurialForm(id: GraveId, initial: Burial?) {
       id,
       Burial { person, date: typed.date(@date) },
       initial?.person,
+      office.today,
     )
   }
 

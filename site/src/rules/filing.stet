@@ -36,9 +36,32 @@ pub fn file_transfer(edit grave: Grave, transfer: Transfer) {
   }
 }
 
-pub fn file_burial(edit register: Register, id: GraveId, burial: Burial, replacing: PersonId?) {
+// Enters a past burial, or corrects the one that names `replacing`.
+pub fn file_burial(
+  edit register: Register,
+  id: GraveId,
+  burial: Burial,
+  replacing: PersonId?,
+  today: Date,
+) {
+  spec was = old register
+
   // A requested burial can't be passed off as a past one.
-  claim if is_requested(old register, burial.person) { fails and identical(register, old register) }
+  claim if is_requested(was, burial.person) { fails }
+  claim if fails { identical(register, was) }
+
+  // No grave gains a burial that can't have been before today, since nobody has consented to it.
+  claim every other: GraveId {
+    if register.graves.get(other) is some(after) {
+      was.graves.get(other) is some(before)
+        and every it in after.burials { may_be_past(it, today) or before.burials.has(it) }
+    }
+  }
+
+  // Any other date is taken on trust.
+  claim if may_be_past(burial, today) {
+    succeeds == (was.graves.has(id) and not is_requested(was, burial.person))
+  }
 
   insist_not_requested(register, burial.person)
   change_grave(edit register, id, grave => {
@@ -47,6 +70,10 @@ pub fn file_burial(edit register: Register, id: GraveId, burial: Burial, replaci
       none => grave.burials.push(burial)
     }
   })
+}
+
+spec fn may_be_past(burial: Burial, today: Date) -> Bool {
+  if burial.date.earliest is some(first) { first < today }
 }
 
 spec fn is_requested(register: Register, person: PersonId) -> Bool {
