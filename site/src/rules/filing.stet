@@ -64,6 +64,11 @@ pub fn file_burial(
   }
 
   insist_not_requested(register, burial.person)
+  if burial.date.earliest is some(first) and first >= today {
+    is_unchanged = replacing == burial.person and register.graves.get(id)?.burials.has(burial) == true
+    insist(is_unchanged, "A burial today needs a request, and the holders' consent.")
+  }
+
   change_grave(edit register, id, grave => {
     match grave.burials.find_where(other => other.person == replacing) {
       some(at) => grave.burials[at] = burial
