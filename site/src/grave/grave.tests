@@ -1,5 +1,5 @@
-import test_tabs { css, open_tab }
-import ../rules/drafting { died, last_seen }
+import test_tabs { BrowserTab, css, open_tab }
+import ../rules/drafting { Book, died, last_seen }
 import ../rules/helpers { bought_by_ada }
 import ../visits { holders, open_grave, open_with, wanted }
 
@@ -14,6 +14,57 @@ test "an undecided grave names nobody, and says what it turns on" {
     "If Henry Calloway died after Ruth Calloway’s death (4 Feb 1999):",
     "If Henry Calloway died no later than Ruth Calloway’s death (4 Feb 1999):",
   ]
+}
+
+fn reminder(tab: BrowserTab) -> List<Text> { tab.texts(css("#answer .reminder")) }
+
+fn assuming(names: Str) -> List<Text> {
+  ["This assumes that all the relatives of {names} have been entered."]
+}
+
+test "a brother is named with a reminder, until the search for other relatives is over" {
+  set_time_limit(120s)
+  var book = Book {}
+  grave = book.grave("Yew", 1)
+  mother = book.person("May Lee", "1900", died("1970"))
+  ann = book.person("Ann Lee", "1925", died("3 Mar 2000"), mother)
+  book.person("Bob Lee", "1940", :living, mother)
+  book.deed(grave, "1 Jun 1960", [ann])
+  tab = open_with(book, "/graves/1")
+  expect holders(tab) == ["Bob Lee"] and reminder(tab) == assuming("Ann Lee")
+
+  tab.click(css(".reminder a"))
+  expect tab.texts(css("h1")) == ["Ann Lee"]
+  for button in ["Edit", "A search found no other relatives", "Save"] { tab.click(button) }
+  tab.back()
+  expect holders(tab) == ["Bob Lee"] and reminder(tab) == []
+}
+
+test "the reminder names those who died holding the right, and only beside an answer" {
+  set_time_limit(120s)
+  (label, expected) = each(
+    ("Yew Walk 2", assuming("Patrick Brennan and Iris Brennan")),
+    ("Chapel Green 7", assuming("Miriam Adler")),
+    // Rosa held it in only one of the two readings.
+    (
+      "Chapel Green 2",
+      assuming("Aldo Marchetti, Rosa Marchetti, Carlo Marchetti, Lucia Brandt and Paul Brandt"),
+    ),
+    ("Yew Walk 3", []),
+    ("Old Ground 4", []),
+  )
+  expect reminder(open_grave(label)) == expected
+}
+
+test "a reverted grave has the reminder too, and it's printed" {
+  set_time_limit(120s)
+  var (book, _, ada) = bought_by_ada("1960")
+  ben = book.spouse(ada, "Ben", "1900", died("1970"))
+  book.register.people[ben].has_no_other_kin = true
+  tab = open_with(book, "/graves/1")
+  tab.set_printing(true)
+  expect tab.is_visible("The right has gone back to the cemetery") and not tab.is_visible("Print")
+  expect reminder(tab) == assuming("Ada") and tab.is_visible(css(".reminder a"))
 }
 
 test "the trail shows each date, what happened and who held the grave afterward" {
