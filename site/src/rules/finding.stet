@@ -227,6 +227,39 @@ pub fn transfers_awaiting_kin(register: Register, trail: Trail) -> List<Transfer
   found
 }
 
+// This person died holding the right, and nobody has said that they had no other relatives.
+spec fn rests_on_family(register: Register, trail: Trail, id: PersonId) -> Bool {
+  not (register.people.get(id) is some(person) and person.has_no_other_kin)
+    and any step in trail.steps { step.entry.cause == :death(id) }
+}
+
+// The people whose families the answer takes to be complete, once each.
+pub fn Finding.assumed_families(self, register: Register) -> List<PersonId> {
+  claim every id: PersonId {
+    result.has(id)
+      == (@answer is :held(_)
+        and any reading in @inquiry.readings { rests_on_family(register, reading.trail, id) })
+  }
+
+  []
+}
+
+// However the missing dates turn out, no answer rests on a family that the clerk isn't told of.
+pub proof fn assumes_no_family_silently(archive: Archive, id: GraveId, grave: Grave, trail: Trail) {
+  require is_possible(archive, archive.opening(id, grave), trail)
+  claim if find(archive, id, grave) returns found and found.answer is :held(_) {
+    every person: PersonId {
+      if rests_on_family(archive.register, trail, person) {
+        found.assumed_families(archive.register).has(person)
+      }
+    }
+  }
+
+  if find(archive, id, grave) returns found {
+    every_trail_is_read(archive, archive.opening(id, grave), found)
+  }
+}
+
 // One way that things might stand today, with the positions of the readings that lead there.
 pub data Outcome { holders: List<PersonId>, loose_ends: List<PersonId>, readings: List<Size> = [] }
 

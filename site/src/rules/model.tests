@@ -93,7 +93,13 @@ fn History.heirs(self, holder: Int, holders: Set<Int>) -> List<Int> {
 data Ending { holders: List<Int>, loose_ends: List<Int> }
 
 // `open_sales` were made by someone who could be an heir that the clerk is still looking for.
-data Run { days: List<Int>, ending: Ending, good_sales: List<Int>, open_sales: List<Int> }
+data Run {
+  days: List<Int>,
+  ending: Ending,
+  good_sales: List<Int>,
+  open_sales: List<Int>,
+  late_holders: Set<Int>,
+}
 
 fn History.run(self) -> Run {
   var holders = Set<Int>(), heirless = Set<Int>(), good_sales = List<Int>()
@@ -132,7 +138,7 @@ fn History.run(self) -> Run {
     loose_ends: @unsearched.filter(person => heirless.has(person)),
   }
 
-  Run { days: @days, ending, good_sales, open_sales }
+  Run { days: @days, ending, good_sales, open_sales, late_holders }
 }
 
 fn History.is_possible(self) -> Bool {
@@ -392,6 +398,13 @@ fn Trial.check_flags(self) {
   }
 }
 
+fn Trial.check_reminder(self) {
+  late = @history.unsearched.filter(it => @runs.any(run => run.late_holders.has(it)))
+  expected = if @found.answer == :undecided { [] } else { late }
+  named = @found.assumed_families(@history.recorded(@blurs)).map(id => Int(id))
+  expect (@seed, named.sorted()) == (@seed, expected)
+}
+
 // Whether two histories that differ in just this day end differently.
 fn Trial.turns_on(self, at: Int) -> Bool {
   var endings = Map<List<Int>, Ending>()
@@ -420,7 +433,7 @@ fn Trial.after_search(self) -> Trial {
   Trial(@seed, history, blurs)
 }
 
-test "answers, flags and missing records agree with every way of filling in the dates" {
+test "answers, flags, reminders and missing records agree with every way of filling in the dates" {
   set_time_limit(120s)
   var undecided = 0, lacking_kin = 0, doubtful_sales = 0
   for seed in 0..2000 {
@@ -434,6 +447,7 @@ test "answers, flags and missing records agree with every way of filling in the 
     loop {
       trial.check_answer()
       trial.check_flags()
+      trial.check_reminder()
       trial.check_missing_records()
       if trial.found.answer is :held(_) { break }
       trial = trial.after_search()
