@@ -1,6 +1,6 @@
 // The top of a grave's screen, which says who holds it or why that can't be said.
 import ../forms/editing
-import ../links { PersonCard }
+import ../links { Names, PersonCard }
 import ../office
 import ../rules/finding { Outcome }
 import ../rules/missing { Missing }
@@ -43,7 +43,18 @@ pub view AnswerPanel(plot: Plot, edit reading: Int) {
         <Outcomes plot={plot} reading={edit @reading}/>
       }
     }
+    <Reminder plot={plot}/>
   </section>
+}
+
+view Reminder(plot: Plot) {
+  live people = plot.finding.assumed_families(office.register)
+
+  if not @people.is_empty() {
+    <p class="reminder">
+      "This assumes that all the relatives of " <Names people={@people}/> " have been entered."
+    </p>
+  }
 }
 
 view Wanted(plot: Plot) {

@@ -65,7 +65,8 @@ pub fn file_burial(
 
   insist_not_requested(register, burial.person)
   if burial.date.earliest is some(first) and first >= today {
-    is_unchanged = replacing == burial.person and register.graves.get(id)?.burials.has(burial) == true
+    is_unchanged =
+      replacing == burial.person and register.graves.get(id)?.burials.has(burial) == true
     insist(is_unchanged, "A burial today needs a request, and the holders' consent.")
   }
 

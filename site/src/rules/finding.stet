@@ -1,6 +1,7 @@
 // The answer to "who holds this grave?", which is given only if every reading of the records
 // agrees.
 import ./archive { Archive, Standing, Step }
+import ./family { united }
 import ./law
 import ./proofs/one_trail
 import ./readings { Inquiry, Reading }
@@ -241,22 +242,37 @@ pub fn Finding.assumed_families(self, register: Register) -> List<PersonId> {
         and any reading in @inquiry.readings { rests_on_family(register, reading.trail, id) })
   }
 
-  []
+  if @answer is not :held(_) { return [] }
+  united([], @inquiry.readings.flat_map(it => unconfirmed_deaths(register, it.trail)))
+}
+
+fn unconfirmed_deaths(register: Register, trail: Trail) -> List<PersonId> {
+  claim every id: PersonId { result.has(id) == rests_on_family(register, trail, id) }
+
+  trail.steps
+    .filter_map(step => if step.entry.cause is :death(id) { some(id) } else { none })
+    .filter(id => register.people.get(id)?.has_no_other_kin != true)
 }
 
 // However the missing dates turn out, no answer rests on a family that the clerk isn't told of.
-pub proof fn assumes_no_family_silently(archive: Archive, id: GraveId, grave: Grave, trail: Trail) {
+pub proof fn assumes_no_family_silently(
+  archive: Archive,
+  id: GraveId,
+  grave: Grave,
+  trail: Trail,
+  person: PersonId,
+) {
   require is_possible(archive, archive.opening(id, grave), trail)
+  require rests_on_family(archive.register, trail, person)
   claim if find(archive, id, grave) returns found and found.answer is :held(_) {
-    every person: PersonId {
-      if rests_on_family(archive.register, trail, person) {
-        found.assumed_families(archive.register).has(person)
-      }
-    }
+    found.assumed_families(archive.register).has(person)
   }
 
   if find(archive, id, grave) returns found {
     every_trail_is_read(archive, archive.opening(id, grave), found)
+    if found.inquiry.readings.first_where(it => tell_one_story(trail, it.trail)) is some(reading) {
+      prove rests_on_family(archive.register, reading.trail, person)
+    }
   }
 }
 
