@@ -66,9 +66,10 @@ test "a backup opens though it has a date that this computer's clock hasn't reac
 test "whatever the page will keep, it will take back from a backup" {
   set_time_limit(120s)
   var (book, grave, ada) = bought_by_ada("1960")
-  match each("future", "order", "age") {
+  match each("future", "order", "living", "age") {
     "future" => book.deed(grave, "2099", [ada])
     "order" => book.bury(grave, ada, "1950")
+    "living" => { book.person("Old", "1860", :living) }
     else => { book.person("Old", "1700", died("1900")) }
   }
 

@@ -1,4 +1,4 @@
-import test_tabs { css }
+import test_tabs { css, wait }
 import ./rules/drafting { Book, died }
 import ./rules/helpers { village }
 import ./rules/register { PersonId }
@@ -69,6 +69,34 @@ test "saved dates that conflict withhold every answer until they're corrected" {
   tab.type("Date of birth", "1999")
   tab.click("Save")
   expect holders(tab) == ["Buyer"]
+}
+
+test "a saved register with a living holder of over 125 opens, and asks for the correction" {
+  set_time_limit(120s)
+  var book = Book {}
+  grave = book.grave("Yew", 1)
+  ada = book.person("Ada Old", each("1860", ""), :living)
+  book.deed(grave, "1 Jun 1900", [ada])
+  tab = open_with(book, "/graves/1")
+  expect holders(tab) == []
+  expect wanted(tab) == ["A correction. Ada Old would have lived for over 125 years."]
+  tab.click("Correct it")
+  tab.type("Alive today?", "Has died")
+  tab.type("Date of death", "1931")
+  tab.click("Save")
+  expect wanted(tab) == ["The next of kin of Ada Old"]
+}
+
+test "a holder who passes 125 while the page is open is no longer named" {
+  set_time_limit(120s)
+  var book = Book {}
+  grave = book.grave("Yew", 1)
+  ada = book.person("Ada Old", "1 Mar 1902", :living)
+  book.deed(grave, "1950", [ada])
+  tab = open_with(book, "/graves/1")
+  expect holders(tab) == ["Ada Old"]
+  wait(24h)
+  expect holders(tab) == []
 }
 
 test "a transfer of a grave with no deed is marked, and the dates aren't blamed" {

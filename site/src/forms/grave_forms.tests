@@ -1,5 +1,6 @@
 import test_tabs { BrowserTab, css, open_tab }
-import ../visits { holders, open_grave, refusal, wanted }
+import ../rules/drafting { Book }
+import ../visits { holders, open_grave, open_with, refusal, wanted }
 
 with test_tabs
 
@@ -24,6 +25,20 @@ test "a lost deed is entered by choosing its buyer from the list" {
   tab.type("Date", "1920")
   tab.click("Save")
   expect wanted(tab) == ["The next of kin of Silas Dunmore"]
+}
+
+test "a deed can't be too old for someone who's living, though their birth is blank" {
+  set_time_limit(120s)
+  var book = Book {}
+  book.grave("Yew", 1)
+  book.person("Ada Old", "", :living)
+  tab = open_with(book, "/graves/1")
+  tab.click("Add the deed")
+  tab.type("Granted to", "Ada Old")
+  tab.type("Date", "1890")
+  expect refusal(tab) == "Ada Old would have lived for over 125 years."
+  tab.type("Date", "1990")
+  expect refusal(tab) == "" and holders(tab) == ["Ada Old"]
 }
 
 test "a transfer moves the right, and the same one entered again is flagged" {

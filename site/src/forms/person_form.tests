@@ -1,4 +1,4 @@
-import test_tabs { css }
+import test_tabs { css, open_tab }
 import ../visits { grave_address, holders, open_grave, open_person, refusal, wanted }
 
 with test_tabs
@@ -94,4 +94,19 @@ test "a father can be added who has his son's name" {
   expect refusal(tab) == ""
   expect tab.texts(css("#family .person-card"))
     == ["Emil Voss untraced, parent", "Emil Voss 1899–1962"]
+}
+
+test "someone who would be over 125 today can't be entered as living" {
+  set_time_limit(120s)
+  tab = open_tab("/people")
+  tab.click("Add a person")
+  tab.type("Name", "Ada Old")
+  tab.type("Alive today?", "Living")
+  for born in ["28 Feb 1902", "1860"] {
+    tab.type("Date of birth", born)
+    expect refusal(tab) == "Ada Old would have lived for over 125 years."
+  }
+
+  tab.type("Date of birth", each("1 Mar 1902", "1902"))
+  expect refusal(tab) == "" and tab.is_enabled("Undo")
 }
