@@ -3,6 +3,8 @@ import ./helpers { today }
 
 fn has_conflict(book: Book) -> Bool { Chronology(book.register, today).conflict() is not none }
 
+fn days_ago(count: Int) -> Text { "{Date.from_day_number(today.day_number() - count)}" }
+
 fn is_refused(born: Str, fate: Fate) -> Bool {
   var book = Book {}
   book.person("Ann", born, fate)
@@ -15,6 +17,41 @@ test "a life runs forward, in the past, and for no more than 125 years" {
   expect not is_refused("1800", died("1925")) and is_refused("1800", died("1927"))
   expect not is_refused("2027", died("8 Jan 2027")) and is_refused("2027", died("9 Jan 2027"))
   expect is_refused("9 Jan 2027", :living) and is_refused("", last_seen("2028"))
+}
+
+type Limit = birth | deed | child | mother | father | spouse | grandchild
+
+test "the living were born within 45,656 days of today, whichever record limits the birth" {
+  (limit, age) = (each(Limit.all), each(45_655, 45_656, 45_657, 60_000))
+  var book = Book {}
+  ann = book.person("Ann", "", :living)
+
+  // Each of these says that Ann had been born `age` days ago.
+  match limit {
+    :birth => book.register.people[ann].born = drafting.dated(days_ago(age))
+    :deed => {
+      grave = book.grave("Yew", 1)
+      book.deed(grave, days_ago(age), [ann])
+    }
+    :child => {
+      book.person("Child", days_ago(age - 1), died(""), mother: ann)
+    }
+    :mother => {
+      mother = book.person("Mother", "", died(days_ago(age)))
+      book.register.people[ann].mother = mother
+    }
+    :father => {
+      father = book.person("Father", "", died(days_ago(age + 300)))
+      book.register.people[ann].father = father
+    }
+    :spouse => { book.spouse(ann, "Spouse", "", died(days_ago(age))) }
+    :grandchild => {
+      child = book.person("Child", "", died(""), mother: ann)
+      book.person("Grandchild", days_ago(age - 2), died(""), mother: child)
+    }
+  }
+
+  expect has_conflict(book) == (age > 45_656)
 }
 
 test "a child can be born soon after its father's death, but not after its mother's" {

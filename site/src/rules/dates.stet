@@ -58,6 +58,7 @@ pub spec fn fits_life(
   born = timeline.day(birth(register, today, id))
   died = timeline.day(death(register, today, id))
   born <= min(today, died)
+    and if fate is :living { today - born <= 45_656 }
     and if fate is :died(date) | :untraced(date) {
       first_day(date) <= today and died - born <= 45_656
     }

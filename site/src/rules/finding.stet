@@ -1,6 +1,8 @@
 // The answer to "who holds this grave?", which is given only if every reading of the records
 // agrees.
+import time { Date }
 import ./archive { Archive, Standing, Step }
+import ./dates
 import ./family { united }
 import ./law
 import ./proofs/one_trail
@@ -161,6 +163,15 @@ pub fn find(archive: Archive, id: GraveId, grave: Grave, limit: Int = most_readi
   proof every_trail_is_read(archive, opening, finding)
   proof every_heir_is_allowed_for(archive, opening, finding)
   finding
+}
+
+// However the missing dates turn out, nobody who's named as a holder is over 125 today.
+pub proof fn names_nobody_too_old(register: Register, today: Date, id: GraveId, grave: Grave, timeline: Timeline) {
+  spec day = today.day_number()
+  require dates.fits(register, day, timeline)
+  claim if Archive(register, today) returns archive and find(archive, id, grave) returns found and found.answer is :held(holders) {
+    every holder in holders { day - timeline.day(dates.birth(register, day, holder)) <= 45_656 }
+  }
 }
 
 fn agreed_answer(register: Register, inquiry: Inquiry) -> Answer {
