@@ -146,6 +146,7 @@ fn Chronology.note_life(edit self, register: Register, id: PersonId, fate: Fate)
   Life { birth, death } = @life(id)
   @note_past(birth)
   @note(birth.no_later_than(death))
+  if fate is :living { @note(@age_limit(id)) }
   if fate is :died(date) | :untraced(date) {
     @note_past(@event(:death(id), date))
     @note(Fact { first: death, then: birth, gap: -longest_life_days })
@@ -155,6 +156,12 @@ fn Chronology.note_life(edit self, register: Register, id: PersonId, fate: Fate)
     sighting = @event(:sighting(id), seen)
     @note(birth.no_later_than(Event { ..sighting, earliest: sighting.latest }))
   }
+}
+
+// The limit on the age of someone who's living. It's as of today, a day before the death that
+// they're given.
+fn Chronology.age_limit(self, id: PersonId) -> Fact {
+  Fact { first: @death_by(id, :living), then: @life(id).birth, gap: -longest_life_days - 1 }
 }
 
 // The child may have been born up to `grace` days after the parent's death.
@@ -254,7 +261,18 @@ pub fn Chronology.conflict(self) -> Fact? {
     every timeline: Timeline { not timeline.keeps_all(@facts) }
   }
 
-  @facts.first_where(fact => not @earliest.keeps(fact))
+  broken = try @facts.first_where(fact => not @earliest.keeps(fact))
+  @age_limit_behind(broken) else broken
+}
+
+// A record may be too early for a vague birth only because that person is living. Their age is then
+// what the clerk has to be told about.
+fn Chronology.age_limit_behind(self, broken: Fact) -> Fact? {
+  :birth(id) = broken.first.subject else return none
+  limit = @age_limit(id)
+  if limit.then.is_exact() or broken.opposite().is_certain() { return none }
+  is_at_limit = @earliest.day(limit.then) == @today - longest_life_days
+  if is_at_limit and @facts.has(limit) { limit } else { none }
 }
 
 // The facts that mention an event. None are listed for one whose date is exact.

@@ -166,11 +166,23 @@ pub fn find(archive: Archive, id: GraveId, grave: Grave, limit: Int = most_readi
 }
 
 // However the missing dates turn out, nobody who's named as a holder is over 125 today.
-pub proof fn names_nobody_too_old(register: Register, today: Date, id: GraveId, grave: Grave, timeline: Timeline) {
+pub proof fn names_nobody_too_old(
+  register: Register,
+  today: Date,
+  id: GraveId,
+  grave: Grave,
+  timeline: Timeline,
+) {
   spec day = today.day_number()
+
   require dates.fits(register, day, timeline)
-  claim if Archive(register, today) returns archive and find(archive, id, grave) returns found and found.answer is :held(holders) {
-    every holder in holders { day - timeline.day(dates.birth(register, day, holder)) <= 45_656 }
+
+  claim if Archive(register, today) returns archive
+      and find(archive, id, grave) returns found
+      and found.answer is :held(holders) {
+    every holder in holders {
+      day - timeline.day(dates.birth(register, day, holder)) <= 45_656
+    }
   }
 }
 

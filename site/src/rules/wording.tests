@@ -42,6 +42,20 @@ test "nobody is seen before they're born" {
   ]
 }
 
+test "a living person's age is blamed for a conflict only where it's the cause" {
+  too_early = "The records would put the deed to Yew 1 (1890) too early for Cy’s birth"
+  (born, mother_born, expected) = each(
+    ("", "", "Cy would have lived for over 125 years."),
+    ("1902", "", "{too_early} (1902)."),
+    ("", "1950", "{too_early}."),
+  )
+  var book = Book {}
+  (grave, mother) = (book.grave("Yew", 1), book.person("Di", mother_born, died("")))
+  cy = book.person("Cy", born, :living, mother)
+  book.deed(grave, "1890", [cy])
+  expect sentences(book, grave) == ["A correction. {expected}"]
+}
+
 test "a conflict names both of its records" {
   var (book, grave, ada) = bought_by_ada("1960")
   book.bury(grave, ada, "1950")
