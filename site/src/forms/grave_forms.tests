@@ -108,6 +108,42 @@ test "a new grave joins its section's lawn, and can't take another's place" {
   expect tab.count(css(".lawn")) == 4 and tab.is_visible("Yew Walk 9: Unsold, 2 spaces left")
 }
 
+const question = "dialog:not(.record)"
+
+fn ask_to_remove(tab: BrowserTab) {
+  tab.click("Edit grave")
+  tab.click("Remove")
+}
+
+fn answer(tab: BrowserTab, button: Str) { tab.click(css("{question} button", text: button)) }
+
+test "a grave with papers is removed only after a question, and one Undo brings it all back" {
+  set_time_limit(120s)
+  tab = open_grave("Chapel Green 7")
+  (address, records) = (tab.address(), tab.texts(css(".entry p")))
+  ask_to_remove(tab)
+  expect tab.texts(css("{question} :is(h2, p)"))
+    == ["Remove Chapel Green 7?", "Its deed, 3 transfers and 1 burial would go with it."]
+  if each(true, false) { answer(tab, "Cancel") } else { tab.press("escape") }
+  tab.click("Cancel")
+  expect holders(tab) == ["Daniel Adler"] and tab.is_disabled("Undo")
+
+  ask_to_remove(tab)
+  answer(tab, "Remove")
+  expect tab.address() == "/" and tab.count(css(".plot")) == 31
+  tab.click("Undo")
+  expect tab.count(css(".plot")) == 32 and tab.is_disabled("Undo")
+  tab.visit(address)
+  expect holders(tab) == ["Daniel Adler"] and tab.texts(css(".entry p")) == records
+}
+
+test "an unsold grave is removed without a question" {
+  set_time_limit(120s)
+  tab = open_grave("Yew Walk 7")
+  ask_to_remove(tab)
+  expect tab.count(css("dialog")) == 0 and tab.count(css(".plot")) == 31
+}
+
 test "a form for a grave that another tab has removed says so" {
   set_time_limit(120s)
   (tab, other) = (open_grave("Yew Walk 1"), open_grave("Yew Walk 1"))
