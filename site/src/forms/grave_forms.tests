@@ -1,5 +1,7 @@
+import json
 import test_tabs { BrowserTab, css, open_tab }
-import ../rules/drafting { Book }
+import ../rules/drafting { Book, died }
+import ../rules/register { Request }
 import ../visits { holders, open_grave, open_with, refusal, wanted }
 
 with test_tabs
@@ -135,6 +137,29 @@ test "a grave with papers is removed only after a question, and one Undo brings 
   expect tab.count(css(".plot")) == 32 and tab.is_disabled("Undo")
   tab.visit(address)
   expect holders(tab) == ["Daniel Adler"] and tab.texts(css(".entry p")) == records
+}
+
+test "no record goes with a grave until the clerk has been told of it, and has agreed" {
+  set_time_limit(120s)
+  tab = open_tab("/rules")
+
+  // Each bit says whether the grave has one kind of record.
+  for kinds in 1..16 {
+    var book = Book {}
+    grave = book.grave("Yew", 1)
+    (ann, cy) = (book.person("Ann", "", died("")), book.person("Cy", "", died("")))
+    if kinds & 1 != 0 { book.deed(grave, "1930", [ann]) }
+    if kinds & 2 != 0 { book.transfer(grave, "1940", ann, [cy]) }
+    if kinds & 4 != 0 { book.bury(grave, ann, "1961") }
+    if kinds & 8 != 0 { book.register.graves[grave].request = Request { person: cy } }
+    tab.store(:unsent, "register", json.encode(book.register))
+    tab.visit("/graves/1")
+    ask_to_remove(tab)
+    expect tab.stored(:unsent, "register") == json.encode(book.register)
+    for bit, words in ["deed", "1 transfer", "1 burial", "request to bury Cy"] {
+      expect tab.has_text(css(question), words) == (kinds & (1 << bit) != 0)
+    }
+  }
 }
 
 test "an unsold grave is removed without a question" {
