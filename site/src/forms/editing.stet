@@ -62,6 +62,21 @@ pub fn open_record_of(subject: Subject) {
 
 pub fn close() { @current = none }
 
+// For a form that asks before it saves, so that it doesn't ask about a record as it used to be.
+pub fn check_current() -> Bool {
+  insist_current(office.register) catch refusal {
+    @problem = refusal.message
+    return false
+  }
+
+  true
+}
+
+fn insist_current(register: Register) {
+  is_current = @current?.is_current(register) else true
+  insist(is_current, "This record was changed in another tab. Cancel, and open it again.")
+}
+
 // If the change is refused, the form stays open and says why.
 pub fn save(
   change: fn(edit Register) fails Problem,
@@ -69,8 +84,7 @@ pub fn save(
 ) -> ignorable Bool {
   before = copy office.answers
   office.amend(it => {
-    is_current = @current?.is_current(it) else true
-    insist(is_current, "This record was changed in another tab. Cancel, and open it again.")
+    insist_current(it)
     change(edit it)
   }, allows_conflict: allows_conflict) catch refusal {
     @problem = refusal.message

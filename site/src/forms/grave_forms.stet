@@ -1,10 +1,12 @@
 // The forms for a grave and for its deed, transfers and burials.
 import router
+import widgets/dialog
 import ../office
 import ../rules/filing { change_grave }
 import ../rules/integrity { Problem }
 import ../rules/register { Burial, Deed, Grave, GraveId, Register, Spaces, Transfer, TransferId }
 import ../rules/when
+import ../rules/wording
 import ./controls { DateField, DateHint, FormDialog, PeopleField }
 import ./editing
 import ./typed
@@ -23,7 +25,22 @@ pub view GraveForm(id: GraveId?, initial: Grave) {
     })
   }
 
-  fn remove() {
+  action remove() {
+    skip if running
+
+    if wording.lost_with(office.register, initial) is some(detail) {
+      if not editing.check_current() { return }
+      question = "Remove {initial.label()}?"
+      if not await dialog.confirm(
+        question,
+        detail: detail,
+        accept: "Remove",
+        is_destructive: true,
+      ) {
+        return
+      }
+    }
+
     if editing.save(it => it.graves.retain((other, _) => other != id)) { router.replace("/") }
   }
 

@@ -169,12 +169,32 @@ test "an unsold grave is removed without a question" {
   expect tab.count(css("dialog")) == 0 and tab.count(css(".plot")) == 31
 }
 
+test "a yes doesn't cover a paper that another tab filed while the question was open" {
+  set_time_limit(120s)
+  (tab, other) = (open_grave("Yew Walk 2"), open_grave("Yew Walk 2"))
+  ask_to_remove(tab)
+  add_transfer(other, "Colm Brennan", "Joan Ashby", "3 Mar 2020")
+  answer(tab, "Remove")
+  expect tab.is_visible("This record was changed in another tab. Cancel, and open it again.")
+  expect holders(other) == ["Sheila Brennan", "Joan Ashby"]
+}
+
+test "going back while the question is open removes nothing" {
+  set_time_limit(120s)
+  tab = open_tab("/graves")
+  tab.click("Yew Walk 2")
+  ask_to_remove(tab)
+  expect tab.is_visible(css(question))
+  tab.back()
+  expect tab.count(css(question)) == 0 and tab.is_disabled("Undo")
+}
+
 test "a form for a grave that another tab has removed says so" {
   set_time_limit(120s)
   (tab, other) = (open_grave("Yew Walk 1"), open_grave("Yew Walk 1"))
   tab.click("Edit the deed")
-  other.click("Edit grave")
-  other.click("Remove")
+  ask_to_remove(other)
+  answer(other, "Remove")
   expect refusal(tab) == "This grave has been removed from the register."
 }
 

@@ -2,7 +2,7 @@
 import ./chronology
 import ./finding { Answer, Finding, Outcome }
 import ./missing { Missing }
-import ./register { Person, PersonId, Register }
+import ./register { Grave, Person, PersonId, Register }
 import ./timeline { Event, Fact, Subject }
 import ./when { When }
 
@@ -26,6 +26,23 @@ pub fn answer(register: Register, found: Answer) -> Text {
     :undecided => "Undecided"
     :unsold => "Unsold"
   }
+}
+
+// Says which records would go with a grave that's removed, if any would.
+pub fn lost_with(register: Register, grave: Grave) -> Text? {
+  claim (result is none)
+    == (grave.deed is none and grave.request is none and grave.transfers.size + grave.burials.size == 0)
+
+  (transfers, burials) = (grave.transfers.size, grave.burials.size)
+  var records = List<Text>()
+  if grave.deed is not none { records.push("deed") }
+  if transfers > 0 { records.push(transfers.with_noun("transfer", "transfers")) }
+  if burials > 0 { records.push(burials.with_noun("burial", "burials")) }
+  if grave.request is some(request) {
+    records.push("request to bury {register.name_of(request.person)}")
+  }
+
+  if records.is_empty() { none } else { "Its {listed(records)} would go with it." }
 }
 
 // A drawing can't wrap its text.
