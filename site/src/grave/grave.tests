@@ -119,6 +119,21 @@ test "a grave can be reverted, unsold or not there at all" {
   expect open_tab("/graves/9999").is_visible("This grave isn’t in the register.")
 }
 
+test "a grave isn't named after a suffix or a first name" {
+  set_time_limit(120s)
+  (name, heading) = each(
+    ("John Smith, Jr.", "The Smith grave"),
+    ("John Smith Jr", "The Smith grave"),
+    ("John Smith III", "The Smith grave"),
+    ("Smith, John", "The Smith grave"),
+    ("Jr.", "The Jr. grave"),
+  )
+  var book = Book {}
+  (grave, buyer) = (book.grave("Yew", 1), book.person(name, "1950", :living))
+  book.deed(grave, "1990", [buyer])
+  expect open_with(book, "/graves/1").texts(css("h1")) == [heading]
+}
+
 test "the chart follows the reading that's chosen" {
   tab = open_grave("Old Ground 1")
   expect tab.texts(css(".lifeline"))
