@@ -31,3 +31,28 @@ test "a register that passes its checks can be surveyed, whatever its ids and da
   expect wanted.is_empty() == (plot.status() != :undecided)
   expect wanted.all(it => wording.missing_record(book.register, it) != "")
 }
+
+fn grave_name(person: Str) -> Text {
+  var book = Book {}
+  (id, buyer) = (book.grave("Yew", 1), book.person(person, "", :living))
+  book.deed(id, "", [buyer])
+  surname_on(book.register, book.register.graves[id])
+}
+
+test "a grave goes by the surname, whatever is written round it" {
+  // The last three only resemble a suffix.
+  surname = each("Smith", "O’Neil-Ruiz", "Ives", "Sri", "Ii")
+  given = each("", "John ", "J. R.  ", "Jr ")
+  suffix = each("", "Jr", "Sr", "II", "III", "IV", "JR", "iii")
+  stop = if suffix == "" { "" } else { each("", ".") }
+  for ending in ["", ", John", ",John Paul, MD"] {
+    for gap in [" ", ", ", ","] {
+      expect grave_name("{given}{surname}{gap}{suffix}{stop}{ending}") == surname
+    }
+  }
+}
+
+test "a name with no surname to be found gives its last word" {
+  (name, word) = each(("Sr", "Sr"), (", John Smith", "Smith"), ("Jr., John", "John"), (",", ","))
+  expect grave_name(name) == word
+}
