@@ -3,6 +3,8 @@ import ./archive { Archive }
 import ./finding { Answer, Finding }
 import ./register { Grave, GraveId, PersonId, Register }
 
+const suffixes: List<Text> = ["Jr", "Sr", "II", "III", "IV"]
+
 pub table Status | label: Str {
   held           | "Held"
   undecided      | "Undecided"
@@ -27,7 +29,15 @@ pub fn plots(archive: Archive) -> List<Plot> {
 // A grave goes by the name of the first person buried in it, or else of its buyer.
 fn surname_on(register: Register, grave: Grave) -> Text {
   person = grave.people().first() else return ""
-  register.name_of(person).words().list().last() else ""
+  name = register.name_of(person)
+  surname = name.cut(',').0.words().list().last_where(word => not is_suffix(word))
+  surname else name.words().list().last() else ""
+}
+
+// A suffix may be all in capitals or all in small letters, but "Ii" is a surname.
+fn is_suffix(word: Str) -> Bool {
+  bare = word.strip_suffix(".") else word
+  suffixes.any(it => bare == it or bare == it.upper_ascii() or bare == it.lower_ascii())
 }
 
 // The answer in a form that can be compared with an earlier one. Names won't do, since a father and
