@@ -1,0 +1,62 @@
+// Correcting one record changes nothing that the clerk didn't change.
+import json
+import test_tabs { BrowserTab, css }
+import ../rules/drafting { Book, dated, died }
+import ../rules/register { Register, Request }
+import ../visits { holders, open_with, refusal }
+
+with test_tabs
+
+fn correct(tab: BrowserTab, record: Str, field: Str, text: Str) {
+  tab.click("Edit {record}")
+  tab.type(field, text)
+  expect refusal(tab) == ""
+}
+
+fn saved(tab: BrowserTab) -> Register? {
+  json.try_decode<Register>(try tab.stored(:unsent, "register"))
+}
+
+test "correcting a deed or a transfer keeps everyone who's named on it" {
+  set_time_limit(120s)
+  var book = Book {}
+  grave = book.grave("Yew", 1)
+  lees = ["Ann", "Bob", "Cy", "Di"].map(name => book.person("{name} Lee", "1950", :living))
+  book.deed(grave, "1 Jun 1990", lees[..2])
+  book.transfer(grave, "1 Jun 2000", lees[1], lees[2..])
+  tab = open_with(book, "/graves/1")
+
+  correct(tab, "the deed", "Where it’s filed", "Box 1")
+  book.deed(grave, "1 Jun 1990", lees[..2], "Box 1")
+  expect holders(tab) == ["Ann Lee", "Cy Lee", "Di Lee"] and saved(tab) == book.register
+
+  correct(tab, "the transfer from Bob Lee to Cy Lee and Di Lee", "Where it’s filed", "Box 2")
+  book.register.graves[grave].transfers[0].reference = "Box 2"
+  expect holders(tab) == ["Ann Lee", "Cy Lee", "Di Lee"] and saved(tab) == book.register
+}
+
+test "saving any of a grave's forms untouched changes nothing" {
+  set_time_limit(120s)
+  var book = Book {}
+  grave = book.grave("Yew", 1)
+  living = ["Ann", "Bob", "Cy"].map(name => book.person(name, "1950", :living))
+  dead = ["Di", "Ed", "Flo"].map(name => book.person(name, "", died("")))
+  book.deed(grave, "before 1990", living.reversed(), "Box 1")
+  book.transfer(grave, "1995 to Jun 1997", living[1], living, "Box 2")
+  book.transfer(grave, "", living[0], [living[2]])
+  book.bury(grave, dead[1], "after 2000")
+  book.bury(grave, dead[0], "Mar 1999")
+  book.register.graves[grave].request = Request { person: dead[2], consents: [living[2]] }
+  tab = open_with(book, "/graves/1")
+  for record in [
+    "grave",
+    "the deed",
+    "the transfer from Bob to Ann, Bob and Cy",
+    "the transfer from Ann to Cy",
+    "the burial of Ed",
+    "the burial of Di",
+  ] {
+    tab.click("Edit {record}")
+    expect (record, refusal(tab), saved(tab)) == (record, "", some(book.register))
+  }
+}
