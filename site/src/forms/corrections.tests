@@ -60,3 +60,21 @@ test "saving any of a grave's forms untouched changes nothing" {
     expect (record, refusal(tab), saved(tab)) == (record, "", some(book.register))
   }
 }
+
+test "a corrected transfer keeps its place among that day's" {
+  set_time_limit(120s)
+  var book = Book {}
+  grave = book.grave("Yew", 1)
+  lees = ["Ann", "Bob", "Cy"].map(name => book.person("{name} Lee", "1950", :living))
+  book.deed(grave, "1 Jun 1990", [lees[0]])
+  for recipient in lees[1..] { book.transfer(grave, "3 Mar 2020", lees[0], [recipient]) }
+  tab = open_with(book, "/graves/1")
+
+  correct(tab, "the transfer from Ann Lee to Bob Lee", "Where it’s filed", "Box 1")
+  expect holders(tab) == ["Bob Lee"]
+  expect tab.texts(css("#papers .entry p:has(.badge)")).map(it => it.cut_text(" 3 Mar").0)
+    == ["Ann Lee to Cy Lee"]
+  expect tab.texts(css("#papers .badge")) == ["No effect"]
+  book.register.graves[grave].transfers[0].reference = "Box 1"
+  expect saved(tab) == book.register
+}

@@ -30,6 +30,16 @@ pub fn section_name(register: Register, typed: Str, for_grave: GraveId?) -> Text
 
 // A corrected transfer keeps its place, since that orders the transfers of one day.
 pub fn file_transfer(edit grave: Grave, transfer: Transfer) {
+  spec was = old grave.transfers
+  claim grave == Grave { ..old grave, transfers: grave.transfers }
+  claim if every it in was { it.id != transfer.id } {
+    grave.transfers == was + [transfer]
+  } else {
+    grave.transfers.size == was.size
+      and grave.transfers.has(transfer)
+      and every at, it in was { grave.transfers[at] == it or (it.id == transfer.id and grave.transfers[at] == transfer) }
+  }
+
   match grave.transfers.find_where(other => other.id == transfer.id) {
     some(at) => grave.transfers[at] = transfer
     none => grave.transfers.push(transfer)
