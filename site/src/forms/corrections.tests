@@ -3,7 +3,7 @@ import json
 import test_tabs { BrowserTab, css }
 import ../rules/drafting { Book, dated, died }
 import ../rules/register { Register, Request }
-import ../visits { holders, open_with, refusal }
+import ../visits { holders, open_grave, open_with, refusal }
 
 with test_tabs
 
@@ -76,5 +76,43 @@ test "a corrected transfer keeps its place among that day's" {
     == ["Ann Lee to Cy Lee"]
   expect tab.texts(css("#papers .badge")) == ["No effect"]
   book.register.graves[grave].transfers[0].reference = "Box 1"
+  expect saved(tab) == book.register
+}
+
+test "correcting or removing a burial touches no other" {
+  set_time_limit(120s)
+  tab = open_grave("Yew Walk 2")
+  iris = tab.texts(css("#spaces .entry p"))[1]
+  correct(tab, "the burial of Patrick Brennan", "Who was buried", "Una Brennan")
+  expect tab.texts(css("#spaces a")) == ["Una Brennan", "Iris Brennan"]
+  expect tab.texts(css("#spaces h2")) == ["1 of 3 spaces left"]
+
+  tab.click("Edit the burial of Una Brennan")
+  tab.click("Remove")
+  expect tab.texts(css("#spaces .entry p")) == [iris]
+  expect tab.texts(css("#spaces h2")) == ["2 of 3 spaces left"]
+}
+
+test "whichever burial is corrected or removed, the rest of the register stays as it was" {
+  set_time_limit(120s)
+  var book = Book {}
+  (grave, other) = (book.grave("Yew", 1), book.grave("Yew", 2))
+  dead = ["Di", "Ed", "Flo", "Gus", "Hal"].map(name => book.person(name, "", died("")))
+  for person in dead[..3] { book.bury(grave, person, "1990") }
+  book.bury(other, dead[3], "1990")
+  (tab, at) = (open_with(book, "/graves/1"), each(0..3))
+  record = "the burial of {book.register.name_of(dead[at])}"
+
+  correct(tab, record, "Date", "1991")
+  book.register.graves[grave].burials[at].date = dated("1991")
+  expect saved(tab) == book.register
+
+  correct(tab, record, "Who was buried", "Hal")
+  book.register.graves[grave].burials[at].person = dead[4]
+  expect saved(tab) == book.register
+
+  tab.click("Edit the burial of Hal")
+  tab.click("Remove")
+  _ = book.register.graves[grave].burials.remove(at)
   expect saved(tab) == book.register
 }

@@ -73,6 +73,19 @@ pub fn file_burial(
     succeeds == (was.graves.has(id) and not is_requested(was, burial.person))
   }
 
+  // It takes the place of the burial that it corrects, and touches no other record.
+  claim identical(register, Register { ..was, graves: register.graves })
+  claim every other: GraveId {
+    other == id or register.graves.get(other) == was.graves.get(other)
+  }
+
+  claim if succeeds {
+    was.graves.get(id) is some(before)
+      and register.graves.get(id) is some(after)
+      and after == Grave { ..before, burials: after.burials }
+      and is_filed(before.burials, after.burials, burial, replacing)
+  }
+
   insist_not_requested(register, burial.person)
   if burial.date.earliest is some(first) and first >= today {
     is_unchanged =
@@ -86,6 +99,13 @@ pub fn file_burial(
       none => grave.burials.push(burial)
     }
   })
+}
+
+spec fn is_filed(before: [Burial], after: [Burial], burial: Burial, replacing: PersonId?) -> Bool {
+  if every it in before { it.person != replacing } { return after == before + [burial] }
+  after.size == before.size
+    and after.has(burial)
+    and every at, it in before { after[at] == it or (it.person == replacing and after[at] == burial) }
 }
 
 spec fn may_be_past(burial: Burial, today: Date) -> Bool {
