@@ -4,6 +4,7 @@ import time { Date }
 import ./dates
 import ./inference
 import ./register { Fate, Grave, GraveId, Marriage, Person, PersonId, Register }
+import ./schedule { Schedule }
 import ./timeline { Day, Event, Fact, Subject, Timeline }
 import ./when { When }
 
@@ -265,14 +266,15 @@ pub fn Chronology.conflict(self) -> Fact? {
   @age_limit_behind(broken) else broken
 }
 
-// A record may be too early for a vague birth only because that person is living. Their age is then
-// what the clerk has to be told about.
+// Someone's being alive today puts off their vague birth, and all that has to follow it. If that's
+// what breaks a fact, it's their age that the clerk has to be told about.
 fn Chronology.age_limit_behind(self, broken: Fact) -> Fact? {
-  :birth(id) = broken.first.subject else return none
-  limit = @age_limit(id)
-  if limit.then.is_exact() or broken.opposite().is_certain() { return none }
-  is_at_limit = @earliest.day(limit.then) == @today - longest_life_days
-  if is_at_limit and @facts.has(limit) { limit } else { none }
+  if broken.opposite().is_certain() { return none }
+  Schedule()
+    .facts_behind([broken.first], [], self)
+    .first_where(
+      it => it.then.subject is :birth(id) and it == @age_limit(id) and not it.then.is_exact()
+    )
 }
 
 // The facts that mention an event. None are listed for one whose date is exact.

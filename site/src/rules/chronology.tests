@@ -52,6 +52,9 @@ test "the living were born within 45,656 days of today, whichever record limits 
   }
 
   expect has_conflict(book) == (age > 45_656)
+  if Chronology(book.register, today).conflict() is some(fact) {
+    expect (fact.first.subject, fact.then.subject) == (:death(ann), :birth(ann))
+  }
 }
 
 test "a child can be born soon after its father's death, but not after its mother's" {

@@ -42,7 +42,7 @@ pub fn Schedule.admit(
 }
 
 // The chains of facts that keep these events from being any earlier.
-fn Schedule.facts_behind(
+pub fn Schedule.facts_behind(
   self,
   events: [Event],
   assumed: [Fact],

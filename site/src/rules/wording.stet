@@ -31,7 +31,9 @@ pub fn answer(register: Register, found: Answer) -> Text {
 // Says which records would go with a grave that's removed, if any would.
 pub fn lost_with(register: Register, grave: Grave) -> Text? {
   claim (result is none)
-    == (grave.deed is none and grave.request is none and grave.transfers.size + grave.burials.size == 0)
+    == (grave.deed is none
+      and grave.request is none
+      and grave.transfers.size + grave.burials.size == 0)
 
   (transfers, burials) = (grave.transfers.size, grave.burials.size)
   var records = List<Text>()

@@ -56,6 +56,15 @@ test "a living person's age is blamed for a conflict only where it's the cause" 
   expect sentences(book, grave) == ["A correction. {expected}"]
 }
 
+test "a living person's age is blamed through relatives who have no dates" {
+  var book = Book {}
+  (grave, mother) = (book.grave("Yew", 1), book.person("Di", "", died("")))
+  book.person("Cy", "", :living, mother)
+  book.deed(grave, "", [mother])
+  book.bury(grave, mother, "1890")
+  expect sentences(book, grave) == ["A correction. Cy would have lived for over 125 years."]
+}
+
 test "a conflict names both of its records" {
   var (book, grave, ada) = bought_by_ada("1960")
   book.bury(grave, ada, "1950")
