@@ -35,9 +35,9 @@ pub fn file_transfer(edit grave: Grave, transfer: Transfer) {
   claim if every it in was { it.id != transfer.id } {
     grave.transfers == was + [transfer]
   } else {
-    grave.transfers.size == was.size
-      and grave.transfers.has(transfer)
-      and every at, it in was { grave.transfers[at] == it or (it.id == transfer.id and grave.transfers[at] == transfer) }
+    grave.transfers.size == was.size and grave.transfers.has(transfer) and every at, it in was {
+      grave.transfers[at] == it or (it.id == transfer.id and grave.transfers[at] == transfer)
+    }
   }
 
   match grave.transfers.find_where(other => other.id == transfer.id) {
@@ -103,9 +103,9 @@ pub fn file_burial(
 
 spec fn is_filed(before: [Burial], after: [Burial], burial: Burial, replacing: PersonId?) -> Bool {
   if every it in before { it.person != replacing } { return after == before + [burial] }
-  after.size == before.size
-    and after.has(burial)
-    and every at, it in before { after[at] == it or (it.person == replacing and after[at] == burial) }
+  after.size == before.size and after.has(burial) and every at, it in before {
+    after[at] == it or (it.person == replacing and after[at] == burial)
+  }
 }
 
 spec fn may_be_past(burial: Burial, today: Date) -> Bool {
