@@ -184,6 +184,13 @@ pub proof fn names_nobody_too_old(
       day - timeline.day(dates.birth(register, day, holder)) <= 45_656
     }
   }
+
+  // Holders are alive, so it's enough that nobody alive is too old. This saves a long search.
+  prove every it: PersonId {
+    if timeline.day(dates.death(register, day, it)) > day {
+      day - timeline.day(dates.birth(register, day, it)) <= 45_656
+    }
+  }
 }
 
 fn agreed_answer(register: Register, inquiry: Inquiry) -> Answer {
