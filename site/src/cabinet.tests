@@ -1,7 +1,7 @@
 import test_tabs { BrowserTab, css, open_tab }
 import ./rules/drafting { Book, died }
 import ./rules/helpers { bought_by_ada }
-import ./visits { open_with, refusal }
+import ./visits { grave_address, open_with, refusal, signers, status }
 
 with test_tabs
 
@@ -100,4 +100,48 @@ test "a saved register that can't be read can be downloaded, even after more has
     choose(tab, "Download the unreadable register")
     expect tab.downloads()[step].text() == damaged
   }
+}
+
+// The sample as it was saved when a consent was a tick, with all three ticks on Chapel Green 2.
+fn ticked_sample() -> Text {
+  var text = json.encode(sample.cemetery())
+  for (now, then) in [
+    (`{"stet_version":2,"person":39,"papers":[]}`, `{"person":39,"consents":[]}`),
+    (
+      `{"stet_version":2,"person":51,"papers":[{"person":50,"reference":""}]}`,
+      `{"person":51,"consents":[50,52,53]}`,
+    ),
+  ] {
+    expect text.contains(now)
+    text = text.replace(now, then)
+  }
+
+  text
+}
+
+test "the ticks in an older register or backup open as undated consents, which count" {
+  set_time_limit(120s)
+  tab = open_tab("/rules")
+  if each(true, false) {
+    tab.store(:unsent, "register", ticked_sample())
+  } else {
+    choose(tab, "Open a backup")
+    offer(tab, "backup.json", ticked_sample())
+    expect refusal(tab) == ""
+  }
+
+  tab.visit(grave_address("Chapel Green 2"))
+  consents = ["Gina Marchetti", "Elena Brandt", "Marcus Brandt"].map(it => "{it} Consent, undated")
+  expect signers(tab) == consents
+  tab.click("Record the burial")
+  expect refusal(tab) == "" and tab.is_visible("Buried, 1 Mar 2027")
+  tab.click("Undo")
+  tab.reload()
+  expect signers(tab) == consents
+  expect status(tab) == "Every holder has agreed. The burial can go ahead."
+}
+
+test "an older backup opens though it has someone's tick twice" {
+  found = json.decode<Register>(ticked_sample().replace("[50,52,53]", "[50,52,50]"))
+  integrity.verify(found)
 }

@@ -34,3 +34,26 @@ pub fn refusal(tab: BrowserTab, button: Str = "Save") -> Text {
   tab.click(button)
   tab.texts(css("dialog .alert")).join("")
 }
+
+pub fn status(tab: BrowserTab) -> Text { tab.texts(css("#request .alert")).join("") }
+
+// Each person on the request, with their papers or else the button that's offered.
+pub fn signers(tab: BrowserTab) -> List<Text> { tab.texts(css("#request .signer")) }
+
+pub fn start_request(tab: BrowserTab, name: Str) {
+  tab.click("Start a request")
+  tab.type("Who is to be buried", name)
+  expect refusal(tab) == ""
+}
+
+pub fn enter_consent(tab: BrowserTab, name: Str, day: Str? = none, filed: Str = "") {
+  tab.click("Enter consent for {name}")
+  if day is some(text) { tab.type("Signed on", text) }
+  tab.type("Where it’s filed", filed)
+  expect refusal(tab) == ""
+}
+
+pub fn take_back(tab: BrowserTab, paper: Str) {
+  tab.click("Edit the {paper}")
+  expect refusal(tab, "Take it back") == ""
+}

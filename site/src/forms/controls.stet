@@ -12,7 +12,14 @@ import ./typed { Pick }
 const most_suggestions = 30
 
 // A click outside doesn't close it, since that would lose what has been typed.
-pub view FormDialog(title: Str, children: view(), on.save, on.remove, can_remove: Bool = false) {
+pub view FormDialog(
+  title: Str,
+  children: view(),
+  on.save,
+  on.remove,
+  can_remove: Bool = false,
+  remove_label: Str = "Remove",
+) {
   <dialog.AlertDialog aria-label={title} class="record" on.close={editing.close()}>
     <form on.submit={on.save()}>
       <h2>{title}</h2>
@@ -20,7 +27,9 @@ pub view FormDialog(title: Str, children: view(), on.save, on.remove, can_remove
       if editing.problem != "" { <p class="alert danger" role="alert">{editing.problem}</p> }
       <footer>
         if can_remove {
-          <button type="button" class="ghost danger remove" on.click={on.remove()}>"Remove"</button>
+          <button type="button" class="ghost danger remove" on.click={on.remove()}>
+            {remove_label}
+          </button>
         }
         <button type="button" on.click={editing.close()}>"Cancel"</button>
         <button class="primary">"Save"</button>
@@ -31,6 +40,12 @@ pub view FormDialog(title: Str, children: view(), on.save, on.remove, can_remove
 
 pub view DateField(label: Str, edit text: Text, ...input) {
   <label>{label}<input autocomplete="off" placeholder="unknown" value={edit @text} .../></label>
+}
+
+pub view DayField(label: Str, edit text: Text) {
+  <label>
+    {label}<input autocomplete="off" placeholder="day, month and year" value={edit @text}/>
+  </label>
 }
 
 pub view DateHint() {

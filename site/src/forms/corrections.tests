@@ -2,7 +2,8 @@
 import json
 import test_tabs { BrowserTab, css }
 import ../rules/drafting { Book, dated, died }
-import ../rules/register { Register, Request }
+import ../rules/helpers { today }
+import ../rules/register { Paper, Register, Request }
 import ../visits { holders, open_grave, open_with, refusal }
 
 with test_tabs
@@ -46,7 +47,11 @@ test "saving any of a grave's forms untouched changes nothing" {
   book.transfer(grave, "", living[0], [living[2]])
   book.bury(grave, dead[1], "after 2000")
   book.bury(grave, dead[0], "Mar 1999")
-  book.register.graves[grave].request = Request { person: dead[2], consents: [living[2]] }
+  papers = [
+    Paper { person: living[2] },
+    Paper { person: living[1], day: today, reference: "Box 3" },
+  ]
+  book.register.graves[grave].request = Request { person: dead[2], papers }
   tab = open_with(book, "/graves/1")
   for record in [
     "grave",
@@ -55,6 +60,8 @@ test "saving any of a grave's forms untouched changes nothing" {
     "the transfer from Ann to Cy",
     "the burial of Ed",
     "the burial of Di",
+    "the consent of Cy",
+    "the consent of Bob",
   ] {
     tab.click("Edit {record}")
     expect (record, refusal(tab), saved(tab)) == (record, "", some(book.register))

@@ -3,7 +3,7 @@ import widgets/toasts
 import ../office
 import ../rules/finding { Answer }
 import ../rules/integrity { Problem, insist }
-import ../rules/register { Burial, Deed, Grave, GraveId, PersonId, Register, Transfer }
+import ../rules/register { Burial, Deed, Grave, GraveId, Paper, PersonId, Register, Transfer }
 import ../rules/timeline { Subject }
 import ../rules/wording
 import ./person_draft { PersonDraft }
@@ -16,6 +16,7 @@ pub type Form =
   | transfer(GraveId, Transfer?)
   | burial(GraveId, Burial?)
   | request(GraveId)
+  | paper(GraveId, buried: PersonId, Paper, is_new: Bool)
   | new_burial(GraveId, PersonId)
   | rename
   | restore
@@ -33,6 +34,11 @@ fn Form.is_current(self, register: Register) -> Bool {
     :deed(id, deed) if graves.has(id) => graves[id].deed == deed
     :transfer(id, some(transfer)) if graves.has(id) => graves[id].transfers.has(transfer)
     :burial(id, some(burial)) if graves.has(id) => graves[id].burials.has(burial)
+    :paper(id, buried, paper, is_new) => {
+      request = graves.get(id)?.request else return false
+      on_file = request.papers.first_where(it => paper.replaces(it))
+      request.person == buried and if is_new { on_file is none } else { on_file == paper }
+    }
     :grave(_, _) | :deed(_, _) | :transfer(_, _) | :burial(_, _) => true
     :request(_) | :new_burial(_, _) | :rename | :restore => true
   }

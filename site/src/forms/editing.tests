@@ -1,5 +1,5 @@
 import test_tabs { BrowserTab }
-import ../visits { open_grave, open_person, refusal }
+import ../visits { enter_consent, open_grave, open_person, refusal, signers, start_request }
 
 with test_tabs
 
@@ -39,4 +39,29 @@ test "a form is saved if it's some other record that has changed" {
   }
 
   expect tab.is_visible("Buried, Aug 2008") and tab.is_visible("1940 · Deed book 5, page 19")
+}
+
+test "a paper isn't saved over another tab's, or onto another family's request" {
+  set_time_limit(120s)
+  (tab, other) = (open_grave("Yew Walk 2"), open_grave("Yew Walk 2"))
+  start_request(tab, "Una Brennan")
+  tab.click("Enter consent for Colm Brennan")
+  if each(true, false) {
+    enter_consent(other, "Colm Brennan", filed: "Box 1")
+  } else {
+    other.click("Withdraw")
+    start_request(other, "Vic Brennan")
+  }
+
+  before = signers(other)
+  expect refusal(tab) == "This record was changed in another tab. Cancel, and open it again."
+  expect signers(other) == before
+}
+
+test "two tabs can enter different people's consents at once" {
+  set_time_limit(120s)
+  (tab, other) = (open_grave("Chapel Green 2"), open_grave("Chapel Green 2"))
+  tab.click("Enter consent for Elena Brandt")
+  enter_consent(other, "Marcus Brandt")
+  expect refusal(tab) == "" and other.is_enabled("Record the burial")
 }

@@ -2,7 +2,7 @@ import ../cabinet { RenameForm, RestoreForm }
 import ./editing
 import ./grave_forms { BurialForm, DeedForm, GraveForm, TransferForm }
 import ./person_form { PersonForm }
-import ./request_forms { NewBurialForm, RequestForm }
+import ./request_forms { NewBurialForm, PaperForm, RequestForm }
 
 pub view OpenForm() {
   current = editing.current else return
@@ -14,6 +14,12 @@ pub view OpenForm() {
     :transfer(id, transfer) => <TransferForm key={transfer?.id} id={id} initial={transfer}/>
     :burial(id, burial) => <BurialForm key={burial?.person} id={id} initial={burial}/>
     :request(id) => <RequestForm id={id}/>
+    :paper(id, buried, paper, is_new) => <PaperForm
+      id={id}
+      buried={buried}
+      initial={paper}
+      is_new={is_new}
+    />
     :new_burial(id, person) => <NewBurialForm id={id} person={person}/>
     :rename => <RenameForm/>
     :restore => <RestoreForm/>

@@ -1,10 +1,10 @@
-// The forms that begin and end a request for a new burial.
+// The forms that begin and end a request for a new burial, and the one for its papers.
 import ../office
-import ../rules/filing
+import ../rules/filing { change_grave }
 import ../rules/integrity { Problem }
-import ../rules/register { Burial, GraveId, PersonId, Register }
+import ../rules/register { Burial, GraveId, Paper, PersonId, Register }
 import ../rules/when { When }
-import ./controls { DateField, FormDialog, PeopleField }
+import ./controls { DateField, DayField, FormDialog, PeopleField }
 import ./editing
 import ./typed { Pick }
 
@@ -19,6 +19,34 @@ pub view RequestForm(id: GraveId) {
 
   <FormDialog title="A request for a burial" on.save={editing.save(it => enter(edit it))}>
     <PeopleField label="Who is to be buried" is_single={true} chosen={edit @chosen}/>
+  </FormDialog>
+}
+
+pub view PaperForm(id: GraveId, buried: PersonId, initial: Paper, is_new: Bool) {
+  var date = initial.day.map(day => when.day_text(day)) else ""
+  var reference = initial.reference
+
+  fn enter(edit register: Register) {
+    day = if @date.is_blank() and initial.day is none { none } else { some(typed.day(@date)) }
+    paper = Paper { ..initial, day, reference: @reference.trim() }
+    filing.file_paper(edit register, id, buried, paper, office.today)
+  }
+
+  fn take_back(edit register: Register) {
+    change_grave(edit register, id, grave => filing.take_back(edit grave, initial))
+  }
+
+  <FormDialog
+    title="The consent of {office.register.name_of(initial.person)}"
+    can_remove={not is_new}
+    remove_label="Take it back"
+    on.save={editing.save(it => enter(edit it))}
+    on.remove={editing.save(it => take_back(edit it))}
+  >
+    <div class="pair">
+      <DayField label="Signed on" text={edit @date}/>
+      <label>"Where it’s filed" <input autocomplete="off" value={edit @reference}/></label>
+    </div>
   </FormDialog>
 }
 

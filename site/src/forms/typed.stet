@@ -1,4 +1,5 @@
 // Reads what has been typed into a form's fields.
+import time { Date }
 import unicode
 import ../rules/integrity { Problem, insist }
 import ../rules/family { united }
@@ -45,6 +46,11 @@ pub fn date(text: Str) -> When {
   When.parse(text) else fail Problem {
     message: "“{text}” can’t be read as a date. Write it as 3 Mar 1961, 1961, before 1961 or 1958 to 1961.",
   }
+}
+
+pub fn day(text: Str) -> Date {
+  When.parse(text)?.exact_day()
+    else fail Problem { message: "Give the exact day, such as 3 Mar 2027." }
 }
 
 pub fn date_field(recorded: When) -> Text {

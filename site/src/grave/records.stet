@@ -55,7 +55,7 @@ pub view PapersPanel(plot: Plot) {
   </section>
 }
 
-view Record(form: Form, name: Str, children: view()) {
+pub view Record(form: Form, name: Str, children: view()) {
   <div class="entry">
     <p>children()</p>
     <button

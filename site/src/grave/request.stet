@@ -4,9 +4,10 @@ import ../links { Name }
 import ../office
 import ../rules/consent
 import ../rules/filing { change_grave }
-import ../rules/register { PersonId, Request }
+import ../rules/register { GraveId, Paper, PersonId, Request }
 import ../rules/survey { Plot }
 import ../rules/wording
+import ./records { Record }
 
 pub view RequestPanel(plot: Plot) {
   <section id="request" class="panel">
@@ -27,34 +28,17 @@ pub view RequestPanel(plot: Plot) {
 }
 
 view OpenRequest(plot: Plot, request: Request) {
-  live clearance = consent.clearance(plot.grave, plot.finding.answer, request.consents)
-
-  fn set_consent(holder: PersonId, is_given: Bool) {
-    office.amend(
-      it => change_grave(
-        edit it,
-        plot.id,
-        grave => filing.set_consent(edit grave, holder, is_given),
-      )
-    )
-  }
+  live clearance = consent.clearance(plot.grave, plot.finding.answer, request.signers())
+  live holders: List<PersonId> = if plot.finding.answer is :held(by) { by } else { [] }
+  live former = request.signers().filter(it => not @holders.has(it))
 
   fn withdraw() {
     office.amend(it => change_grave(edit it, plot.id, grave => grave.request = none))
   }
 
   <p>"The family asks to bury " <Name person={request.person}/> "."</p>
-  if plot.finding.answer is :held(holders) {
-    for holder in holders {
-      <label>
-        <input
-          type="checkbox"
-          checked={request.consents.has(holder)}
-          on.change={set_consent(holder, checked)}
-        />
-        "{office.register.name_of(holder)} has agreed"
-      </label>
-    }
+  for person in @holders + @former {
+    <Signer id={plot.id} request={request} person={person} is_holder={@holders.has(person)}/>
   }
   <p
     class="alert"
@@ -79,5 +63,30 @@ view OpenRequest(plot: Plot, request: Request) {
       "Record the burial"
     </button>
     <button class="ghost small" on.click={withdraw()}>"Withdraw"</button>
+  </div>
+}
+
+// Someone who's asked, or who has a paper on the request.
+view Signer(id: GraveId, request: Request, person: PersonId, is_holder: Bool) {
+  live name = office.register.name_of(person)
+  live papers = request.papers.filter(it => it.person == person)
+
+  fn add_paper() {
+    editing.open(:paper(id, request.person, Paper { person, day: office.today }, true))
+  }
+
+  <div class="signer" class.holder={is_holder}>
+    <Name person={person}/>
+    if @papers.is_empty() {
+      <button class="small" aria-label="Enter consent for {@name}" on.click={add_paper()}>
+        "Enter consent"
+      </button>
+    }
+    for paper in @papers key paper.person {
+      <Record form={:paper(id, request.person, paper, false)} name="the consent of {@name}">
+        <small>{wording.paper(paper)}</small>
+        if not is_holder { " " <span class="badge warning">"Doesn’t count now"</span> }
+      </Record>
+    }
   </div>
 }

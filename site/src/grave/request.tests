@@ -1,18 +1,18 @@
-import test_tabs { BrowserTab, css }
-import ../visits { open_grave, open_person, refusal }
+import test_tabs { css }
+import ../visits { enter_consent, open_grave, open_person, refusal, status, take_back }
 
 with test_tabs
 
 const needs_request = "A burial today needs a request, and the holders' consent."
 
-fn status(tab: BrowserTab) -> Text { tab.texts(css("#request .alert")).join("") }
-
 test "a burial can be recorded once every holder has agreed, and takes a space" {
+  set_time_limit(120s)
   tab = open_grave("Chapel Green 2")
   expect status(tab) == "Waiting for Elena Brandt and Marcus Brandt."
-  for name in ["Gina Marchetti", "Elena Brandt", "Marcus Brandt"] { tab.click("{name} has agreed") }
+  for name in ["Elena Brandt", "Marcus Brandt"] { enter_consent(tab, name) }
+  take_back(tab, "consent of Gina Marchetti")
   expect status(tab) == "Waiting for Gina Marchetti." and tab.is_disabled("Record the burial")
-  tab.click("Gina Marchetti has agreed")
+  enter_consent(tab, "Gina Marchetti")
   tab.click("Record the burial")
   tab.click("Save")
   expect tab.is_visible("1 of 4 spaces left") and tab.is_visible("Start a request")
@@ -22,12 +22,13 @@ test "a burial can be recorded once every holder has agreed, and takes a space" 
 test "no consent is taken while the holders are undecided" {
   tab = open_grave("Yew Walk 3")
   expect status(tab) == "Consent can’t be taken until the holders are known."
-  expect tab.count(css("#request input")) == 0 and tab.is_disabled("Record the burial")
+  expect tab.count(css("#request .signer")) == 0 and tab.is_disabled("Record the burial")
 }
 
 test "a burial is refused if the holders come into doubt while its form is open" {
+  set_time_limit(120s)
   (tab, other) = (open_grave("Chapel Green 2"), open_person("Gina Marchetti"))
-  for name in ["Elena Brandt", "Marcus Brandt"] { tab.click("{name} has agreed") }
+  for name in ["Elena Brandt", "Marcus Brandt"] { enter_consent(tab, name) }
   tab.click("Record the burial")
   other.click("Edit")
   other.type("Alive today?", "Not known")
@@ -62,7 +63,7 @@ test "a request can't be started over one that another tab has started" {
   other.click("Start a request")
   other.type("Who is to be buried", "Una Brennan")
   other.click("Save")
-  other.click("Colm Brennan has agreed")
+  enter_consent(other, "Colm Brennan")
   tab.type("Who is to be buried", "Vic Brennan")
   expect refusal(tab) == "There’s an open request to bury Una Brennan in Yew Walk 2."
   expect status(other) == "Waiting for Sheila Brennan."
@@ -87,7 +88,7 @@ test "withdrawing a request doesn't let its burial in as a past one dated today"
 test "today's burial can be saved as it is, but not given to someone else" {
   set_time_limit(120s)
   tab = open_grave("Chapel Green 2")
-  for name in ["Elena Brandt", "Marcus Brandt"] { tab.click("{name} has agreed") }
+  for name in ["Elena Brandt", "Marcus Brandt"] { enter_consent(tab, name) }
   tab.click("Record the burial")
   expect refusal(tab) == "" and tab.is_visible("Buried, 1 Mar 2027")
   tab.click("Edit the burial of Paul Brandt")

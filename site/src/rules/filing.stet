@@ -5,8 +5,10 @@ import ./archive { Archive }
 import ./consent
 import ./finding
 import ./integrity { Problem, insist }
-import ./register { Burial, Grave, GraveId, PersonId, Register, Request, Transfer }
+import ./register { Burial, Grave, GraveId, Paper, PersonId, Register, Request, Transfer }
 import ./succession { Trail }
+
+const request_is_gone = Problem { message: "This request is no longer open." }
 
 // Another tab may have removed the grave while its form was open.
 pub fn change_grave(edit register: Register, id: GraveId, change: fn(edit Grave)) {
@@ -130,8 +132,7 @@ fn insist_not_requested(register: Register, person: PersonId) {
 pub fn open_request(edit register: Register, id: GraveId, person: PersonId) {
   // Nobody's consent to an earlier request carries over.
   claim if succeeds {
-    register.graves.get(id) is some(grave)
-      and grave.request == some(Request { person, consents: [] })
+    register.graves.get(id) is some(grave) and grave.request == some(Request { person, papers: [] })
   }
 
   // No family's request is lost, and nor is any consent to it.
@@ -160,20 +161,83 @@ pub fn open_request(edit register: Register, id: GraveId, person: PersonId) {
   change_grave(edit register, id, grave => grave.request = Request { person })
 }
 
-pub fn set_consent(edit grave: Grave, holder: PersonId, is_given: Bool) {
-  // It gives or takes back this one consent, and changes nothing else.
+// Enters or corrects a paper on the request to bury `buried`.
+pub fn file_paper(
+  edit register: Register,
+  id: GraveId,
+  buried: PersonId,
+  paper: Paper,
+  today: Date,
+) {
+  spec was = old register
+  claim if fails { identical(register, was) }
+  claim if succeeds {
+    was.graves.get(id) is some(grave)
+      and grave.request is some(before)
+      and before.person == buried
+      and may_have_day(before, paper, today)
+      and register.graves.get(id)?.request is some(after)
+      and after.papers.has(paper)
+      and every it: Paper {
+        if it != paper {
+          after.papers.has(it) == (before.papers.has(it) and not paper.replaces(it))
+        }
+      }
+  }
+
+  claim has_only_new_papers(was, register, id)
+
+  grave = register.graves.get(id) else fail request_is_gone
+  request = grave.request else fail request_is_gone
+  if request.person != buried { fail request_is_gone }
+  earlier = request.papers.first_where(it => paper.replaces(it))
+  if paper.day is some(day) {
+    insist(day <= today, "A paper can’t be dated in the future.")
+  } else {
+    insist(earlier is some(it) and it.day is none, "Give the paper’s exact day.")
+  }
+
+  if earlier is none {
+    answer = finding.find(Archive(register, today), id, grave).answer
+    insist(
+      answer is :held(holders) and holders.has(paper.person),
+      "That paper can no longer be taken for {register.name_of(paper.person)}.",
+    )
+  }
+
+  var papers = request.papers.map(it => if paper.replaces(it) { paper } else { it })
+  if earlier is none { papers.push(paper) }
+  register.graves[id].request = Request { person: buried, papers }
+}
+
+// A paper's day has come, and it has none only if it had none before.
+spec fn may_have_day(request: Request, paper: Paper, today: Date) -> Bool {
+  if paper.day is some(day) { return day <= today }
+  any it in request.papers { paper.replaces(it) and it.day is none }
+}
+
+// Nothing differs but the papers on this grave's request.
+spec fn has_only_new_papers(before: Register, after: Register, id: GraveId) -> Bool {
+  identical(after, Register { ..before, graves: after.graves }) and every other: GraveId {
+    if other == id and before.graves.get(id) is some(was) {
+      after.graves.get(id) is some(now)
+        and now == Grave { ..was, request: now.request }
+        and now.request?.person == was.request?.person
+    } else {
+      after.graves.get(other) == before.graves.get(other)
+    }
+  }
+}
+
+pub fn take_back(edit grave: Grave, paper: Paper) {
+  // It takes back this one paper, and changes nothing else.
   claim grave == Grave { ..old grave, request: grave.request }
   claim grave.request?.person == (old grave).request?.person
   claim if old grave.request is some(was) and grave.request is some(now) {
-    every it: PersonId {
-      now.consents.has(it) == if it == holder { is_given } else { was.consents.has(it) }
-    }
+    every it: Paper { now.papers.has(it) == (was.papers.has(it) and it != paper) }
   }
 
-  if edit grave.request is some(request) {
-    request.consents.retain(other => other != holder)
-    if is_given { request.consents.push(holder) }
-  }
+  if edit grave.request is some(request) { request.papers.retain(other => other != paper) }
 }
 
 // The law gives this grave to someone, and however the missing dates turn out, all its holders
@@ -197,7 +261,7 @@ spec fn is_ready(register: Register, id: GraveId, person: PersonId, today: Date)
     and grave.burials.size < grave.spaces
     and finding.find(Archive(register, today), id, grave).answer is :held(holders)
     and holders.size > 0
-    and every holder in holders { request.consents.has(holder) }
+    and every holder in holders { request.signers().has(holder) }
 }
 
 // The holders are found afresh, since the records may have changed while the form was open.
@@ -209,7 +273,7 @@ pub fn close_request(edit register: Register, id: GraveId, burial: Burial, today
   claim if succeeds {
     was.graves.get(id) is some(grave)
       and grave.request is some(request)
-      and has_consent(Archive(was, today), id, grave, request.consents)
+      and has_consent(Archive(was, today), id, grave, request.signers())
   }
 
   // The burial uses up the request, and nothing else changes.
@@ -239,7 +303,7 @@ pub fn close_request(edit register: Register, id: GraveId, burial: Burial, today
 fn is_cleared(register: Register, id: GraveId, person: PersonId, today: Date) -> Bool {
   grave = register.graves.get(id) else return false
   request = grave.request else return false
-  request.person == person and may_be_used(Archive(register, today), id, grave, request.consents)
+  request.person == person and may_be_used(Archive(register, today), id, grave, request.signers())
 }
 
 fn may_be_used(archive: Archive, id: GraveId, grave: Grave, consents: [PersonId]) -> Bool {

@@ -1,12 +1,17 @@
 import ./drafting { Book, dated, died, last_seen }
 import ./helpers { bought_by_ada, today }
 
+fn signed(person: PersonId) -> Paper { Paper { person, day: dated("3 Jan 2020").exact_day() } }
+
 // Ada has just died, and her two children have agreed to her burial.
 fn agreed() -> (Book, GraveId, PersonId, PersonId) {
   var (book, id, ada) = bought_by_ada("1 Jan 2020")
   children = ["Cy", "Di"].map(name => book.person(name, "1940", :living, mother: ada))
   open_request(edit book.register, id, ada)
-  for child in children { set_consent(edit book.register.graves[id], child, true) }
+  for child in children {
+    file_paper(edit book.register, id, ada, signed(child), today)
+  }
+
   (book, id, ada, children[1])
 }
 
@@ -31,7 +36,7 @@ test "a burial is refused if the records have changed since it was cleared" {
     var (book, id, ada, di) = agreed()
     stranger = book.person("Stranger", "1900", died("1950"))
     match change {
-      :consent_withdrawn => set_consent(edit book.register.graves[id], di, false)
+      :consent_withdrawn => take_back(edit book.register.graves[id], signed(di))
       :heir_found => { book.person("Eve", "1942", :living, mother: ada) }
       :heir_untraced => book.register.people[di].fate = last_seen("2021")
       :grave_filled => {

@@ -104,6 +104,10 @@ fn verify_grave(register: Register, grave: Grave) {
     )
     insist(are_distinct(transfer.recipients), "A transfer names someone twice.")
   }
+
+  if grave.request is some(request) {
+    insist(are_distinct(request.papers.map(it => it.person)), "A request has a paper twice.")
+  }
 }
 
 fn verify_grounds(register: Register) {

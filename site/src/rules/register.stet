@@ -1,6 +1,8 @@
 // All that the clerk has entered. Who holds a grave is never stored, but worked out from this.
 import json { Json }
+import time { Date }
 import ./bylaws { Bylaws }
+import ./family { united }
 import ./when { When }
 
 pub type PersonId = distinct Int
@@ -36,8 +38,27 @@ pub data Transfer {
 
 pub data Burial { key person: PersonId, date: When }
 
-// A family's request to bury someone, with those who have agreed to it so far.
-pub data Request { person: PersonId, consents: List<PersonId> = [] }
+// A signed consent. Only one that began as a tick has no day.
+pub data Paper { person: PersonId, day: Date? = none, reference: Text = "" }
+
+// A request has one paper for a person, so a later one takes the earlier one's place.
+pub fn Paper.replaces(self, other: Paper) -> Bool { @person == other.person }
+
+// A family's request to bury someone, with the papers that have been entered for it so far.
+pub data Request { person: PersonId, papers: List<Paper> = [] }
+
+pub fn Request.signers(self) -> List<PersonId> { @papers.map(paper => paper.person) }
+
+pub Request is Json {
+  version = 2
+  fn upgrade(take old: TickedRequest) -> Request {
+    Request { person: old.person, papers: united([], old.consents).map(person => Paper { person }) }
+  }
+}
+
+// A request as it was saved when a consent was just a tick.
+data TickedRequest { person: PersonId, consents: List<PersonId> = [] }
+pub TickedRequest is Json
 
 pub type Spaces = Int where 1 <= it <= 99, "A grave has from 1 to 99 spaces."
 
@@ -62,7 +83,8 @@ pub data Register {
   last_id: Int,
 }
 
-pub Register is Json
+// A backup has to record its versions, just as the browser's copy does.
+pub Register is Json { is_saved = true }
 
 pub fn Register.new(name: Str) -> Register {
   Register {
@@ -88,7 +110,10 @@ pub fn Grave.people(self) -> List<PersonId> {
   var named = @burials.map(burial => burial.person)
   if @deed is some(deed) { named.extend(deed.grantees) }
   for transfer in @transfers { named.extend([transfer.giver] + transfer.recipients) }
-  if @request is some(request) { named.extend([request.person] + request.consents) }
+  if @request is some(request) {
+    named.extend([request.person] + request.papers.map(paper => paper.person))
+  }
+
   named
 }
 

@@ -19,6 +19,10 @@ fn are_in_order(earliest: Date?, latest: Date?) -> Bool {
 
 pub fn When.on(day: Date) -> When { When { earliest: day, latest: day } }
 
+pub fn When.exact_day(self) -> Date? {
+  if @earliest == @latest { @earliest } else { none }
+}
+
 pub fn When.rough_year(self) -> Int? { (try (@earliest else @latest)).year }
 
 // Reads what a clerk types. A blank is an unknown date. A date such as 3/4/1950 isn't read, since
@@ -103,6 +107,6 @@ fn period_until(day: Date) -> Text {
   if day.month != 12 { month_text(day) } else { year_text(day) }
 }
 
-fn day_text(day: Date) -> Text { "{day.day} {month_text(day)}" }
+pub fn day_text(day: Date) -> Text { "{day.day} {month_text(day)}" }
 fn month_text(day: Date) -> Text { "{months[day.month - 1].first_bytes(3)} {year_text(day)}" }
 fn year_text(day: Date) -> Text { day.year.zero_pad(4) }

@@ -2,7 +2,7 @@
 import ./chronology
 import ./finding { Answer, Finding, Outcome }
 import ./missing { Missing }
-import ./register { Grave, Person, PersonId, Register }
+import ./register { Grave, Paper, Person, PersonId, Register }
 import ./timeline { Event, Fact, Subject }
 import ./when { When }
 
@@ -112,6 +112,16 @@ pub fn recorded_date(register: Register, subject: Subject) -> When {
 
 pub fn date_text(date: When) -> Text {
   if date == when.unknown { "undated" } else { date.text() }
+}
+
+pub fn paper(it: Paper) -> Text {
+  dated = if it.day is some(day) {
+    "Consent signed {when.day_text(day)}"
+  } else {
+    "Consent, undated"
+  }
+
+  if it.reference == "" { dated } else { "{dated} · {it.reference}" }
 }
 
 pub fn date_of(register: Register, event: Event) -> Text {

@@ -1,6 +1,6 @@
 // The sample's hard cases. Each shows one thing that a clerk runs into. Everyone is invented.
 import ../rules/drafting { Book, died, last_seen }
-import ../rules/register { GraveId, Request }
+import ../rules/register { GraveId, Paper, Request }
 
 // A husband's undated death decides whether his son by another marriage has a say.
 pub fn whitlocks(edit book: Book, grave: GraveId) {
@@ -36,7 +36,7 @@ pub fn marchettis(edit book: Book, grave: GraveId) {
   book.deed(grave, "3 Sep 1929", [aldo], "Deed book 3, page 40")
   book.bury(grave, aldo, "11 Jan 1947")
   book.bury(grave, rosa, "")
-  book.register.graves[grave].request = Request { person: paul, consents: [gina] }
+  book.register.graves[grave].request = Request { person: paul, papers: [Paper { person: gina }] }
 }
 
 // A childless couple died in the same month, and the right goes to the family of the later one.
