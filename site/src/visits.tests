@@ -13,11 +13,13 @@ pub fn grave_address(label: Str) -> Text {
 // This goes by the address, since the map needs Chromium, which is slower.
 pub fn open_grave(label: Str) -> BrowserTab { open_tab(grave_address(label)) }
 
-pub fn open_person(name: Str) -> BrowserTab {
+pub fn person_address(name: Str) -> Text {
   people = sample.cemetery().people
   id = people.keys().first_where(it => people[it].name == name) else panic("no such person")
-  open_tab("/people/{Int(id)}")
+  "/people/{Int(id)}"
 }
+
+pub fn open_person(name: Str) -> BrowserTab { open_tab(person_address(name)) }
 
 pub fn open_with(book: Book, address: Str) -> BrowserTab {
   tab = open_tab("/rules")
@@ -56,4 +58,14 @@ pub fn enter_consent(tab: BrowserTab, name: Str, day: Str? = none, filed: Str = 
 pub fn take_back(tab: BrowserTab, paper: Str) {
   tab.click("Edit the {paper}")
   expect refusal(tab, "Take it back") == ""
+}
+
+// Corrects someone's record from their own screen, and comes back.
+pub fn edit_person(tab: BrowserTab, name: Str, field: Str, text: Str) {
+  address = tab.address()
+  tab.visit(person_address(name))
+  tab.click("Edit")
+  tab.type(field, text)
+  expect refusal(tab) == ""
+  tab.visit(address)
 }

@@ -4,7 +4,7 @@ import ../links { Names, PersonCard }
 import ../office
 import ../rules/finding { Outcome }
 import ../rules/missing { Missing }
-import ../rules/register { GraveId }
+import ../rules/register { GraveId, PersonId }
 import ../rules/survey { Plot }
 import ../rules/wording
 
@@ -43,16 +43,14 @@ pub view AnswerPanel(plot: Plot, edit reading: Int) {
         <Outcomes plot={plot} reading={edit @reading}/>
       }
     }
-    <Reminder plot={plot}/>
+    <Reminder people={plot.finding.assumed_families(office.register)}/>
   </section>
 }
 
-view Reminder(plot: Plot) {
-  live people = plot.finding.assumed_families(office.register)
-
-  if not @people.is_empty() {
+pub view Reminder(people: List<PersonId>) {
+  if not people.is_empty() {
     <p class="reminder">
-      "This assumes that all the relatives of " <Names people={@people}/> " have been entered."
+      "This assumes that all the relatives of " <Names people={people}/> " have been entered."
     </p>
   }
 }

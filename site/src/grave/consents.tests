@@ -1,6 +1,11 @@
 // Taking consent on paper.
-import test_tabs
-import ../visits { enter_consent, open_grave, refusal, signers, status }
+import test_tabs { BrowserTab, css }
+import ../rules/drafting { Book, died }
+import ../rules/register { Request }
+import ../visits {
+  edit_person, enter_consent, holders, open_grave, open_person, open_with, refusal, signers,
+  start_request, status, wanted,
+}
 
 with test_tabs
 
@@ -47,4 +52,82 @@ test "an undated consent may stay undated, until it's given a day" {
   tab.click("Edit the consent of Gina Marchetti")
   tab.type("Signed on", "")
   expect refusal(tab) == needs_day
+}
+
+const may_hold = "Any of these people may hold the grave"
+
+test "an undecided grave's request needs everyone who may hold it, and leaves it undecided" {
+  set_time_limit(120s)
+  tab = open_grave("Yew Walk 3")
+  expect tab.texts(css("#request h3")) == [may_hold]
+  expect tab.texts(css(".signer a")) == ["Margaret Ames", "Dennis Calloway", "Susan Okafor"]
+  expect tab.texts(css("#request .reminder a"))
+    == ["Josiah Whitlock", "Edith Whitlock", "Ruth Calloway", "Henry Calloway"]
+  enter_consent(tab, "Margaret Ames", "20 Feb 2027", "Box 1")
+  enter_consent(tab, "Susan Okafor", "22 Feb 2027")
+  expect status(tab) == "Waiting for Dennis Calloway." and tab.is_disabled("Record the burial")
+  enter_consent(tab, "Dennis Calloway", "25 Feb 2027")
+  tab.click("Record the burial")
+  expect refusal(tab) == "" and tab.is_visible("1 of 4 spaces left")
+  expect holders(tab) == [] and wanted(tab) == ["The date of Henry Calloway’s death"]
+}
+
+test "a consent stays on the request, and counts only while its signer may hold the grave" {
+  set_time_limit(120s)
+  tab = open_grave("Yew Walk 3")
+  enter_consent(tab, "Dennis Calloway")
+  for (death, dennis) in [
+    ("1990", "Dennis Calloway Consent signed 1 Mar 2027 Doesn’t count now"),
+    ("2005", "Dennis Calloway Consent signed 1 Mar 2027"),
+  ] {
+    edit_person(tab, "Henry Calloway", "Date of death", death)
+    expect signers(tab).size == 3 and signers(tab).has(dennis)
+    expect status(tab) == "Waiting for Margaret Ames and Susan Okafor."
+    expect not tab.is_visible(may_hold)
+  }
+}
+
+fn expect_barred(tab: BrowserTab, reason: Str) {
+  expect status(tab) == "Consent can’t be taken while {reason}."
+  expect tab.count(css(".signer button")) == 0 and tab.is_disabled("Record the burial")
+}
+
+test "no paper is taken while the deed is missing, or next of kin are wanted" {
+  set_time_limit(120s)
+  (label, reason) =
+    each(("Old Ground 6", "the deed is missing"), ("Yew Walk 5", "next of kin are wanted"))
+  tab = open_grave(label)
+  start_request(tab, "Una Doe")
+  expect_barred(tab, reason)
+}
+
+test "no paper is taken if just one reading wants next of kin, or gives the grave back" {
+  set_time_limit(120s)
+  var book = Book {}
+  grave = book.grave("Yew", 1)
+  ann = book.person("Ann Lee", "1920", died("3 Mar 2000"))
+  bob = book.spouse(ann, "Bob Lee", "1918", died("2000"))
+  book.person("Cy Lee", "1945", :living, father: bob)
+  book.deed(grave, "1 Jun 1960", [ann])
+  book.register.graves[grave].request = Request { person: ann }
+  tab = open_with(book, "/graves/1")
+  expect_barred(tab, "next of kin are wanted")
+  tab.click("There are none")
+  expect_barred(tab, "the grave may have gone back to the cemetery")
+  tab.click("Enter it")
+  tab.type("Date of death", "4 Mar 2000")
+  tab.click("Save")
+  enter_consent(tab, "Cy Lee")
+  tab.click("Record the burial")
+  expect refusal(tab) == "" and tab.is_visible("Buried, 1 Mar 2027")
+}
+
+test "a consent is refused if another tab has made its signer untraced" {
+  set_time_limit(120s)
+  (tab, other) = (open_grave("Chapel Green 2"), open_person("Elena Brandt"))
+  tab.click("Enter consent for Elena Brandt")
+  other.click("Edit")
+  other.type("Alive today?", "Not known")
+  other.click("Save")
+  expect refusal(tab) == "That paper can no longer be taken for Elena Brandt."
 }

@@ -9,3 +9,4 @@
 }
 .signer :global(.entry) { flex-basis: 100%; align-items: center; }
 small { display: block; color: var(--muted-foreground); }
+h3 { font-size: 1.05rem; }

@@ -3,10 +3,12 @@ import ../forms/editing
 import ../links { Name }
 import ../office
 import ../rules/consent
+import ../rules/family { united }
 import ../rules/filing { change_grave }
 import ../rules/register { GraveId, Paper, PersonId, Request }
 import ../rules/survey { Plot }
 import ../rules/wording
+import ./answer { Reminder }
 import ./records { Record }
 
 pub view RequestPanel(plot: Plot) {
@@ -28,17 +30,36 @@ pub view RequestPanel(plot: Plot) {
 }
 
 view OpenRequest(plot: Plot, request: Request) {
-  live clearance = consent.clearance(plot.grave, plot.finding.answer, request.signers())
-  live holders: List<PersonId> = if plot.finding.answer is :held(by) { by } else { [] }
-  live former = request.signers().filter(it => not @holders.has(it))
+  live clearance = consent.clearance(office.register, plot.grave, plot.finding, request.papers)
+  live is_barred = consent.bar(office.register, plot.grave, plot.finding) is not none
+  live holders = plot.finding.possible_holders()
+  live awaited = consent.awaited(@holders, request.papers)
+  live others = united([], request.papers.map(it => it.person)).filter(it => not @holders.has(it))
 
   fn withdraw() {
     office.amend(it => change_grave(edit it, plot.id, grave => grave.request = none))
   }
 
   <p>"The family asks to bury " <Name person={request.person}/> "."</p>
-  for person in @holders + @former {
-    <Signer id={plot.id} request={request} person={person} is_holder={@holders.has(person)}/>
+
+  is_undecided = plot.status() == :undecided and not @holders.is_empty()
+
+  if is_undecided { <h3>"Any of these people may hold the grave"</h3> }
+  for person in @holders {
+    <Signer
+      id={plot.id}
+      request={request}
+      person={person}
+      holders={@holders}
+      is_asked={not @is_barred and @awaited.has(person)}
+    />
+  }
+  if is_undecided {
+    <Reminder people={plot.finding.unconfirmed_families(office.register)}/>
+  }
+  if not @others.is_empty() { <h3>"Other papers on this request"</h3> }
+  for person in @others {
+    <Signer id={plot.id} request={request} person={person} holders={@holders}/>
   }
   <p
     class="alert"
@@ -46,13 +67,7 @@ view OpenRequest(plot: Plot, request: Request) {
     class.warning={@clearance != :cleared}
     role="status"
   >
-    match @clearance {
-      :cleared => "Every holder has agreed. The burial can go ahead."
-      :awaiting(people) => "Waiting for {wording.names(office.register, people)}."
-      :full => "The grave is full."
-      :holders_undecided => "Consent can’t be taken until the holders are known."
-      :no_holder => "Nobody holds this grave. It needs a new deed first."
-    }
+    {wording.clearance(office.register, @clearance)}
   </p>
   <div class="row">
     <button
@@ -67,7 +82,13 @@ view OpenRequest(plot: Plot, request: Request) {
 }
 
 // Someone who's asked, or who has a paper on the request.
-view Signer(id: GraveId, request: Request, person: PersonId, is_holder: Bool) {
+view Signer(
+  id: GraveId,
+  request: Request,
+  person: PersonId,
+  holders: List<PersonId>,
+  is_asked: Bool = false,
+) {
   live name = office.register.name_of(person)
   live papers = request.papers.filter(it => it.person == person)
 
@@ -75,9 +96,9 @@ view Signer(id: GraveId, request: Request, person: PersonId, is_holder: Bool) {
     editing.open(:paper(id, request.person, Paper { person, day: office.today }, true))
   }
 
-  <div class="signer" class.holder={is_holder}>
+  <div class="signer" class.holder={holders.has(person)}>
     <Name person={person}/>
-    if @papers.is_empty() {
+    if is_asked and office.register.people.get(person)?.fate == :living {
       <button class="small" aria-label="Enter consent for {@name}" on.click={add_paper()}>
         "Enter consent"
       </button>
@@ -85,7 +106,7 @@ view Signer(id: GraveId, request: Request, person: PersonId, is_holder: Bool) {
     for paper in @papers key paper.person {
       <Record form={:paper(id, request.person, paper, false)} name="the consent of {@name}">
         <small>{wording.paper(paper)}</small>
-        if not is_holder { " " <span class="badge warning">"Doesn’t count now"</span> }
+        if not holders.has(person) { " " <span class="badge warning">"Doesn’t count now"</span> }
       </Record>
     }
   </div>

@@ -19,12 +19,6 @@ test "a burial can be recorded once every holder has agreed, and takes a space" 
   expect tab.texts(css("#spaces a")) == ["Aldo Marchetti", "Rosa Marchetti", "Paul Brandt"]
 }
 
-test "no consent is taken while the holders are undecided" {
-  tab = open_grave("Yew Walk 3")
-  expect status(tab) == "Consent can’t be taken until the holders are known."
-  expect tab.count(css("#request .signer")) == 0 and tab.is_disabled("Record the burial")
-}
-
 test "a burial is refused if the holders come into doubt while its form is open" {
   set_time_limit(120s)
   (tab, other) = (open_grave("Chapel Green 2"), open_person("Gina Marchetti"))
@@ -33,7 +27,8 @@ test "a burial is refused if the holders come into doubt while its form is open"
   other.click("Edit")
   other.type("Alive today?", "Not known")
   other.click("Save")
-  expect refusal(tab) == "This burial is no longer cleared to go ahead."
+  expect refusal(tab)
+    == "This burial is no longer cleared to go ahead. Consent can’t be taken while next of kin are wanted."
 }
 
 test "a request is for someone who has died, and can't be passed off as a past burial" {

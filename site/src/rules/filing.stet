@@ -7,6 +7,7 @@ import ./finding
 import ./integrity { Problem, insist }
 import ./register { Burial, Grave, GraveId, Paper, PersonId, Register, Request, Transfer }
 import ./succession { Trail }
+import ./wording
 
 const request_is_gone = Problem { message: "This request is no longer open." }
 
@@ -198,9 +199,11 @@ pub fn file_paper(
   }
 
   if earlier is none {
-    answer = finding.find(Archive(register, today), id, grave).answer
+    found = finding.find(Archive(register, today), id, grave)
     insist(
-      answer is :held(holders) and holders.has(paper.person),
+      consent.bar(register, grave, found) is none
+        and found.possible_holders().has(paper.person)
+        and register.people.get(paper.person)?.fate == :living,
       "That paper can no longer be taken for {register.name_of(paper.person)}.",
     )
   }
@@ -242,26 +245,23 @@ pub fn take_back(edit grave: Grave, paper: Paper) {
 
 // The law gives this grave to someone, and however the missing dates turn out, all its holders
 // agree.
-spec fn has_consent(archive: Archive, id: GraveId, grave: Grave, consents: [PersonId]) -> Bool {
+spec fn has_consent(archive: Archive, id: GraveId, grave: Grave, papers: [Paper]) -> Bool {
   opening = archive.opening(id, grave)
   any trail: Trail { finding.is_possible(archive, opening, trail) } and every trail: Trail {
     if finding.is_possible(archive, opening, trail) {
       finding.is_search_over(archive.register, trail)
         and any holder: PersonId { trail.end.holders.has(holder) }
-        and every holder in trail.end.holders { consents.has(holder) }
+        and every holder in trail.end.holders { consent.is_covered(papers, holder) }
     }
   }
 }
 
-// There's a request for this person and a space, and the holders whom the page names have agreed.
+// There's a request for this person and a space, and every possible holder has a paper that counts.
 spec fn is_ready(register: Register, id: GraveId, person: PersonId, today: Date) -> Bool {
   grave = register.graves.get(id) else return false
   request = grave.request else return false
-  request.person == person
-    and grave.burials.size < grave.spaces
-    and finding.find(Archive(register, today), id, grave).answer is :held(holders)
-    and holders.size > 0
-    and every holder in holders { request.signers().has(holder) }
+  found = finding.find(Archive(register, today), id, grave)
+  request.person == person and consent.is_clear(register, grave, found, request.papers)
 }
 
 // The holders are found afresh, since the records may have changed while the form was open.
@@ -273,7 +273,7 @@ pub fn close_request(edit register: Register, id: GraveId, burial: Burial, today
   claim if succeeds {
     was.graves.get(id) is some(grave)
       and grave.request is some(request)
-      and has_consent(Archive(was, today), id, grave, request.signers())
+      and has_consent(Archive(was, today), id, grave, request.papers)
   }
 
   // The burial uses up the request, and nothing else changes.
@@ -290,26 +290,15 @@ pub fn close_request(edit register: Register, id: GraveId, burial: Burial, today
       and after == Grave { ..before, burials: after.burials, request: none }
   }
 
+  grave = register.graves.get(id) else fail request_is_gone
+  request = grave.request else fail request_is_gone
+  if request.person != burial.person { fail request_is_gone }
+  found = finding.find(Archive(register, today), id, grave)
+  clearance = consent.clearance(register, grave, found, request.papers)
   insist(
-    is_cleared(register, id, burial.person, today),
-    "This burial is no longer cleared to go ahead.",
+    clearance == :cleared,
+    "This burial is no longer cleared to go ahead. {wording.clearance(register, clearance)}",
   )
-  change_grave(edit register, id, grave => {
-    grave.request = none
-    grave.burials.push(burial)
-  })
-}
-
-fn is_cleared(register: Register, id: GraveId, person: PersonId, today: Date) -> Bool {
-  grave = register.graves.get(id) else return false
-  request = grave.request else return false
-  request.person == person and may_be_used(Archive(register, today), id, grave, request.signers())
-}
-
-fn may_be_used(archive: Archive, id: GraveId, grave: Grave, consents: [PersonId]) -> Bool {
-  claim if result { has_consent(archive, id, grave, consents) }
-
-  answer = finding.find(archive, id, grave).answer
-  prove if answer is :held(holders) and holders.size > 0 { holders.has(holders[0]) }
-  consent.clearance(grave, answer, consents) == :cleared
+  register.graves[id].request = none
+  register.graves[id].burials.push(burial)
 }

@@ -23,6 +23,13 @@ test "a request that every holder has agreed to makes one burial" {
   expect book.register.graves[id].burials == [burial]
 }
 
+test "a consent keeps counting if its signer is later untraced" {
+  var (book, id, ada, di) = agreed()
+  book.register.people[di].fate = last_seen("2021")
+  close_request(edit book.register, id, Burial { person: ada, date: dated("5 Jan 2020") }, today)
+  expect book.register.graves[id].burials.size == 1
+}
+
 type Change =
   | consent_withdrawn
   | heir_found
@@ -38,7 +45,10 @@ test "a burial is refused if the records have changed since it was cleared" {
     match change {
       :consent_withdrawn => take_back(edit book.register.graves[id], signed(di))
       :heir_found => { book.person("Eve", "1942", :living, mother: ada) }
-      :heir_untraced => book.register.people[di].fate = last_seen("2021")
+      :heir_untraced => {
+        book.register.people[di].fate = last_seen("2021")
+        book.person("Di’s daughter", "1970", :living, mother: di)
+      }
       :grave_filled => {
         book.register.graves[id].spaces = 1
         book.bury(id, stranger, "1950")

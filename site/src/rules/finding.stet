@@ -272,7 +272,16 @@ pub fn Finding.assumed_families(self, register: Register) -> List<PersonId> {
         and any reading in @inquiry.readings { rests_on_family(register, reading.trail, id) })
   }
 
-  if @answer is not :held(_) { return [] }
+  if @answer is :held(_) { @unconfirmed_families(register) } else { [] }
+}
+
+// The people whose families the readings take to be complete, whether or not they agree.
+pub fn Finding.unconfirmed_families(self, register: Register) -> List<PersonId> {
+  claim every id: PersonId {
+    result.has(id)
+      == any reading in @inquiry.readings { rests_on_family(register, reading.trail, id) }
+  }
+
   united([], @inquiry.readings.flat_map(it => unconfirmed_deaths(register, it.trail)))
 }
 
@@ -304,6 +313,22 @@ pub proof fn assumes_no_family_silently(
       prove rests_on_family(archive.register, reading.trail, person)
     }
   }
+}
+
+// Everyone who holds the grave today in any reading, once each.
+pub fn Finding.possible_holders(self) -> List<PersonId> {
+  claim every id: PersonId {
+    result.has(id) == any reading in @inquiry.readings { reading.trail.end.holders.has(id) }
+  }
+
+  people = united([], @inquiry.readings.flat_map(it => it.trail.end.holders))
+  if @answer == :undecided { people.sorted_by(id => Int(id)) } else { people }
+}
+
+pub fn Finding.wants_kin(self, register: Register) -> Bool {
+  claim result == any reading in @inquiry.readings { not is_search_over(register, reading.trail) }
+
+  @inquiry.readings.any(it => not loose_ends(register, it.trail).is_empty())
 }
 
 // One way that things might stand today, with the positions of the readings that lead there.

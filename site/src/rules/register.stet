@@ -47,8 +47,6 @@ pub fn Paper.replaces(self, other: Paper) -> Bool { @person == other.person }
 // A family's request to bury someone, with the papers that have been entered for it so far.
 pub data Request { person: PersonId, papers: List<Paper> = [] }
 
-pub fn Request.signers(self) -> List<PersonId> { @papers.map(paper => paper.person) }
-
 pub Request is Json {
   version = 2
   fn upgrade(take old: TickedRequest) -> Request {

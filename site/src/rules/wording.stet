@@ -1,5 +1,6 @@
 // Puts events, conditions and conflicts into sentences.
 import ./chronology
+import ./consent { Clearance }
 import ./finding { Answer, Finding, Outcome }
 import ./missing { Missing }
 import ./register { Grave, Paper, Person, PersonId, Register }
@@ -25,6 +26,24 @@ pub fn answer(register: Register, found: Answer) -> Text {
     :held(holders) => names(register, holders.sorted_by(id => Int(id)))
     :undecided => "Undecided"
     :unsold => "Unsold"
+  }
+}
+
+pub fn clearance(register: Register, it: Clearance) -> Text {
+  match it {
+    :cleared => "Every holder has agreed. The burial can go ahead."
+    :awaiting(people) => "Waiting for {names(register, people)}."
+    :full => "The grave is full."
+    :barred(:no_holder) => "Nobody holds this grave. It needs a new deed first."
+    :barred(:deed_missing) => "Consent can’t be taken while the deed is missing."
+    :barred(:dates_conflict) => "Consent can’t be taken while dates in the register conflict."
+    :barred(:too_many_readings) => {
+      "Consent can’t be taken while there are over {finding.most_readings} readings, since others may hold the grave."
+    }
+    :barred(:kin_wanted) => "Consent can’t be taken while next of kin are wanted."
+    :barred(:may_have_reverted) => {
+      "Consent can’t be taken while the grave may have gone back to the cemetery."
+    }
   }
 }
 
