@@ -108,7 +108,7 @@ fn ticked_sample() -> Text {
   for (now, then) in [
     (`{"stet_version":2,"person":39,"papers":[]}`, `{"person":39,"consents":[]}`),
     (
-      `{"stet_version":2,"person":51,"papers":[{"person":50,"reference":""}]}`,
+      `{"stet_version":2,"person":51,"papers":[{"person":50,"kind":"consent","reference":""}]}`,
       `{"person":51,"consents":[50,52,53]}`,
     ),
   ] {
@@ -130,6 +130,8 @@ test "the ticks in an older register or backup open as undated consents, which c
     expect refusal(tab) == ""
   }
 
+  tab.visit("/rules")
+  expect tab.value("Days of notice") == ""
   tab.visit(grave_address("Chapel Green 2"))
   consents = ["Gina Marchetti", "Elena Brandt", "Marcus Brandt"].map(it => "{it} Consent, undated")
   expect signers(tab) == consents
@@ -138,7 +140,7 @@ test "the ticks in an older register or backup open as undated consents, which c
   tab.click("Undo")
   tab.reload()
   expect signers(tab) == consents
-  expect status(tab) == "Every holder has agreed. The burial can go ahead."
+  expect status(tab) == "Every paper that’s needed is in. The burial can go ahead."
 }
 
 test "an older backup opens though it has someone's tick twice" {

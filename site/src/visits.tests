@@ -69,3 +69,24 @@ pub fn edit_person(tab: BrowserTab, name: Str, field: Str, text: Str) {
   expect refusal(tab) == ""
   tab.visit(address)
 }
+
+pub fn set_notice_days(tab: BrowserTab, days: Str) {
+  address = tab.address()
+  tab.visit("/rules")
+  tab.type("Days of notice", days)
+  tab.press("enter")
+  tab.visit(address)
+}
+
+// A request on Orchard 2, with two consents and a notice of 30 January for Marek, who's untraced.
+pub fn open_sobol_request() -> BrowserTab {
+  tab = open_grave("Orchard 2")
+  start_request(tab, "Una Sobol")
+  expect signers(tab)
+    == ["Halina Reyes Enter consent", "Marek Sobol Enter notice", "Tessa Sobol Enter consent"]
+  for name in ["Halina Reyes", "Tessa Sobol"] { enter_consent(tab, name, "1 Feb 2027") }
+  tab.click("Enter notice for Marek Sobol")
+  tab.type("Published on", "30 Jan 2027")
+  expect refusal(tab) == ""
+  tab
+}

@@ -4,6 +4,7 @@ import ../rules/filing { change_grave }
 import ../rules/integrity { Problem }
 import ../rules/register { Burial, GraveId, Paper, PersonId, Register }
 import ../rules/when { When }
+import ../rules/wording
 import ./controls { DateField, DayField, FormDialog, PeopleField }
 import ./editing
 import ./typed { Pick }
@@ -37,14 +38,14 @@ pub view PaperForm(id: GraveId, buried: PersonId, initial: Paper, is_new: Bool) 
   }
 
   <FormDialog
-    title="The consent of {office.register.name_of(initial.person)}"
+    title="The {wording.paper_name(office.register, initial)}"
     can_remove={not is_new}
     remove_label="Take it back"
     on.save={editing.save(it => enter(edit it))}
     on.remove={editing.save(it => take_back(edit it))}
   >
     <div class="pair">
-      <DayField label="Signed on" text={edit @date}/>
+      <DayField label={initial.kind.day_label} text={edit @date}/>
       <label>"Where it’s filed" <input autocomplete="off" value={edit @reference}/></label>
     </div>
   </FormDialog>

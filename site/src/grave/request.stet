@@ -7,6 +7,7 @@ import ../rules/family { united }
 import ../rules/filing { change_grave }
 import ../rules/register { GraveId, Paper, PersonId, Request }
 import ../rules/survey { Plot }
+import ../rules/when
 import ../rules/wording
 import ./answer { Reminder }
 import ./records { Record }
@@ -30,10 +31,11 @@ pub view RequestPanel(plot: Plot) {
 }
 
 view OpenRequest(plot: Plot, request: Request) {
-  live clearance = consent.clearance(office.register, plot.grave, plot.finding, request.papers)
+  live clearance =
+    consent.clearance(office.register, plot.grave, plot.finding, request.papers, office.today)
   live is_barred = consent.bar(office.register, plot.grave, plot.finding) is not none
   live holders = plot.finding.possible_holders()
-  live awaited = consent.awaited(@holders, request.papers)
+  live awaited = consent.awaited(office.register, @holders, request.papers, office.today)
   live others = united([], request.papers.map(it => it.person)).filter(it => not @holders.has(it))
 
   fn withdraw() {
@@ -89,25 +91,43 @@ view Signer(
   holders: List<PersonId>,
   is_asked: Bool = false,
 ) {
-  live name = office.register.name_of(person)
   live papers = request.papers.filter(it => it.person == person)
 
-  fn add_paper() {
-    editing.open(:paper(id, request.person, Paper { person, day: office.today }, true))
-  }
-
-  <div class="signer" class.holder={holders.has(person)}>
+  <div class="signer">
     <Name person={person}/>
-    if is_asked and office.register.people.get(person)?.fate == :living {
-      <button class="small" aria-label="Enter consent for {@name}" on.click={add_paper()}>
-        "Enter consent"
+    if is_asked
+        and consent.kind_for(office.register, person) is some(kind)
+        and @papers.all(it => it.kind != kind) {
+      <button
+        class="small"
+        aria-label="Enter {kind.name} for {office.register.name_of(person)}"
+        on.click={editing.open(
+          :paper(id, request.person, Paper { person, kind, day: office.today }, true)
+        )}
+      >
+        "Enter {kind.name}"
       </button>
     }
-    for paper in @papers key paper.person {
-      <Record form={:paper(id, request.person, paper, false)} name="the consent of {@name}">
-        <small>{wording.paper(paper)}</small>
-        if not holders.has(person) { " " <span class="badge warning">"Doesn’t count now"</span> }
+    for paper in @papers key paper.kind {
+      <Record
+        form={:paper(id, request.person, paper, false)}
+        name="the {wording.paper_name(office.register, paper)}"
+      >
+        <PaperState paper={paper} holders={holders}/>
       </Record>
     }
   </div>
+}
+
+view PaperState(paper: Paper, holders: List<PersonId>) {
+  <small>{wording.paper(paper)}</small>
+  if consent.runs_out(office.register, paper) is some(day) {
+    " "
+    <small>"{if day > office.today { "Runs" } else { "Ran" }} out on {when.day_text(day)}"</small>
+  } else if paper.kind == :notice and office.register.bylaws.notice_days is none {
+    " " <small>"“Days of notice” is blank in Rules."</small>
+  }
+  if not consent.applies(office.register, holders, paper) {
+    " " <span class="badge warning">"Doesn’t count now"</span>
+  }
 }

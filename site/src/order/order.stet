@@ -1,8 +1,9 @@
-// The screen where the clerk sets the order in which the cemetery recognizes heirs.
+// The screen where the clerk sets the order in which the cemetery recognizes heirs, and how long a
+// notice runs.
 import extra/sortable { Sortable }
 import ../app { Layout }
 import ../office
-import ../rules/bylaws { Rank, Turn }
+import ../rules/bylaws { NoticeDays, Rank, Turn }
 import ../rules/wording
 
 view OrderOfHeirs() at "/rules" in Layout {
@@ -43,7 +44,10 @@ view OrderOfHeirs() at "/rules" in Layout {
         "That applies to children, grandchildren, brothers, sisters, nieces and nephews. An heir has to outlive the holder by at least a day. A half-brother or half-sister counts, and a divorced spouse doesn’t."
       </p>
     </section>
-    <Consequences/>
+    <div class="pile">
+      <Consequences/>
+      <Notices/>
+    </div>
   </div>
 }
 
@@ -69,6 +73,31 @@ view RankRow(rank: Rank) {
       <option value="excluded">"not recognized"</option>
     </select>
   </div>
+}
+
+view Notices() {
+  var is_refused = false
+  live days = office.register.bylaws.notice_days.map(it => "{it}") else ""
+
+  fn set_days(text: Str) {
+    number = if text.trim().to_int() is some(typed) { NoticeDays.of(typed) } else { none }
+    @is_refused = number is none and not text.is_blank()
+    if not @is_refused { office.amend(it => it.bylaws.notice_days = number) }
+  }
+
+  <section id="notices" class="panel">
+    <h2>"Notices"</h2>
+    <label>
+      "Days of notice"
+      <input inputmode="numeric" autocomplete="off" value={@days} on.change={set_days(value)}/>
+    </label>
+    if @is_refused {
+      <p class="alert danger" role="alert">"Give from 1 to 365 days, or leave it blank."</p>
+    }
+    <p class="muted">
+      "A public notice for someone untraced counts as their consent once it has run for this many days. Leave it blank if notices don’t count."
+    </p>
+  </section>
 }
 
 view Consequences() {

@@ -54,3 +54,19 @@ test "a change from a father to a son of the same name is a change" {
   tab.type("Turn of Spouse", "not recognized")
   expect tab.texts(css(".change a")) == ["Ada, Yew 1"]
 }
+
+test "the days of notice are blank at first, and go from 1 to 365" {
+  set_time_limit(120s)
+  tab = open_tab("/rules")
+  expect tab.value("Days of notice") == ""
+  for (typed, kept) in [
+    ("0", ""), ("1", "1"), ("366", "1"), ("365", "365"), ("2.5", "365"), ("soon", "365"), ("", ""),
+  ] {
+    tab.type("Days of notice", typed)
+    tab.press("tab")
+    expect tab.is_visible("Give from 1 to 365 days, or leave it blank.") == (typed != kept)
+    expect tab.value("Days of notice") == kept
+    tab.reload()
+    expect (typed, tab.value("Days of notice")) == (typed, kept)
+  }
+}

@@ -20,10 +20,14 @@ pub Turn is Json
 
 pub data Rank is Json { key kin: Kin, turn: Turn = :own }
 
+pub type NoticeDays = Int where 1 <= it <= 365
+
 pub data Bylaws is Json {
   order: List<Rank>,
   // Whether the children of someone who died before the holder take their parent's place.
   children_stand_in: Bool,
+  // How long a notice for someone untraced has to run, or none if notices don't count.
+  notice_days: NoticeDays? = none,
 }
 
 pub const customary = Bylaws {

@@ -1,6 +1,7 @@
 // Whether a new burial may go ahead.
+import time { Date }
 import ./finding { Finding }
-import ./register { Grave, Paper, PersonId, Register }
+import ./register { Grave, Paper, PaperKind, PersonId, Register }
 
 // Why no consent can be taken.
 pub type Bar =
@@ -39,38 +40,97 @@ pub fn bar(register: Register, grave: Grave, found: Finding) -> Bar? {
   if found.answer == :undecided { :may_have_reverted } else { :no_holder }
 }
 
+// Someone untraced can't sign, and only they can be given notice.
+pub fn kind_for(register: Register, person: PersonId) -> PaperKind? {
+  match try register.people.get(person)?.fate {
+    :living => :consent
+    :untraced(_) => :notice
+    :died(_) => none
+  }
+}
+
+// The day that a notice runs out, by the present setting.
+pub fn runs_out(register: Register, paper: Paper) -> Date? {
+  if paper.kind != :notice { return none }
+  (try paper.day).plus_days(try register.bylaws.notice_days)
+}
+
+// Whether a paper counts, or would once it has run out.
+pub fn applies(register: Register, holders: [PersonId], paper: Paper) -> Bool {
+  if not holders.has(paper.person) { return false }
+  paper.kind == :consent
+    or (kind_for(register, paper.person) == :notice and register.bylaws.notice_days is not none)
+}
+
+// It's a consent, or its person is untraced and the days of notice have passed.
+pub spec fn is_in_force(register: Register, paper: Paper, today: Date) -> Bool {
+  if paper.kind == :consent { return true }
+  register.people.get(paper.person) is some(person)
+    and person.fate is :untraced(_)
+    and register.bylaws.notice_days is some(days)
+    and paper.day is some(published)
+    and published.day_number() + days <= today.day_number()
+}
+
+pub fn counts(register: Register, holders: [PersonId], paper: Paper, today: Date) -> Bool {
+  claim result == (holders.has(paper.person) and is_in_force(register, paper, today))
+
+  applies(register, holders, paper)
+    and (paper.kind == :consent or (runs_out(register, paper) is some(day) and day <= today))
+}
+
+pub spec fn is_covered(register: Register, papers: [Paper], person: PersonId, today: Date) -> Bool {
+  any it in papers { it.person == person and is_in_force(register, it, today) }
+}
+
 // The possible holders who have no paper that counts.
-pub fn awaited(holders: [PersonId], papers: [Paper]) -> List<PersonId> {
+pub fn awaited(
+  register: Register,
+  holders: [PersonId],
+  papers: [Paper],
+  today: Date,
+) -> List<PersonId> {
   claim every person: PersonId {
-    result.has(person) == (holders.has(person) and not is_covered(papers, person))
+    result.has(person) == (holders.has(person) and not is_covered(register, papers, person, today))
   }
 
-  holders.filter(holder => not papers.any(it => it.person == holder))
+  holders.filter(
+    holder => not papers.any(it => it.person == holder and counts(register, holders, it, today))
+  )
 }
 
-pub spec fn is_covered(papers: [Paper], person: PersonId) -> Bool {
-  any it in papers { it.person == person }
-}
-
-pub spec fn is_clear(register: Register, grave: Grave, found: Finding, papers: [Paper]) -> Bool {
+pub spec fn is_clear(
+  register: Register,
+  grave: Grave,
+  found: Finding,
+  papers: [Paper],
+  today: Date,
+) -> Bool {
   grave.burials.size < grave.spaces
     and can_be_taken(register, found)
     and every reading in found.inquiry.readings {
-      every holder in reading.trail.end.holders { is_covered(papers, holder) }
+      every holder in reading.trail.end.holders { is_covered(register, papers, holder, today) }
     }
 }
 
-pub fn clearance(register: Register, grave: Grave, found: Finding, papers: [Paper]) -> Clearance {
-  claim (result is :cleared) == is_clear(register, grave, found, papers)
+pub fn clearance(
+  register: Register,
+  grave: Grave,
+  found: Finding,
+  papers: [Paper],
+  today: Date,
+) -> Clearance {
+  claim (result is :cleared) == is_clear(register, grave, found, papers, today)
   claim if result is :awaiting(people) {
     every person: PersonId {
       people.has(person)
-        == (found.possible_holders().has(person) and not is_covered(papers, person))
+        == (found.possible_holders().has(person)
+          and not is_covered(register, papers, person, today))
     }
   }
 
   if spaces_left(grave) <= 0 { return :full }
   if bar(register, grave, found) is some(reason) { return :barred(reason) }
-  people = awaited(found.possible_holders(), papers)
+  people = awaited(register, found.possible_holders(), papers, today)
   if people.is_empty() { :cleared } else { :awaiting(people) }
 }

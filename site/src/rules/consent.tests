@@ -5,7 +5,13 @@ import ./register { GraveId }
 
 fn clearance_of(book: Book, id: GraveId, papers: [Paper]) -> Clearance {
   grave = book.register.graves[id]
-  clearance(book.register, grave, finding.find(Archive(book.register, today), id, grave), papers)
+  clearance(
+    book.register,
+    grave,
+    finding.find(Archive(book.register, today), id, grave),
+    papers,
+    today,
+  )
 }
 
 test "a former holder's consent doesn't stand in for a present one's" {

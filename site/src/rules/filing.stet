@@ -186,6 +186,17 @@ pub fn file_paper(
       }
   }
 
+  // Nobody untraced gains a consent, and nobody else a notice.
+  claim if succeeds and was.graves.get(id)?.request is some(before) {
+    any it in before.papers { paper.replaces(it) }
+      or (was.people.get(paper.person) is some(person)
+        and if paper.kind == :consent {
+          person.fate is :living
+        } else {
+          person.fate is :untraced(_)
+        })
+  }
+
   claim has_only_new_papers(was, register, id)
 
   grave = register.graves.get(id) else fail request_is_gone
@@ -203,7 +214,7 @@ pub fn file_paper(
     insist(
       consent.bar(register, grave, found) is none
         and found.possible_holders().has(paper.person)
-        and register.people.get(paper.person)?.fate == :living,
+        and consent.kind_for(register, paper.person) == paper.kind,
       "That paper can no longer be taken for {register.name_of(paper.person)}.",
     )
   }
@@ -243,15 +254,23 @@ pub fn take_back(edit grave: Grave, paper: Paper) {
   if edit grave.request is some(request) { request.papers.retain(other => other != paper) }
 }
 
-// The law gives this grave to someone, and however the missing dates turn out, all its holders
-// agree.
-spec fn has_consent(archive: Archive, id: GraveId, grave: Grave, papers: [Paper]) -> Bool {
+// The law gives this grave to someone, and however the missing dates turn out, each of its holders
+// has consented, or is untraced and their notice has run out.
+spec fn has_consent(
+  archive: Archive,
+  id: GraveId,
+  grave: Grave,
+  papers: [Paper],
+  today: Date,
+) -> Bool {
   opening = archive.opening(id, grave)
   any trail: Trail { finding.is_possible(archive, opening, trail) } and every trail: Trail {
     if finding.is_possible(archive, opening, trail) {
       finding.is_search_over(archive.register, trail)
         and any holder: PersonId { trail.end.holders.has(holder) }
-        and every holder in trail.end.holders { consent.is_covered(papers, holder) }
+        and every holder in trail.end.holders {
+          consent.is_covered(archive.register, papers, holder, today)
+        }
     }
   }
 }
@@ -261,7 +280,7 @@ spec fn is_ready(register: Register, id: GraveId, person: PersonId, today: Date)
   grave = register.graves.get(id) else return false
   request = grave.request else return false
   found = finding.find(Archive(register, today), id, grave)
-  request.person == person and consent.is_clear(register, grave, found, request.papers)
+  request.person == person and consent.is_clear(register, grave, found, request.papers, today)
 }
 
 // The holders are found afresh, since the records may have changed while the form was open.
@@ -273,7 +292,7 @@ pub fn close_request(edit register: Register, id: GraveId, burial: Burial, today
   claim if succeeds {
     was.graves.get(id) is some(grave)
       and grave.request is some(request)
-      and has_consent(Archive(was, today), id, grave, request.papers)
+      and has_consent(Archive(was, today), id, grave, request.papers, today)
   }
 
   // The burial uses up the request, and nothing else changes.
@@ -294,7 +313,7 @@ pub fn close_request(edit register: Register, id: GraveId, burial: Burial, today
   request = grave.request else fail request_is_gone
   if request.person != burial.person { fail request_is_gone }
   found = finding.find(Archive(register, today), id, grave)
-  clearance = consent.clearance(register, grave, found, request.papers)
+  clearance = consent.clearance(register, grave, found, request.papers, today)
   insist(
     clearance == :cleared,
     "This burial is no longer cleared to go ahead. {wording.clearance(register, clearance)}",

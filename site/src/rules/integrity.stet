@@ -106,7 +106,10 @@ fn verify_grave(register: Register, grave: Grave) {
   }
 
   if grave.request is some(request) {
-    insist(are_distinct(request.papers.map(it => it.person)), "A request has a paper twice.")
+    insist(
+      are_distinct(request.papers.map(it => (it.person, it.kind))),
+      "A request has a paper twice.",
+    )
   }
 }
 

@@ -38,11 +38,24 @@ pub data Transfer {
 
 pub data Burial { key person: PersonId, date: When }
 
-// A signed consent. Only one that began as a tick has no day.
-pub data Paper { person: PersonId, day: Date? = none, reference: Text = "" }
+pub table PaperKind | label: Str | verb: Str   | day_label: Str {
+  consent           | "Consent"  | "signed"    | "Signed on"
+  notice            | "Notice"   | "published" | "Published on"
+}
 
-// A request has one paper for a person, so a later one takes the earlier one's place.
-pub fn Paper.replaces(self, other: Paper) -> Bool { @person == other.person }
+// Someone's signed consent, or a public notice for someone who's untraced. Only a consent that
+// began as a tick has no day.
+pub data Paper {
+  person: PersonId,
+  kind: PaperKind = :consent,
+  day: Date? = none,
+  reference: Text = "",
+}
+
+// A request has at most one paper of each kind for a person.
+pub fn Paper.replaces(self, other: Paper) -> Bool {
+  @person == other.person and @kind == other.kind
+}
 
 // A family's request to bury someone, with the papers that have been entered for it so far.
 pub data Request { person: PersonId, papers: List<Paper> = [] }

@@ -31,7 +31,7 @@ pub fn answer(register: Register, found: Answer) -> Text {
 
 pub fn clearance(register: Register, it: Clearance) -> Text {
   match it {
-    :cleared => "Every holder has agreed. The burial can go ahead."
+    :cleared => "Every paper that’s needed is in. The burial can go ahead."
     :awaiting(people) => "Waiting for {names(register, people)}."
     :full => "The grave is full."
     :barred(:no_holder) => "Nobody holds this grave. It needs a new deed first."
@@ -135,12 +135,16 @@ pub fn date_text(date: When) -> Text {
 
 pub fn paper(it: Paper) -> Text {
   dated = if it.day is some(day) {
-    "Consent signed {when.day_text(day)}"
+    "{it.kind.label} {it.kind.verb} {when.day_text(day)}"
   } else {
-    "Consent, undated"
+    "{it.kind.label}, undated"
   }
 
   if it.reference == "" { dated } else { "{dated} · {it.reference}" }
+}
+
+pub fn paper_name(register: Register, it: Paper) -> Text {
+  "{if it.kind == :consent { "consent of" } else { "notice for" }} {register.name_of(it.person)}"
 }
 
 pub fn date_of(register: Register, event: Event) -> Text {
