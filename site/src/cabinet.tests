@@ -1,7 +1,10 @@
 import test_tabs { BrowserTab, css, open_tab }
 import ./rules/drafting { Book, died }
 import ./rules/helpers { bought_by_ada }
-import ./visits { grave_address, open_with, refusal, signers, status }
+import ./visits {
+  dossiers, edit_person, grave_address, open_sobol_request, open_whitlock_request, open_with,
+  record_burial, refusal, set_notice_days, signers, status,
+}
 
 with test_tabs
 
@@ -137,6 +140,7 @@ test "the ticks in an older register or backup open as undated consents, which c
   expect signers(tab) == consents
   tab.click("Record the burial")
   expect refusal(tab) == "" and tab.is_visible("Buried, 1 Mar 2027")
+  expect dossiers(tab)[2] == consents.join(" ")
   tab.click("Undo")
   tab.reload()
   expect signers(tab) == consents
@@ -146,4 +150,25 @@ test "the ticks in an older register or backup open as undated consents, which c
 test "an older backup opens though it has someone's tick twice" {
   found = json.decode<Register>(ticked_sample().replace("[50,52,53]", "[50,52,50]"))
   integrity.verify(found)
+}
+
+test "a backup brings back a request's papers, a burial's, and the days of notice" {
+  set_time_limit(120s)
+  tab = if each(true, false) { open_whitlock_request() } else { open_sobol_request() }
+  address = tab.address()
+  set_notice_days(tab, "30")
+  if address == grave_address("Yew Walk 3") {
+    record_burial(tab, "25 Feb 2027")
+    edit_person(tab, "Henry Calloway", "Date of death", "1990")
+  }
+
+  shown = (signers(tab), dossiers(tab))
+  choose(tab, "Download a backup")
+  fresh = open_tab("/rules", browser: "another")
+  choose(fresh, "Open a backup")
+  offer(fresh, "backup.json", tab.downloads()[0].text())
+  expect refusal(fresh) == ""
+  fresh.visit(address)
+  expect (signers(fresh), dossiers(fresh)) == shown
+  expect fresh.stored(:unsent, "register") == tab.stored(:unsent, "register")
 }

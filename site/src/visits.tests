@@ -90,3 +90,21 @@ pub fn open_sobol_request() -> BrowserTab {
   expect refusal(tab) == ""
   tab
 }
+
+// What's shown under each burial.
+pub fn dossiers(tab: BrowserTab) -> List<Text> { tab.texts(css("#spaces .dossier")) }
+
+// The request on Yew Walk 3, once all three who may hold it have signed.
+pub fn open_whitlock_request() -> BrowserTab {
+  tab = open_grave("Yew Walk 3")
+  enter_consent(tab, "Margaret Ames", "20 Feb 2027", "Box 1")
+  enter_consent(tab, "Susan Okafor", "22 Feb 2027")
+  enter_consent(tab, "Dennis Calloway", "25 Feb 2027")
+  tab
+}
+
+pub fn record_burial(tab: BrowserTab, day: Str) {
+  tab.click("Record the burial")
+  tab.type("Date", day)
+  expect refusal(tab) == ""
+}

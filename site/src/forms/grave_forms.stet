@@ -7,7 +7,7 @@ import ../rules/integrity { Problem }
 import ../rules/register { Burial, Deed, Grave, GraveId, Register, Spaces, Transfer, TransferId }
 import ../rules/when
 import ../rules/wording
-import ./controls { DateField, DateHint, FormDialog, PeopleField }
+import ./controls { DateField, DateHint, DayField, FormDialog, PeopleField }
 import ./editing
 import ./typed
 
@@ -139,17 +139,12 @@ view PaperFields(edit date: Text, edit reference: Text) {
 pub view BurialForm(id: GraveId, initial: Burial?) {
   var chosen = typed.pick(initial?.person)
   var date = typed.date_field(initial?.date else when.unknown)
+  live has_papers = initial?.dossier is not none
 
   fn enter(edit register: Register) {
     person = typed.people(edit register, @chosen, :died(when.unknown)).first()
       else fail Problem { message: "Say who was buried." }
-    filing.file_burial(
-      edit register,
-      id,
-      Burial { person, date: typed.date(@date) },
-      initial?.person,
-      office.today,
-    )
+    filing.file_burial(edit register, id, person, typed.date(@date), initial?.person, office.today)
   }
 
   fn remove(edit register: Register) {
@@ -168,8 +163,12 @@ pub view BurialForm(id: GraveId, initial: Burial?) {
   >
     <div class="pair">
       <PeopleField label="Who was buried" is_single={true} chosen={edit @chosen} autofocus/>
-      <DateField label="Date" text={edit @date}/>
+      if @has_papers {
+        <DayField label="Date" text={edit @date}/>
+      } else {
+        <DateField label="Date" text={edit @date}/>
+      }
     </div>
-    <DateHint/>
+    if not @has_papers { <DateHint/> }
   </FormDialog>
 }

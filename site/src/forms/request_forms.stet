@@ -2,10 +2,10 @@
 import ../office
 import ../rules/filing { change_grave }
 import ../rules/integrity { Problem }
-import ../rules/register { Burial, GraveId, Paper, PersonId, Register }
+import ../rules/register { GraveId, Paper, PersonId, Register }
 import ../rules/when { When }
 import ../rules/wording
-import ./controls { DateField, DayField, FormDialog, PeopleField }
+import ./controls { DayField, FormDialog, PeopleField }
 import ./editing
 import ./typed { Pick }
 
@@ -55,18 +55,13 @@ pub view NewBurialForm(id: GraveId, person: PersonId) {
   var date = When.on(office.today).text()
 
   fn enter(edit register: Register) {
-    filing.close_request(
-      edit register,
-      id,
-      Burial { person, date: typed.date(@date) },
-      office.today,
-    )
+    filing.close_request(edit register, id, person, typed.day(@date), office.today)
   }
 
   <FormDialog
     title="The burial of {office.register.name_of(person)}"
     on.save={editing.save(it => enter(edit it))}
   >
-    <DateField label="Date" text={edit @date}/>
+    <DayField label="Date" text={edit @date}/>
   </FormDialog>
 }

@@ -3,6 +3,7 @@ import time { Date }
 import unicode
 import ../rules/integrity { Problem, insist }
 import ../rules/family { united }
+import ../rules/filing
 import ../rules/register { Fate, Person, PersonId, Register }
 import ../rules/when { When }
 
@@ -49,8 +50,7 @@ pub fn date(text: Str) -> When {
 }
 
 pub fn day(text: Str) -> Date {
-  When.parse(text)?.exact_day()
-    else fail Problem { message: "Give the exact day, such as 3 Mar 2027." }
+  When.parse(text)?.exact_day() else fail filing.needs_exact_day
 }
 
 pub fn date_field(recorded: When) -> Text {

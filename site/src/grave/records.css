@@ -27,3 +27,12 @@
 }
 small { display: block; color: var(--muted-foreground); }
 .add { justify-self: start; }
+
+.dossier {
+  display: grid;
+  justify-items: start;
+  gap: 0.4rem;
+  margin-top: -0.55rem;
+  padding-inline-start: 0.7rem;
+  border-inline-start: 2px solid var(--border);
+}

@@ -4,6 +4,7 @@ import ../forms/editing { Form }
 import ../links { Name }
 import ../office
 import ../rules/consent
+import ../rules/register { Dossier }
 import ../rules/survey { Plot }
 import ../rules/when { When }
 import ../rules/wording
@@ -23,9 +24,28 @@ pub view SpacesPanel(plot: Plot) {
       >
         <Name person={burial.person}/>" "<small>"Buried, {wording.date_text(burial.date)}"</small>
       </Record>
+      <KeptPapers dossier={burial.dossier}/>
     }
     <AddButton form={:burial(plot.id, none)} label="Add a past burial"/>
   </section>
+}
+
+view KeptPapers(dossier: Dossier?) {
+  <div class="dossier">
+    if dossier is some(kept) {
+      for at, it in kept.papers key at {
+        <p>
+          "{it.name} "<small>{wording.paper(it.paper)}</small>
+          if it.ran_out is some(day) { " "<small>"Ran out on {when.day_text(day)}"</small> }
+        </p>
+      }
+      if kept.was_undecided {
+        <span class="badge warning">"Holders undecided at the time"</span>
+      }
+    } else {
+      <small>"No consent on record"</small>
+    }
+  </div>
 }
 
 pub view PapersPanel(plot: Plot) {

@@ -1,5 +1,6 @@
 import test_tabs { css }
-import ../visits { enter_consent, open_grave, open_person, refusal, status, take_back }
+import ../rules/helpers { bought_by_ada }
+import ../visits { enter_consent, open_grave, open_person, open_with, refusal, status, take_back }
 
 with test_tabs
 
@@ -90,7 +91,7 @@ test "today's burial can be saved as it is, but not given to someone else" {
   expect refusal(tab) == ""
   tab.click("Edit the burial of Paul Brandt")
   tab.type("Who was buried", "Una Brandt")
-  expect refusal(tab) == needs_request
+  expect refusal(tab) == "This burial has papers, so its person can’t be changed."
   tab.click("Cancel")
   expect tab.texts(css("#spaces a")) == ["Aldo Marchetti", "Rosa Marchetti", "Paul Brandt"]
 }
@@ -99,5 +100,16 @@ test "an old burial can't be moved to today" {
   tab = open_grave("Chapel Green 7")
   tab.click("Edit the burial of Miriam Adler")
   tab.type("Date", "1 Mar 2027")
+  expect refusal(tab) == needs_request
+}
+
+test "a burial of today that has no papers can't be given to someone else either" {
+  var (book, grave, ada) = bought_by_ada("1960")
+  book.bury(grave, ada, "1 Mar 2027")
+  tab = open_with(book, "/graves/1")
+  tab.click("Edit the burial of Ada")
+  expect refusal(tab) == ""
+  tab.click("Edit the burial of Ada")
+  tab.type("Who was buried", "Una")
   expect refusal(tab) == needs_request
 }

@@ -1,7 +1,7 @@
 // Whether a new burial may go ahead.
 import time { Date }
 import ./finding { Finding }
-import ./register { Grave, Paper, PaperKind, PersonId, Register }
+import ./register { Dossier, Grave, KeptPaper, Paper, PaperKind, PersonId, Register }
 
 // Why no consent can be taken.
 pub type Bar =
@@ -133,4 +133,64 @@ pub fn clearance(
   if bar(register, grave, found) is some(reason) { return :barred(reason) }
   people = awaited(register, found.possible_holders(), papers, today)
   if people.is_empty() { :cleared } else { :awaiting(people) }
+}
+
+// The dossier has just the papers that count today, each as it stands.
+pub spec fn is_dossier_of(
+  register: Register,
+  found: Finding,
+  papers: [Paper],
+  today: Date,
+  dossier: Dossier,
+) -> Bool {
+  dossier.was_undecided == (found.answer == :undecided)
+    and every paper: Paper {
+      (any it in dossier.papers { it.paper == paper })
+        == (papers.has(paper)
+          and found.possible_holders().has(paper.person)
+          and is_in_force(register, paper, today))
+    }
+    and every it in dossier.papers { is_true_copy(register, it) }
+}
+
+spec fn is_true_copy(register: Register, kept: KeptPaper) -> Bool {
+  if kept.name != register.name_of(kept.paper.person) { return false }
+  if kept.paper.kind == :consent { return kept.ran_out is none }
+  kept.paper.day is some(published)
+    and register.bylaws.notice_days is some(days)
+    and kept.ran_out is some(ran_out)
+    and ran_out.day_number() == published.day_number() + days
+}
+
+pub fn dossier(register: Register, found: Finding, papers: [Paper], today: Date) -> Dossier {
+  claim is_dossier_of(register, found, papers, today, result)
+
+  holders = found.possible_holders()
+  kept = papers.filter(paper => counts(register, holders, paper, today)).map(paper => KeptPaper {
+    paper,
+    name: register.name_of(paper.person),
+    ran_out: runs_out(register, paper),
+  })
+
+  Dossier { papers: kept, was_undecided: found.answer == :undecided }
+}
+
+// No consent was signed after this day, and no notice ran out after it.
+pub spec fn is_in_by(dossier: Dossier, day: Date) -> Bool {
+  every it in dossier.papers {
+    if it.ran_out is some(ran_out) {
+      ran_out <= day
+    } else {
+      it.paper.day is none or (it.paper.day is some(signed) and signed <= day)
+    }
+  }
+}
+
+// The last of the papers that didn't count yet on this day.
+pub fn still_to_come(dossier: Dossier, day: Date) -> KeptPaper? {
+  claim (result is none) == is_in_by(dossier, day)
+
+  dossier.papers
+    .filter(it => it.counted_from() is some(first) and first > day)
+    .max_by(it => it.counted_from()?.day_number() else 0)
 }

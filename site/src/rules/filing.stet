@@ -5,10 +5,12 @@ import ./archive { Archive }
 import ./consent
 import ./finding
 import ./integrity { Problem, insist }
-import ./register { Burial, Grave, GraveId, Paper, PersonId, Register, Request, Transfer }
+import ./register { Burial, Dossier, Grave, GraveId, Paper, PersonId, Register, Request, Transfer }
 import ./succession { Trail }
+import ./when { When }
 import ./wording
 
+pub const needs_exact_day = Problem { message: "Give the exact day, such as 3 Mar 2027." }
 const request_is_gone = Problem { message: "This request is no longer open." }
 
 // Another tab may have removed the grave while its form was open.
@@ -53,11 +55,13 @@ pub fn file_transfer(edit grave: Grave, transfer: Transfer) {
 pub fn file_burial(
   edit register: Register,
   id: GraveId,
-  burial: Burial,
+  person: PersonId,
+  date: When,
   replacing: PersonId?,
   today: Date,
 ) {
   spec was = old register
+  spec burial = Burial { person, date, dossier: burial_of(was, id, replacing)?.dossier }
 
   // A requested burial can't be passed off as a past one.
   claim if is_requested(was, burial.person) { fails }
@@ -71,9 +75,15 @@ pub fn file_burial(
     }
   }
 
-  // Any other date is taken on trust.
-  claim if may_be_past(burial, today) {
+  // Any other date is taken on trust, unless the burial has papers to go by.
+  claim if succeeds { suits_its_papers(burial, replacing) }
+  claim if may_be_past(burial, today) and suits_its_papers(burial, replacing) {
     succeeds == (was.graves.has(id) and not is_requested(was, burial.person))
+  }
+
+  // No burial gains or loses a paper, and none passes its papers to someone else.
+  claim if was.graves.get(id) is some(before) {
+    register.graves.get(id) is some(after) and keep_their_papers(before.burials, after.burials)
   }
 
   // It takes the place of the burial that it corrects, and touches no other record.
@@ -89,19 +99,58 @@ pub fn file_burial(
       and is_filed(before.burials, after.burials, burial, replacing)
   }
 
-  insist_not_requested(register, burial.person)
-  if burial.date.earliest is some(first) and first >= today {
-    is_unchanged =
-      replacing == burial.person and register.graves.get(id)?.burials.has(burial) == true
-    insist(is_unchanged, "A burial today needs a request, and the holders' consent.")
+  earlier = burial_of(register, id, replacing)
+  filed = Burial { person, date, dossier: earlier?.dossier }
+  if filed.dossier is some(dossier) {
+    insist(person == replacing, "This burial has papers, so its person can’t be changed.")
+    insist_in_by(dossier, date.exact_day() else fail needs_exact_day)
+  }
+
+  insist_not_requested(register, person)
+  if date.earliest is some(first) and first >= today and earlier != filed {
+    insist(
+      filed.dossier is none,
+      "A burial that has been recorded can’t be moved to today or later.",
+    )
+    fail Problem { message: "A burial today needs a request, and the holders' consent." }
   }
 
   change_grave(edit register, id, grave => {
     match grave.burials.find_where(other => other.person == replacing) {
-      some(at) => grave.burials[at] = burial
-      none => grave.burials.push(burial)
+      some(at) => grave.burials[at] = filed
+      none => grave.burials.push(filed)
     }
   })
+}
+
+fn burial_of(register: Register, id: GraveId, person: PersonId?) -> Burial? {
+  (try register.graves.get(id)).burials.first_where(it => it.person == person)
+}
+
+fn insist_in_by(dossier: Dossier, day: Date) {
+  claim succeeds == consent.is_in_by(dossier, day)
+
+  if consent.still_to_come(dossier, day) is some(late) {
+    fail Problem { message: wording.too_early(late) }
+  }
+}
+
+spec fn suits_its_papers(burial: Burial, replacing: PersonId?) -> Bool {
+  dossier = burial.dossier else return true
+  burial.person == replacing
+    and burial.date.earliest is some(day)
+    and burial.date.latest == day
+    and consent.is_in_by(dossier, day)
+}
+
+spec fn keep_their_papers(before: [Burial], after: [Burial]) -> Bool {
+  after.size >= before.size and every at, it in after {
+    if at >= before.size {
+      it.dossier is none
+    } else {
+      it.dossier == before[at].dossier and (it.dossier is none or it.person == before[at].person)
+    }
+  }
 }
 
 spec fn is_filed(before: [Burial], after: [Burial], burial: Burial, replacing: PersonId?) -> Bool {
@@ -206,7 +255,7 @@ pub fn file_paper(
   if paper.day is some(day) {
     insist(day <= today, "A paper can’t be dated in the future.")
   } else {
-    insist(earlier is some(it) and it.day is none, "Give the paper’s exact day.")
+    if earlier is none or earlier?.day is not none { fail needs_exact_day }
   }
 
   if earlier is none {
@@ -275,27 +324,45 @@ spec fn has_consent(
   }
 }
 
-// There's a request for this person and a space, and every possible holder has a paper that counts.
-spec fn is_ready(register: Register, id: GraveId, person: PersonId, today: Date) -> Bool {
+// There's a request for this person and a space, every possible holder has a paper that counts, and
+// all those papers were in by that day.
+spec fn is_ready(
+  register: Register,
+  id: GraveId,
+  person: PersonId,
+  day: Date,
+  today: Date,
+) -> Bool {
   grave = register.graves.get(id) else return false
   request = grave.request else return false
   found = finding.find(Archive(register, today), id, grave)
-  request.person == person and consent.is_clear(register, grave, found, request.papers, today)
+  request.person == person
+    and consent.is_clear(register, grave, found, request.papers, today)
+    and consent.is_in_by(consent.dossier(register, found, request.papers, today), day)
 }
 
 // The holders are found afresh, since the records may have changed while the form was open.
-pub fn close_request(edit register: Register, id: GraveId, burial: Burial, today: Date) {
+pub fn close_request(
+  edit register: Register,
+  id: GraveId,
+  person: PersonId,
+  day: Date,
+  today: Date,
+) {
   spec was = old register
-  claim succeeds == is_ready(was, id, burial.person, today)
+  claim succeeds == is_ready(was, id, person, day, today)
 
-  // Nobody is buried without the consent of someone who might hold the grave.
+  // Nobody is buried without the consent of someone who might hold the grave, and the burial's own
+  // papers are enough to show that.
   claim if succeeds {
     was.graves.get(id) is some(grave)
       and grave.request is some(request)
       and has_consent(Archive(was, today), id, grave, request.papers, today)
+      and register.graves.get(id)?.burials.last()?.dossier is some(dossier)
+      and has_consent(Archive(was, today), id, grave, dossier.papers.map(it => it.paper), today)
   }
 
-  // The burial uses up the request, and nothing else changes.
+  // The burial uses up the request and keeps the papers that counted, and nothing else changes.
   claim if fails { identical(register, was) }
   claim identical(register, Register { ..was, graves: register.graves })
   claim every other: GraveId {
@@ -304,20 +371,31 @@ pub fn close_request(edit register: Register, id: GraveId, burial: Burial, today
 
   claim if succeeds {
     was.graves.get(id) is some(before)
+      and before.request is some(request)
       and register.graves.get(id) is some(after)
-      and after.burials == before.burials + [burial]
+      and after.burials.last()?.dossier is some(dossier)
+      and after.burials == before.burials + [Burial { person, date: When.on(day), dossier }]
       and after == Grave { ..before, burials: after.burials, request: none }
+      and consent.is_dossier_of(
+        was,
+        finding.find(Archive(was, today), id, before),
+        request.papers,
+        today,
+        dossier,
+      )
   }
 
   grave = register.graves.get(id) else fail request_is_gone
   request = grave.request else fail request_is_gone
-  if request.person != burial.person { fail request_is_gone }
+  if request.person != person { fail request_is_gone }
   found = finding.find(Archive(register, today), id, grave)
   clearance = consent.clearance(register, grave, found, request.papers, today)
   insist(
     clearance == :cleared,
     "This burial is no longer cleared to go ahead. {wording.clearance(register, clearance)}",
   )
+  dossier = consent.dossier(register, found, request.papers, today)
+  insist_in_by(dossier, day)
   register.graves[id].request = none
-  register.graves[id].burials.push(burial)
+  register.graves[id].burials.push(Burial { person, date: When.on(day), dossier })
 }

@@ -1,5 +1,8 @@
 import ./drafting { Book, dated, died, last_seen }
 import ./helpers { bought_by_ada, today }
+import ./register { KeptPaper }
+
+const funeral = Date { year: 2020, month: 1, day: 5 }
 
 fn signed(person: PersonId) -> Paper { Paper { person, day: dated("3 Jan 2020").exact_day() } }
 
@@ -17,16 +20,26 @@ fn agreed() -> (Book, GraveId, PersonId, PersonId) {
 
 test "a request that every holder has agreed to makes one burial" {
   var (book, id, ada, _) = agreed()
-  burial = Burial { person: ada, date: dated("5 Jan 2020") }
-  close_request(edit book.register, id, burial, today)
-  expect close_request(edit book.register, id, burial, today) fails Problem { .. }
+  papers = (book.register.graves[id].request?.papers else []).map(paper => KeptPaper {
+    paper,
+    name: book.register.name_of(paper.person),
+  })
+
+  burial = Burial {
+    person: ada,
+    date: dated("5 Jan 2020"),
+    dossier: Dossier { papers, was_undecided: false },
+  }
+
+  close_request(edit book.register, id, ada, funeral, today)
+  expect close_request(edit book.register, id, ada, funeral, today) fails Problem { .. }
   expect book.register.graves[id].burials == [burial]
 }
 
 test "a consent keeps counting if its signer is later untraced" {
   var (book, id, ada, di) = agreed()
   book.register.people[di].fate = last_seen("2021")
-  close_request(edit book.register, id, Burial { person: ada, date: dated("5 Jan 2020") }, today)
+  close_request(edit book.register, id, ada, funeral, today)
   expect book.register.graves[id].burials.size == 1
 }
 
@@ -60,8 +73,7 @@ test "a burial is refused if the records have changed since it was cleared" {
     }
 
     before = copy book.register
-    burial = Burial { person: ada, date: dated("5 Jan 2020") }
-    expect close_request(edit book.register, id, burial, today) fails Problem { .. }
+    expect close_request(edit book.register, id, ada, funeral, today) fails Problem { .. }
     expect book.register == before
   }
 }

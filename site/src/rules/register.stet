@@ -36,8 +36,6 @@ pub data Transfer {
   reference: Text = "",
 }
 
-pub data Burial { key person: PersonId, date: When }
-
 pub table PaperKind | label: Str | verb: Str   | day_label: Str {
   consent           | "Consent"  | "signed"    | "Signed on"
   notice            | "Notice"   | "published" | "Published on"
@@ -56,6 +54,17 @@ pub data Paper {
 pub fn Paper.replaces(self, other: Paper) -> Bool {
   @person == other.person and @kind == other.kind
 }
+
+// A paper as it stood at a burial. The name and the day that a notice ran out are copied, since the
+// person's record and the days of notice may change.
+pub data KeptPaper { paper: Paper, name: Text, ran_out: Date? = none }
+
+pub fn KeptPaper.counted_from(self) -> Date? { @ran_out else @paper.day }
+
+// What the clerk has to show if a requested burial is challenged.
+pub data Dossier { papers: List<KeptPaper>, was_undecided: Bool }
+
+pub data Burial { key person: PersonId, date: When, dossier: Dossier? = none }
 
 // A family's request to bury someone, with the papers that have been entered for it so far.
 pub data Request { person: PersonId, papers: List<Paper> = [] }
@@ -123,6 +132,10 @@ pub fn Grave.people(self) -> List<PersonId> {
   for transfer in @transfers { named.extend([transfer.giver] + transfer.recipients) }
   if @request is some(request) {
     named.extend([request.person] + request.papers.map(paper => paper.person))
+  }
+
+  for burial in @burials {
+    if burial.dossier is some(dossier) { named.extend(dossier.papers.map(it => it.paper.person)) }
   }
 
   named

@@ -3,7 +3,7 @@ import ./chronology
 import ./consent { Clearance }
 import ./finding { Answer, Finding, Outcome }
 import ./missing { Missing }
-import ./register { Grave, Paper, Person, PersonId, Register }
+import ./register { Grave, KeptPaper, Paper, Person, PersonId, Register }
 import ./timeline { Event, Fact, Subject }
 import ./when { When }
 
@@ -141,6 +141,17 @@ pub fn paper(it: Paper) -> Text {
   }
 
   if it.reference == "" { dated } else { "{dated} · {it.reference}" }
+}
+
+pub fn too_early(kept: KeptPaper) -> Text {
+  event = if kept.paper.kind == :consent {
+    "{kept.name}’s consent was signed"
+  } else {
+    "the notice for {kept.name} ran out"
+  }
+
+  day = kept.counted_from() else panic("no day is too early for an undated consent")
+  "The burial can’t be dated before {event}, on {when.day_text(day)}."
 }
 
 pub fn paper_name(register: Register, it: Paper) -> Text {
