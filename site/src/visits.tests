@@ -37,6 +37,10 @@ pub fn refusal(tab: BrowserTab, button: Str = "Save") -> Text {
   tab.texts(css("dialog .alert")).join("")
 }
 
+pub const question = "dialog:not(.record)"
+
+pub fn answer(tab: BrowserTab, button: Str) { tab.click(css("{question} button", text: button)) }
+
 pub fn status(tab: BrowserTab) -> Text { tab.texts(css("#request .alert")).join("") }
 
 // Each person on the request, with their papers or else the button that's offered.

@@ -147,11 +147,28 @@ pub view BurialForm(id: GraveId, initial: Burial?) {
     filing.file_burial(edit register, id, person, typed.date(@date), initial?.person, office.today)
   }
 
-  fn remove(edit register: Register) {
-    change_grave(
-      edit register,
-      id,
-      grave => grave.burials.retain(it => it.person != initial?.person),
+  action remove() {
+    skip if running
+
+    burial = initial else return
+    if burial.dossier is some(dossier) {
+      if not editing.check_current() { return }
+      if not await dialog.confirm(
+        "Remove the burial of {office.register.name_of(burial.person)}?",
+        detail: wording.papers_lost(dossier.papers.size),
+        accept: "Remove",
+        is_destructive: true,
+      ) {
+        return
+      }
+    }
+
+    editing.save(
+      it => change_grave(
+        edit it,
+        id,
+        grave => grave.burials.retain(other => other.person != burial.person),
+      )
     )
   }
 
@@ -159,7 +176,7 @@ pub view BurialForm(id: GraveId, initial: Burial?) {
     title="A past burial"
     can_remove={initial is not none}
     on.save={editing.save(it => enter(edit it))}
-    on.remove={editing.save(it => remove(edit it))}
+    on.remove={remove()}
   >
     <div class="pair">
       <PeopleField label="Who was buried" is_single={true} chosen={edit @chosen} autofocus/>

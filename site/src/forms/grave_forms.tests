@@ -2,7 +2,7 @@ import json
 import test_tabs { BrowserTab, css, open_tab }
 import ../rules/drafting { Book, died }
 import ../rules/register { Request }
-import ../visits { holders, open_grave, open_with, refusal, wanted }
+import ../visits { answer, holders, open_grave, open_with, question, refusal, wanted }
 
 with test_tabs
 
@@ -110,14 +110,10 @@ test "a new grave joins its section's lawn, and can't take another's place" {
   expect tab.count(css(".lawn")) == 4 and tab.is_visible("Yew Walk 9: Unsold, 2 spaces left")
 }
 
-const question = "dialog:not(.record)"
-
 fn ask_to_remove(tab: BrowserTab) {
   tab.click("Edit grave")
   tab.click("Remove")
 }
-
-fn answer(tab: BrowserTab, button: Str) { tab.click(css("{question} button", text: button)) }
 
 test "a grave with papers is removed only after a question, and one Undo brings it all back" {
   set_time_limit(120s)

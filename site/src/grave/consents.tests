@@ -3,8 +3,8 @@ import test_tabs { BrowserTab, css }
 import ../rules/drafting { Book, died }
 import ../rules/register { Request }
 import ../visits {
-  edit_person, enter_consent, holders, open_grave, open_person, open_with, refusal, signers,
-  start_request, status, wanted,
+  answer, edit_person, enter_consent, holders, open_grave, open_person, open_with, question,
+  refusal, signers, start_request, status, wanted,
 }
 
 with test_tabs
@@ -130,4 +130,27 @@ test "a consent is refused if another tab has made its signer untraced" {
   other.type("Alive today?", "Not known")
   other.click("Save")
   expect refusal(tab) == "That paper can no longer be taken for Elena Brandt."
+}
+
+test "a request with papers is withdrawn only after a question" {
+  set_time_limit(120s)
+  tab = open_grave("Chapel Green 2")
+  tab.click("Withdraw")
+  expect tab.texts(css("{question} :is(h2, p)"))
+    == ["Withdraw the request to bury Paul Brandt?", "Its 1 paper would go with it."]
+  answer(tab, "Cancel")
+  expect signers(tab)[0] == "Gina Marchetti Consent, undated" and tab.is_disabled("Undo")
+  tab.click("Withdraw")
+  answer(tab, "Withdraw")
+  expect tab.is_visible("Start a request")
+}
+
+test "a yes to withdrawing doesn't cover a paper that another tab entered meanwhile" {
+  set_time_limit(120s)
+  (tab, other) = (open_grave("Chapel Green 2"), open_grave("Chapel Green 2"))
+  tab.click("Withdraw")
+  enter_consent(other, "Elena Brandt")
+  answer(tab, "Withdraw")
+  expect tab.is_visible("This request was changed in another tab, and wasn’t withdrawn.")
+  expect status(other) == "Waiting for Marcus Brandt."
 }

@@ -1,8 +1,8 @@
 // The papers that a requested burial keeps.
 import test_tabs { BrowserTab, css }
 import ../visits {
-  dossiers, edit_person, enter_consent, holders, open_grave, open_sobol_request,
-  open_whitlock_request, person_address, record_burial, refusal, set_notice_days,
+  answer, dossiers, edit_person, enter_consent, holders, open_grave, open_sobol_request,
+  open_whitlock_request, person_address, question, record_burial, refusal, set_notice_days,
 }
 
 with test_tabs
@@ -106,4 +106,22 @@ test "a burial follows the day that its notice ran out, and keeps that day" {
 
   tab.click("Edit the burial of Una Sobol")
   expect_refused(tab, [("28 Feb 2027", why)])
+}
+
+test "a burial with papers is removed only after a question" {
+  set_time_limit(120s)
+  tab = open_whitlock_request()
+  record_burial(tab, "25 Feb 2027")
+  saved = tab.stored(:unsent, "register")
+  tab.click("Edit the burial of Walter Ames")
+  tab.click("Remove")
+  expect tab.texts(css("{question} :is(h2, p)"))
+    == ["Remove the burial of Walter Ames?", "Its 3 papers would go with it."]
+  answer(tab, "Cancel")
+  expect tab.stored(:unsent, "register") == saved
+  tab.click("Remove")
+  answer(tab, "Remove")
+  expect dossiers(tab) == [no_consent, no_consent]
+  tab.click("Undo")
+  expect dossiers(tab) == whitlock_dossiers
 }

@@ -1,10 +1,12 @@
 // A family's request for a new burial, from asking to recording it.
+import widgets/dialog
+import widgets/toasts
 import ../forms/editing
 import ../links { Name }
 import ../office
 import ../rules/consent
 import ../rules/family { united }
-import ../rules/filing { change_grave }
+import ../rules/filing
 import ../rules/register { GraveId, Paper, PersonId, Request }
 import ../rules/survey { Plot }
 import ../rules/when
@@ -38,8 +40,22 @@ view OpenRequest(plot: Plot, request: Request) {
   live awaited = consent.awaited(office.register, @holders, request.papers, office.today)
   live others = united([], request.papers.map(it => it.person)).filter(it => not @holders.has(it))
 
-  fn withdraw() {
-    office.amend(it => change_grave(edit it, plot.id, grave => grave.request = none))
+  action withdraw(shown: Request) {
+    skip if running
+
+    if not shown.papers.is_empty()
+        and not await dialog.confirm(
+          "Withdraw the request to bury {office.register.name_of(shown.person)}?",
+          detail: wording.papers_lost(shown.papers.size),
+          accept: "Withdraw",
+          is_destructive: true,
+        ) {
+      return
+    }
+
+    office.amend(it => filing.withdraw_request(edit it, plot.id, shown)) catch refusal {
+      toasts.show(refusal.message, kind: :error)
+    }
   }
 
   <p>"The family asks to bury " <Name person={request.person}/> "."</p>
@@ -79,7 +95,7 @@ view OpenRequest(plot: Plot, request: Request) {
     >
       "Record the burial"
     </button>
-    <button class="ghost small" on.click={withdraw()}>"Withdraw"</button>
+    <button class="ghost small" on.click={withdraw(request)}>"Withdraw"</button>
   </div>
 }
 

@@ -211,6 +211,18 @@ pub fn open_request(edit register: Register, id: GraveId, person: PersonId) {
   change_grave(edit register, id, grave => grave.request = Request { person })
 }
 
+// The clerk's yes to the request that she was shown doesn't cover a paper that has come since.
+pub fn withdraw_request(edit register: Register, id: GraveId, shown: Request) {
+  claim succeeds == ((old register).graves.get(id)?.request == shown)
+  claim if fails { identical(register, old register) }
+
+  insist(
+    register.graves.get(id)?.request == shown,
+    "This request was changed in another tab, and wasn’t withdrawn.",
+  )
+  register.graves[id].request = none
+}
+
 // Enters or corrects a paper on the request to bury `buried`.
 pub fn file_paper(
   edit register: Register,

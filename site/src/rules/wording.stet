@@ -66,6 +66,10 @@ pub fn lost_with(register: Register, grave: Grave) -> Text? {
   if records.is_empty() { none } else { "Its {listed(records)} would go with it." }
 }
 
+pub fn papers_lost(count: Int) -> Text {
+  "Its {count.with_noun("paper", "papers")} would go with it."
+}
+
 // A drawing can't wrap its text.
 pub fn shortened(text: Str, most_letters: Int) -> Text {
   if text.char_count() <= most_letters { return text }
