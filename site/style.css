@@ -112,4 +112,7 @@ main {
   body { background: none; }
   main { padding: 0; }
   .shell > header, main :is(button:not(.outcome), .button) { display: none; }
+
+  /* The look only covers the page that's behind a dialog, which would still take up sheets. */
+  main:has(~ .printout), .printout ~ .toasts { display: none; }
 }

@@ -17,6 +17,7 @@ pub type Form =
   | burial(GraveId, Burial?)
   | request(GraveId)
   | paper(GraveId, buried: PersonId, Paper, is_new: Bool)
+  | printout(grave: Text, buried: PersonId, signers: List<PersonId>)
   | new_burial(GraveId, PersonId)
   | rename
   | restore
@@ -40,7 +41,7 @@ fn Form.is_current(self, register: Register) -> Bool {
       request.person == buried and if is_new { on_file is none } else { on_file == paper }
     }
     :grave(_, _) | :deed(_, _) | :transfer(_, _) | :burial(_, _) => true
-    :request(_) | :new_burial(_, _) | :rename | :restore => true
+    :request(_) | :printout(_, _, _) | :new_burial(_, _) | :rename | :restore => true
   }
 }
 

@@ -2,6 +2,7 @@ import ../cabinet { RenameForm, RestoreForm }
 import ./editing
 import ./grave_forms { BurialForm, DeedForm, GraveForm, TransferForm }
 import ./person_form { PersonForm }
+import ./printout { ConsentForms }
 import ./request_forms { NewBurialForm, PaperForm, RequestForm }
 
 pub view OpenForm() {
@@ -19,6 +20,11 @@ pub view OpenForm() {
       buried={buried}
       initial={paper}
       is_new={is_new}
+    />
+    :printout(grave, buried, signers) => <ConsentForms
+      grave={grave}
+      buried={buried}
+      signers={signers}
     />
     :new_burial(id, person) => <NewBurialForm id={id} person={person}/>
     :rename => <RenameForm/>

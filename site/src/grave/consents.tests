@@ -90,6 +90,7 @@ test "a consent stays on the request, and counts only while its signer may hold 
 fn expect_barred(tab: BrowserTab, reason: Str) {
   expect status(tab) == "Consent can’t be taken while {reason}."
   expect tab.count(css(".signer button")) == 0 and tab.is_disabled("Record the burial")
+  expect not tab.is_visible("Print consent forms")
 }
 
 test "no paper is taken while the deed is missing, or next of kin are wanted" {

@@ -1,4 +1,5 @@
 // A family's request for a new burial, from asking to recording it.
+import icons { Icon }
 import widgets/dialog
 import widgets/toasts
 import ../forms/editing
@@ -38,6 +39,8 @@ view OpenRequest(plot: Plot, request: Request) {
   live is_barred = consent.bar(office.register, plot.grave, plot.finding) is not none
   live holders = plot.finding.possible_holders()
   live awaited = consent.awaited(office.register, @holders, request.papers, office.today)
+  live asked: List<PersonId> = if @is_barred { [] } else { @awaited }
+  live to_sign = @asked.filter(it => consent.kind_for(office.register, it) == :consent)
   live others = united([], request.papers.map(it => it.person)).filter(it => not @holders.has(it))
 
   action withdraw(shown: Request) {
@@ -69,7 +72,7 @@ view OpenRequest(plot: Plot, request: Request) {
       request={request}
       person={person}
       holders={@holders}
-      is_asked={not @is_barred and @awaited.has(person)}
+      is_asked={@asked.has(person)}
     />
   }
   if is_undecided {
@@ -96,6 +99,14 @@ view OpenRequest(plot: Plot, request: Request) {
       "Record the burial"
     </button>
     <button class="ghost small" on.click={withdraw(request)}>"Withdraw"</button>
+    if not @to_sign.is_empty() {
+      <button
+        class="small"
+        on.click={editing.open(:printout(plot.grave.label(), request.person, @to_sign))}
+      >
+        <Icon name={icons.printer}/>"Print consent forms"
+      </button>
+    }
   </div>
 }
 
