@@ -85,7 +85,7 @@ view Notices() {
     if not @is_refused { office.amend(it => it.bylaws.notice_days = number) }
   }
 
-  <section id="notices" class="panel">
+  <section class="panel">
     <h2>"Notices"</h2>
     <label>
       "Days of notice"
