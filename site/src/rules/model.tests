@@ -3,11 +3,13 @@
 import random
 import time { Date }
 import ./archive { Archive }
-import ./bylaws { Bylaws, Kin, Rank, Turn }
+import ./bylaws { Bylaws, Kin, NoticeDays, Rank, Turn }
+import ./filing
 import ./finding { Finding, Flag }
 import ./missing { Missing }
 import ./register {
-  Burial, Deed, Fate, Grave, GraveId, Marriage, Person, PersonId, Register, Transfer, TransferId,
+  Burial, Deed, Fate, Grave, GraveId, Marriage, Paper, Person, PersonId, Register, Request,
+  Transfer, TransferId,
 }
 import ./timeline { Subject }
 import ./when { When }
@@ -403,6 +405,8 @@ fn Trial.check_reminder(self) {
   expected = if @found.answer == :undecided { [] } else { late }
   named = @found.assumed_families(@history.recorded(@blurs)).map(id => Int(id))
   expect (@seed, named.sorted()) == (@seed, expected)
+  on_request = @found.unconfirmed_families(@history.recorded(@blurs)).map(id => Int(id))
+  expect (@seed, on_request.sorted()) == (@seed, late)
 }
 
 // Whether two histories that differ in just this day end differently.
@@ -456,4 +460,117 @@ test "answers, flags, reminders and missing records agree with every way of fill
 
   // Each kind of answer has to be common for this to show much.
   expect 300 < undecided < 1200 and lacking_kin > 100 and doubtful_sales > 100
+}
+
+// A consent or a notice. A day that's none is an old tick's.
+data Slip { person: Int, is_notice: Bool, day: Int? }
+
+// What the clerk has gathered for a burial, and the day that she gives it.
+data Funeral { slips: List<Slip>, notice_days: Int?, day: Int }
+
+fn invent_funeral(seed: u32) -> Funeral {
+  var rng = random.new(seed), slips = List<Slip>()
+  for person in everyone() {
+    if rng.below(4) > 0 {
+      day = if rng.below(4) == 0 { none } else { some(last_day - rng.below(8)) }
+      slips.push(Slip { person, is_notice: false, day })
+    }
+
+    if rng.below(4) > 0 {
+      slips.push(Slip { person, is_notice: true, day: last_day - rng.below(8) })
+    }
+  }
+
+  notice_days = if rng.below(5) == 0 { none } else { some(1 + rng.below(4)) }
+  Funeral { slips, notice_days, day: last_day - rng.below(3) }
+}
+
+fn Slip.paper(self) -> Paper {
+  Paper {
+    person: PersonId(@person),
+    kind: if @is_notice { :notice } else { :consent },
+    day: @day.map(day => Date.from_day_number(day)),
+  }
+}
+
+// The day from which a paper counts, if there is one.
+fn Trial.good_from(self, slip: Slip, notice_days: Int?) -> Int? {
+  if not @runs.any(run => run.ending.holders.has(slip.person)) { return none }
+  if not slip.is_notice { return slip.day else first_day }
+  if @blurs.get(head_count + slip.person)?.is_untraced != true { return none }
+  (try slip.day) + (try notice_days)
+}
+
+// The papers that the burial keeps, or none if it's refused.
+fn Trial.model_burial(self, funeral: Funeral) -> List<Slip>? {
+  var kept = List<Slip>()
+  for slip in funeral.slips {
+    from = @good_from(slip, funeral.notice_days) else continue
+    if from > last_day { continue }
+    if from > funeral.day { return none }
+    kept.push(slip)
+  }
+
+  for run in @runs {
+    Ending { holders, loose_ends } = run.ending
+    if holders.is_empty() or not loose_ends.is_empty() { return none }
+    if holders.any(holder => kept.all(it => it.person != holder)) { return none }
+  }
+
+  if @history.buried.size < head_count { kept } else { none }
+}
+
+fn Trial.check_burial(self, funeral: Funeral) {
+  (id, person) = (GraveId(0), PersonId(0))
+  var register = @history.recorded(@blurs)
+  register.bylaws.notice_days = NoticeDays.of(funeral.notice_days else 0)
+  register.graves[id].request = Request { person, papers: funeral.slips.map(it => it.paper()) }
+
+  // No paper changes the answer, or anything else that's found.
+  expect finding.find(Archive(register, today), id, register.graves[id]) == @found
+
+  expected = @model_burial(funeral)
+  filing.close_request(
+    edit register,
+    id,
+    person,
+    Date.from_day_number(funeral.day),
+    today,
+  ) catch _ {
+    expect (@seed, expected) == (@seed, none)
+    return
+  }
+
+  dossier = register.graves[id].burials.last()?.dossier else panic("the burial has no papers")
+  expect (@seed, some(dossier.papers.map(it => it.paper)))
+    == (@seed, expected.map(slips => slips.map(it => it.paper())))
+  expect dossier.was_undecided == (@endings().size > 1)
+}
+
+test "a burial is recorded just when its papers cover every way of filling in the dates" {
+  set_time_limit(120s)
+  var refused = 0, undecided = 0, by_notice = 0
+  for seed in 0..2000 {
+    history = invent(u32(seed))
+    trial = Trial(u32(seed), history, history.blur_three(u32(seed)))
+    expect trial.found.possible_holders().map(id => Int(id)).sorted()
+      == everyone().filter(person => trial.runs.any(run => run.ending.holders.has(person)))
+
+    for attempt in 0..3 {
+      funeral = invent_funeral(u32(3 * seed + attempt + 2000))
+      trial.check_burial(funeral)
+      kept = trial.model_burial(funeral) else {
+        refused += 1
+        continue
+      }
+
+      if trial.found.answer == :undecided { undecided += 1 }
+      if kept.any(it => kept.all(other => other.person != it.person or other.is_notice)) {
+        by_notice += 1
+      }
+    }
+  }
+
+  // Each way for it to go has to be common for this to show much.
+  expect 1000 < refused < 5000 and undecided > 100 and by_notice > 20
 }
