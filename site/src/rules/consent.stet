@@ -124,8 +124,7 @@ pub fn clearance(
   claim if result is :awaiting(people) {
     every person: PersonId {
       people.has(person)
-        == (found.possible_holders().has(person)
-          and not is_covered(register, papers, person, today))
+        == (found.may_hold(person) and not is_covered(register, papers, person, today))
     }
   }
 
@@ -147,7 +146,7 @@ pub spec fn is_dossier_of(
     and every paper: Paper {
       (any it in dossier.papers { it.paper == paper })
         == (papers.has(paper)
-          and found.possible_holders().has(paper.person)
+          and found.may_hold(paper.person)
           and is_in_force(register, paper, today))
     }
     and every it in dossier.papers { is_true_copy(register, it) }
@@ -173,6 +172,20 @@ pub fn dossier(register: Register, found: Finding, papers: [Paper], today: Date)
   })
 
   Dossier { papers: kept, was_undecided: found.answer == :undecided }
+}
+
+// The papers that a burial keeps would have cleared it by themselves.
+pub proof fn dossier_is_enough(
+  register: Register,
+  grave: Grave,
+  found: Finding,
+  papers: [Paper],
+  today: Date,
+  kept: Dossier,
+) {
+  require is_clear(register, grave, found, papers, today)
+  require is_dossier_of(register, found, papers, today, kept)
+  claim is_clear(register, grave, found, kept.papers.map(it => it.paper), today)
 }
 
 // No consent was signed after this day, and no notice ran out after it.

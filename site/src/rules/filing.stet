@@ -3,7 +3,7 @@ import time { Date }
 import unicode
 import ./archive { Archive }
 import ./consent
-import ./finding
+import ./finding { Finding }
 import ./integrity { Problem, insist }
 import ./register { Burial, Dossier, Grave, GraveId, Paper, PersonId, Register, Request, Transfer }
 import ./succession { Trail }
@@ -266,8 +266,8 @@ pub fn file_paper(
   earlier = request.papers.first_where(it => paper.replaces(it))
   if paper.day is some(day) {
     insist(day <= today, "A paper can’t be dated in the future.")
-  } else {
-    if earlier is none or earlier?.day is not none { fail needs_exact_day }
+  } else if earlier is none or earlier?.day is not none {
+    fail needs_exact_day
   }
 
   if earlier is none {
@@ -336,6 +336,22 @@ spec fn has_consent(
   }
 }
 
+proof fn clearance_is_enough(
+  archive: Archive,
+  id: GraveId,
+  grave: Grave,
+  found: Finding,
+  papers: [Paper],
+  today: Date,
+) {
+  require found.inquiry.is_sound(archive, archive.opening(id, grave)) and archive.conflict is none
+  require consent.is_clear(archive.register, grave, found, papers, today)
+  claim has_consent(archive, id, grave, papers, today)
+
+  finding.misses_no_holder(archive, id, grave, found)
+  prove every it in found.inquiry.readings { it.trail.end.holders.has(it.trail.end.holders[0]) }
+}
+
 // There's a request for this person and a space, every possible holder has a paper that counts, and
 // all those papers were in by that day.
 spec fn is_ready(
@@ -400,7 +416,8 @@ pub fn close_request(
   grave = register.graves.get(id) else fail request_is_gone
   request = grave.request else fail request_is_gone
   if request.person != person { fail request_is_gone }
-  found = finding.find(Archive(register, today), id, grave)
+  archive = Archive(register, today)
+  found = finding.find(archive, id, grave)
   clearance = consent.clearance(register, grave, found, request.papers, today)
   insist(
     clearance == :cleared,
@@ -408,6 +425,9 @@ pub fn close_request(
   )
   dossier = consent.dossier(register, found, request.papers, today)
   insist_in_by(dossier, day)
+  proof clearance_is_enough(archive, id, grave, found, request.papers, today)
+  proof consent.dossier_is_enough(register, grave, found, request.papers, today, dossier)
+  proof clearance_is_enough(archive, id, grave, found, dossier.papers.map(it => it.paper), today)
   register.graves[id].request = none
   register.graves[id].burials.push(Burial { person, date: When.on(day), dossier })
 }

@@ -96,6 +96,7 @@ pub fn find(archive: Archive, id: GraveId, grave: Grave, limit: Int = most_readi
   }
 
   claim if result.answer is :held(_) { grave.deed is not none and archive.conflict is none }
+  claim if result.inquiry.is_complete() { grave.deed is not none and archive.conflict is none }
 
   // A grave is unsold just when nothing at all is on file for it.
   claim (result.answer is :unsold)
@@ -315,11 +316,13 @@ pub proof fn assumes_no_family_silently(
   }
 }
 
+pub spec fn Finding.may_hold(self, person: PersonId) -> Bool {
+  any reading in @inquiry.readings { reading.trail.end.holders.has(person) }
+}
+
 // Everyone who holds the grave today in any reading, once each.
 pub fn Finding.possible_holders(self) -> List<PersonId> {
-  claim every id: PersonId {
-    result.has(id) == any reading in @inquiry.readings { reading.trail.end.holders.has(id) }
-  }
+  claim every id: PersonId { result.has(id) == @may_hold(id) }
 
   people = united([], @inquiry.readings.flat_map(it => it.trail.end.holders))
   if @answer == :undecided { people.sorted_by(id => Int(id)) } else { people }
@@ -329,6 +332,32 @@ pub fn Finding.wants_kin(self, register: Register) -> Bool {
   claim result == any reading in @inquiry.readings { not is_search_over(register, reading.trail) }
 
   @inquiry.readings.any(it => not loose_ends(register, it.trail).is_empty())
+}
+
+// If all the readings were followed, the possible holders include everyone who holds the grave
+// under the law, however the missing dates turn out.
+pub proof fn misses_no_holder(archive: Archive, id: GraveId, grave: Grave, found: Finding) {
+  spec opening = archive.opening(id, grave)
+
+  require found.inquiry.is_sound(archive, opening)
+  require found.inquiry.is_complete() and archive.conflict is none
+
+  claim any trail: Trail { is_possible(archive, opening, trail) }
+  claim every trail: Trail {
+    if is_possible(archive, opening, trail) {
+      any reading in found.inquiry.readings {
+        ends_with(trail, reading.trail.end.holders)
+          and is_search_over(archive.register, trail)
+            == is_search_over(archive.register, reading.trail)
+      }
+    }
+  } by {
+    every_trail_is_read(archive, opening, found)
+    if found.inquiry.readings.first_where(it => tell_one_story(trail, it.trail)) is some(reading) {
+      prove ends_with(trail, reading.trail.end.holders)
+      one_story_searches_alike(archive.register, trail, reading.trail)
+    }
+  }
 }
 
 // One way that things might stand today, with the positions of the readings that lead there.

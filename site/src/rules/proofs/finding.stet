@@ -101,6 +101,11 @@ proof fn one_story_awaits_alike(register: Register, trail: Trail, other: Trail, 
   claim may_be_by_heir(register, other, id)
 }
 
+proof fn one_story_searches_alike(register: Register, trail: Trail, other: Trail) {
+  require tell_one_story(trail, other)
+  claim is_search_over(register, trail) == is_search_over(register, other)
+}
+
 proof fn every_heir_is_allowed_for(archive: Archive, opening: Standing, finding: Finding) {
   require finding.inquiry.is_sound(archive, opening)
   require every reading in finding.inquiry.readings {
