@@ -354,7 +354,6 @@ pub proof fn misses_no_holder(archive: Archive, id: GraveId, grave: Grave, found
   } by {
     every_trail_is_read(archive, opening, found)
     if found.inquiry.readings.first_where(it => tell_one_story(trail, it.trail)) is some(reading) {
-      prove ends_with(trail, reading.trail.end.holders)
       one_story_searches_alike(archive.register, trail, reading.trail)
     }
   }
