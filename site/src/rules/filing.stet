@@ -215,6 +215,16 @@ pub fn open_request(edit register: Register, id: GraveId, person: PersonId) {
 pub fn withdraw_request(edit register: Register, id: GraveId, shown: Request) {
   claim succeeds == ((old register).graves.get(id)?.request == shown)
   claim if fails { identical(register, old register) }
+  claim identical(register, Register { ..old register, graves: register.graves })
+  claim if succeeds {
+    every other: GraveId {
+      if other == id and (old register).graves.get(id) is some(was) {
+        register.graves.get(id) == Grave { ..was, request: none }
+      } else {
+        register.graves.get(other) == (old register).graves.get(other)
+      }
+    }
+  }
 
   insist(
     register.graves.get(id)?.request == shown,

@@ -1,5 +1,5 @@
 import ./drafting { Book, died }
-import ./register { Marriage }
+import ./register { Marriage, Paper, Request }
 
 fn problem(book: Book) -> Text? {
   verify(book.register) catch e { return e.message }
@@ -63,4 +63,17 @@ test "a register that would give out an id twice is refused" {
   book.grave("Yew", 1)
   book.register.last_id = 0
   expect problem(book) == "The records are misnumbered."
+}
+
+test "a request has one paper of each kind for a person, who has to be in the register" {
+  var book = Book {}
+  (grave, ann) = (book.grave("Yew", 1), book.person("Ann", "", died("")))
+  (consent, notice) = (Paper { person: ann }, Paper { person: ann, kind: :notice })
+  (other, expected) = each<(Paper, Text?)>(
+    (notice, none),
+    (Paper { ..consent, reference: "Box 1" }, some("A request has a paper twice.")),
+    (Paper { person: PersonId(99) }, some("A record names someone who isn’t in the register.")),
+  )
+  book.register.graves[grave].request = Request { person: ann, papers: [consent, other] }
+  expect problem(book) == expected
 }
