@@ -25,6 +25,31 @@ pub fn When.exact_day(self) -> Date? {
 
 pub fn When.rough_year(self) -> Int? { (try (@earliest else @latest)).year }
 
+pub spec fn When.allows(self, day: Date) -> Bool {
+  (@earliest else day) <= day <= (@latest else day)
+}
+
+// The days that both dates allow, if there are any.
+pub fn When.shared_with(self, other: When) -> When? {
+  claim every day: Date {
+    (result is some(shared) and shared.allows(day)) == (@allows(day) and other.allows(day))
+  }
+
+  earliest = if @begins_before(other) { other.earliest } else { @earliest }
+  latest = if other.ends_before(self) { other.latest } else { @latest }
+  if are_in_order(earliest, latest) { When { earliest, latest } } else { none }
+}
+
+// A date with no beginning begins before any that has one.
+pub fn When.begins_before(self, other: When) -> Bool {
+  theirs = other.earliest else return false
+  (@earliest else return true) < theirs
+}
+
+fn When.ends_before(self, other: When) -> Bool {
+  (@latest else return false) < (other.latest else return true)
+}
+
 // Reads what a clerk types. A blank is an unknown date. A date such as 3/4/1950 isn't read, since
 // it names two different days.
 pub fn When.parse(typed: Str) -> When? {

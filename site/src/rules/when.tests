@@ -49,3 +49,28 @@ test "what's shown reads back the same" (start: u16, length: u16) {
   date = When { earliest: each(some(first), none), latest: each(some(last), none) }
   expect When.parse(date.text()) == date
 }
+
+test "two dates share just the days that both allow" {
+  ends: List<Int?> = [none, 1, 2, 3]
+  spans = ends
+    .flat_map(from => ends.map(to => (from, to)))
+    .filter(((from, to)) => (from else 0) <= (to else 4))
+  dates = spans.map(((from, to)) => When {
+    earliest: from.map(day => Date.from_day_number(day)),
+    latest: to.map(day => Date.from_day_number(day)),
+  })
+
+  for one in dates {
+    for other in dates {
+      in_both = days_of(one).filter(day => days_of(other).has(day))
+      expect one.shared_with(other).map(it => days_of(it))
+        == if in_both.is_empty() { none } else { some(in_both) }
+    }
+  }
+}
+
+// Days 0 and 4 stand for the open ends.
+fn days_of(date: When) -> List<Int> {
+  (first, last) = (date.earliest?.day_number() else 0, date.latest?.day_number() else 4)
+  List.filled_by(last - first + 1, at => first + at)
+}
