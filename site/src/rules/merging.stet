@@ -1,7 +1,90 @@
 // Makes one record of two that turn out to be the same person's.
-import ./integrity { Problem }
-import ./register { Fate, Person, PersonId, Register }
+import ./family { united }
+import ./integrity { Problem, insist }
+import ./register {
+  Burial, Deed, Dossier, Fate, Grave, KeptPaper, Marriage, Paper, Person, PersonId, Register,
+  Request, Transfer,
+}
 import ./when { When }
+
+pub data Merge { staying: PersonId, going: PersonId }
+
+// The register as it would be after this merge. It fails with the reason if that's refused.
+pub fn Merge.applied_to(self, register: Register) -> Register {
+  insist(@staying != @going, "Nobody can be merged with themselves.")
+  insist(
+    register.people.has(@staying) and register.people.has(@going),
+    "Only people who are in the register can be merged.",
+  )
+  var after = copy register
+  after.people[@staying] = combined(register, register.people[@staying], register.people[@going])
+  after.people.retain((id, _) => id != @going)
+  for _, edit person in after.people { person = @in_person(person) }
+  for _, edit grave in after.graves { grave = @in_grave(grave) }
+  after.marriages = @in_marriages(register.marriages)
+  integrity.verify(after)
+  after
+}
+
+// Who a record names afterwards, if it named this person before.
+fn Merge.renamed(self, id: PersonId) -> PersonId {
+  if id == @going { @staying } else { id }
+}
+
+fn Merge.in_list(self, people: [PersonId]) -> List<PersonId> {
+  united([], people.map(id => @renamed(id)))
+}
+
+fn Merge.in_person(self, person: Person) -> Person {
+  Person {
+    ..person,
+    mother: person.mother.map(id => @renamed(id)),
+    father: person.father.map(id => @renamed(id)),
+  }
+}
+
+fn Merge.in_marriages(self, marriages: [Marriage]) -> List<Marriage> {
+  var kept = List<Marriage>()
+  for it in marriages {
+    marriage = Marriage { ..it, one: @renamed(it.one), other: @renamed(it.other) }
+    is_repeat = marriage.partner_of(@staying) is some(partner)
+      and kept.any(
+        other => other.partner_of(@staying) == partner and other.is_divorced == marriage.is_divorced
+      )
+    if not is_repeat { kept.push(marriage) }
+  }
+
+  kept
+}
+
+fn Merge.in_grave(self, grave: Grave) -> Grave {
+  Grave {
+    ..grave,
+    deed: grave.deed.map(it => Deed { ..it, grantees: @in_list(it.grantees) }),
+    transfers: grave.transfers.map(it => Transfer {
+      ..it,
+      giver: @renamed(it.giver),
+      recipients: @in_list(it.recipients),
+    }),
+    burials: grave.burials.map(burial => @in_burial(burial)),
+    request: grave.request.map(it => Request {
+      person: @renamed(it.person),
+      papers: it.papers.map(paper => @in_paper(paper)),
+    }),
+  }
+}
+
+// A kept paper has its own copy of the name, so it reads as it did. Only its link moves.
+fn Merge.in_burial(self, burial: Burial) -> Burial {
+  dossier = burial.dossier.map(it => Dossier {
+    ..it,
+    papers: it.papers.map(kept => KeptPaper { ..kept, paper: @in_paper(kept.paper) }),
+  })
+
+  Burial { ..burial, person: @renamed(burial.person), dossier }
+}
+
+fn Merge.in_paper(self, paper: Paper) -> Paper { Paper { ..paper, person: @renamed(paper.person) } }
 
 // What the two records say together, under the name and the tick of the one that stays.
 fn combined(register: Register, staying: Person, going: Person) -> Person {

@@ -1,4 +1,8 @@
+import random
+import ../sample/sample
 import ./drafting { Book, dated, died, last_seen }
+import ./filing
+import ./helpers { bought_by_ada }
 
 test "a birth becomes the days that both records allow, and the name and the tick stay" {
   (one, other, expected) = each(
@@ -74,4 +78,108 @@ test "two records that disagree are refused, with the reason" {
   )
   expect combined(book.register, cy, other) fails Problem { message }
   expect combined(book.register, other, cy) fails Problem { .. }
+}
+
+fn merged(book: Book, staying: PersonId, going: PersonId) -> Register {
+  Merge { staying, going }.applied_to(book.register)
+}
+
+// Enters someone a second time, as an old book might. Each of their details is left with one of the
+// two records, and each record that named them names either.
+fn split(edit register: Register, id: PersonId, seed: u32) -> PersonId {
+  var rng = random.new(seed), own = copy register.people[id], other = Person { name: "Twin" }
+  if rng.below(2) == 0 { other.born = replace(edit own.born, other.born) }
+  if rng.below(2) == 0 { other.fate = replace(edit own.fate, other.fate) }
+  if rng.below(2) == 0 { other.mother = own.mother.take() }
+  if rng.below(2) == 0 { other.father = own.father.take() }
+  register.people[id] = own
+  twin = register.add_person(other)
+  each_mention(edit register, it => if it == id and rng.below(2) == 0 { it = twin })
+  twin
+}
+
+fn each_mention(edit register: Register, change: fn(edit PersonId)) {
+  for _, edit person in register.people {
+    if edit person.mother is some(id) { change(edit id) }
+    if edit person.father is some(id) { change(edit id) }
+  }
+
+  for edit marriage in register.marriages {
+    change(edit marriage.one)
+    change(edit marriage.other)
+  }
+
+  for _, edit grave in register.graves {
+    if edit grave.deed is some(deed) {
+      for edit id in deed.grantees { change(edit id) }
+    }
+
+    for edit transfer in grave.transfers {
+      change(edit transfer.giver)
+      for edit id in transfer.recipients { change(edit id) }
+    }
+
+    for edit burial in grave.burials {
+      change(edit burial.person)
+      if edit burial.dossier is some(dossier) {
+        for edit kept in dossier.papers { change(edit kept.paper.person) }
+      }
+    }
+
+    if edit grave.request is some(request) {
+      change(edit request.person)
+      for edit paper in request.papers { change(edit paper.person) }
+    }
+  }
+}
+
+// The sample, with Walter Ames buried on his family's consent.
+fn sample_with_dossier() -> Register {
+  var register = sample.cemetery()
+  (id, today) = (register.graves.keys()[2], helpers.today)
+  walter = register.graves[id].request?.person else panic("the sample has a request")
+  for person, it in copy register.people {
+    if ["Margaret Ames", "Susan Okafor", "Dennis Calloway"].has(it.name) {
+      filing.file_paper(edit register, id, walter, Paper { person, day: today }, today)
+    }
+  }
+
+  filing.close_request(edit register, id, walter, today, today)
+  register
+}
+
+test "merging puts back together anyone in the sample who was entered twice" {
+  set_time_limit(120s)
+  whole = sample_with_dossier()
+  for id in whole.people.keys() {
+    for seed in 0..8 {
+      var book = Book { register: whole }
+      twin = split(edit book.register, id, u32(8 * Int(id) + seed))
+      expect merged(book, id, twin) == Register { ..whole, last_id: book.register.last_id }
+    }
+  }
+}
+
+test "a deed, recipients, a marriage or a divorce that would be repeated has them once" {
+  var (book, id, ada) = bought_by_ada("1990")
+  (ann, anne) = (book.person("Ann", "", :living), book.person("Anne", "", :living))
+  is_divorced = each(true, false)
+  bob = book.spouse(anne, "Bob", "", :living, is_divorced)
+  cy = book.spouse(anne, "Cy", "", :living)
+  (one, other) = each((ann, bob), (bob, ann))
+  book.register.marriages.push(Marriage { one, other, is_divorced })
+  book.deed(id, "1935", [anne, ada, ann])
+  book.transfer(id, "1950", anne, [ann, bob, anne])
+
+  after = merged(book, ann, anne)
+  expect after.graves[id].deed?.grantees == [ann, ada]
+  expect after.graves[id].transfers.map(it => (it.giver, it.recipients)) == [(ann, [ann, bob])]
+  expect after.marriages
+    == [Marriage { one: ann, other: bob, is_divorced }, Marriage { one: ann, other: cy }]
+}
+
+test "nobody is merged with themselves, or with someone who isn't in the register" {
+  (book, _, ada) = bought_by_ada("1990")
+  (staying, going) = each((ada, ada), (ada, PersonId(99)), (PersonId(99), ada))
+  expect merged(book, staying, going) fails Problem { .. }
 }
