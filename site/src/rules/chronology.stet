@@ -266,6 +266,17 @@ pub fn Chronology.conflict(self) -> Fact? {
   @age_limit_behind(broken) else broken
 }
 
+// Like `conflict`, but passes over the facts that were broken in `before` too.
+pub fn Chronology.conflict_since(self, before: Chronology) -> Fact? {
+  claim if before.conflict() is none { (result is none) == (@conflict() is none) }
+
+  broken = try @facts.first_where(
+    fact => not @earliest.keeps(fact)
+      and (before.earliest.keeps(fact) or not before.facts.has(fact))
+  )
+  @age_limit_behind(broken) else broken
+}
+
 // Someone's being alive today puts off their vague birth, and all that has to follow it. If that's
 // what breaks a fact, it's their age that the clerk has to be told about.
 fn Chronology.age_limit_behind(self, broken: Fact) -> Fact? {

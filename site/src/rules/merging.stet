@@ -1,16 +1,19 @@
 // Makes one record of two that turn out to be the same person's.
+import time { Date }
+import ./chronology { Chronology }
 import ./family { united }
 import ./integrity { Problem, insist }
 import ./register {
-  Burial, Deed, Dossier, Fate, Grave, KeptPaper, Marriage, Paper, Person, PersonId, Register,
-  Request, Transfer,
+  Burial, Deed, Dossier, Fate, Grave, KeptPaper, Marriage, Paper, PaperKind, Person, PersonId,
+  Register, Request, Transfer,
 }
 import ./when { When }
+import ./wording
 
 pub data Merge { staying: PersonId, going: PersonId }
 
 // The register as it would be after this merge. It fails with the reason if that's refused.
-pub fn Merge.applied_to(self, register: Register) -> Register {
+pub fn Merge.applied_to(self, register: Register, today: Date) -> Register {
   insist(@staying != @going, "Nobody can be merged with themselves.")
   insist(
     register.people.has(@staying) and register.people.has(@going),
@@ -22,8 +25,55 @@ pub fn Merge.applied_to(self, register: Register) -> Register {
   for _, edit person in after.people { person = @in_person(person) }
   for _, edit grave in after.graves { grave = @in_grave(grave) }
   after.marriages = @in_marriages(register.marriages)
+  insist_one_burial(after, @staying)
+  insist_no_clash(after, @staying)
   integrity.verify(after)
+
+  // A conflict that was there already stops no entry, but it mustn't hide one that the merge makes.
+  if Chronology(after, today).conflict_since(Chronology(register, today)) is some(fact) {
+    fail Problem { message: wording.conflict(after, fact) }
+  }
+
   after
+}
+
+// integrity.stet doesn't look at who a request is for, since filing.stet does as it's entered.
+fn insist_one_burial(register: Register, id: PersonId) {
+  var records = List<Text>()
+  for _, grave in register.graves {
+    for burial in grave.burials {
+      if burial.person == id { records.push("a burial in {grave.label()}") }
+    }
+
+    if grave.request?.person == id { records.push("an open request for {grave.label()}") }
+  }
+
+  insist(records.size <= 1, "{register.name_of(id)} would have {wording.listed(records)}.")
+}
+
+// integrity.stet would refuse these too, but without saying which record to put right.
+fn insist_no_clash(register: Register, id: PersonId) {
+  name = register.name_of(id)
+  for former in register.partners(id, is_divorced: true) {
+    insist(
+      not register.partners(id).has(former),
+      "{name} would be both married to and divorced from {register.name_of(former)}.",
+    )
+  }
+
+  for _, grave in register.graves {
+    insist(
+      grave.transfers.all(it => it.giver != id or it.recipients != [id]),
+      "A transfer of {grave.label()} would be from {name} to {name} alone.",
+    )
+    request = grave.request else continue
+    for kind in PaperKind.all {
+      insist(
+        request.papers.count(it => it.person == id and it.kind == kind) <= 1,
+        "{name} would have two {kind.name}s on the request for {grave.label()}. Take one back first.",
+      )
+    }
+  }
 }
 
 // Who a record names afterwards, if it named this person before.

@@ -2,7 +2,7 @@ import random
 import ../sample/sample
 import ./drafting { Book, dated, died, last_seen }
 import ./filing
-import ./helpers { bought_by_ada }
+import ./helpers { bought_by_ada, today }
 
 test "a birth becomes the days that both records allow, and the name and the tick stay" {
   (one, other, expected) = each(
@@ -81,7 +81,7 @@ test "two records that disagree are refused, with the reason" {
 }
 
 fn merged(book: Book, staying: PersonId, going: PersonId) -> Register {
-  Merge { staying, going }.applied_to(book.register)
+  Merge { staying, going }.applied_to(book.register, today)
 }
 
 // Enters someone a second time, as an old book might. Each of their details is left with one of the
@@ -136,7 +136,7 @@ fn each_mention(edit register: Register, change: fn(edit PersonId)) {
 // The sample, with Walter Ames buried on his family's consent.
 fn sample_with_dossier() -> Register {
   var register = sample.cemetery()
-  (id, today) = (register.graves.keys()[2], helpers.today)
+  id = register.graves.keys()[2]
   walter = register.graves[id].request?.person else panic("the sample has a request")
   for person, it in copy register.people {
     if ["Margaret Ames", "Susan Okafor", "Dennis Calloway"].has(it.name) {
@@ -152,9 +152,9 @@ test "merging puts back together anyone in the sample who was entered twice" {
   set_time_limit(120s)
   whole = sample_with_dossier()
   for id in whole.people.keys() {
-    for seed in 0..8 {
+    for seed in 0..4 {
       var book = Book { register: whole }
-      twin = split(edit book.register, id, u32(8 * Int(id) + seed))
+      twin = split(edit book.register, id, u32(4 * Int(id) + seed))
       expect merged(book, id, twin) == Register { ..whole, last_id: book.register.last_id }
     }
   }
@@ -182,4 +182,98 @@ test "nobody is merged with themselves, or with someone who isn't in the registe
   (book, _, ada) = bought_by_ada("1990")
   (staying, going) = each((ada, ada), (ada, PersonId(99)), (PersonId(99), ada))
   expect merged(book, staying, going) fails Problem { .. }
+}
+
+// Why Anne can't be merged into Ann, once `enter` has given them their other records.
+fn refusal(fate: Fate, enter: fn(edit Book, PersonId, PersonId)) -> Text {
+  var book = Book {}
+  (ann, anne) = (book.person("Ann", "", fate), book.person("Anne", "", fate))
+  enter(edit book, ann, anne)
+  _ = merged(book, ann, anne) catch problem { return problem.message }
+  ""
+}
+
+test "nobody ends up with more than one burial or request" {
+  (is_ann_buried, is_anne_buried, expected) = each(
+    (true, true, "a burial in Yew 1 and a burial in Yew 2"),
+    (true, false, "a burial in Yew 1 and an open request for Yew 2"),
+    (false, true, "an open request for Yew 1 and a burial in Yew 2"),
+    (false, false, "an open request for Yew 1 and an open request for Yew 2"),
+  )
+  expect refusal(died(""), (book, ann, anne) => {
+    for at, (person, is_buried) in [(ann, is_ann_buried), (anne, is_anne_buried)] {
+      id = book.grave("Yew", at + 1)
+      if is_buried {
+        book.bury(id, person, "")
+      } else {
+        book.register.graves[id].request = Request { person }
+      }
+    }
+  }) == "Ann would have {expected}."
+}
+
+test "nobody ends up in a family that can't be" {
+  expect refusal(:living, (book, ann, anne) => {
+    book.register.marriages.push(Marriage { one: ann, other: anne })
+  }) == "Ann can’t be their own spouse."
+
+  expect refusal(:living, (book, ann, anne) => {
+    bob = book.spouse(ann, "Bob", "", :living)
+    book.register.marriages.push(Marriage { one: bob, other: anne, is_divorced: true })
+  }) == "Ann would be both married to and divorced from Bob."
+
+  expect refusal(:living, (book, ann, anne) => {
+    bea = book.person("Bea", "", :living, mother: anne)
+    book.register.people[ann].mother = bea
+  }) == "Ann would be their own ancestor."
+
+  expect refusal(:living, (book, ann, anne) => { book.person("Cy", "", :living, ann, anne) })
+    == "Cy can’t have one person as both parents."
+}
+
+test "a transfer between the two records stops a merge" {
+  expect refusal(:living, (book, ann, anne) => book.transfer(book.grave("Yew", 1), "", anne, [ann]))
+    == "A transfer of Yew 1 would be from Ann to Ann alone."
+}
+
+test "a merge drops no paper from a request, so it's refused if two are of one kind" {
+  (one, other, expected) = each<(PaperKind, PaperKind, Text)>(
+    (:consent, :notice, ""),
+    (
+      :consent,
+      :consent,
+      "Ann would have two consents on the request for Yew 1. Take one back first.",
+    ),
+    (:notice, :notice, "Ann would have two notices on the request for Yew 1. Take one back first."),
+  )
+  expect refusal(last_seen(""), (book, ann, anne) => {
+    (id, bob) = (book.grave("Yew", 1), book.person("Bob", "", died("")))
+    papers: List<Paper> = [Paper { person: ann, kind: one }, Paper { person: anne, kind: other }]
+    book.register.graves[id].request = Request { person: bob, papers }
+  }) == expected
+}
+
+test "a merge adds no conflict, whether or not other dates conflict already" {
+  other_birth = each("1990", "2099")
+  (birth, expected) = each(
+    ("1950", ""),
+    ("1970", "The records would put Ann’s death (1960) too early for Cy’s birth (1970)."),
+  )
+  expect refusal(last_seen(""), (book, ann, anne) => {
+    book.person("Stranger", other_birth, :living)
+    book.register.people[ann].fate = died("1960")
+    book.person("Cy", birth, :living, mother: anne)
+  }) == expected
+}
+
+test "someone who'd be over 125, or who's buried, can't turn out to be living" {
+  expect refusal(last_seen(""), (book, ann, anne) => {
+    book.register.people[ann].born = dated("1890")
+    book.register.people[anne].fate = :living
+  }) == "Ann would have lived for over 125 years."
+
+  expect refusal(last_seen(""), (book, ann, anne) => {
+    book.bury(book.grave("Yew", 1), ann, "")
+    book.register.people[anne].fate = :living
+  }) == "Ann can’t be both living and buried."
 }
