@@ -19,6 +19,7 @@ pub view FormDialog(
   on.remove,
   can_remove: Bool = false,
   remove_label: Str = "Remove",
+  save_label: Str = "Save",
 ) {
   <dialog.AlertDialog aria-label={title} class="record" on.close={editing.close()}>
     <form on.submit={on.save()}>
@@ -32,7 +33,7 @@ pub view FormDialog(
           </button>
         }
         <button type="button" on.click={editing.close()}>"Cancel"</button>
-        <button class="primary">"Save"</button>
+        <button class="primary">{save_label}</button>
       </footer>
     </form>
   </dialog.AlertDialog>
@@ -61,6 +62,7 @@ pub view PeopleField(
   edit chosen: List<Pick>,
   is_single: Bool = false,
   except: PersonId? = none,
+  can_add: Bool = true,
   ...Combobox,
 ) {
   var search = ""
@@ -90,7 +92,7 @@ pub view PeopleField(
     <div class="multi-select" on.keydown.enter={if keep_typed() { event.prevent_default() }}>
       for at, pick in @chosen key at {
         <span class="chip">
-          <Choice pick={pick} except={except}/>
+          <Choice pick={pick} except={except} can_add={can_add}/>
           <button
             type="button"
             class="chip-remove"
@@ -103,7 +105,7 @@ pub view PeopleField(
       }
       <Combobox
         aria-label={label}
-        no_options="Nobody has that name, so they’ll be added."
+        no_options={if can_add { "Nobody has that name, so they’ll be added." } else { "Nobody else has that name." }}
         text={@search}
         options={typed.picks(@offered[..min(@offered.size, most_suggestions)])}
         on.input={@search = value}
@@ -111,14 +113,14 @@ pub view PeopleField(
         on.focusout={keep_typed()}
         ...
       >
-        view row(pick) { <Choice pick={pick} except={except}/> }
+        view row(pick) { <Choice pick={pick} except={except} can_add={can_add}/> }
       </Combobox>
     </div>
   </div>
 }
 
-view Choice(pick: Pick, except: PersonId?) {
-  <span>{name_of(pick)} <small class="muted">" {detail(pick, except)}"</small></span>
+view Choice(pick: Pick, except: PersonId?, can_add: Bool) {
+  <span>{name_of(pick)} <small class="muted">" {detail(pick, except, can_add)}"</small></span>
 }
 
 fn name_of(pick: Pick) -> Text {
@@ -128,14 +130,14 @@ fn name_of(pick: Pick) -> Text {
   }
 }
 
-fn detail(pick: Pick, except: PersonId?) -> Text {
+fn detail(pick: Pick, except: PersonId?, can_add: Bool) -> Text {
   matches: List<PersonId> = match pick {
     :known(id) => [id]
     :named(name) => typed.namesakes(office.register, name, except)
   }
 
   match matches {
-    [] => "new"
+    [] => if can_add { "new" } else { "not found" }
     [id] => wording.years(office.register.people.get(id) else return "")
     else => "which one?"
   }

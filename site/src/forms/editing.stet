@@ -11,6 +11,7 @@ import ./person_draft { PersonDraft }
 // Each has the record that it starts from, or none for a new one.
 pub type Form =
   | person(PersonDraft)
+  | merge(staying: PersonId, PersonDraft)
   | grave(GraveId?, Grave)
   | deed(GraveId, Deed?)
   | transfer(GraveId, Transfer?)
@@ -27,10 +28,7 @@ pub type Form =
 fn Form.is_current(self, register: Register) -> Bool {
   graves = register.graves
   match self {
-    :person(draft) => {
-      id = draft.id else return true
-      register.people.has(id) and PersonDraft.of(register, id) == draft
-    }
+    :person(draft) | :merge(_, draft) => draft.is_current(register)
     :grave(some(id), grave) if graves.has(id) => graves[id] == grave
     :deed(id, deed) if graves.has(id) => graves[id].deed == deed
     :transfer(id, some(transfer)) if graves.has(id) => graves[id].transfers.has(transfer)
@@ -68,6 +66,8 @@ pub fn open_record_of(subject: Subject) {
 }
 
 pub fn close() { @current = none }
+
+pub fn show_problem(message: Str) { @problem = message }
 
 // For a form that asks before it saves, so that it doesn't ask about a record as it used to be.
 pub fn check_current() -> Bool {

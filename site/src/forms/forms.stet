@@ -1,6 +1,7 @@
 import ../cabinet { RenameForm, RestoreForm }
 import ./editing
 import ./grave_forms { BurialForm, DeedForm, GraveForm, TransferForm }
+import ./merge_form { MergeForm }
 import ./person_form { PersonForm }
 import ./printout { ConsentForms }
 import ./request_forms { NewBurialForm, PaperForm, RequestForm }
@@ -10,6 +11,7 @@ pub view OpenForm() {
 
   match current {
     :person(draft) => <PersonForm initial={draft}/>
+    :merge(staying, _) => <MergeForm staying={staying}/>
     :grave(id, grave) => <GraveForm id={id} initial={grave}/>
     :deed(id, deed) => <DeedForm id={id} initial={deed}/>
     :transfer(id, transfer) => <TransferForm key={transfer?.id} id={id} initial={transfer}/>

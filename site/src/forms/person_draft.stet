@@ -45,6 +45,12 @@ pub fn PersonDraft.of(register: Register, id: PersonId) -> PersonDraft {
   }
 }
 
+// Whether this is still how the register has them.
+pub fn PersonDraft.is_current(self, register: Register) -> Bool {
+  id = @id else return true
+  register.people.has(id) and PersonDraft.of(register, id) == self
+}
+
 fn PersonDraft.fate(self) -> Fate {
   match @known {
     :living => :living

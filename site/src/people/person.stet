@@ -56,6 +56,9 @@ view Actions(id: PersonId) {
         </MenuItem>
       }
     </Menu>
+    <button on.click={editing.open(:merge(id, own_draft()))}>
+      <Icon name={icons.merge}/>"Merge a duplicate"
+    </button>
     <button on.click={open(own_draft())}><Icon name={icons.pencil}/>"Edit"</button>
   </div>
 }

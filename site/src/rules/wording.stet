@@ -70,6 +70,11 @@ pub fn papers_lost(count: Int) -> Text {
   "Its {count.with_noun("paper", "papers")} would go with it."
 }
 
+// The years are there because two records of one person often have the same name.
+pub fn who_stays(staying: Person, going: Person) -> Text {
+  "{staying.name} ({years(staying)}) stays. {going.name} ({years(going)}) goes, and their records pass to {staying.name}."
+}
+
 // A drawing can't wrap its text.
 pub fn shortened(text: Str, most_letters: Int) -> Text {
   if text.char_count() <= most_letters { return text }
