@@ -1,8 +1,7 @@
-import test_tabs { BrowserTab, css }
+import test_tabs { BrowserTab, css, open_tab }
 import ../rules/drafting { Book, died }
 import ../visits {
-  answer, grave_address, holders, open_grave, open_person, open_with, person_address, question,
-  refusal,
+  answer, holders, open_grave, open_person, open_with, question, refusal, signers, status,
 }
 
 with test_tabs
@@ -129,4 +128,178 @@ test "neither Enter nor Escape merges anyone" {
   expect asked(tab).first() == "Merge Anne into Ann?"
   tab.press(each("enter", "escape"))
   expect asked(tab).is_empty() and tab.is_disabled("Undo")
+}
+
+// Adds someone to the sample, and ends on the screen of the person who's named by `then`.
+fn open_after_adding(name: Str, fields: [(Str, Str)], then: Str) -> BrowserTab {
+  tab = open_tab("/people")
+  tab.click("Add a person")
+  tab.type("Name", name)
+  for (field, text) in fields { tab.type(field, text) }
+  expect refusal(tab) == ""
+  go_to(tab, then)
+  tab
+}
+
+// It's none if the grave is undecided.
+fn holders_of(tab: BrowserTab, grave: Str) -> List<Text>? {
+  go_to(tab, grave)
+  if tab.count(css("#answer.undecided")) == 1 { none } else { holders(tab) }
+}
+
+fn family(tab: BrowserTab) -> List<Text> { tab.texts(css("#family .person-card")) }
+
+fn expect_refused(tab: BrowserTab, duplicate: Str, why: Str) {
+  before = saved(tab)
+  expect begin_merge(tab, duplicate) == why
+  expect asked(tab).is_empty() and saved(tab) == before
+}
+
+const living = ("Alive today?", "Living")
+const has_died = ("Alive today?", "Has died")
+
+test "a duplicate's death decides the Whitlock grave, whichever record stays" {
+  set_time_limit(120s)
+  (staying, going) =
+    each(("Henry Calloway", "Harry Calloway"), ("Harry Calloway", "Henry Calloway"))
+  fields = [("Date of birth", "6 Jun 1914"), has_died, ("Date of death", "1990")]
+  tab = open_after_adding("Harry Calloway", fields, then: staying)
+  merge(tab, going)
+  expect life(tab) == "{staying}: Born 6 Jun 1914. Died 1990."
+  expect family(tab) == [
+    "{staying} 1914–1990",
+    "Ruth Calloway 1918–1999, spouse",
+    "Dennis Calloway born 1940, child",
+    "Susan Okafor born 1947, child",
+  ]
+  expect holders_of(tab, "Yew Walk 3") == ["Margaret Ames", "Susan Okafor"]
+}
+
+test "a duplicate's vague death stays vague" {
+  set_time_limit(120s)
+  fields = [("Date of birth", "6 Jun 1914"), has_died, ("Date of death", "1995 to 2005")]
+  tab = open_after_adding("Harry Calloway", fields, then: "Henry Calloway")
+  merge(tab, "Harry Calloway")
+  expect life(tab) == "Henry Calloway: Born 6 Jun 1914. Died 1995 to 2005."
+  expect holders_of(tab, "Yew Walk 3") is none
+}
+
+test "a duplicate can say what became of someone untraced" {
+  set_time_limit(120s)
+  (field, fate, expected) = each<((Str, Str), Str, List<Text>?)>(
+    (living, "Living", some(["Halina Reyes", "Marek Sobol"])),
+    (has_died, "Died after 1991", some(["Halina Reyes", "Tessa Sobol"])),
+    (("Last known alive", "2001"), "Last known alive 2001", none),
+    (("Last known alive", "1985"), "Last known alive 1992", none),
+  )
+  tab = open_after_adding("Mark Sobol", [field], then: "Marek Sobol")
+  merge(tab, "Mark Sobol")
+  expect life(tab) == "Marek Sobol: Born 1935. {fate}."
+  expect holders_of(tab, "Orchard 2") == expected
+}
+
+test "a duplicate's child becomes an heir, unless she was born too late" {
+  set_time_limit(120s)
+  born = each("1940", "1970")
+  fields = [living, ("Date of birth", born), ("Father or other parent", "E. Voss")]
+  tab = open_after_adding("Greta Voss", fields, then: "Emil Voss")
+  if born == "1970" {
+    why = "The records would put Emil Voss’s death (5 Dec 1962) too early for Greta Voss’s birth (1970)."
+    return expect_refused(tab, "E. Voss", why)
+  }
+
+  merge(tab, "E. Voss")
+  expect life(tab) == "Emil Voss: Born 1899. Died 5 Dec 1962."
+  expect holders_of(tab, "Yew Walk 5") == ["Greta Voss"]
+}
+
+test "a marriage that both records have is kept once" {
+  set_time_limit(120s)
+  readings = open_grave("Yew Walk 3").texts(css("#answer .outcome"))
+  fields = [("Married to, or widowed by", "Henry Calloway")]
+  tab = open_after_adding("Ruth Whitlock", fields, then: "Ruth Calloway")
+  merge(tab, "Ruth Whitlock")
+  go_to(tab, "Henry Calloway")
+  expect family(tab).filter(it => it.ends_with("spouse")) == ["Ruth Calloway 1918–1999, spouse"]
+  go_to(tab, "Yew Walk 3")
+  expect readings.size == 2 and tab.texts(css("#answer .outcome")) == readings
+}
+
+test "a duplicate's consent stays on the request" {
+  set_time_limit(120s)
+  tab = open_after_adding("Gina Rossi", [living], then: "Gina Rossi")
+  merge(tab, "Gina Marchetti")
+  expect life(tab) == "Gina Rossi: Born 1946. Living."
+  expect holders_of(tab, "Chapel Green 2")?.sorted()
+    == ["Elena Brandt", "Gina Rossi", "Marcus Brandt"]
+  expect signers(tab).has("Gina Rossi Consent, undated")
+  expect status(tab) == "Waiting for Elena Brandt and Marcus Brandt."
+}
+
+test "a deed to both records names the person once" {
+  set_time_limit(120s)
+  tab = open_grave("Yew Walk 7")
+  tab.click("Add the deed")
+  for name in ["Ann Lee", "Anne Lee"] {
+    tab.type("Granted to", name)
+    tab.press("enter")
+  }
+
+  tab.type("Date", "1 Jun 2020")
+  expect refusal(tab) == ""
+  go_to(tab, "Ann Lee")
+  tab.click("Edit")
+  tab.type("Alive today?", "Living")
+  expect refusal(tab) == ""
+  merge(tab, "Anne Lee")
+  expect holders_of(tab, "Yew Walk 7") == ["Ann Lee"]
+  expect tab.texts(css("#papers .entry p")) == ["Deed to Ann Lee 1 Jun 2020"]
+}
+
+test "a merge that can't be right is refused with its reason, and changes nothing" {
+  set_time_limit(120s)
+  (staying, fields, why) = each<(Str, List<(Str, Str)>, Str)>(
+    (
+      "Josiah Whitlock",
+      [("Date of birth", "1890")],
+      "The dates of birth, 9 Feb 1889 and 1890, have no day in common.",
+    ),
+    (
+      "Marek Sobol",
+      [has_died, ("Date of death", "1980")],
+      "The death (1980) would come before they were last known alive (1992).",
+    ),
+    (
+      "Margaret Ames",
+      [has_died],
+      "One record is of someone living, and the other of someone who has died.",
+    ),
+    (
+      "Susan Okafor",
+      [("Mother", "Edith Whitlock")],
+      "They have different mothers, Ruth Calloway and Edith Whitlock.",
+    ),
+    (
+      "Josiah Whitlock",
+      [("Father or other parent", "Josiah Whitlock")],
+      "Josiah Whitlock would be their own ancestor.",
+    ),
+    (
+      "Ruth Calloway",
+      [("Divorced from", "Henry Calloway")],
+      "Ruth Calloway would be both married to and divorced from Henry Calloway.",
+    ),
+  )
+  expect_refused(open_after_adding("Pat Doe", fields, then: staying), "Pat Doe", why)
+}
+
+test "two records that each have a burial aren't merged" {
+  set_time_limit(120s)
+  tab = open_grave("Yew Walk 5")
+  tab.click("Add a past burial")
+  tab.type("Who was buried", "Pat Doe")
+  expect refusal(tab) == ""
+  go_to(tab, "Silas Dunmore")
+  why = "Silas Dunmore would have a burial in Yew Walk 5 and a burial in Old Ground 6."
+  expect_refused(tab, "Pat Doe", why)
 }
