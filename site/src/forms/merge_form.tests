@@ -1,7 +1,8 @@
 import test_tabs { BrowserTab, css, open_tab }
 import ../rules/drafting { Book, died }
 import ../visits {
-  answer, holders, open_grave, open_person, open_with, question, refusal, signers, status,
+  answer, dossiers, holders, open_grave, open_person, open_whitlock_request, open_with, question,
+  record_burial, refusal, signers, status,
 }
 
 with test_tabs
@@ -302,4 +303,77 @@ test "two records that each have a burial aren't merged" {
   go_to(tab, "Silas Dunmore")
   why = "Silas Dunmore would have a burial in Yew Walk 5 and a burial in Old Ground 6."
   expect_refused(tab, "Pat Doe", why)
+}
+
+test "a burial's papers read as they did when a signer or its person is merged away" {
+  set_time_limit(120s)
+  tab = open_whitlock_request()
+  record_burial(tab, "25 Feb 2027")
+  papers = dossiers(tab)
+  expect papers[2].contains("Dennis Calloway Consent signed 25 Feb 2027")
+  for (staying, going) in [("Denny Cole", "Dennis Calloway"), ("Wally Aims", "Walter Ames")] {
+    tab.click("People")
+    tab.click("Add a person")
+    tab.type("Name", staying)
+    expect refusal(tab) == ""
+    go_to(tab, staying)
+    merge(tab, going)
+  }
+
+  tab.reload()
+  go_to(tab, "Yew Walk 3")
+  expect dossiers(tab) == papers and tab.texts(css("#spaces .entry a")).last() == "Wally Aims"
+  go_to(tab, "Denny Cole")
+  tab.click("Edit")
+  expect refusal(tab, "Remove")
+    == "Denny Cole is named in the records of Yew Walk 3. Change those first."
+}
+
+// One tab is asking whether to merge Anne into Ann, and the other is on Anne's screen.
+fn two_tabs() -> (BrowserTab, BrowserTab) {
+  var book = Book {}
+  (ann, anne) = (book.person("Ann", "", :living), book.person("Anne", "", :living))
+  book.person("Bob", "", :living)
+  tab = open_with(book, "/people/{Int(ann)}")
+  expect begin_merge(tab, "Anne") == ""
+  (tab, open_tab("/people/{Int(anne)}"))
+}
+
+test "a yes doesn't cover a record that another tab has changed since" {
+  set_time_limit(120s)
+  (tab, other) = two_tabs()
+  is_duplicate = each(true, false)
+  if not is_duplicate { other.visit(tab.address()) }
+  other.click("Edit")
+  other.type("Date of birth", "1950")
+  other.click(each("Save", "Remove"))
+  before = saved(other)
+  answer(tab, "Merge")
+  expect saved(tab) == before
+  expect tab.texts(css("dialog .alert"))
+    == if is_duplicate {
+      ["The duplicate was changed in another tab, and wasn’t merged."]
+    } else {
+      ["This record was changed in another tab. Cancel, and open it again."]
+    }
+}
+
+test "two tabs that merge a pair in opposite ways leave one of them" {
+  set_time_limit(120s)
+  (tab, other) = two_tabs()
+  merge(other, "Ann")
+  answer(tab, "Merge")
+  other.click("People")
+  expect other.texts(css("tbody a")) == ["Anne", "Bob"]
+}
+
+test "a merge takes in a record that another tab has just given the duplicate" {
+  set_time_limit(120s)
+  (tab, other) = two_tabs()
+  other.click("Add a relative")
+  other.click("A child, as its mother")
+  other.type("Name", "Cy")
+  expect refusal(other) == ""
+  answer(tab, "Merge")
+  expect family(tab) == ["Ann living", "Cy untraced, child"]
 }
