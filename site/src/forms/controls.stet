@@ -105,7 +105,13 @@ pub view PeopleField(
       }
       <Combobox
         aria-label={label}
-        no_options={if can_add { "Nobody has that name, so they’ll be added." } else { "Nobody else has that name." }}
+        no_options={
+          if can_add {
+            "Nobody has that name, so they’ll be added."
+          } else {
+            "Nobody else has that name."
+          }
+        }
         text={@search}
         options={typed.picks(@offered[..min(@offered.size, most_suggestions)])}
         on.input={@search = value}
@@ -113,7 +119,9 @@ pub view PeopleField(
         on.focusout={keep_typed()}
         ...
       >
-        view row(pick) { <Choice pick={pick} except={except} can_add={can_add}/> }
+        view row(pick) {
+          <Choice pick={pick} except={except} can_add={can_add}/>
+        }
       </Combobox>
     </div>
   </div>

@@ -268,7 +268,9 @@ pub fn Chronology.conflict(self) -> Fact? {
 
 // Like `conflict`, but passes over the facts that were broken in `before` too.
 pub fn Chronology.conflict_since(self, before: Chronology) -> Fact? {
-  claim if before.conflict() is none { (result is none) == (@conflict() is none) }
+  claim if before.earliest.keeps_all(before.facts) {
+    (result is none) == @earliest.keeps_all(@facts)
+  }
 
   broken = try @facts.first_where(
     fact => not @earliest.keeps(fact)

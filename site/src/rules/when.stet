@@ -35,9 +35,14 @@ pub fn When.shared_with(self, other: When) -> When? {
     (result is some(shared) and shared.allows(day)) == (@allows(day) and other.allows(day))
   }
 
+  claim (result is none) == every day: Date { not (@allows(day) and other.allows(day)) }
+
   earliest = if @begins_before(other) { other.earliest } else { @earliest }
   latest = if other.ends_before(self) { other.latest } else { @latest }
-  if are_in_order(earliest, latest) { When { earliest, latest } } else { none }
+  if not are_in_order(earliest, latest) { return none }
+  spec example = earliest else latest else Date { year: 2000, month: 1, day: 1 }
+  prove @allows(example) and other.allows(example)
+  When { earliest, latest }
 }
 
 // A date with no beginning begins before any that has one.
