@@ -90,14 +90,14 @@ pub view PeopleField(
   <div class="people-field">
     <span aria-hidden="true">{label}</span>
     <div class="multi-select" on.keydown.enter={if keep_typed() { event.prevent_default() }}>
-      for at, pick in @chosen key at {
+      for pick in @chosen key pick {
         <span class="chip">
           <Choice pick={pick} except={except} can_add={can_add}/>
           <button
             type="button"
             class="chip-remove"
             aria-label="Remove {name_of(pick)}"
-            on.click={_ = @chosen.remove(at)}
+            on.click={@chosen.retain(other => other != pick)}
           >
             "×"
           </button>

@@ -59,7 +59,8 @@ view Wanted(plot: Plot) {
   live records = missing.records(office.archive, plot.grave, plot.finding)
 
   <ul class="wanted">
-    for at, record in @records key at {
+    // The page drops the rest of a double click only if it lands on another row's button.
+    for record in @records key record {
       <li>
         <b>{wording.missing_record(office.register, record)}</b>
         <Remedy grave={plot.id} record={record}/>
