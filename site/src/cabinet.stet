@@ -80,7 +80,7 @@ pub view RestoreForm() {
 
   // A backup's dates can only be corrected once it's open.
   fn restore() {
-    if editing.save(it => enter(edit it), allows_conflict: true) { router.push("/") }
+    if editing.save(it => enter(edit it), is_entry: false) { router.push("/") }
   }
 
   <FormDialog title="Open a backup" on.save={restore()}>

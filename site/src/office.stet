@@ -57,12 +57,18 @@ fn save(register: Register) { @saved.set(register) }
 
 // Makes a change and saves it as one step that can be undone, or else fails and changes nothing.
 // Dates that were in conflict already aren't checked, so that they can be mended one by one.
-pub fn amend(change: fn(edit Register) fails Problem, allows_conflict: Bool = false) fails Problem {
+// A backup isn't an entry, since it's taken on trust, and nor is a merge, which has its own checks.
+pub fn amend(change: fn(edit Register) fails Problem, is_entry: Bool = true) fails Problem {
   @saved.read_again()
   var next = copy @register
   change(edit next)
   if next == @register { return }
-  amendment.verify(next, @today, allows_conflict: allows_conflict or @archive.conflict is not none)
+  if is_entry {
+    amendment.verify(@register, next, @today, allows_conflict: @archive.conflict is not none)
+  } else {
+    integrity.verify(next)
+  }
+
   @history.record(@register)
   save(next)
 }

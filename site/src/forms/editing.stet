@@ -85,15 +85,12 @@ fn insist_current(register: Register) {
 }
 
 // If the change is refused, the form stays open and says why.
-pub fn save(
-  change: fn(edit Register) fails Problem,
-  allows_conflict: Bool = false,
-) -> ignorable Bool {
+pub fn save(change: fn(edit Register) fails Problem, is_entry: Bool = true) -> ignorable Bool {
   before = copy office.answers
   office.amend(it => {
     insist_current(it)
     change(edit it)
-  }, allows_conflict: allows_conflict) catch refusal {
+  }, is_entry: is_entry) catch refusal {
     @problem = refusal.message
     return false
   }

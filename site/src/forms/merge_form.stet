@@ -50,7 +50,7 @@ pub view MergeForm(staying: PersonId) {
     editing.save(it => {
       insist(shown.is_current(it), "The duplicate was changed in another tab, and wasn’t merged.")
       it = merge.applied_to(it, office.today)
-    })
+    }, is_entry: false)
   }
 
   <FormDialog title="Merge a duplicate" save_label="Continue" on.save={ask()}>

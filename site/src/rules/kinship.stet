@@ -15,6 +15,14 @@ pub spec fn are_married(marriages: [Marriage], one: PersonId, other: PersonId) -
   }
 }
 
+// One of these two is the other's parent, and they're married or divorced.
+pub spec fn are_parent_and_spouse(register: Register, one: PersonId, other: PersonId) -> Bool {
+  (is_parent(register, one, other) or is_parent(register, other, one))
+    and any it in register.marriages {
+      (it.one == one and it.other == other) or (it.one == other and it.other == one)
+    }
+}
+
 pub spec fn are_siblings(register: Register, one: PersonId, other: PersonId) -> Bool {
   one != other and any it: PersonId {
     is_parent(register, it, one) and is_parent(register, it, other)

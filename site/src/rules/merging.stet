@@ -3,6 +3,7 @@ import time { Date }
 import ./chronology { Chronology }
 import ./family { united }
 import ./integrity { Problem, insist }
+import ./kinship
 import ./register {
   Burial, Deed, Dossier, Fate, Grave, GraveId, KeptPaper, Marriage, Paper, PaperKind, Person,
   PersonId, Register, Request, Transfer,
@@ -32,6 +33,20 @@ pub fn Merge.applied_to(self, register: Register, today: Date) -> Register {
       and result.name == register.name
       and result.bylaws == register.bylaws
       and result.last_id == register.last_id
+  }
+
+  // Nobody becomes the spouse or former spouse of their own parent or child.
+  claim if succeeds {
+    every one: PersonId {
+      every other: PersonId {
+        if kinship.are_parent_and_spouse(result, one, other) {
+          any was in register.marriages {
+            kinship.are_parent_and_spouse(register, was.one, was.other)
+              and @is_same_couple(Marriage { ..was, one, other }, was)
+          }
+        }
+      }
+    }
   }
 
   insist(@staying != @going, "Nobody can be merged with themselves.")
