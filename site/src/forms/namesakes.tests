@@ -3,7 +3,7 @@ import json
 import test_tabs { BrowserTab, css }
 import ../rules/drafting { Book, died, last_seen }
 import ../rules/register { Marriage }
-import ../visits { holders, open_with, refusal }
+import ../visits { answer, holders, open_with, refusal }
 
 with test_tabs
 
@@ -84,6 +84,20 @@ test "a backup with a man married to his mother opens, and can be corrected" {
   expect refusal(tab) == "" and not tab.has_text(css("#family"), "spouse")
   tab.click("Undo")
   expect tab.has_text(css("#family"), "spouse")
+}
+
+test "a man who's married to his mother already can be merged into another record" {
+  set_time_limit(120s)
+  var book = smiths()
+  [mary, john, _] = book.register.people.keys() else panic("there are three Smiths")
+  book.register.marriages.push(Marriage { one: john, other: mary })
+  jack = book.person("Jack Smith", "", died(""))
+  tab = open_with(book, "/people/{Int(jack)}")
+  tab.click("Merge a duplicate")
+  tab.type("The duplicate", "John Smith")
+  expect refusal(tab, "Continue") == ""
+  answer(tab, "Merge")
+  expect tab.count(css("dialog")) == 0 and tab.is_visible("Born 1920. Died 1990.")
 }
 
 test "a man's mother and his wife can't be merged" {

@@ -56,6 +56,9 @@ pub view PersonForm(initial: PersonDraft) {
       />
       <PeopleField label="Divorced from" except={initial.id} chosen={edit @draft.divorced}/>
     </div>
+    <small class="muted hint">
+      "A name that’s typed twice, or is already in the register, means that one person. For a namesake, use “Add a relative” on this person’s screen."
+    </small>
     if @draft.known != :living {
       <label>
         <input type="checkbox" checked={edit @draft.has_no_other_kin}/>

@@ -1,5 +1,6 @@
 // Makes one record of two that turn out to be the same person's.
 import time { Date }
+import ./amendment
 import ./chronology { Chronology }
 import ./family { united }
 import ./integrity { Problem, insist }
@@ -36,18 +37,7 @@ pub fn Merge.applied_to(self, register: Register, today: Date) -> Register {
   }
 
   // Nobody becomes the spouse or former spouse of their own parent or child.
-  claim if succeeds {
-    every one: PersonId {
-      every other: PersonId {
-        if kinship.are_parent_and_spouse(result, one, other) {
-          any was in register.marriages {
-            kinship.are_parent_and_spouse(register, was.one, was.other)
-              and @is_same_couple(Marriage { ..was, one, other }, was)
-          }
-        }
-      }
-    }
-  }
+  claim if succeeds { @weds_no_parent(result, register) }
 
   insist(@staying != @going, "Nobody can be merged with themselves.")
   insist(
@@ -65,6 +55,7 @@ pub fn Merge.applied_to(self, register: Register, today: Date) -> Register {
   insist_one_burial(after, @staying)
   insist_no_clash(after, @staying)
   integrity.verify(after)
+  @insist_no_parent_wed(after, register)
 
   // A conflict that was there already stops no entry, but it mustn't hide one that the merge makes.
   if Chronology(after, today).conflict_since(Chronology(register, today)) is some(fact) {
@@ -111,6 +102,13 @@ fn insist_no_clash(register: Register, id: PersonId) {
       )
     }
   }
+}
+
+// Such a marriage that was there already isn't new just because it passes to the one who stays.
+fn Merge.insist_no_parent_wed(self, after: Register, before: Register) {
+  claim if succeeds { @weds_no_parent(after, before) }
+
+  amendment.insist_no_parent_wed(after, @in_marriages(amendment.marriages_to_parents(before)))
 }
 
 // Who a record names afterwards, if it named this person before.
@@ -324,6 +322,17 @@ spec fn Merge.keeps_marriages(self, after: [Marriage], before: [Marriage]) -> Bo
     and every now in after {
       any was in before { @is_same_couple(now, was) }
     }
+}
+
+spec fn Merge.weds_no_parent(self, after: Register, before: Register) -> Bool {
+  every now in after.marriages {
+    if kinship.are_parent_and_spouse(after, now.one, now.other) {
+      any was in before.marriages {
+        kinship.are_parent_and_spouse(before, was.one, was.other)
+          and @is_same_couple(Marriage { ..now, is_divorced: was.is_divorced }, was)
+      }
+    }
+  }
 }
 
 spec fn Merge.keeps_graves(self, after: Map<GraveId, Grave>, before: Map<GraveId, Grave>) -> Bool {
