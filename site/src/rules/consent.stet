@@ -62,8 +62,16 @@ pub fn applies(register: Register, holders: [PersonId], paper: Paper) -> Bool {
     or (kind_for(register, paper.person) == :notice and register.bylaws.notice_days is not none)
 }
 
-// It's a consent, or its person is untraced and the days of notice have passed.
+// Its person may have been born by its day, going by their "Date of birth".
+pub spec fn follows_birth(register: Register, paper: Paper) -> Bool {
+  day = paper.day else return true
+  (register.people.get(paper.person)?.born.earliest else day) <= day
+}
+
+// It follows its person's birth, and it's a consent, or else they're untraced and the days of notice
+// have passed.
 pub spec fn is_in_force(register: Register, paper: Paper, today: Date) -> Bool {
+  if not follows_birth(register, paper) { return false }
   if paper.kind == :consent { return true }
   register.people.get(paper.person) is some(person)
     and person.fate is :untraced(_)

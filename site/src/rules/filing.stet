@@ -248,6 +248,7 @@ pub fn file_paper(
       and grave.request is some(before)
       and before.person == buried
       and may_have_day(before, paper, today)
+      and consent.follows_birth(was, paper)
       and register.graves.get(id)?.request is some(after)
       and after.papers.has(paper)
       and every it: Paper {

@@ -20,6 +20,7 @@ pub fn Merge.applied_to(self, register: Register, today: Date) -> Register {
   claim if succeeds {
     register.people.get(@staying) is some(one)
       and register.people.get(@going) is some(other)
+      and could_be_one(one, other)
       and result.people.get(@staying) is some(both)
       and has_details_of(both, one, other)
       and @is_carried(both.mother, one.mother else other.mother)
@@ -246,6 +247,11 @@ fn shared_parent(register: Register, parents: Str, one: PersonId?, other: Person
 
 // The rest says what a merge has to come to. It never runs, and calls none of the code above.
 
+// Someone who was seen alive had been born by then.
+spec fn may_be_born_on(person: Person, day: Date) -> Bool {
+  person.born.allows(day) and if person.fate is :untraced(seen) { day <= (seen.latest else day) }
+}
+
 spec fn may_die_on(fate: Fate, day: Date) -> Bool {
   match fate {
     :living => false
@@ -272,7 +278,7 @@ spec fn has_details_of(both: Person, staying: Person, going: Person) -> Bool {
 }
 
 spec fn could_be_one(one: Person, other: Person) -> Bool {
-  any day: Date { one.born.allows(day) and other.born.allows(day) }
+  any day: Date { may_be_born_on(one, day) and may_be_born_on(other, day) }
     and if one.fate is :died(_) or other.fate is :died(_) {
       any day: Date { may_die_on(one.fate, day) and may_die_on(other.fate, day) }
     }

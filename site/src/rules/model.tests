@@ -482,7 +482,14 @@ fn invent_funeral(seed: u32) -> Funeral {
   }
 
   notice_days = if rng.below(5) == 0 { none } else { some(1 + rng.below(4)) }
-  Funeral { slips, notice_days, day: last_day - rng.below(3) }
+  day = last_day - rng.below(3)
+
+  // Some days are mistyped, and fall among the births.
+  for edit slip in slips {
+    if rng.below(8) == 0 { slip.day = slip.person - 4 + rng.below(8) }
+  }
+
+  Funeral { slips, notice_days, day }
 }
 
 fn Slip.paper(self) -> Paper {
@@ -496,6 +503,13 @@ fn Slip.paper(self) -> Paper {
 // The day from which a paper counts, if there is one.
 fn Trial.good_from(self, slip: Slip, notice_days: Int?) -> Int? {
   if not @runs.any(run => run.ending.holders.has(slip.person)) { return none }
+  born = if @blurs.get(slip.person) is some(blur) {
+    blur.from
+  } else {
+    some(@history.born(slip.person))
+  }
+
+  if slip.day is some(day) and born is some(first) and day < first { return none }
   if not slip.is_notice { return slip.day else first_day }
   if @blurs.get(head_count + slip.person)?.is_untraced != true { return none }
   (try slip.day) + (try notice_days)
