@@ -17,10 +17,15 @@ fn add_person(tab: BrowserTab, name: Str, field: Str, text: Str) {
   expect refusal(tab) == ""
 }
 
+fn go_to(tab: BrowserTab, name: Str) {
+  tab.click("People")
+  tab.type(css("main input[type=search]"), name)
+  tab.click(css("tbody a", text: name))
+}
+
 // Returns why the merge was refused, if it was.
 fn merge(tab: BrowserTab, staying: Str, going: Str) -> Text {
-  tab.type("Find a grave or a person", staying)
-  tab.press("enter")
+  go_to(tab, staying)
   tab.click("Merge a duplicate")
   tab.type("The duplicate", going)
   why = refusal(tab, "Continue")
@@ -84,8 +89,7 @@ test "nobody is merged with someone who was last known alive before they were bo
   expect merge(tab, staying, going)
     == "The birth (1952) would come after Dan Adler was last known alive (1940)."
 
-  tab.type("Find a grave or a person", "Dan Adler")
-  tab.press("enter")
+  go_to(tab, "Dan Adler")
   tab.click("Edit")
   tab.type("Last known alive", "1952")
   expect refusal(tab) == "" and merge(tab, staying, going) == ""

@@ -55,9 +55,14 @@ pub fn runs_out(register: Register, paper: Paper) -> Date? {
   (try paper.day).plus_days(try register.bylaws.notice_days)
 }
 
+pub fn is_before_birth(register: Register, paper: Paper) -> Bool {
+  day = paper.day else return false
+  register.people.get(paper.person) is some(person) and person.born.begins_after(day)
+}
+
 // Whether a paper counts, or would once it has run out.
 pub fn applies(register: Register, holders: [PersonId], paper: Paper) -> Bool {
-  if not holders.has(paper.person) { return false }
+  if not holders.has(paper.person) or is_before_birth(register, paper) { return false }
   paper.kind == :consent
     or (kind_for(register, paper.person) == :notice and register.bylaws.notice_days is not none)
 }
@@ -68,8 +73,8 @@ pub spec fn follows_birth(register: Register, paper: Paper) -> Bool {
   (register.people.get(paper.person)?.born.earliest else day) <= day
 }
 
-// It follows its person's birth, and it's a consent, or else they're untraced and the days of notice
-// have passed.
+// It follows its person's birth, and it's a consent, or else they're untraced and the days of
+// notice have passed.
 pub spec fn is_in_force(register: Register, paper: Paper, today: Date) -> Bool {
   if not follows_birth(register, paper) { return false }
   if paper.kind == :consent { return true }

@@ -281,6 +281,10 @@ pub fn file_paper(
     fail needs_exact_day
   }
 
+  if consent.is_before_birth(register, paper) {
+    fail Problem { message: wording.before_birth(register.people[paper.person]) }
+  }
+
   if earlier is none {
     found = finding.find(Archive(register, today), id, grave)
     insist(

@@ -77,3 +77,27 @@ test "a burial is refused if the records have changed since it was cleared" {
     expect book.register == before
   }
 }
+
+test "a paper is refused only for a day before the first that its person's birth allows" {
+  (born, is_filed) = each(
+    ("", true),
+    ("before 2021", true),
+    ("3 Jan 2020 to 2021", true),
+    ("4 Jan 2020", false),
+    ("after 3 Jan 2020", false),
+  )
+  var (book, id, ada, di) = agreed()
+  book.register.people[di].born = dated(born)
+  corrected = Paper { ..signed(di), reference: "Box 1" }
+  file_paper(edit book.register, id, ada, corrected, today) catch _ {}
+  expect book.register.graves[id].request?.papers.has(corrected) == is_filed
+}
+
+test "a birth that's corrected after the burial leaves its papers as they were" {
+  var (book, id, ada, di) = agreed()
+  close_request(edit book.register, id, ada, funeral, today)
+  kept = copy book.register.graves[id].burials[0].dossier
+  book.register.people[di].born = dated("2021")
+  file_burial(edit book.register, id, ada, dated("6 Jan 2020"), ada, today)
+  expect book.register.graves[id].burials[0].dossier == kept
+}

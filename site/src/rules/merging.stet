@@ -202,9 +202,12 @@ fn combined(register: Register, staying: Person, going: Person) -> Person {
   claim succeeds == could_be_one(staying, going)
   claim if succeeds { has_details_of(result, staying, going) }
 
+  born = shared_date("birth", staying.born, going.born)
+  insist_born_by_sighting(born, staying)
+  insist_born_by_sighting(born, going)
   Person {
     ..staying,
-    born: shared_date("birth", staying.born, going.born),
+    born,
     fate: shared_fate(staying.fate, going.fate),
     mother: shared_parent(register, "mothers", staying.mother, going.mother),
     father: shared_parent(register, "fathers", staying.father, going.father),
@@ -214,6 +217,16 @@ fn combined(register: Register, staying: Person, going: Person) -> Person {
 fn shared_date(event: Str, one: When, other: When) -> When {
   one.shared_with(other) else fail Problem {
     message: "The dates of {event}, {one.text()} and {other.text()}, have no day in common.",
+  }
+}
+
+// A sighting may be dropped, and chronology.stet would then never see it.
+fn insist_born_by_sighting(born: When, record: Person) {
+  if record.fate is :untraced(seen) and seen.latest is some(last) {
+    insist(
+      not born.begins_after(last),
+      "The birth ({born.text()}) would come after {record.name} was last known alive ({seen.text()}).",
+    )
   }
 }
 

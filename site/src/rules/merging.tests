@@ -43,6 +43,27 @@ test "of two sightings that begin together, the staying person's is kept" {
   expect shared_fate(last_seen(other), last_seen(one)) == last_seen(other)
 }
 
+test "a sighting in either record has to end no earlier than the merged birth can begin" {
+  (seen, born, is_merged) = each(
+    ("1940", "1952", false),
+    ("before 1952", "after 1951", false),
+    ("1940 to 1 Jan 1952", "1952", true),
+    ("after 1940", "1952", true),
+    ("", "1952", true),
+    ("1940", "before 1952", true),
+    ("1940", "", true),
+  )
+  var book = Book {}
+  dan = book.person("Dan", "", last_seen(seen))
+  daniel = book.person("Daniel", born, each(:living, died(""), last_seen(""), last_seen("1992")))
+  (staying, going) = each((dan, daniel), (daniel, dan))
+  if is_merged {
+    expect merged(book, staying, going).people[staying].born == dated(born)
+  } else {
+    expect merged(book, staying, going) fails Problem { .. }
+  }
+}
+
 test "a blank parent gives way to a named one" {
   var book = Book {}
   (ada, bob) = (book.person("Ada", "", :living), book.person("Bob", "", :living))

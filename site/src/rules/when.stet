@@ -51,6 +51,8 @@ pub fn When.begins_before(self, other: When) -> Bool {
   (@earliest else return true) < theirs
 }
 
+pub fn When.begins_after(self, day: Date) -> Bool { day < (@earliest else return false) }
+
 fn When.ends_before(self, other: When) -> Bool {
   (@latest else return false) < (other.latest else return true)
 }

@@ -163,6 +163,10 @@ pub fn too_early(kept: KeptPaper) -> Text {
   "The burial can’t be dated before {event}, on {when.day_text(day)}."
 }
 
+pub fn before_birth(person: Person) -> Text {
+  "A paper can’t be dated before {person.name}’s birth ({person.born.text()})."
+}
+
 pub fn paper_name(register: Register, it: Paper) -> Text {
   "{if it.kind == :consent { "consent of" } else { "notice for" }} {register.name_of(it.person)}"
 }
