@@ -4,6 +4,7 @@ import unicode
 import ./archive { Archive }
 import ./consent
 import ./finding { Finding }
+import ./handover
 import ./integrity { Problem, insist }
 import ./register { Burial, Dossier, Grave, GraveId, Paper, PersonId, Register, Request, Transfer }
 import ./succession { Trail }
@@ -81,6 +82,12 @@ pub fn file_burial(
     succeeds == (was.graves.has(id) and not is_requested(was, burial.person))
   }
 
+  // Nor is one with papers moved across a transfer or a death that passed the grave on.
+  claim if succeeds and burial.dossier is not none and is_followed(was, id, today) {
+    date.earliest is some(day)
+      and handover.is_surely_quiet(Archive(was, today), id, was.graves[id], burial_of(was, id, replacing)?.date.exact_day(), day)
+  }
+
   // No burial gains or loses a paper, and none passes its papers to someone else.
   claim if was.graves.get(id) is some(before) {
     register.graves.get(id) is some(after) and keep_their_papers(before.burials, after.burials)
@@ -141,6 +148,11 @@ spec fn suits_its_papers(burial: Burial, replacing: PersonId?) -> Bool {
     and burial.date.earliest is some(day)
     and burial.date.latest == day
     and consent.is_in_by(dossier, day)
+}
+
+spec fn is_followed(register: Register, id: GraveId, today: Date) -> Bool {
+  grave = register.graves.get(id) else return false
+  finding.find(Archive(register, today), id, grave).inquiry.is_complete()
 }
 
 spec fn keep_their_papers(before: [Burial], after: [Burial]) -> Bool {
@@ -403,6 +415,12 @@ pub fn close_request(
       and has_consent(Archive(was, today), id, grave, request.papers, today)
       and register.graves.get(id)?.burials.last()?.dossier is some(dossier)
       and has_consent(Archive(was, today), id, grave, dossier.papers.map(it => it.paper), today)
+  }
+
+  // Nor is the burial dated before a transfer or a death that passed the grave on.
+  claim if succeeds {
+    was.graves.get(id) is some(grave)
+      and handover.is_surely_quiet(Archive(was, today), id, grave, none, day)
   }
 
   // The burial uses up the request and keeps the papers that counted, and nothing else changes.

@@ -515,6 +515,24 @@ fn Trial.good_from(self, slip: Slip, notice_days: Int?) -> Int? {
   (try slip.day) + (try notice_days)
 }
 
+// The first days that the records allow for the sales and deaths that pass the grave on in any run.
+// Someone untraced has no date of death.
+fn Trial.handover_days(self) -> List<Int> {
+  var positions = Set<Int>()
+  for run in @runs {
+    for sale in run.good_sales { positions.add(sale_position(sale)) }
+    for person in run.late_holders { positions.add(head_count + person) }
+  }
+
+  var days = List<Int>()
+  for at in positions {
+    blur = @blurs.get(at) else Blur { from: @history.days[at] }
+    if blur.from is some(day) and not blur.is_untraced { days.push(day) }
+  }
+
+  days
+}
+
 // The papers that the burial keeps, or none if it's refused.
 fn Trial.model_burial(self, funeral: Funeral) -> List<Slip>? {
   var kept = List<Slip>()
@@ -531,6 +549,7 @@ fn Trial.model_burial(self, funeral: Funeral) -> List<Slip>? {
     if holders.any(holder => kept.all(it => it.person != holder)) { return none }
   }
 
+  if @handover_days().any(day => day > funeral.day) { return none }
   if @history.buried.size < head_count { kept } else { none }
 }
 
@@ -587,4 +606,55 @@ test "a burial is recorded just when its papers cover every way of filling in th
 
   // Each way for it to go has to be common for this to show much.
   expect 1000 < refused < 5000 and undecided > 100 and by_notice > 20
+}
+
+// Records a burial on everyone's undated consent, and returns the register if that's accepted.
+fn Trial.buried_on(self, day: Int) -> Register? {
+  (id, person) = (GraveId(0), PersonId(head_count))
+  var register = @history.recorded(@blurs)
+  register.graves[id].request = Request {
+    person,
+    papers: ids(everyone()).map(it => Paper { person: it }),
+  }
+
+  filing.close_request(edit register, id, person, Date.from_day_number(day), today) catch _ {
+    return none
+  }
+
+  register
+}
+
+fn is_moved(take register: Register, to: Int) -> Bool {
+  (person, date) = (PersonId(head_count), When.on(Date.from_day_number(to)))
+  filing.file_burial(edit register, GraveId(0), person, date, person, today) catch _ {
+    return false
+  }
+
+  true
+}
+
+test "a burial is dated, and corrected, just where no transfer or death passes the grave on between" {
+  set_time_limit(120s)
+  var too_early = 0, moved_on = 0, moved_back = 0, accepted = 0
+  for seed in 0..2000 {
+    history = invent(u32(seed))
+    trial = Trial(u32(seed), history, history.blur_three(u32(seed)))
+    var register = trial.buried_on(last_day) else continue
+    var rng = random.new(u32(seed + 2000))
+    (from, to, days) = (rng.below(last_day), rng.below(last_day), trial.handover_days())
+    is_early = days.any(day => day > from)
+    expect (seed, trial.buried_on(from) is none) == (seed, is_early)
+
+    // As if it had been recorded on that day, before anything later was entered.
+    register.graves[GraveId(0)].burials[history.buried.size].date =
+      When.on(Date.from_day_number(from))
+    is_across = days.any(day => min(from, to) < day <= max(from, to))
+    expect (seed, is_moved(register, to)) == (seed, not is_across)
+
+    if is_early { too_early += 1 }
+    if not is_across { accepted += 1 } else if from < to { moved_on += 1 } else { moved_back += 1 }
+  }
+
+  // Each way for it to go has to be common for this to show much.
+  expect [too_early, moved_on, moved_back, accepted].all(count => count > 100)
 }
