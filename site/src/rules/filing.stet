@@ -1,7 +1,7 @@
 // The changes that a clerk makes to a grave's records. amendment.stet checks what they leave.
 import time { Date }
 import unicode
-import ./archive { Archive }
+import ./archive { Archive, Entry }
 import ./consent
 import ./finding { Finding }
 import ./handover
@@ -79,13 +79,22 @@ pub fn file_burial(
   // Any other date is taken on trust, unless the burial has papers to go by.
   claim if succeeds { suits_its_papers(burial, replacing) }
   claim if may_be_past(burial, today) and suits_its_papers(burial, replacing) {
-    succeeds == (was.graves.has(id) and not is_requested(was, burial.person))
+    succeeds
+      == (was.graves.has(id)
+        and not is_requested(was, burial.person)
+        and not is_moved_across(was, id, burial, today))
   }
 
   // Nor is one with papers moved across a transfer or a death that passed the grave on.
   claim if succeeds and burial.dossier is not none and is_followed(was, id, today) {
     date.earliest is some(day)
-      and handover.is_surely_quiet(Archive(was, today), id, was.graves[id], burial_of(was, id, replacing)?.date.exact_day(), day)
+      and handover.is_surely_quiet(
+        Archive(was, today),
+        id,
+        was.graves[id],
+        burial_of(was, id, replacing)?.date.exact_day(),
+        day,
+      )
   }
 
   // No burial gains or loses a paper, and none passes its papers to someone else.
@@ -110,7 +119,11 @@ pub fn file_burial(
   filed = Burial { person, date, dossier: earlier?.dossier }
   if filed.dossier is some(dossier) {
     insist(person == replacing, "This burial has papers, so its person can’t be changed.")
-    insist_in_by(dossier, date.exact_day() else fail needs_exact_day)
+    day = date.exact_day() else fail needs_exact_day
+    insist_in_by(dossier, day)
+    if crossed_by_moving(register, id, person, day, today) is some(entry) {
+      fail Problem { message: wording.moved_across(register, entry.event) }
+    }
   }
 
   insist_not_requested(register, person)
@@ -134,6 +147,18 @@ fn burial_of(register: Register, id: GraveId, person: PersonId?) -> Burial? {
   (try register.graves.get(id)).burials.first_where(it => it.person == person)
 }
 
+// What this person's burial would cross, if it were moved to this day.
+fn crossed_by_moving(
+  register: Register,
+  id: GraveId,
+  person: PersonId,
+  day: Date,
+  today: Date,
+) -> Entry? {
+  from = burial_of(register, id, person)?.date.exact_day()
+  handover.crossed(Archive(register, today), id, try register.graves.get(id), person, from, day)
+}
+
 fn insist_in_by(dossier: Dossier, day: Date) {
   claim succeeds == consent.is_in_by(dossier, day)
 
@@ -148,6 +173,12 @@ spec fn suits_its_papers(burial: Burial, replacing: PersonId?) -> Bool {
     and burial.date.earliest is some(day)
     and burial.date.latest == day
     and consent.is_in_by(dossier, day)
+}
+
+spec fn is_moved_across(register: Register, id: GraveId, burial: Burial, today: Date) -> Bool {
+  burial.dossier is not none
+    and burial.date.earliest is some(day)
+    and crossed_by_moving(register, id, burial.person, day, today) is not none
 }
 
 spec fn is_followed(register: Register, id: GraveId, today: Date) -> Bool {
@@ -380,7 +411,7 @@ proof fn clearance_is_enough(
 }
 
 // There's a request for this person and a space, every possible holder has a paper that counts, and
-// all those papers were in by that day.
+// by that day all those papers were in and the grave had last been passed on.
 spec fn is_ready(
   register: Register,
   id: GraveId,
@@ -394,6 +425,7 @@ spec fn is_ready(
   request.person == person
     and consent.is_clear(register, grave, found, request.papers, today)
     and consent.is_in_by(consent.dossier(register, found, request.papers, today), day)
+    and handover.is_quiet_in_each(register, found.inquiry, none, day)
 }
 
 // The holders are found afresh, since the records may have changed while the form was open.
@@ -458,6 +490,11 @@ pub fn close_request(
   )
   dossier = consent.dossier(register, found, request.papers, today)
   insist_in_by(dossier, day)
+  if handover.between(register, found.inquiry, none, day) is some(entry) {
+    fail Problem { message: wording.dated_before(register, entry.event) }
+  }
+
+  proof handover.readings_are_enough(archive, id, grave, found, none, day)
   proof clearance_is_enough(archive, id, grave, found, request.papers, today)
   proof consent.dossier_is_enough(register, grave, found, request.papers, today, dossier)
   proof clearance_is_enough(archive, id, grave, found, dossier.papers.map(it => it.paper), today)

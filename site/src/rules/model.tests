@@ -612,6 +612,7 @@ test "a burial is recorded just when its papers cover every way of filling in th
 fn Trial.buried_on(self, day: Int) -> Register? {
   (id, person) = (GraveId(0), PersonId(head_count))
   var register = @history.recorded(@blurs)
+  register.people[person] = Person { name: "Stranger", fate: :died(when.unknown) }
   register.graves[id].request = Request {
     person,
     papers: ids(everyone()).map(it => Paper { person: it }),

@@ -163,6 +163,14 @@ pub fn too_early(kept: KeptPaper) -> Text {
   "The burial can’t be dated before {event}, on {when.day_text(day)}."
 }
 
+pub fn dated_before(register: Register, handover: Event) -> Text {
+  "The burial can’t be dated before {dated_noun(register, handover)}."
+}
+
+pub fn moved_across(register: Register, handover: Event) -> Text {
+  "The burial can’t be moved across {dated_noun(register, handover)}."
+}
+
 pub fn before_birth(person: Person) -> Text {
   "A paper can’t be dated before {person.name}’s birth ({person.born.text()})."
 }

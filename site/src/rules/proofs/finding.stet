@@ -82,7 +82,7 @@ proof fn trail_is_read(
   }
 }
 
-proof fn every_trail_is_read(archive: Archive, opening: Standing, finding: Finding) {
+pub proof fn every_trail_is_read(archive: Archive, opening: Standing, finding: Finding) {
   require finding.inquiry.is_sound(archive, opening)
   claim every trail: Trail {
     every timeline: Timeline {
