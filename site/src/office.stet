@@ -63,10 +63,9 @@ pub fn amend(change: fn(edit Register) fails Problem, is_entry: Bool = true) fai
   var next = copy @register
   change(edit next)
   if next == @register { return }
+  integrity.verify(next)
   if is_entry {
     amendment.verify(@register, next, @today, allows_conflict: @archive.conflict is not none)
-  } else {
-    integrity.verify(next)
   }
 
   @history.record(@register)

@@ -1,4 +1,4 @@
-// The test that every entry has to pass.
+// What every entry has to pass, besides the checks in integrity.stet.
 import time { Date }
 import ./chronology { Chronology }
 import ./integrity { Problem, insist }
@@ -18,7 +18,6 @@ pub fn verify(before: Register, after: Register, today: Date, allows_conflict: B
     }
   }
 
-  integrity.verify(after)
   insist_no_parent_wed(after, marriages_to_parents(before))
   if not allows_conflict and Chronology(after, today).conflict() is some(fact) {
     fail Problem { message: wording.conflict(after, fact) }
