@@ -11,6 +11,9 @@ import ../rules/wording
 import ../sample/sample
 import ./map { GroundsMap }
 
+// This is outside the views, so that it's kept between visits.
+live wanted_notes = Map.of(office.plots, plot => (plot.id, first_wanted(plot)))
+
 view Grounds() at "/" in Layout {
   <title>"{office.register.name} · Who Holds This Grave"</title>
   <header class="heading">
@@ -61,7 +64,7 @@ view Desk() {
     none_text="Every grave has an answer."
     plots={office.plots.filter(plot => plot.status() == :undecided)}
   >
-    view note(plot) { {first_wanted(plot)} }
+    view note(plot) { {@wanted_notes[plot.id]} }
   </Tray>
   <Tray
     title="Flagged transfers"

@@ -3,6 +3,7 @@ import time { Date }
 import ./bylaws { Kin }
 import ./chronology { Chronology }
 import ./dates
+import ./examples { Leeway }
 import ./family { Family, Relative }
 import ./law
 import ./register { Deed, Grave, GraveId, PersonId, Register, Transfer }
@@ -13,6 +14,7 @@ pub type Archive {
   pub readonly family: Family,
   pub readonly chronology: Chronology,
   pub readonly conflict: Fact?,
+  pub readonly leeway: Leeway,
 }
   claim identical(@family.register, @register)
   claim if @conflict is none {
@@ -30,7 +32,13 @@ pub fn Archive.new(register: Register, today: Date) -> Archive {
   claim result.conflict == result.chronology.conflict()
 
   chronology = Chronology(register, today)
-  Archive { register, family: Family(register), conflict: chronology.conflict(), chronology }
+  Archive {
+    register,
+    family: Family(register),
+    conflict: chronology.conflict(),
+    leeway: Leeway(chronology),
+    chronology,
+  }
 }
 
 pub fn Archive.birth(self, person: PersonId) -> Event { @chronology.life(person).birth }

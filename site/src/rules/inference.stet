@@ -78,7 +78,7 @@ pub fn earliest_timeline(facts: [Fact]) -> Timeline {
   timeline
 }
 
-fn latest_timeline(facts: [Fact]) -> Timeline {
+pub fn latest_timeline(facts: [Fact]) -> Timeline {
   var timeline = Timeline {
     days: Map.of(vague_events(facts), event => (event.subject, event.latest)),
   }
@@ -100,16 +100,7 @@ fn latest_timeline(facts: [Fact]) -> Timeline {
 
 // An example of how things could have gone, with each event midway between its extremes.
 pub fn middle_timeline(facts: [Fact]) -> Timeline {
-  midway(facts, earliest_timeline(facts), latest_timeline(facts))
-}
-
-// That example, and the two extremes themselves.
-pub fn example_timelines(facts: [Fact]) -> List<Timeline> {
   (early, late) = (earliest_timeline(facts), latest_timeline(facts))
-  [midway(facts, early, late), early, late]
-}
-
-fn midway(facts: [Fact], early: Timeline, late: Timeline) -> Timeline {
   Timeline {
     days: Map.of(
       vague_events(facts),

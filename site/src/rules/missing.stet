@@ -1,10 +1,11 @@
 // Works out which records stand between the clerk and an answer.
 import ./archive { Archive }
+import ./examples { Examples, Lean }
 import ./finding { Finding, Outcome }
 import ./inference
 import ./readings { Reading }
 import ./register { Grave, PersonId }
-import ./timeline { Event, Fact, Timeline }
+import ./timeline { Event, Fact }
 
 pub type Missing = deed | date(Event) | next_of_kin(PersonId) | correction(Fact)
 
@@ -47,44 +48,33 @@ fn tipping_dates(
   outcomes: [Outcome],
   doubted: [Event],
 ) -> Set<Event> {
-  background = archive.chronology.facts_around(readings.flat_map(it => it.premises.assumed))
+  // The readings share most of their suppositions, so an example is tried against each just once.
+  var numbers = Map<Fact, Int>(), supposed = List<List<Int>>()
+  for reading in readings {
+    supposed.push(reading.premises.supposed.map(it => numbers.get_or_insert(it, numbers.size)))
+  }
+
+  facts = numbers.keys()
   var tipping = Set<Event>()
   for outcome in outcomes {
     rivals = outcomes.filter(other => other != outcome).flat_map(other => other.readings)
     for at in outcome.readings {
       if doubted.all(event => tipping.has(event)) { return tipping }
-      for example in inference.example_timelines(copy background + readings[at].premises.assumed) {
+      examples = Examples(archive.leeway, archive.chronology, readings[at].premises.assumed)
+      for lean in Lean.all {
+        is_broken = facts.map(fact => not examples.keeps(lean, fact))
         for rival in rivals {
-          add_tipping(edit tipping, example, readings[rival].premises.supposed, background)
+          broken = supposed[rival].filter(number => is_broken[number])
+          fact = facts[broken.first() else continue]
+          for event in [fact.first, fact.then] {
+            if not broken.all(it => facts[it].mentions(event)) or tipping.has(event) { continue }
+            wanted = readings[rival].premises.supposed + archive.chronology.facts_about(event)
+            if examples.can_move(lean, event, wanted) { tipping.add(event) }
+          }
         }
       }
     }
   }
 
   tipping
-}
-
-// Adds any event that, moved by itself, makes the example keep the wanted facts.
-fn add_tipping(edit tipping: Set<Event>, example: Timeline, wanted: [Fact], background: [Fact]) {
-  broken = wanted.first_where(fact => not example.keeps(fact)) else return
-  for event in [broken.first, broken.then] {
-    if tipping.has(event) or not can_move(example, event, wanted) { continue }
-    if can_move(example, event, copy wanted + copy background) { tipping.add(event) }
-  }
-}
-
-// Whether there's a day for `event` that keeps all these facts, while everything else stays put.
-fn can_move(timeline: Timeline, event: Event, facts: [Fact]) -> Bool {
-  var earliest: Int = event.earliest, latest: Int = event.latest
-  for fact in facts {
-    if fact.first == event {
-      latest = min(latest, timeline.day(fact.then) - fact.gap)
-    } else if fact.then == event {
-      earliest = max(earliest, timeline.day(fact.first) + fact.gap)
-    } else if not timeline.keeps(fact) {
-      return false
-    }
-  }
-
-  earliest <= latest
 }

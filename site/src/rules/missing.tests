@@ -1,7 +1,7 @@
 import ./drafting { Book, died, last_seen }
-import ./helpers { bought_by_ada, today }
+import ./helpers { bought_by_ada, today, village }
 import ./register { GraveId }
-import ./timeline { Subject }
+import ./timeline { Subject, Timeline }
 
 fn wanted(book: Book, id: GraveId) -> List<Missing> {
   archive = Archive(book.register, today)
@@ -56,4 +56,76 @@ test "a family with too many readings to follow still gets a list" {
   var (book, grave, ada) = bought_by_ada("1 Jun 1960")
   for n in 0..9 { book.person("Child {n}", "1930", died(""), mother: ada) }
   expect dates(book, grave).size == 9
+}
+
+// A slow, plain version of tipping_dates, which works out each example from all the facts that bear
+// on the grave.
+fn plain_tipping_dates(archive: Archive, readings: [Reading], outcomes: [Outcome]) -> Set<Event> {
+  background = archive.chronology.facts_around(readings.flat_map(it => it.premises.assumed))
+  var tipping = Set<Event>()
+  for outcome in outcomes {
+    rivals = outcomes.filter(other => other != outcome).flat_map(other => other.readings)
+    for at in outcome.readings {
+      facts = copy background + readings[at].premises.assumed
+      for example in [
+        inference.earliest_timeline(facts),
+        inference.middle_timeline(facts),
+        inference.latest_timeline(facts),
+      ] {
+        for rival in rivals {
+          wanted = readings[rival].premises.supposed
+          broken = wanted.first_where(fact => not example.keeps(fact)) else continue
+          for event in [broken.first, broken.then] {
+            if tipping.has(event) or not can_move(example, event, wanted) { continue }
+            if can_move(example, event, copy wanted + copy background) { tipping.add(event) }
+          }
+        }
+      }
+    }
+  }
+
+  tipping
+}
+
+fn can_move(example: Timeline, event: Event, facts: [Fact]) -> Bool {
+  var earliest: Int = event.earliest, latest: Int = event.latest
+  for fact in facts {
+    if fact.first == event {
+      latest = min(latest, example.day(fact.then) - fact.gap)
+    } else if fact.then == event {
+      earliest = max(earliest, example.day(fact.first) + fact.gap)
+    } else if not example.keeps(fact) {
+      return false
+    }
+  }
+
+  earliest <= latest
+}
+
+test "the dates that tip a village's graves are those that the plain version finds" {
+  set_time_limit(120s)
+  var compared = 0
+  for seed in 0..42 {
+    var book = village(6, [100, 30, 0][seed % 3], [10, 25][seed % 2], u32(seed))
+
+    // A transfer's vague date is one that no other record bears on.
+    people = book.register.people.keys()
+    for at, id in book.register.graves.keys()[..3] {
+      buyer = book.register.graves[id].people()[0]
+      book.transfer(id, ["1925 to 1990", ""][at % 2], buyer, [people[12 + at]])
+    }
+
+    archive = Archive(book.register, today)
+    for id, grave in book.register.graves {
+      found = finding.find(archive, id, grave)
+      (readings, outcomes) = (found.inquiry.readings, found.outcomes(book.register))
+      if not found.inquiry.is_complete() or outcomes.size == 1 { continue }
+      doubted = inference.vague_events(readings.flat_map(it => it.premises.supposed))
+      expect (seed, tipping_dates(archive, readings, outcomes, doubted))
+        == (seed, plain_tipping_dates(archive, readings, outcomes))
+      compared += 1
+    }
+  }
+
+  expect compared > 50
 }

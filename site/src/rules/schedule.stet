@@ -69,7 +69,7 @@ fn Schedule.day(self, event: Event, chronology: Chronology) -> Int {
   @delays.get(event.subject.code()) else chronology.earliest.day(event)
 }
 
-fn facts_about(event: Event, assumed: [Fact], chronology: Chronology) -> List<Fact> {
+pub fn facts_about(event: Event, assumed: [Fact], chronology: Chronology) -> List<Fact> {
   claim every it in result { assumed.has(it) or chronology.facts.has(it) }
 
   assumed.filter(it => it.first == event or it.then == event) + chronology.facts_about(event)

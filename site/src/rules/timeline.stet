@@ -40,6 +40,7 @@ pub data Fact { first: Event, then: Event, gap: Gap }
 
 pub fn Event.before(self, other: Event) -> Fact { Fact { first: self, then: other, gap: 1 } }
 pub fn Event.no_later_than(self, other: Event) -> Fact { Fact { first: self, then: other, gap: 0 } }
+pub fn Fact.mentions(self, event: Event) -> Bool { @first == event or @then == event }
 pub fn Fact.opposite(self) -> Fact { Fact { first: @then, then: @first, gap: 1 - @gap } }
 
 pub spec fn Fact.is_exact(self) -> Bool { @first.is_exact() and @then.is_exact() }
