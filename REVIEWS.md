@@ -1,5 +1,7 @@
 # Reviews
 
+These have been fixed since: the first review's bugs 1 and 2, its gaps about an earlier burial and a dropped sighting, and the second review's bugs 1 and 2. README.md says which mistyped dates still get through.
+
 ## 8 Jan 2027, at f2f63f0
 
 I read the code, and tried the page in page tests and as built, in Chromium: odd dates and numbers, merges, consents and notices, printing, double clicks, two tabs, Undo after coming back from another site, full storage, and villages of up to 2,000 people. I also compared 1,920 generated graves with a model of my own, under 24 orders of heirs, half of them with blurred dates. **No wrong holder was named,** and every grave with exact dates had an answer.
