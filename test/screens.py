@@ -136,7 +136,7 @@ def check(tab, address, blank_births, blank_deaths):
 
 def main():
     chromium = os.environ.get("CHROME_PATH") or shutil.which("chromium") or sys.exit("no Chromium")
-    server = http.server.ThreadingHTTPServer(("127.0.0.1", int(os.environ["PORT"])), Site)
+    server = http.server.ThreadingHTTPServer(("127.0.0.1", 0), Site)
     threading.Thread(target=server.serve_forever, daemon=True).start()
     with tempfile.TemporaryDirectory(ignore_cleanup_errors=True) as profile:
         tab = Tab(chromium, profile)
