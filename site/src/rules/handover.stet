@@ -52,8 +52,8 @@ pub fn crossed(
 }
 
 // Where the right couldn't be followed, any transfer may have passed it on, and so may the death of
-// anyone who's related, however distantly, to someone in the grave's records. The
-// buried person's own is left out, since moving the burial past that is how a conflict is mended.
+// anyone who's related, however distantly, to someone in the grave's records. The buried person's
+// own is left out, since moving the burial past that is how a conflict is mended.
 fn conceivable(archive: Archive, id: GraveId, grave: Grave, buried: PersonId) -> List<Entry> {
   var related = Set<PersonId>(), waiting = grave.people()
   while waiting.pop() is some(person) {
