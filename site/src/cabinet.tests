@@ -1,48 +1,37 @@
-import test_tabs { BrowserTab, css, open_tab }
+import test_tabs { css, open_tab }
 import ./rules/drafting { Book, died }
 import ./rules/helpers { bought_by_ada }
 import ./visits {
-  dossiers, edit_person, grave_address, open_sobol_request, open_whitlock_request, open_with,
-  record_burial, refusal, set_notice_days, signers, status,
+  choose_from_menu, dossiers, drop_file, edit_person, grave_address, open_backup,
+  open_sobol_request, open_whitlock_request, open_with, record_burial, refusal, saved_text,
+  set_notice_days, signers, status,
 }
 
 with test_tabs
 
-fn choose(tab: BrowserTab, item: Str) {
-  tab.click("Register")
-  tab.click(item)
-}
-
-fn offer(tab: BrowserTab, name: Str, text: Str) {
-  tab.add_file(name, "application/json", text.bytes)
-  tab.drop_files(css(".drop-zone"), [name])
-}
-
 test "a backup brings back a register that has been emptied" {
   set_time_limit(120s)
   tab = open_tab("/")
-  choose(tab, "Rename the cemetery")
+  choose_from_menu(tab, "Rename the cemetery")
   tab.type("Name", "St Anne’s")
   tab.click("Save")
-  choose(tab, "Download a backup")
-  choose(tab, "Start an empty register")
+  choose_from_menu(tab, "Download a backup")
+  choose_from_menu(tab, "Start an empty register")
   tab.click("Replace")
   expect tab.is_visible("There are no graves yet. Add one, and then enter its deed.")
 
-  choose(tab, "Open a backup")
-  offer(tab, "backup.json", tab.downloads()[0].text())
-  tab.click("Save")
+  expect open_backup(tab, tab.downloads()[0].text()) == ""
   expect tab.texts(css("h1")) == ["St Anne’s"] and tab.count(css(".plot.held")) == 18
 }
 
 test "a file that's not a backup, or has records missing, replaces nothing" {
   set_time_limit(120s)
   tab = open_tab("/rules")
-  choose(tab, "Open a backup")
-  offer(tab, "package.json", `{"name": "something else"}`)
+  choose_from_menu(tab, "Open a backup")
+  drop_file(tab, "package.json", `{"name": "something else"}`)
   expect tab.is_visible("That file isn’t a backup from this page.")
   expect refusal(tab) == "Choose a backup first."
-  offer(tab, "torn.json", json.encode(Register { ..sample.cemetery(), people: Map() }))
+  drop_file(tab, "torn.json", json.encode(Register { ..sample.cemetery(), people: Map() }))
   expect refusal(tab) == "A record names someone who isn’t in the register."
   tab.click("Cancel")
   expect tab.is_disabled("Undo")
@@ -51,12 +40,10 @@ test "a file that's not a backup, or has records missing, replaces nothing" {
 // Saves a register as if under another clock, backs it up, empties it and opens the backup.
 fn is_restored(register: Register) -> Bool {
   tab = open_with(Book { register }, "/rules")
-  choose(tab, "Download a backup")
-  choose(tab, "Start an empty register")
+  choose_from_menu(tab, "Download a backup")
+  choose_from_menu(tab, "Start an empty register")
   tab.click("Replace")
-  choose(tab, "Open a backup")
-  offer(tab, "backup.json", tab.downloads()[0].text())
-  refusal(tab) == "" and tab.stored(:unsent, "register") == json.encode(register)
+  open_backup(tab, tab.downloads()[0].text()) == "" and saved_text(tab) == json.encode(register)
 }
 
 test "a backup opens though it has a date that this computer's clock hasn't reached" {
@@ -86,9 +73,7 @@ test "a backup whose records have enormous numbers is refused" {
   book.deed(grave, "1935", [ada])
   book.spouse(ada, "Ben", "1900", died("1960"))
   tab = open_tab("/rules")
-  choose(tab, "Open a backup")
-  offer(tab, "backup.json", json.encode(book.register))
-  expect refusal(tab) == "The records are misnumbered."
+  expect open_backup(tab, json.encode(book.register)) == "The records are misnumbered."
 }
 
 test "a saved register that can't be read can be downloaded, even after more has been entered" {
@@ -100,7 +85,7 @@ test "a saved register that can't be read can be downloaded, even after more has
   for step in 0..3 {
     if step == 1 { tab.type("Turn of Spouse", "not recognized") }
     if step == 2 { tab.reload() }
-    choose(tab, "Download the unreadable register")
+    choose_from_menu(tab, "Download the unreadable register")
     expect tab.downloads()[step].text() == damaged
   }
 }
@@ -128,9 +113,7 @@ test "the ticks in an older register or backup open as undated consents, which c
   if each(true, false) {
     tab.store(:unsent, "register", ticked_sample())
   } else {
-    choose(tab, "Open a backup")
-    offer(tab, "backup.json", ticked_sample())
-    expect refusal(tab) == ""
+    expect open_backup(tab, ticked_sample()) == ""
   }
 
   tab.visit("/rules")
@@ -163,12 +146,10 @@ test "a backup brings back a request's papers, a burial's, and the days of notic
   }
 
   shown = (signers(tab), dossiers(tab))
-  choose(tab, "Download a backup")
+  choose_from_menu(tab, "Download a backup")
   fresh = open_tab("/rules", browser: "another")
-  choose(fresh, "Open a backup")
-  offer(fresh, "backup.json", tab.downloads()[0].text())
-  expect refusal(fresh) == ""
+  expect open_backup(fresh, tab.downloads()[0].text()) == ""
   fresh.visit(address)
   expect (signers(fresh), dossiers(fresh)) == shown
-  expect fresh.stored(:unsent, "register") == tab.stored(:unsent, "register")
+  expect saved_text(fresh) == saved_text(tab)
 }

@@ -2,6 +2,7 @@
 import json
 import test_tabs { BrowserTab, css, open_tab }
 import ./rules/drafting { Book }
+import ./rules/register { Register }
 import ./sample/sample
 
 pub fn grave_address(label: Str) -> Text {
@@ -28,8 +29,28 @@ pub fn open_with(book: Book, address: Str) -> BrowserTab {
   tab
 }
 
+// Opens a grave or a person by the search box, since a visit would reload the page and lose what
+// can be undone. It picks the row, since Enter takes the first, which may be a longer name.
+pub fn go_to(tab: BrowserTab, name: Str) {
+  tab.type("Find a grave or a person", name)
+  tab.click(css("[role=option]", showing: name))
+}
+
+pub fn saved_text(tab: BrowserTab) -> Text? { tab.stored(:unsent, "register") }
+
+pub fn saved_register(tab: BrowserTab) -> Register? {
+  json.try_decode<Register>(try saved_text(tab))
+}
+
+// A person's name and dates, from the top of their screen.
+pub fn life(tab: BrowserTab) -> Text { tab.texts(css(".heading hgroup > *")).join(": ") }
+
 pub fn holders(tab: BrowserTab) -> List<Text> { tab.texts(css("#answer .person-card b")) }
 pub fn wanted(tab: BrowserTab) -> List<Text> { tab.texts(css("#answer .wanted b")) }
+
+pub fn fill(tab: BrowserTab, fields: [(Str, Str)]) {
+  for (field, text) in fields { tab.type(field, text) }
+}
 
 // Sends the open form, and returns why it was refused.
 pub fn refusal(tab: BrowserTab, button: Str = "Save") -> Text {
@@ -37,9 +58,67 @@ pub fn refusal(tab: BrowserTab, button: Str = "Save") -> Text {
   tab.texts(css("dialog .alert")).join("")
 }
 
+pub fn refusal_for_date(tab: BrowserTab, date: Str) -> Text {
+  tab.type("Date", date)
+  refusal(tab)
+}
+
 pub const question = "dialog:not(.record)"
 
 pub fn answer(tab: BrowserTab, button: Str) { tab.click(css("{question} button", text: button)) }
+
+pub const living = ("Alive today?", "Living")
+pub const has_died = ("Alive today?", "Has died")
+
+// Fills in a new person's form, and leaves it open.
+pub fn begin_person(tab: BrowserTab, name: Str, fields: [(Str, Str)]) {
+  tab.click("People")
+  tab.click("Add a person")
+  tab.type("Name", name)
+  fill(tab, fields)
+}
+
+pub fn add_person(tab: BrowserTab, name: Str, fields: [(Str, Str)]) {
+  begin_person(tab, name, fields)
+  expect refusal(tab) == ""
+}
+
+pub fn add_transfer(tab: BrowserTab, from: Str, to: Str, date: Str) {
+  tab.click("Add a transfer")
+  fill(tab, [("From", from), ("To", to), ("Date", date)])
+  expect refusal(tab) == ""
+}
+
+// Goes as far as the question about merging into the person on screen, and returns why it was
+// refused if it doesn't get there.
+pub fn begin_merge(tab: BrowserTab, duplicate: Str) -> Text {
+  tab.click("Merge a duplicate")
+  tab.type("The duplicate", duplicate)
+  refusal(tab, "Continue")
+}
+
+pub fn merge(tab: BrowserTab, duplicate: Str) {
+  expect begin_merge(tab, duplicate) == ""
+  answer(tab, "Merge")
+  expect tab.count(css("dialog")) == 0
+}
+
+pub fn choose_from_menu(tab: BrowserTab, item: Str) {
+  tab.click("Register")
+  tab.click(item)
+}
+
+pub fn drop_file(tab: BrowserTab, name: Str, text: Str) {
+  tab.add_file(name, "application/json", text.bytes)
+  tab.drop_files(css(".drop-zone"), [name])
+}
+
+// Returns why it was refused, if it was.
+pub fn open_backup(tab: BrowserTab, text: Str) -> Text {
+  choose_from_menu(tab, "Open a backup")
+  drop_file(tab, "backup.json", text)
+  refusal(tab)
+}
 
 pub fn status(tab: BrowserTab) -> Text { tab.texts(css("#request .alert")).join("") }
 

@@ -1,10 +1,9 @@
 // Correcting one record changes nothing that the clerk didn't change.
-import json
 import test_tabs { BrowserTab, css }
 import ../rules/drafting { Book, dated, died }
 import ../rules/helpers { today }
-import ../rules/register { Paper, Register, Request }
-import ../visits { holders, open_grave, open_with, refusal }
+import ../rules/register { Paper, Request }
+import ../visits { holders, open_grave, open_with, refusal, saved_register }
 
 with test_tabs
 
@@ -12,10 +11,6 @@ fn correct(tab: BrowserTab, record: Str, field: Str, text: Str) {
   tab.click("Edit {record}")
   tab.type(field, text)
   expect refusal(tab) == ""
-}
-
-fn saved(tab: BrowserTab) -> Register? {
-  json.try_decode<Register>(try tab.stored(:unsent, "register"))
 }
 
 test "correcting a deed or a transfer keeps everyone who's named on it" {
@@ -29,11 +24,11 @@ test "correcting a deed or a transfer keeps everyone who's named on it" {
 
   correct(tab, "the deed", "Where it’s filed", "Box 1")
   book.deed(grave, "1 Jun 1990", lees[..2], "Box 1")
-  expect holders(tab) == ["Ann Lee", "Cy Lee", "Di Lee"] and saved(tab) == book.register
+  expect holders(tab) == ["Ann Lee", "Cy Lee", "Di Lee"] and saved_register(tab) == book.register
 
   correct(tab, "the transfer from Bob Lee to Cy Lee and Di Lee", "Where it’s filed", "Box 2")
   book.register.graves[grave].transfers[0].reference = "Box 2"
-  expect holders(tab) == ["Ann Lee", "Cy Lee", "Di Lee"] and saved(tab) == book.register
+  expect holders(tab) == ["Ann Lee", "Cy Lee", "Di Lee"] and saved_register(tab) == book.register
 }
 
 test "saving any of a grave's forms untouched changes nothing" {
@@ -64,7 +59,7 @@ test "saving any of a grave's forms untouched changes nothing" {
     "the consent of Bob",
   ] {
     tab.click("Edit {record}")
-    expect (record, refusal(tab), saved(tab)) == (record, "", some(book.register))
+    expect (record, refusal(tab), saved_register(tab)) == (record, "", some(book.register))
   }
 }
 
@@ -83,7 +78,7 @@ test "a corrected transfer keeps its place among that day's" {
     == ["Ann Lee to Cy Lee"]
   expect tab.texts(css("#papers .badge")) == ["No effect"]
   book.register.graves[grave].transfers[0].reference = "Box 1"
-  expect saved(tab) == book.register
+  expect saved_register(tab) == book.register
 }
 
 test "correcting or removing a burial touches no other" {
@@ -112,14 +107,14 @@ test "whichever burial is corrected or removed, the rest of the register stays a
 
   correct(tab, record, "Date", "1991")
   book.register.graves[grave].burials[at].date = dated("1991")
-  expect saved(tab) == book.register
+  expect saved_register(tab) == book.register
 
   correct(tab, record, "Who was buried", "Hal")
   book.register.graves[grave].burials[at].person = dead[4]
-  expect saved(tab) == book.register
+  expect saved_register(tab) == book.register
 
   tab.click("Edit the burial of Hal")
   tab.click("Remove")
   _ = book.register.graves[grave].burials.remove(at)
-  expect saved(tab) == book.register
+  expect saved_register(tab) == book.register
 }

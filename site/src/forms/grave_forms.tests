@@ -2,17 +2,11 @@ import json
 import test_tabs { BrowserTab, css, open_tab }
 import ../rules/drafting { Book, died }
 import ../rules/register { Request }
-import ../visits { answer, holders, open_grave, open_with, question, refusal, wanted }
+import ../visits {
+  add_transfer, answer, holders, open_grave, open_with, question, refusal, saved_text, wanted,
+}
 
 with test_tabs
-
-fn add_transfer(tab: BrowserTab, from: Str, to: Str, date: Str) {
-  tab.click("Add a transfer")
-  tab.type("From", from)
-  tab.type("To", to)
-  tab.type("Date", date)
-  tab.click("Save")
-}
 
 test "a lost deed is entered by choosing its buyer from the list" {
   set_time_limit(120s)
@@ -151,7 +145,7 @@ test "no record goes with a grave until the clerk has been told of it, and has a
     tab.store(:unsent, "register", json.encode(book.register))
     tab.visit("/graves/1")
     ask_to_remove(tab)
-    expect tab.stored(:unsent, "register") == json.encode(book.register)
+    expect saved_text(tab) == json.encode(book.register)
     for bit, words in ["deed", "1 transfer", "1 burial", "request to bury Cy"] {
       expect tab.has_text(css(question), words) == (kinds & (1 << bit) != 0)
     }

@@ -1,34 +1,14 @@
 import test_tabs { BrowserTab, css, open_tab }
 import ../rules/drafting { Book, died }
 import ../visits {
-  answer, dossiers, holders, open_grave, open_person, open_whitlock_request, open_with, question,
-  record_burial, refusal, signers, status,
+  add_person, add_transfer, answer, begin_merge, dossiers, go_to, has_died, holders, life, living,
+  merge, open_grave, open_person, open_whitlock_request, open_with, question, record_burial,
+  refusal, saved_text, signers, status,
 }
 
 with test_tabs
 
-fn saved(tab: BrowserTab) -> Text? { tab.stored(:unsent, "register") }
 fn asked(tab: BrowserTab) -> List<Text> { tab.texts(css("{question} :is(h2, p)")) }
-fn life(tab: BrowserTab) -> Text { tab.texts(css(".heading hgroup > *")).join(": ") }
-
-// Goes as far as the question, and returns why it was refused if it doesn't get there.
-fn begin_merge(tab: BrowserTab, duplicate: Str) -> Text {
-  tab.click("Merge a duplicate")
-  tab.type("The duplicate", duplicate)
-  refusal(tab, "Continue")
-}
-
-fn merge(tab: BrowserTab, duplicate: Str) {
-  expect begin_merge(tab, duplicate) == ""
-  answer(tab, "Merge")
-  expect tab.count(css("dialog")) == 0
-}
-
-// This goes by the search box, since a visit would reload the page and lose what can be undone.
-fn go_to(tab: BrowserTab, name: Str) {
-  tab.type("Find a grave or a person", name)
-  tab.press("enter")
-}
 
 fn adlers(tab: BrowserTab) -> (List<Text>, List<Text>) {
   tab.type("Find a grave or a person", "Dan Adler")
@@ -42,15 +22,11 @@ fn adlers(tab: BrowserTab) -> (List<Text>, List<Text>) {
 test "merging a transfer's giver gives it effect, until one Undo" {
   set_time_limit(120s)
   tab = open_grave("Chapel Green 7")
-  tab.click("Add a transfer")
-  for (field, text) in [("From", "Dan Adler"), ("To", "Gail Tanner"), ("Date", "1 Jun 2015")] {
-    tab.type(field, text)
-  }
-
-  expect refusal(tab) == "" and holders(tab) == ["Daniel Adler"]
+  add_transfer(tab, "Dan Adler", "Gail Tanner", "1 Jun 2015")
+  expect holders(tab) == ["Daniel Adler"]
   flagged = "Dan Adler to Gail Tanner 1 Jun 2015 No effect"
   expect tab.texts(css("#papers .entry p")).last() == flagged
-  before = saved(tab)
+  before = saved_text(tab)
 
   go_to(tab, "Daniel Adler")
   expect begin_merge(tab, "Dan Adler") == ""
@@ -60,7 +36,7 @@ test "merging a transfer's giver gives it effect, until one Undo" {
   ]
   answer(tab, "Cancel")
   tab.click("Cancel")
-  expect saved(tab) == before
+  expect saved_text(tab) == before
 
   merge(tab, "Dan Adler")
   expect tab.is_visible("New answer for Chapel Green 7: Gail Tanner")
@@ -78,7 +54,7 @@ test "merging a transfer's giver gives it effect, until one Undo" {
   if is_reloaded { return }
 
   tab.click("Undo")
-  expect saved(tab) == before and tab.texts(css("#papers .entry p")).last() == flagged
+  expect saved_text(tab) == before and tab.texts(css("#papers .entry p")).last() == flagged
   expect adlers(tab).1 == ["Dan Adler", "Daniel Adler", "Miriam Adler"]
 }
 
@@ -131,17 +107,6 @@ test "neither Enter nor Escape merges anyone" {
   expect asked(tab).is_empty() and tab.is_disabled("Undo")
 }
 
-// Adds someone to the sample, and ends on the screen of the person who's named by `then`.
-fn open_after_adding(name: Str, fields: [(Str, Str)], then: Str) -> BrowserTab {
-  tab = open_tab("/people")
-  tab.click("Add a person")
-  tab.type("Name", name)
-  for (field, text) in fields { tab.type(field, text) }
-  expect refusal(tab) == ""
-  go_to(tab, then)
-  tab
-}
-
 // It's none if the grave is undecided.
 fn holders_of(tab: BrowserTab, grave: Str) -> List<Text>? {
   go_to(tab, grave)
@@ -151,20 +116,19 @@ fn holders_of(tab: BrowserTab, grave: Str) -> List<Text>? {
 fn family(tab: BrowserTab) -> List<Text> { tab.texts(css("#family .person-card")) }
 
 fn expect_refused(tab: BrowserTab, duplicate: Str, why: Str) {
-  before = saved(tab)
+  before = saved_text(tab)
   expect begin_merge(tab, duplicate) == why
-  expect asked(tab).is_empty() and saved(tab) == before
+  expect asked(tab).is_empty() and saved_text(tab) == before
 }
-
-const living = ("Alive today?", "Living")
-const has_died = ("Alive today?", "Has died")
 
 test "a duplicate's death decides the Whitlock grave, whichever record stays" {
   set_time_limit(120s)
   (staying, going) =
     each(("Henry Calloway", "Harry Calloway"), ("Harry Calloway", "Henry Calloway"))
   fields = [("Date of birth", "6 Jun 1914"), has_died, ("Date of death", "1990")]
-  tab = open_after_adding("Harry Calloway", fields, then: staying)
+  tab = open_tab("/people")
+  add_person(tab, "Harry Calloway", fields)
+  go_to(tab, staying)
   merge(tab, going)
   expect life(tab) == "{staying}: Born 6 Jun 1914. Died 1990."
   expect family(tab) == [
@@ -179,7 +143,9 @@ test "a duplicate's death decides the Whitlock grave, whichever record stays" {
 test "a duplicate's vague death stays vague" {
   set_time_limit(120s)
   fields = [("Date of birth", "6 Jun 1914"), has_died, ("Date of death", "1995 to 2005")]
-  tab = open_after_adding("Harry Calloway", fields, then: "Henry Calloway")
+  tab = open_tab("/people")
+  add_person(tab, "Harry Calloway", fields)
+  go_to(tab, "Henry Calloway")
   merge(tab, "Harry Calloway")
   expect life(tab) == "Henry Calloway: Born 6 Jun 1914. Died 1995 to 2005."
   expect holders_of(tab, "Yew Walk 3") is none
@@ -193,7 +159,9 @@ test "a duplicate can say what became of someone untraced" {
     (("Last known alive", "2001"), "Last known alive 2001", none),
     (("Last known alive", "1985"), "Last known alive 1992", none),
   )
-  tab = open_after_adding("Mark Sobol", [field], then: "Marek Sobol")
+  tab = open_tab("/people")
+  add_person(tab, "Mark Sobol", [field])
+  go_to(tab, "Marek Sobol")
   merge(tab, "Mark Sobol")
   expect life(tab) == "Marek Sobol: Born 1935. {fate}."
   expect holders_of(tab, "Orchard 2") == expected
@@ -203,7 +171,9 @@ test "a duplicate's child becomes an heir, unless she was born too late" {
   set_time_limit(120s)
   born = each("1940", "1970")
   fields = [living, ("Date of birth", born), ("Father or other parent", "E. Voss")]
-  tab = open_after_adding("Greta Voss", fields, then: "Emil Voss")
+  tab = open_tab("/people")
+  add_person(tab, "Greta Voss", fields)
+  go_to(tab, "Emil Voss")
   if born == "1970" {
     why = "The records would put Emil Voss’s death (5 Dec 1962) too early for Greta Voss’s birth (1970)."
     return expect_refused(tab, "E. Voss", why)
@@ -218,7 +188,9 @@ test "a marriage that both records have is kept once" {
   set_time_limit(120s)
   readings = open_grave("Yew Walk 3").texts(css("#answer .outcome"))
   fields = [("Married to, or widowed by", "Henry Calloway")]
-  tab = open_after_adding("Ruth Whitlock", fields, then: "Ruth Calloway")
+  tab = open_tab("/people")
+  add_person(tab, "Ruth Whitlock", fields)
+  go_to(tab, "Ruth Calloway")
   merge(tab, "Ruth Whitlock")
   go_to(tab, "Henry Calloway")
   expect family(tab).filter(it => it.ends_with("spouse")) == ["Ruth Calloway 1918–1999, spouse"]
@@ -228,7 +200,9 @@ test "a marriage that both records have is kept once" {
 
 test "a duplicate's consent stays on the request" {
   set_time_limit(120s)
-  tab = open_after_adding("Gina Rossi", [living], then: "Gina Rossi")
+  tab = open_tab("/people")
+  add_person(tab, "Gina Rossi", [living])
+  go_to(tab, "Gina Rossi")
   merge(tab, "Gina Marchetti")
   expect life(tab) == "Gina Rossi: Born 1946. Living."
   expect holders_of(tab, "Chapel Green 2")?.sorted()
@@ -291,7 +265,10 @@ test "a merge that can't be right is refused with its reason, and changes nothin
       "Ruth Calloway would be both married to and divorced from Henry Calloway.",
     ),
   )
-  expect_refused(open_after_adding("Pat Doe", fields, then: staying), "Pat Doe", why)
+  tab = open_tab("/people")
+  add_person(tab, "Pat Doe", fields)
+  go_to(tab, staying)
+  expect_refused(tab, "Pat Doe", why)
 }
 
 test "two records that each have a burial aren't merged" {
@@ -312,10 +289,7 @@ test "a burial's papers read as they did when a signer or its person is merged a
   papers = dossiers(tab)
   expect papers[2].contains("Dennis Calloway Consent signed 25 Feb 2027")
   for (staying, going) in [("Denny Cole", "Dennis Calloway"), ("Wally Aims", "Walter Ames")] {
-    tab.click("People")
-    tab.click("Add a person")
-    tab.type("Name", staying)
-    expect refusal(tab) == ""
+    add_person(tab, staying, [])
     go_to(tab, staying)
     merge(tab, going)
   }
@@ -347,9 +321,9 @@ test "a yes doesn't cover a record that another tab has changed since" {
   other.click("Edit")
   other.type("Date of birth", "1950")
   other.click(each("Save", "Remove"))
-  before = saved(other)
+  before = saved_text(other)
   answer(tab, "Merge")
-  expect saved(tab) == before
+  expect saved_text(tab) == before
   expect tab.texts(css("dialog .alert"))
     == if is_duplicate {
       ["The duplicate was changed in another tab, and wasn’t merged."]

@@ -1,9 +1,12 @@
 // Nobody comes to be married to their own parent or child, as a shared name can make them.
 import json
-import test_tabs { BrowserTab, css }
+import test_tabs { css }
 import ../rules/drafting { Book, died, last_seen }
 import ../rules/register { Marriage }
-import ../visits { answer, holders, open_with, refusal }
+import ../visits {
+  begin_merge, begin_person, fill, has_died, holders, living, merge, open_backup, open_with,
+  refusal, saved_text,
+}
 
 with test_tabs
 
@@ -21,24 +24,18 @@ fn smiths() -> Book {
   book
 }
 
-fn fill(tab: BrowserTab, fields: [(Str, Str)]) {
-  for (field, text) in fields { tab.type(field, text) }
-}
-
 test "a new person's mother and wife can't be typed under one name" {
   set_time_limit(120s)
   tab = open_with(Book {}, "/people")
-  before = tab.stored(:unsent, "register")
-  tab.click("Add a person")
-  fill(tab, [
-    ("Name", "John Smith"),
-    ("Alive today?", "Has died"),
+  before = saved_text(tab)
+  begin_person(tab, "John Smith", [
+    has_died,
     ("Date of birth", "1920"),
     ("Date of death", "1990"),
     ("Mother", "Mary Smith"),
     (married, "Mary Smith"),
   ])
-  expect refusal(tab) == why and tab.stored(:unsent, "register") == before
+  expect refusal(tab) == why and saved_text(tab) == before
   expect tab.has_text(css("dialog .hint"), "For a namesake, use “Add a relative”")
 
   tab.click(css(".people-field:nth-of-type(3) .chip button"))
@@ -56,7 +53,7 @@ test "a widow who has her mother-in-law's name is added as a relative, and inher
   }
 
   for button in ["Add a relative", "A spouse"] { tab.click(button) }
-  fill(tab, [("Name", "Mary Smith"), ("Alive today?", "Living"), ("Date of birth", "1930")])
+  fill(tab, [("Name", "Mary Smith"), living, ("Date of birth", "1930")])
   expect refusal(tab) == ""
   tab.visit("/graves/1")
   expect holders(tab) == ["Mary Smith"] and tab.is_visible("born 1930")
@@ -68,10 +65,7 @@ test "a backup with a man married to his mother opens, and can be corrected" {
   [mary, john, _] = book.register.people.keys() else panic("there are three Smiths")
   book.register.marriages.push(Marriage { one: john, other: mary })
   tab = open_with(Book {}, "/rules")
-  for button in ["Register", "Open a backup"] { tab.click(button) }
-  tab.add_file("backup.json", "application/json", json.encode(book.register).bytes)
-  tab.drop_files(css(".drop-zone"), ["backup.json"])
-  expect refusal(tab) == ""
+  expect open_backup(tab, json.encode(book.register)) == ""
   tab.visit("/graves/1")
   expect holders(tab) == ["Tom"]
 
@@ -93,11 +87,8 @@ test "a man who's married to his mother already can be merged into another recor
   book.register.marriages.push(Marriage { one: john, other: mary })
   jack = book.person("Jack Smith", "", died(""))
   tab = open_with(book, "/people/{Int(jack)}")
-  tab.click("Merge a duplicate")
-  tab.type("The duplicate", "John Smith")
-  expect refusal(tab, "Continue") == ""
-  answer(tab, "Merge")
-  expect tab.count(css("dialog")) == 0 and tab.is_visible("Born 1920. Died 1990.")
+  merge(tab, "John Smith")
+  expect tab.is_visible("Born 1920. Died 1990.")
 }
 
 test "a man's mother and his wife can't be merged" {
@@ -107,7 +98,5 @@ test "a man's mother and his wife can't be merged" {
   john = book.person("John Smith", "1920", died("1990"), mother)
   book.spouse(john, "May Smith", "", last_seen(""))
   tab = open_with(book, "/people/1")
-  tab.click("Merge a duplicate")
-  tab.type("The duplicate", "May Smith")
-  expect refusal(tab, "Continue") == why
+  expect begin_merge(tab, "May Smith") == why
 }

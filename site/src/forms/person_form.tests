@@ -1,5 +1,7 @@
 import test_tabs { css, open_tab }
-import ../visits { grave_address, holders, open_grave, open_person, refusal, wanted }
+import ../visits {
+  begin_person, grave_address, holders, living, open_grave, open_person, refusal, wanted,
+}
 
 with test_tabs
 
@@ -99,9 +101,7 @@ test "a father can be added who has his son's name" {
 test "someone who would be over 125 today can't be entered as living" {
   set_time_limit(120s)
   tab = open_tab("/people")
-  tab.click("Add a person")
-  tab.type("Name", "Ada Old")
-  tab.type("Alive today?", "Living")
+  begin_person(tab, "Ada Old", [living])
   for born in ["28 Feb 1902", "1860"] {
     tab.type("Date of birth", born)
     expect refusal(tab) == "Ada Old would have lived for over 125 years."

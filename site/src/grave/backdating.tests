@@ -1,44 +1,30 @@
 // A burial isn't dated back to when someone else held the grave.
-import test_tabs { BrowserTab }
+import test_tabs
 import ../rules/drafting { Book, died }
 import ../visits {
-  enter_consent, open_grave, open_whitlock_request, open_with, record_burial, refusal,
-  start_request,
+  add_transfer, enter_consent, open_grave, open_whitlock_request, open_with, record_burial,
+  refusal_for_date, start_request,
 }
 
 with test_tabs
 
 const transfer = "Daniel Adler’s transfer to Gail Tanner (20 Feb 2027)"
 
-fn transfer_to_gail(tab: BrowserTab) {
-  tab.click("Add a transfer")
-  for (field, text) in [("From", "Daniel Adler"), ("To", "Gail Tanner"), ("Date", "20 Feb 2027")] {
-    tab.type(field, text)
-  }
-
-  expect refusal(tab) == ""
-}
-
-fn refusal_for(tab: BrowserTab, day: Str) -> Text {
-  tab.type("Date", day)
-  refusal(tab)
-}
-
 test "a burial can't be dated, or corrected to, before the transfer to those who consented" {
   set_time_limit(120s)
   tab = open_grave("Chapel Green 7")
-  transfer_to_gail(tab)
+  add_transfer(tab, "Daniel Adler", "Gail Tanner", "20 Feb 2027")
   start_request(tab, "Una Tanner")
   enter_consent(tab, "Gail Tanner", "1 Feb 2027")
   tab.click("Record the burial")
   for day in ["5 Feb 2027", "19 Feb 2027"] {
-    expect refusal_for(tab, day) == "The burial can’t be dated before {transfer}."
+    expect refusal_for_date(tab, day) == "The burial can’t be dated before {transfer}."
   }
 
-  expect refusal_for(tab, "20 Feb 2027") == "" and tab.is_visible("Buried, 20 Feb 2027")
+  expect refusal_for_date(tab, "20 Feb 2027") == "" and tab.is_visible("Buried, 20 Feb 2027")
   tab.click("Edit the burial of Una Tanner")
-  expect refusal_for(tab, "5 Feb 2027") == "The burial can’t be moved across {transfer}."
-  expect refusal_for(tab, "22 Feb 2027") == "" and tab.is_visible("Buried, 22 Feb 2027")
+  expect refusal_for_date(tab, "5 Feb 2027") == "The burial can’t be moved across {transfer}."
+  expect refusal_for_date(tab, "22 Feb 2027") == "" and tab.is_visible("Buried, 22 Feb 2027")
 }
 
 test "a burial can't be corrected to after a transfer by those who consented" {
@@ -47,13 +33,13 @@ test "a burial can't be corrected to after a transfer by those who consented" {
   start_request(tab, "Una Tanner")
   enter_consent(tab, "Daniel Adler", "1 Feb 2027")
   record_burial(tab, "5 Feb 2027")
-  transfer_to_gail(tab)
+  add_transfer(tab, "Daniel Adler", "Gail Tanner", "20 Feb 2027")
   tab.click("Edit the burial of Una Tanner")
   for day in ["22 Feb 2027", "20 Feb 2027"] {
-    expect refusal_for(tab, day) == "The burial can’t be moved across {transfer}."
+    expect refusal_for_date(tab, day) == "The burial can’t be moved across {transfer}."
   }
 
-  expect refusal_for(tab, "19 Feb 2027") == "" and tab.is_visible("Buried, 19 Feb 2027")
+  expect refusal_for_date(tab, "19 Feb 2027") == "" and tab.is_visible("Buried, 19 Feb 2027")
 }
 
 test "a holder's blank death refuses no burial" {
@@ -73,7 +59,7 @@ test "a burial can't be dated before the death that made its signer a holder" {
   start_request(tab, "Una")
   enter_consent(tab, "Dot", "15 Feb 2027")
   tab.click("Record the burial")
-  expect refusal_for(tab, "20 Feb 2027")
+  expect refusal_for_date(tab, "20 Feb 2027")
     == "The burial can’t be dated before Hal’s death (25 Feb 2027)."
-  expect refusal_for(tab, "25 Feb 2027") == "" and tab.is_visible("Buried, 25 Feb 2027")
+  expect refusal_for_date(tab, "25 Feb 2027") == "" and tab.is_visible("Buried, 25 Feb 2027")
 }

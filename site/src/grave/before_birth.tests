@@ -1,38 +1,13 @@
 // Papers and sightings that are dated before their person's birth.
 import test_tabs { BrowserTab, css, open_tab }
 import ../visits {
-  answer, edit_person, enter_consent, grave_address, holders, open_grave, refusal, set_notice_days,
-  signers, start_request, status,
+  add_person, begin_merge, edit_person, enter_consent, go_to, grave_address, holders, life, merge,
+  open_grave, refusal, set_notice_days, signers, start_request, status,
 }
 
 with test_tabs
 
 const cleared = "Every paper that’s needed is in. The burial can go ahead."
-
-fn add_person(tab: BrowserTab, name: Str, field: Str, text: Str) {
-  tab.click("People")
-  tab.click("Add a person")
-  tab.type("Name", name)
-  tab.type(field, text)
-  expect refusal(tab) == ""
-}
-
-fn go_to(tab: BrowserTab, name: Str) {
-  tab.click("People")
-  tab.type(css("main input[type=search]"), name)
-  tab.click(css("tbody a", text: name))
-}
-
-// Returns why the merge was refused, if it was.
-fn merge(tab: BrowserTab, staying: Str, going: Str) -> Text {
-  go_to(tab, staying)
-  tab.click("Merge a duplicate")
-  tab.type("The duplicate", going)
-  why = refusal(tab, "Continue")
-  if why == "" { answer(tab, "Merge") } else { tab.click("Cancel") }
-  expect tab.count(css("dialog")) == 0
-  why
-}
 
 test "a notice can't be dated before its person's birth" {
   set_time_limit(120s)
@@ -75,8 +50,9 @@ test "a consent stops counting if a merge puts its signer's birth after it" {
   set_time_limit(120s)
   tab = open_grave("Chapel Green 2")
   enter_consent(tab, "Elena Brandt", "1 Jan 1972")
-  add_person(tab, "Ellie Brandt", "Date of birth", "2 Jan 1972")
-  expect merge(tab, "Elena Brandt", "Ellie Brandt") == ""
+  add_person(tab, "Ellie Brandt", [("Date of birth", "2 Jan 1972")])
+  go_to(tab, "Elena Brandt")
+  merge(tab, "Ellie Brandt")
   tab.visit(grave_address("Chapel Green 2"))
   expect signers(tab)[1] == "Elena Brandt Consent signed 1 Jan 1972 Doesn’t count now"
 }
@@ -85,13 +61,18 @@ test "nobody is merged with someone who was last known alive before they were bo
   set_time_limit(120s)
   (staying, going) = each(("Daniel Adler", "Dan Adler"), ("Dan Adler", "Daniel Adler"))
   tab = open_tab("/rules")
-  add_person(tab, "Dan Adler", "Last known alive", "1940")
-  expect merge(tab, staying, going)
+  add_person(tab, "Dan Adler", [("Last known alive", "1940")])
+  go_to(tab, staying)
+  expect begin_merge(tab, going)
     == "The birth (1952) would come after Dan Adler was last known alive (1940)."
+  tab.click("Cancel")
+  expect tab.count(css("dialog")) == 0
 
   go_to(tab, "Dan Adler")
   tab.click("Edit")
   tab.type("Last known alive", "1952")
-  expect refusal(tab) == "" and merge(tab, staying, going) == ""
-  expect tab.texts(css(".heading hgroup > *")) == ["{staying}", "Born 1952. Living."]
+  expect refusal(tab) == ""
+  go_to(tab, staying)
+  merge(tab, going)
+  expect life(tab) == "{staying}: Born 1952. Living."
 }

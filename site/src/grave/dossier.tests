@@ -2,7 +2,8 @@
 import test_tabs { BrowserTab, css }
 import ../visits {
   answer, dossiers, edit_person, enter_consent, holders, open_grave, open_sobol_request,
-  open_whitlock_request, person_address, question, record_burial, refusal, set_notice_days,
+  open_whitlock_request, person_address, question, record_burial, refusal, refusal_for_date,
+  saved_text, set_notice_days,
 }
 
 with test_tabs
@@ -19,18 +20,15 @@ const whitlock_dossiers: List<Text> = [
   "Margaret Ames Consent signed 20 Feb 2027 · Box 1 Susan Okafor Consent signed 22 Feb 2027 Dennis Calloway Consent signed 25 Feb 2027 Holders undecided at the time",
 ]
 
-fn expect_refused(tab: BrowserTab, dates: [(Str, Str)]) {
-  for (date, why) in dates {
-    tab.type("Date", date)
-    expect (date, refusal(tab)) == (date, why)
-  }
+fn expect_dates_refused(tab: BrowserTab, dates: [(Str, Str)]) {
+  for (date, why) in dates { expect (date, refusal_for_date(tab, date)) == (date, why) }
 }
 
 test "a burial needs an exact day that's no earlier than its consents, and shows and prints them" {
   set_time_limit(120s)
   tab = open_whitlock_request()
   tab.click("Record the burial")
-  expect_refused(tab, [
+  expect_dates_refused(tab, [
     ("19 Feb 2027", too_early),
     ("24 Feb 2027", too_early),
     ("Feb 2027", needs_day),
@@ -55,7 +53,7 @@ test "nothing that's entered later changes a burial's papers" {
   expect dossiers(tab) == whitlock_dossiers
 
   tab.click("Edit the burial of Walter Ames")
-  expect_refused(tab, [
+  expect_dates_refused(tab, [
     ("24 Feb 2027", too_early),
     ("26 Feb 2027 to 27 Feb 2027", needs_day),
     ("", needs_day),
@@ -92,7 +90,7 @@ test "a burial follows the day that its notice ran out, and keeps that day" {
   set_notice_days(tab, "30")
   tab.click("Record the burial")
   why = "The burial can’t be dated before the notice for Marek Sobol ran out, on 1 Mar 2027."
-  expect_refused(tab, [("28 Feb 2027", why)])
+  expect_dates_refused(tab, [("28 Feb 2027", why)])
   tab.type("Date", "1 Mar 2027")
   expect refusal(tab) == ""
   for days in ["30", "60", "", "1"] {
@@ -105,20 +103,20 @@ test "a burial follows the day that its notice ran out, and keeps that day" {
   }
 
   tab.click("Edit the burial of Una Sobol")
-  expect_refused(tab, [("28 Feb 2027", why)])
+  expect_dates_refused(tab, [("28 Feb 2027", why)])
 }
 
 test "a burial with papers is removed only after a question" {
   set_time_limit(120s)
   tab = open_whitlock_request()
   record_burial(tab, "25 Feb 2027")
-  saved = tab.stored(:unsent, "register")
+  saved = saved_text(tab)
   tab.click("Edit the burial of Walter Ames")
   tab.click("Remove")
   expect tab.texts(css("{question} :is(h2, p)"))
     == ["Remove the burial of Walter Ames?", "Its 3 papers would go with it."]
   answer(tab, "Cancel")
-  expect tab.stored(:unsent, "register") == saved
+  expect saved_text(tab) == saved
   tab.click("Remove")
   answer(tab, "Remove")
   expect dossiers(tab) == [no_consent, no_consent]

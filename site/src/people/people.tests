@@ -1,6 +1,6 @@
 import test_tabs { css, open_tab }
 import ../rules/helpers { bought_by_ada }
-import ../visits { open_grave, open_person, open_with }
+import ../visits { life, open_grave, open_person, open_with }
 
 with test_tabs
 
@@ -44,6 +44,8 @@ test "the list of people can be searched" {
   expect tab.texts(css("tbody td")) == [
     "Daniel Adler", "1952", "living", "Chapel Green 7", "Miriam Adler", "1920", "15 Jul 2008", "",
   ]
+  tab.click(css("tbody a", text: "Miriam Adler"))
+  expect life(tab) == "Miriam Adler: Born 1920. Died 15 Jul 2008."
 }
 
 test "an heir isn't said to hold nothing while the right can't be followed" {
