@@ -1,8 +1,8 @@
 import test_tabs { css, open_tab }
 import ./rules/drafting { Book, died }
-import ./rules/helpers { bought_by_ada }
+import ./rules/helpers { bought_by_ada, smiths }
 import ./visits {
-  choose_from_menu, dossiers, drop_file, edit_person, grave_address, open_backup,
+  choose_from_menu, dossiers, drop_file, edit_person, grave_address, holders, open_backup,
   open_sobol_request, open_whitlock_request, open_with, record_burial, refusal, saved_text,
   set_notice_days, signers, status,
 }
@@ -152,4 +152,23 @@ test "a backup brings back a request's papers, a burial's, and the days of notic
   fresh.visit(address)
   expect (signers(fresh), dossiers(fresh)) == shown
   expect saved_text(fresh) == saved_text(tab)
+}
+
+test "a backup with a man married to his mother opens, and can be corrected" {
+  set_time_limit(120s)
+  book = smiths(is_wed_to_mother: true)
+  tab = open_with(Book {}, "/rules")
+  expect open_backup(tab, json.encode(book.register)) == ""
+  tab.visit("/graves/1")
+  expect holders(tab) == ["Tom"]
+
+  tab.visit("/people/3")
+  tab.click("Edit")
+  tab.type("Date of birth", "1921")
+  expect refusal(tab) == "" and tab.is_visible("Born 1921. Died 1990.")
+  tab.click("Edit")
+  tab.click(css(".people-field:nth-of-type(3) .chip button"))
+  expect refusal(tab) == "" and not tab.has_text(css("#family"), "spouse")
+  tab.click("Undo")
+  expect tab.has_text(css("#family"), "spouse")
 }

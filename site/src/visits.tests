@@ -45,6 +45,8 @@ pub fn saved_register(tab: BrowserTab) -> Register? {
 // A person's name and dates, from the top of their screen.
 pub fn life(tab: BrowserTab) -> Text { tab.texts(css(".heading hgroup > *")).join(": ") }
 
+pub fn family(tab: BrowserTab) -> List<Text> { tab.texts(css("#family .person-card")) }
+
 pub fn holders(tab: BrowserTab) -> List<Text> { tab.texts(css("#answer .person-card b")) }
 pub fn wanted(tab: BrowserTab) -> List<Text> { tab.texts(css("#answer .wanted b")) }
 
@@ -65,6 +67,7 @@ pub fn refusal_for_date(tab: BrowserTab, date: Str) -> Text {
 
 pub const question = "dialog:not(.record)"
 
+pub fn asked(tab: BrowserTab) -> List<Text> { tab.texts(css("{question} :is(h2, p)")) }
 pub fn answer(tab: BrowserTab, button: Str) { tab.click(css("{question} button", text: button)) }
 
 pub const living = ("Alive today?", "Living")
@@ -101,6 +104,12 @@ pub fn merge(tab: BrowserTab, duplicate: Str) {
   expect begin_merge(tab, duplicate) == ""
   answer(tab, "Merge")
   expect tab.count(css("dialog")) == 0
+}
+
+pub fn expect_merge_refused(tab: BrowserTab, duplicate: Str, why: Str) {
+  before = saved_text(tab)
+  expect begin_merge(tab, duplicate) == why
+  expect asked(tab).is_empty() and saved_text(tab) == before
 }
 
 pub fn choose_from_menu(tab: BrowserTab, item: Str) {

@@ -3,7 +3,8 @@ import test_tabs { BrowserTab, css, open_tab }
 import ../rules/drafting { Book, died }
 import ../rules/register { Request }
 import ../visits {
-  add_transfer, answer, holders, open_grave, open_with, question, refusal, saved_text, wanted,
+  add_transfer, answer, asked, holders, open_grave, open_with, question, refusal, saved_text,
+  wanted,
 }
 
 with test_tabs
@@ -114,7 +115,7 @@ test "a grave with papers is removed only after a question, and one Undo brings 
   tab = open_grave("Chapel Green 7")
   (address, records) = (tab.address(), tab.texts(css(".entry p")))
   ask_to_remove(tab)
-  expect tab.texts(css("{question} :is(h2, p)"))
+  expect asked(tab)
     == ["Remove Chapel Green 7?", "Its deed, 3 transfers and 1 burial would go with it."]
   if each(true, false) { answer(tab, "Cancel") } else { tab.press("escape") }
   tab.click("Cancel")

@@ -1,6 +1,9 @@
 import test_tabs { css, open_tab }
+import ../rules/drafting { Book }
+import ../rules/helpers { smiths }
 import ../visits {
-  begin_person, grave_address, holders, living, open_grave, open_person, refusal, wanted,
+  begin_person, fill, grave_address, has_died, holders, living, open_grave, open_person, open_with,
+  refusal, saved_text, wanted,
 }
 
 with test_tabs
@@ -109,4 +112,44 @@ test "someone who would be over 125 today can't be entered as living" {
 
   tab.type("Date of birth", each("1 Mar 1902", "1902"))
   expect refusal(tab) == "" and tab.is_enabled("Undo")
+}
+
+const married = "Married to, or widowed by"
+
+const weds_mother =
+  "John Smith can’t be the spouse or former spouse of their own parent, Mary Smith."
+
+test "a new person's mother and wife can't be typed under one name" {
+  set_time_limit(120s)
+  tab = open_with(Book {}, "/people")
+  before = saved_text(tab)
+  begin_person(tab, "John Smith", [
+    has_died,
+    ("Date of birth", "1920"),
+    ("Date of death", "1990"),
+    ("Mother", "Mary Smith"),
+    (married, "Mary Smith"),
+  ])
+  expect refusal(tab) == weds_mother and saved_text(tab) == before
+  expect tab.has_text(css("dialog .hint"), "For a namesake, use “Add a relative”")
+
+  tab.click(css(".people-field:nth-of-type(3) .chip button"))
+  expect refusal(tab) == "" and tab.texts(css("tbody a")) == ["John Smith", "Mary Smith"]
+}
+
+test "a widow who has her mother-in-law's name is added as a relative, and inherits" {
+  set_time_limit(120s)
+  tab = open_with(smiths(), "/people/3")
+  for field in [married, "Divorced from"] {
+    tab.click("Edit")
+    tab.type(field, "Mary Smith")
+    expect refusal(tab) == weds_mother
+    tab.click("Cancel")
+  }
+
+  for button in ["Add a relative", "A spouse"] { tab.click(button) }
+  fill(tab, [("Name", "Mary Smith"), living, ("Date of birth", "1930")])
+  expect refusal(tab) == ""
+  tab.visit("/graves/1")
+  expect holders(tab) == ["Mary Smith"] and tab.is_visible("born 1930")
 }

@@ -3,13 +3,14 @@ import test_tabs { BrowserTab, css }
 import ../rules/drafting { Book, died }
 import ../rules/register { Request }
 import ../visits {
-  answer, edit_person, enter_consent, holders, open_grave, open_person, open_with, question,
-  refusal, signers, start_request, status, wanted,
+  answer, asked, edit_person, enter_consent, holders, open_grave, open_person, open_with, refusal,
+  signers, start_request, status, wanted,
 }
 
 with test_tabs
 
 const needs_day = "Give the exact day, such as 3 Mar 2027."
+const cleared = "Every paper that’s needed is in. The burial can go ahead."
 
 test "a consent is dated today at first, and needs an exact day that has come" {
   set_time_limit(120s)
@@ -52,6 +53,27 @@ test "an undated consent may stay undated, until it's given a day" {
   tab.click("Edit the consent of Gina Marchetti")
   tab.type("Signed on", "")
   expect refusal(tab) == needs_day
+}
+
+test "a consent can't be dated before its signer's birth, and stops counting if that's corrected" {
+  set_time_limit(120s)
+  tab = open_grave("Chapel Green 2")
+  tab.click("Enter consent for Elena Brandt")
+  tab.type("Signed on", "31 Dec 1971")
+  expect refusal(tab) == "A paper can’t be dated before Elena Brandt’s birth (1972)."
+  tab.type("Signed on", "1 Jan 1972")
+  expect refusal(tab) == ""
+  enter_consent(tab, "Marcus Brandt", "1 Feb 2027")
+  expect status(tab) == cleared
+
+  edit_person(tab, "Elena Brandt", "Date of birth", "1973")
+  expect holders(tab) == ["Gina Marchetti", "Elena Brandt", "Marcus Brandt"]
+  expect signers(tab)[1] == "Elena Brandt Consent signed 1 Jan 1972 Doesn’t count now"
+  expect status(tab) == "Waiting for Elena Brandt." and tab.is_disabled("Record the burial")
+
+  tab.click("Edit the consent of Elena Brandt")
+  tab.type("Signed on", "1 Feb 2027")
+  expect refusal(tab) == "" and status(tab) == cleared
 }
 
 const may_hold = "Any of these people may hold the grave"
@@ -137,7 +159,7 @@ test "a request with papers is withdrawn only after a question" {
   set_time_limit(120s)
   tab = open_grave("Chapel Green 2")
   tab.click("Withdraw")
-  expect tab.texts(css("{question} :is(h2, p)"))
+  expect asked(tab)
     == ["Withdraw the request to bury Paul Brandt?", "Its 1 paper would go with it."]
   answer(tab, "Cancel")
   expect signers(tab)[0] == "Gina Marchetti Consent, undated" and tab.is_disabled("Undo")

@@ -1,9 +1,9 @@
 // The papers that a requested burial keeps.
 import test_tabs { BrowserTab, css }
 import ../visits {
-  answer, dossiers, edit_person, enter_consent, holders, open_grave, open_sobol_request,
-  open_whitlock_request, person_address, question, record_burial, refusal, refusal_for_date,
-  saved_text, set_notice_days,
+  answer, asked, dossiers, edit_person, enter_consent, holders, open_grave, open_sobol_request,
+  open_whitlock_request, person_address, record_burial, refusal, refusal_for_date, saved_text,
+  set_notice_days,
 }
 
 with test_tabs
@@ -113,8 +113,7 @@ test "a burial with papers is removed only after a question" {
   saved = saved_text(tab)
   tab.click("Edit the burial of Walter Ames")
   tab.click("Remove")
-  expect tab.texts(css("{question} :is(h2, p)"))
-    == ["Remove the burial of Walter Ames?", "Its 3 papers would go with it."]
+  expect asked(tab) == ["Remove the burial of Walter Ames?", "Its 3 papers would go with it."]
   answer(tab, "Cancel")
   expect saved_text(tab) == saved
   tab.click("Remove")

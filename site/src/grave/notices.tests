@@ -1,8 +1,8 @@
 // Notices for people who are untraced.
 import test_tabs { css, wait }
 import ../visits {
-  edit_person, enter_consent, holders, open_sobol_request, set_notice_days, signers, status,
-  take_back,
+  edit_person, enter_consent, holders, open_grave, open_sobol_request, refusal, set_notice_days,
+  signers, start_request, status, take_back,
 }
 
 with test_tabs
@@ -49,4 +49,20 @@ test "a notice covers no heir, and counts only while its person is untraced" {
   edit_person(tab, "Marek Sobol", "Alive today?", "Not known")
   expect tab.count(css(".signer .entry")) == 4 and tab.count(css(".signer .badge")) == 1
   expect tab.is_enabled("Record the burial")
+}
+
+test "a notice can't be dated before its person's birth" {
+  set_time_limit(120s)
+  tab = open_grave("Orchard 2")
+  set_notice_days(tab, "90")
+  start_request(tab, "Una Sobol")
+  tab.click("Enter notice for Marek Sobol")
+  for day in ["28 Feb 1927", "31 Dec 1934"] {
+    tab.type("Published on", day)
+    expect refusal(tab) == "A paper can’t be dated before Marek Sobol’s birth (1935)."
+  }
+
+  tab.type("Published on", "28 Feb 2027")
+  expect refusal(tab) == ""
+  expect signers(tab)[1] == "Marek Sobol Notice published 28 Feb 2027 Runs out on 29 May 2027"
 }

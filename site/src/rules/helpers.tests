@@ -14,6 +14,21 @@ pub fn bought_by_ada(ada_died: Str) -> (Book, GraveId, PersonId) {
   (book, grave, ada)
 }
 
+// John Smith, whose grave is at /graves/1, is at /people/3. No entry could marry him to his mother.
+pub fn smiths(is_wed_to_mother: Bool = false) -> Book {
+  var book = Book {}
+  grave = book.grave("Yew", 1)
+  mary = book.person("Mary Smith", "", died("1960"))
+  john = book.person("John Smith", "1920", died("1990"), mother: mary)
+  book.person("Tom", "1950", :living, father: john)
+  book.deed(grave, "1955", [john])
+  if is_wed_to_mother {
+    book.register.marriages.push(Marriage { one: john, other: mary })
+  }
+
+  book
+}
+
 pub fn names(book: Book, people: [PersonId]) -> Text {
   people.map(person => book.register.name_of(person)).sorted().join(" ")
 }
