@@ -1,8 +1,11 @@
-import test_tabs { css, wait }
+import test_tabs { css, open_tab, wait }
 import ./rules/drafting { Book, died }
-import ./rules/helpers { village }
+import ./rules/helpers { smiths, village }
 import ./rules/register { PersonId }
-import ./visits { holders, open_with, wanted }
+import ./visits {
+  add_person, begin_person, expect_merge_refused, go_to, has_died, holders, open_with, refusal,
+  saved_register, wanted,
+}
 
 with test_tabs
 
@@ -120,4 +123,51 @@ test "a saved register with an overfull grave isn't opened" {
 
   tab = open_with(book, "/rules")
   expect tab.has_text(css("main"), "couldn’t be read") == (count == 2)
+}
+
+const al_roe: List<(Str, Str)> = [has_died, ("Date of birth", "1950"), ("Date of death", "1940")]
+
+const wed_to_mother: List<(Str, Str)> = [
+  ("Mother", "Gail Tanner"),
+  ("Married to, or widowed by", "Gail Tanner"),
+]
+
+const bo_roe_refused =
+  "Bo Roe can’t be the spouse or former spouse of their own parent, Gail Tanner."
+
+test "while dates conflict, an entry may add a conflict but no marriage to a parent, and a merge neither" {
+  set_time_limit(120s)
+  var book = Book { register: sample.cemetery() }
+  book.person("Old One", "1901", :living)
+  tab = open_with(book, "/people")
+  add_person(tab, "Al Roe", al_roe)
+  begin_person(tab, "Bo Roe", wed_to_mother)
+  expect refusal(tab) == bo_roe_refused
+  tab.click("Cancel")
+
+  add_person(tab, "Cy Roe", [("Date of birth", "1970"), ("Father or other parent", "E. Voss")])
+  go_to(tab, "Emil Voss")
+  why = "The records would put Emil Voss’s death (5 Dec 1962) too early for Cy Roe’s birth (1970)."
+  expect_merge_refused(tab, "E. Voss", why)
+}
+
+test "otherwise an entry may add no conflict, and a marriage to a parent is named first" {
+  set_time_limit(120s)
+  tab = open_tab("/people")
+  begin_person(tab, "Al Roe", al_roe)
+  expect refusal(tab)
+    == "The records would put Al Roe’s death (1940) too early for Al Roe’s birth (1950)."
+  tab.click("Cancel")
+  begin_person(tab, "Bo Roe", wed_to_mother + [("Date of birth", "1900")])
+  expect refusal(tab) == bo_roe_refused
+}
+
+test "an entry is judged against what's saved, even before another tab's change is heard of" {
+  set_time_limit(120s)
+  tab = open_with(Book {}, "/people")
+  begin_person(tab, "Al Roe", al_roe)
+  var book = smiths(is_wed_to_mother: true)
+  book.person("Old One", "1901", :living)
+  tab.store(:unsent, "register", json.encode(book.register), is_heard: false)
+  expect refusal(tab) == "" and saved_register(tab)?.people.size == 5
 }

@@ -86,6 +86,12 @@ pub fn add_person(tab: BrowserTab, name: Str, fields: [(Str, Str)]) {
   expect refusal(tab) == ""
 }
 
+pub fn add_deed(tab: BrowserTab, buyer: Str, date: Str) {
+  tab.click("Add the deed")
+  fill(tab, [("Granted to", buyer), ("Date", date)])
+  expect refusal(tab) == ""
+}
+
 pub fn add_transfer(tab: BrowserTab, from: Str, to: Str, date: Str) {
   tab.click("Add a transfer")
   fill(tab, [("From", from), ("To", to), ("Date", date)])

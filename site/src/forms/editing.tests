@@ -1,5 +1,7 @@
 import test_tabs { BrowserTab }
-import ../visits { enter_consent, open_grave, open_person, refusal, signers, start_request }
+import ../visits {
+  choose_from_menu, enter_consent, open_grave, open_person, refusal, signers, start_request,
+}
 
 with test_tabs
 
@@ -64,4 +66,25 @@ test "two tabs can enter different people's consents at once" {
   tab.click("Enter consent for Elena Brandt")
   enter_consent(other, "Marcus Brandt")
   expect refusal(tab) == "" and other.is_enabled("Record the burial")
+}
+
+test "a blank form says what it needs, and leaves nothing to undo" {
+  set_time_limit(120s)
+  tab = open_grave("Yew Walk 7")
+  for (button, why) in [
+    ("Add the deed", "A deed has to name who it was granted to."),
+    ("Add a transfer", "Say who signed the transfer."),
+    ("Add a past burial", "Say who was buried."),
+    ("Start a request", "Say who is to be buried."),
+  ] {
+    tab.click(button)
+    expect refusal(tab) == why
+    tab.click("Cancel")
+  }
+
+  choose_from_menu(tab, "Rename the cemetery")
+  tab.type("Name", " ")
+  expect refusal(tab) == "The cemetery needs a name."
+  tab.click("Cancel")
+  expect tab.is_disabled("Undo")
 }

@@ -1,8 +1,11 @@
 // Choosing a duplicate, and being asked about it. The other merge_*.tests have what comes of that.
+import json
 import test_tabs { BrowserTab, css, open_tab }
 import ../rules/drafting { Book, died }
+import ../rules/register { Request }
 import ../visits {
-  answer, asked, begin_merge, family, life, merge, open_person, open_with, refusal, saved_text,
+  answer, asked, begin_merge, family, life, merge, open_person, open_with, refusal, saved_register,
+  saved_text,
 }
 
 with test_tabs
@@ -103,4 +106,21 @@ test "a merge takes in a record that another tab has just given the duplicate" {
   expect refusal(other) == ""
   answer(tab, "Merge")
   expect family(tab) == ["Ann living", "Cy untraced, child"]
+}
+
+// An entry would pass here, since only a merge's checks look at who a request is for.
+test "a merge is checked again at the yes, whether or not another tab's change has been heard of" {
+  set_time_limit(120s)
+  var book = Book {}
+  (ann, anne) = (book.person("Ann", "", died("")), book.person("Anne", "", died("")))
+  (one, other) = (book.grave("Yew", 1), book.grave("Yew", 2))
+  book.bury(one, ann, "")
+  tab = open_with(book, "/people/{Int(ann)}")
+  expect begin_merge(tab, "Anne") == ""
+  book.register.graves[other].request = Request { person: anne }
+  tab.store(:unsent, "register", json.encode(book.register), is_heard: each(true, false))
+  answer(tab, "Merge")
+  expect tab.texts(css("dialog .alert"))
+    == ["Ann would have a burial in Yew 1 and an open request for Yew 2."]
+  expect saved_register(tab) == book.register
 }

@@ -63,3 +63,25 @@ test "a burial can't be dated before the death that made its signer a holder" {
     == "The burial can’t be dated before Hal’s death (25 Feb 2027)."
   expect refusal_for_date(tab, "25 Feb 2027") == "" and tab.is_visible("Buried, 25 Feb 2027")
 }
+
+test "a burial's date is held to its consent, then to the transfer, and a correction to the past" {
+  set_time_limit(120s)
+  tab = open_grave("Chapel Green 7")
+  add_transfer(tab, "Daniel Adler", "Gail Tanner", "Feb 2027")
+  start_request(tab, "Una Tanner")
+  enter_consent(tab, "Gail Tanner", "10 Jan 2027")
+  unsigned = "The burial can’t be dated before Gail Tanner’s consent was signed, on 10 Jan 2027."
+  handover = "Daniel Adler’s transfer to Gail Tanner (Feb 2027)"
+
+  tab.click("Record the burial")
+  expect refusal_for_date(tab, "9 Jan 2027") == unsigned
+  expect refusal_for_date(tab, "31 Jan 2027") == "The burial can’t be dated before {handover}."
+  expect refusal_for_date(tab, "1 Feb 2027") == "" and tab.is_visible("Buried, 1 Feb 2027")
+
+  tab.click("Edit the burial of Una Tanner")
+  expect refusal_for_date(tab, "9 Jan 2027") == unsigned
+  expect refusal_for_date(tab, "31 Jan 2027") == "The burial can’t be moved across {handover}."
+  expect refusal_for_date(tab, "1 Mar 2027")
+    == "A burial that has been recorded can’t be moved to today or later."
+  expect refusal_for_date(tab, "28 Feb 2027") == "" and tab.is_visible("Buried, 28 Feb 2027")
+}

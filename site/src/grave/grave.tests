@@ -1,7 +1,7 @@
 import test_tabs { BrowserTab, css, open_tab }
 import ../rules/drafting { Book, died, last_seen }
 import ../rules/helpers { bought_by_ada }
-import ../visits { holders, open_grave, open_with, wanted }
+import ../visits { add_transfer, holders, open_grave, open_with, signers, start_request, wanted }
 
 with test_tabs
 
@@ -168,4 +168,33 @@ test "the trail says who was passed over, and the answer allows for heirs not ye
   bar = css("#trail figure g:nth-of-type(13) .tenure")
   expect tab.attribute(bar, "x1") == tab.attribute(css(".grid-line:nth-of-type(3) line"), "x1")
   expect tab.attribute(bar, "x2") == tab.attribute(css(".grid-line:nth-of-type(4) line"), "x1")
+}
+
+test "six of eight outcomes are shown, and the reminder is on the request alone" {
+  set_time_limit(120s)
+  var book = Book {}
+  (grave, ada) = (book.grave("Yew", 1), book.person("Ada", "1890", died("1960")))
+  book.deed(grave, "1935", [ada])
+  children: List<Text> = ["Ben", "Cy", "Dan"]
+  for name in children {
+    child = book.person(name, "1930", last_seen("1992"), mother: ada)
+    book.person("{name}’s child", "1965", :living, father: child)
+  }
+
+  tab = open_with(book, "/graves/1")
+  expect wanted(tab) == children.map(name => "What became of {name}")
+  expect tab.count(css(".outcome")) == 6 and tab.is_visible("That’s 6 of 8 possible answers.")
+  start_request(tab, "Una")
+  expect signers(tab)
+    == children.flat_map(name => ["{name} Enter notice", "{name}’s child Enter consent"])
+  expect tab.texts(css("#request .reminder a")).sorted() == ["Ada", "Ben", "Cy", "Dan"]
+  expect reminder(tab) == []
+}
+
+test "a transfer to someone who had died has no effect" {
+  set_time_limit(120s)
+  tab = open_grave("Chapel Green 7")
+  add_transfer(tab, "Daniel Adler", "Roy Tanner", "2015")
+  expect holders(tab) == ["Daniel Adler"]
+  expect tab.texts(css(".verdict")).last() == "No effect: no recipient was alive on that day."
 }

@@ -1,6 +1,8 @@
 import test_tabs { css }
 import ../rules/helpers { bought_by_ada }
-import ../visits { enter_consent, open_grave, open_person, open_with, refusal, status, take_back }
+import ../visits {
+  enter_consent, open_grave, open_person, open_with, refusal, start_request, status, take_back,
+}
 
 with test_tabs
 
@@ -112,4 +114,13 @@ test "a burial of today that has no papers can't be given to someone else either
   tab.click("Edit the burial of Ada")
   tab.type("Who was buried", "Una")
   expect refusal(tab) == needs_request
+}
+
+test "a reverted grave needs a new deed, and a full one takes no request" {
+  set_time_limit(120s)
+  tab = open_grave("Old Ground 4")
+  start_request(tab, "Una Doe")
+  expect status(tab) == "Nobody holds this grave. It needs a new deed first."
+  expect open_grave("Yew Walk 1").texts(css("#request > *"))
+    == ["A new burial", "The grave is full."]
 }

@@ -1,4 +1,5 @@
 import test_tabs { css, open_tab }
+import ../visits { add_deed, fill, go_to, has_died, open_grave, refusal }
 
 with test_tabs
 
@@ -30,6 +31,37 @@ test "the desk lists what needs attention" {
     "What became of Marek Sobol",
   ]
   expect tab.texts(css("#flagged small")) == ["1 of 2 transfers", "2 of 3 transfers"]
+}
+
+test "a grave's note follows a correction and an Undo, with no reload" {
+  set_time_limit(120s)
+  tab = open_tab("/")
+  note = css("#wanted li:nth-of-type(3) small")
+  at_first = "A closer date for Nils Lindqvist’s death (Oct 1918), and 1 more"
+  expect tab.texts(note) == [at_first]
+  go_to(tab, "Nils Lindqvist")
+  tab.click("Edit")
+  tab.type("Date of death", "15 Oct 1918")
+  expect refusal(tab) == ""
+  tab.click("Grounds")
+  expect tab.texts(note) == ["A closer date for Nora Lindqvist’s death (Oct 1918)"]
+  tab.click("Undo")
+  expect tab.texts(note) == [at_first]
+}
+
+test "one death can leave two graves wanting the same next of kin" {
+  set_time_limit(120s)
+  tab = open_grave("Yew Walk 7")
+  add_deed(tab, "Daniel Adler", "2010")
+  go_to(tab, "Daniel Adler")
+  tab.click("Edit")
+  fill(tab, [has_died, ("Date of death", "2020")])
+  expect refusal(tab) == "" and tab.is_visible("That changed the answer for 2 graves.")
+  tab.click("Grounds")
+  expect tab.texts(css("#wanted li", showing: "The next of kin of Daniel Adler")) == [
+    "Adler Yew Walk 7 The next of kin of Daniel Adler",
+    "Adler Chapel Green 7 The next of kin of Daniel Adler",
+  ]
 }
 
 test "the list of graves has each one's holders and spaces" {

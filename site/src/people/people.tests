@@ -1,6 +1,9 @@
 import test_tabs { css, open_tab }
 import ../rules/helpers { bought_by_ada }
-import ../visits { life, open_grave, open_person, open_with }
+import ../visits {
+  choose_from_menu, fill, go_to, life, living, open_grave, open_person, open_with, refusal,
+  start_request,
+}
 
 with test_tabs
 
@@ -55,4 +58,28 @@ test "an heir isn't said to hold nothing while the right can't be followed" {
   book.person("Unborn", "2099", :living)
   expect open_with(book, "/people/{Int(cy)}").texts(css(".pile .muted"))
     == ["No grave is known to have come to them, and no paper names them."]
+}
+
+test "a brother who's added is asked for consent, and one Undo takes back going back to the sample" {
+  set_time_limit(120s)
+  tab = open_person("Halina Reyes")
+  for button in ["Add a relative", "A brother or sister"] { tab.click(button) }
+  fill(tab, [("Name", "Jan Sobol"), living, ("Date of birth", "1941")])
+  expect refusal(tab) == ""
+  go_to(tab, "Orchard 2")
+  start_request(tab, "Una Sobol")
+  expect tab.texts(css(".signer a")) == ["Halina Reyes", "Marek Sobol", "Tessa Sobol", "Jan Sobol"]
+
+  choose_from_menu(tab, "Go back to the sample")
+  tab.click("Replace")
+  expect tab.count(css("#requests li")) == 2
+  tab.click("Undo")
+  expect tab.count(css("#requests li")) == 3
+}
+
+test "someone with no parent on record can't be given a brother or sister" {
+  set_time_limit(120s)
+  tab = open_person("Emil Voss")
+  tab.click("Add a relative")
+  expect tab.is_disabled("A brother or sister (add a parent first)")
 }

@@ -167,3 +167,13 @@ test "a burial that conflicts with its own person's death can be moved past that
   book.register.people[ada].fate = died("7 Jan 2020")
   expect refusal_to_move(book, id, ada, "9 Jan 2020") == ""
 }
+
+test "a backup's burial that has papers but no exact day is dated as if for the first time" {
+  var (book, id, ada, di) = agreed()
+  close_request(edit book.register, id, ada, funeral, today)
+  book.register.graves[id].burials[0].date = dated("Jan 2020")
+  book.transfer(id, "1 Mar 2020", di, [book.person("Eve", "1970", :living)])
+  expect refusal_to_move(book, id, ada, "5 Jan 2020")
+    == "The burial can’t be moved across Di’s transfer to Eve (1 Mar 2020)."
+  expect refusal_to_move(book, id, ada, "1 Mar 2020") == ""
+}
