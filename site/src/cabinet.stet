@@ -78,9 +78,8 @@ pub view RestoreForm() {
     register = copy @backup else fail Problem { message: "Choose a backup first." }
   }
 
-  // A backup's dates can only be corrected once it's open.
   fn restore() {
-    if editing.save(it => enter(edit it), is_entry: false) { router.push("/") }
+    if editing.save(it => enter(edit it), kind: :backup) { router.push("/") }
   }
 
   <FormDialog title="Open a backup" on.save={restore()}>

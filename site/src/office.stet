@@ -4,7 +4,7 @@ import locale
 import storage
 import time { Date }
 import extra/undo
-import ./rules/amendment
+import ./rules/amendment { Kind }
 import ./rules/archive { Archive }
 import ./rules/finding { Answer }
 import ./rules/integrity { Problem }
@@ -56,18 +56,12 @@ pub fn unread_text() -> Text {
 fn save(register: Register) { @saved.set(register) }
 
 // Makes a change and saves it as one step that can be undone, or else fails and changes nothing.
-// Dates that were in conflict already aren't checked, so that they can be mended one by one.
-// A backup isn't an entry, since it's taken on trust, and nor is a merge, which has its own checks.
-pub fn amend(change: fn(edit Register) fails Problem, is_entry: Bool = true) fails Problem {
+pub fn amend(change: fn(edit Register) fails Problem, kind: Kind = :entry) fails Problem {
   @saved.read_again()
   var next = copy @register
   change(edit next)
   if next == @register { return }
-  integrity.verify(next)
-  if is_entry {
-    amendment.verify(@register, next, @today, allows_conflict: @archive.conflict is not none)
-  }
-
+  amendment.verify(kind, @archive, next, @today)
   @history.record(@register)
   save(next)
 }

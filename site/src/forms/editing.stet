@@ -1,6 +1,7 @@
 // Which form is open, and what happens when it's sent.
 import widgets/toasts
 import ../office
+import ../rules/amendment { Kind }
 import ../rules/finding { Answer }
 import ../rules/integrity { Problem, insist }
 import ../rules/register { Burial, Deed, Grave, GraveId, Paper, PersonId, Register, Transfer }
@@ -85,12 +86,12 @@ fn insist_current(register: Register) {
 }
 
 // If the change is refused, the form stays open and says why.
-pub fn save(change: fn(edit Register) fails Problem, is_entry: Bool = true) -> ignorable Bool {
+pub fn save(change: fn(edit Register) fails Problem, kind: Kind = :entry) -> ignorable Bool {
   before = copy office.answers
   office.amend(it => {
     insist_current(it)
     change(edit it)
-  }, is_entry: is_entry) catch refusal {
+  }, kind: kind) catch refusal {
     @problem = refusal.message
     return false
   }

@@ -1,5 +1,6 @@
 import widgets/dialog
 import ../office
+import ../rules/amendment
 import ../rules/integrity { Problem, insist }
 import ../rules/merging { Merge }
 import ../rules/register { PersonId }
@@ -22,7 +23,7 @@ pub view MergeForm(staying: PersonId) {
       "Nobody else in the register is called {trial.name_of(going)}.",
     )
     merge = Merge { staying, going }
-    _ = merge.applied_to(office.register, office.today)
+    amendment.verify(:merge(merge), office.archive, merge.applied_to(office.register), office.today)
     merge
   }
 
@@ -49,8 +50,8 @@ pub view MergeForm(staying: PersonId) {
 
     editing.save(it => {
       insist(shown.is_current(it), "The duplicate was changed in another tab, and wasn’t merged.")
-      it = merge.applied_to(it, office.today)
-    }, is_entry: false)
+      it = merge.applied_to(copy it)
+    }, kind: :merge(merge))
   }
 
   <FormDialog title="Merge a duplicate" save_label="Continue" on.save={ask()}>

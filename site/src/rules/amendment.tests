@@ -1,10 +1,9 @@
 import ./drafting { Book }
-import ./helpers { today }
-import ./merging { Merge }
+import ./helpers { merged, today }
 import ./register { Marriage }
 
-fn is_accepted(before: Book, after: Book) -> Bool {
-  verify(before.register, after.register, today) catch _ { return false }
+fn is_accepted(before: Book, after: Book, kind: Kind = :entry) -> Bool {
+  verify(kind, Archive(before.register, today), after.register, today) catch _ { return false }
   true
 }
 
@@ -32,6 +31,7 @@ test "an entry is refused just when it's what makes a parent a spouse, whichever
   for before in [apart, kin, wed, both] {
     for after in [apart, kin, wed, both] {
       expect is_accepted(before, after) == (after != both or before == both)
+      expect is_accepted(before, after, kind: :backup)
     }
   }
 }
@@ -56,7 +56,7 @@ test "a merge is refused if it makes a parent a spouse, and not if they were one
   twin = kin.spouse(relative, "Twin", "", :living, is_divorced: each(true, false))
   expect both.person("Twin", "", :living) == twin
 
-  merge = each(Merge { staying: person, going: twin }, Merge { staying: twin, going: person })
-  expect merge.applied_to(kin.register, today) fails Problem { .. }
-  expect merge.applied_to(both.register, today).marriages.size == 1
+  (staying, going) = each((person, twin), (twin, person))
+  expect merged(kin, staying, going) fails Problem { .. }
+  expect merged(both, staying, going).marriages.size == 1
 }

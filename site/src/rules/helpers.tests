@@ -1,7 +1,10 @@
 import random
 import time { Date }
+import ./amendment
+import ./archive { Archive }
 import ./drafting { Book, died }
-import ./register { Fate, GraveId, Marriage, PersonId }
+import ./merging { Merge }
+import ./register { Fate, GraveId, Marriage, PersonId, Register }
 
 pub const today = Date { year: 2027, month: 1, day: 8 }
 
@@ -27,6 +30,14 @@ pub fn smiths(is_wed_to_mother: Bool = false) -> Book {
   }
 
   book
+}
+
+// Makes a merge and checks it, as the page does.
+pub fn merged(book: Book, staying: PersonId, going: PersonId) -> Register {
+  merge = Merge { staying, going }
+  after = merge.applied_to(book.register)
+  amendment.verify(:merge(merge), Archive(book.register, today), after, today)
+  after
 }
 
 pub fn names(book: Book, people: [PersonId]) -> Text {

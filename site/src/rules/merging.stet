@@ -1,25 +1,25 @@
 // Makes one record of two that turn out to be the same person's.
 import time { Date }
-import ./amendment
-import ./chronology { Chronology }
 import ./family { united }
 import ./integrity { Problem, insist }
 import ./kinship
 import ./register {
-  Burial, Deed, Dossier, Fate, Grave, GraveId, KeptPaper, Marriage, Paper, PaperKind, Person,
-  PersonId, Register, Request, Transfer,
+  Burial, Deed, Dossier, Fate, Grave, GraveId, KeptPaper, Marriage, Paper, Person, PersonId,
+  Register, Request, Transfer,
 }
 import ./when { When }
-import ./wording
 
 pub data Merge { staying: PersonId, going: PersonId }
 
-// The register as it would be after this merge. It fails with the reason if that's refused.
-pub fn Merge.applied_to(self, register: Register, today: Date) -> Register {
+// The register as it would be after this merge, which amendment.stet then has to pass. It fails
+// with the reason if the two records disagree, so that no one record can be made of them.
+pub fn Merge.applied_to(self, take register: Register) -> Register {
+  spec was = old register
+
   // The person who stays has what the two records say together, and no date is any more exact.
   claim if succeeds {
-    register.people.get(@staying) is some(one)
-      and register.people.get(@going) is some(other)
+    was.people.get(@staying) is some(one)
+      and was.people.get(@going) is some(other)
       and could_be_one(one, other)
       and result.people.get(@staying) is some(both)
       and has_details_of(both, one, other)
@@ -29,16 +29,13 @@ pub fn Merge.applied_to(self, register: Register, today: Date) -> Register {
 
   // The duplicate goes. No other record is lost or added, and each differs only in who it names.
   claim if succeeds {
-    @keeps_others(result.people, register.people)
-      and @keeps_marriages(result.marriages, register.marriages)
-      and @keeps_graves(result.graves, register.graves)
-      and result.name == register.name
-      and result.bylaws == register.bylaws
-      and result.last_id == register.last_id
+    @keeps_others(result.people, was.people)
+      and @keeps_marriages(result.marriages, was.marriages)
+      and @keeps_graves(result.graves, was.graves)
+      and result.name == was.name
+      and result.bylaws == was.bylaws
+      and result.last_id == was.last_id
   }
-
-  // Nobody becomes the spouse or former spouse of their own parent or child.
-  claim if succeeds { @weds_no_parent(result, register) }
 
   insist(@staying != @going, "Nobody can be merged with themselves.")
   insist(
@@ -46,70 +43,12 @@ pub fn Merge.applied_to(self, register: Register, today: Date) -> Register {
     "Only people who are in the register can be merged.",
   )
   both = combined(register, register.people[@staying], register.people[@going])
-  after = Register {
+  Register {
     ..register,
     people: @in_people(register.people, both),
     marriages: @in_marriages(register.marriages),
     graves: @in_graves(register.graves),
   }
-
-  insist_one_burial(after, @staying)
-  insist_no_clash(after, @staying)
-  integrity.verify(after)
-  @insist_no_parent_wed(after, register)
-
-  // A conflict that was there already stops no entry, but it mustn't hide one that the merge makes.
-  if Chronology(after, today).conflict_since(Chronology(register, today)) is some(fact) {
-    fail Problem { message: wording.conflict(after, fact) }
-  }
-
-  after
-}
-
-// integrity.stet doesn't look at who a request is for, since filing.stet does as it's entered.
-fn insist_one_burial(register: Register, id: PersonId) {
-  var records = List<Text>()
-  for _, grave in register.graves {
-    for burial in grave.burials {
-      if burial.person == id { records.push("a burial in {grave.label()}") }
-    }
-
-    if grave.request?.person == id { records.push("an open request for {grave.label()}") }
-  }
-
-  insist(records.size <= 1, "{register.name_of(id)} would have {wording.listed(records)}.")
-}
-
-// integrity.stet would refuse these too, but without saying which record to put right.
-fn insist_no_clash(register: Register, id: PersonId) {
-  name = register.name_of(id)
-  for former in register.partners(id, is_divorced: true) {
-    insist(
-      not register.partners(id).has(former),
-      "{name} would be both married to and divorced from {register.name_of(former)}.",
-    )
-  }
-
-  for _, grave in register.graves {
-    insist(
-      grave.transfers.all(it => it.giver != id or it.recipients != [id]),
-      "A transfer of {grave.label()} would be from {name} to {name} alone.",
-    )
-    request = grave.request else continue
-    for kind in PaperKind.all {
-      insist(
-        request.papers.count(it => it.person == id and it.kind == kind) <= 1,
-        "{name} would have two {kind.name}s on the request for {grave.label()}. Take one back first.",
-      )
-    }
-  }
-}
-
-// Such a marriage that was there already isn't new just because it passes to the one who stays.
-fn Merge.insist_no_parent_wed(self, after: Register, before: Register) {
-  claim if succeeds { @weds_no_parent(after, before) }
-
-  amendment.insist_no_parent_wed(after, @in_marriages(amendment.marriages_to_parents(before)))
 }
 
 // Who a record names afterwards, if it named this person before.
@@ -143,7 +82,7 @@ fn Merge.in_person(self, person: Person) -> Person {
   }
 }
 
-fn Merge.in_marriages(self, marriages: [Marriage]) -> List<Marriage> {
+pub fn Merge.in_marriages(self, marriages: [Marriage]) -> List<Marriage> {
   claim @keeps_marriages(result, marriages)
 
   var kept = List<Marriage>()
@@ -343,7 +282,7 @@ spec fn Merge.keeps_marriages(self, after: [Marriage], before: [Marriage]) -> Bo
     }
 }
 
-spec fn Merge.weds_no_parent(self, after: Register, before: Register) -> Bool {
+pub spec fn Merge.weds_no_parent(self, after: Register, before: Register) -> Bool {
   every now in after.marriages {
     if kinship.are_parent_and_spouse(after, now.one, now.other) {
       any was in before.marriages {

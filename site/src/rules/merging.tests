@@ -2,7 +2,8 @@ import random
 import ../sample/sample
 import ./drafting { Book, dated, died, last_seen }
 import ./filing
-import ./helpers { bought_by_ada, today }
+import ./helpers { bought_by_ada, merged, today }
+import ./register { PaperKind }
 
 test "a birth becomes the days that both records allow, and the name and the tick stay" {
   (one, other, expected) = each(
@@ -99,10 +100,6 @@ test "two records that disagree are refused, with the reason" {
   )
   expect combined(book.register, cy, other) fails Problem { message }
   expect combined(book.register, other, cy) fails Problem { .. }
-}
-
-fn merged(book: Book, staying: PersonId, going: PersonId) -> Register {
-  Merge { staying, going }.applied_to(book.register, today)
 }
 
 // Enters someone a second time, as an old book might. Each of their details is left with one of the
