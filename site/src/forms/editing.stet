@@ -25,7 +25,7 @@ pub type Form =
   | restore
 
 // A form has every field of its record, so saving it over a newer one would undo that without a
-// word. filing.stet has its own answers for a request, and for a grave that's gone.
+// word. The rules have their own answers for a request, and for a grave that's gone.
 fn Form.is_current(self, register: Register) -> Bool {
   graves = register.graves
   match self {

@@ -2,6 +2,7 @@
 import router
 import widgets/dialog
 import ../office
+import ../rules/burials
 import ../rules/filing { change_grave }
 import ../rules/integrity { Problem }
 import ../rules/register { Burial, Deed, Grave, GraveId, Register, Spaces, Transfer, TransferId }
@@ -17,7 +18,7 @@ pub view GraveForm(id: GraveId?, initial: Grave) {
   var spaces: Spaces? = initial.spaces
 
   fn enter(edit register: Register) {
-    name = filing.section_name(register, @section, id)
+    name = typed.section(register, @section, id)
     place = @number else fail Problem { message: "Give the grave a number." }
     room = @spaces else fail Problem { message: "Say how many spaces the grave has." }
     change_grave(edit register, id else register.add_grave(initial), grave => {
@@ -144,7 +145,7 @@ pub view BurialForm(id: GraveId, initial: Burial?) {
   fn enter(edit register: Register) {
     person = typed.people(edit register, @chosen, :died(when.unknown)).first()
       else fail Problem { message: "Say who was buried." }
-    filing.file_burial(edit register, id, person, typed.date(@date), initial?.person, office.today)
+    burials.file_burial(edit register, id, person, typed.date(@date), initial?.person, office.today)
   }
 
   action remove() {

@@ -1,5 +1,7 @@
 // The forms that begin and end a request for a new burial, and the one for its papers.
 import ../office
+import ../rules/closing
+import ../rules/requests
 import ../rules/filing { change_grave }
 import ../rules/integrity { Problem }
 import ../rules/register { GraveId, Paper, PersonId, Register }
@@ -15,7 +17,7 @@ pub view RequestForm(id: GraveId) {
   fn enter(edit register: Register) {
     person = typed.people(edit register, @chosen, :died(when.unknown)).first()
       else fail Problem { message: "Say who is to be buried." }
-    filing.open_request(edit register, id, person)
+    requests.open_request(edit register, id, person)
   }
 
   <FormDialog title="A request for a burial" on.save={editing.save(it => enter(edit it))}>
@@ -30,11 +32,11 @@ pub view PaperForm(id: GraveId, buried: PersonId, initial: Paper, is_new: Bool) 
   fn enter(edit register: Register) {
     day = if @date.is_blank() and initial.day is none { none } else { some(typed.day(@date)) }
     paper = Paper { ..initial, day, reference: @reference.trim() }
-    filing.file_paper(edit register, id, buried, paper, office.today)
+    requests.file_paper(edit register, id, buried, paper, office.today)
   }
 
   fn take_back(edit register: Register) {
-    change_grave(edit register, id, grave => filing.take_back(edit grave, initial))
+    change_grave(edit register, id, grave => requests.take_back(edit grave, initial))
   }
 
   <FormDialog
@@ -55,7 +57,7 @@ pub view NewBurialForm(id: GraveId, person: PersonId) {
   var date = When.on(office.today).text()
 
   fn enter(edit register: Register) {
-    filing.close_request(edit register, id, person, typed.day(@date), office.today)
+    closing.close_request(edit register, id, person, typed.day(@date), office.today)
   }
 
   <FormDialog

@@ -4,7 +4,7 @@ import unicode
 import ../rules/integrity { Problem, insist }
 import ../rules/family { united }
 import ../rules/filing
-import ../rules/register { Fate, Person, PersonId, Register }
+import ../rules/register { Fate, GraveId, Person, PersonId, Register }
 import ../rules/when { When }
 
 // Someone who was chosen from the list, or whose name was only typed.
@@ -41,6 +41,17 @@ pub fn people(
   }
 
   united([], found)
+}
+
+// Spells a section as the other graves do, so that "yew walk" doesn't get a lawn of its own.
+pub fn section(register: Register, name: Str, for_grave: GraveId?) -> Text {
+  for id, grave in register.graves {
+    if id != for_grave and unicode.name_key(grave.section) == unicode.name_key(name) {
+      return grave.section
+    }
+  }
+
+  unicode.trim(name)
 }
 
 pub fn date(text: Str) -> When {

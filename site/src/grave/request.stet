@@ -7,7 +7,7 @@ import ../links { Name }
 import ../office
 import ../rules/consent
 import ../rules/family { united }
-import ../rules/filing
+import ../rules/requests
 import ../rules/register { GraveId, Paper, PersonId, Request }
 import ../rules/survey { Plot }
 import ../rules/when
@@ -56,7 +56,7 @@ view OpenRequest(plot: Plot, request: Request) {
       return
     }
 
-    office.amend(it => filing.withdraw_request(edit it, plot.id, shown)) catch refusal {
+    office.amend(it => requests.withdraw_request(edit it, plot.id, shown)) catch refusal {
       toasts.show(refusal.message, kind: :error)
     }
   }

@@ -90,7 +90,7 @@ fn is_child(register: Register, child: PersonId, parent: PersonId) -> Bool {
   register.people.get(child) is some(it) and (it.mother == parent or it.father == parent)
 }
 
-// integrity.stet doesn't look at who a request is for, since filing.stet does as it's entered.
+// integrity.stet doesn't look at who a request is for, since requests.stet does as it's entered.
 fn insist_one_burial(register: Register, id: PersonId) {
   var records = List<Text>()
   for _, grave in register.graves {

@@ -2,9 +2,10 @@ import random
 import time { Date }
 import ./amendment
 import ./archive { Archive }
-import ./drafting { Book, died }
+import ./drafting { Book, dated, died }
 import ./merging { Merge }
-import ./register { Fate, GraveId, Marriage, PersonId, Register }
+import ./register { Fate, GraveId, Marriage, Paper, PersonId, Register }
+import ./requests
 
 pub const today = Date { year: 2027, month: 1, day: 8 }
 
@@ -71,4 +72,20 @@ pub fn village(couples: Int, blank_births: Int, blank_deaths: Int, seed: u32 = 1
   }
 
   book
+}
+
+pub const funeral = Date { year: 2020, month: 1, day: 5 }
+
+pub fn signed(person: PersonId) -> Paper { Paper { person, day: dated("3 Jan 2020").exact_day() } }
+
+// Ada has just died, and her two children have agreed to her burial.
+pub fn agreed() -> (Book, GraveId, PersonId, PersonId) {
+  var (book, id, ada) = bought_by_ada("1 Jan 2020")
+  children = ["Cy", "Di"].map(name => book.person(name, "1940", :living, mother: ada))
+  requests.open_request(edit book.register, id, ada)
+  for child in children {
+    requests.file_paper(edit book.register, id, ada, signed(child), today)
+  }
+
+  (book, id, ada, children[1])
 }

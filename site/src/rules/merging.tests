@@ -1,7 +1,8 @@
 import random
 import ../sample/sample
 import ./drafting { Book, dated, died, last_seen }
-import ./filing
+import ./closing
+import ./requests
 import ./helpers { bought_by_ada, merged, today }
 import ./register { PaperKind }
 
@@ -158,11 +159,11 @@ fn sample_with_dossier() -> Register {
   walter = register.graves[id].request?.person else panic("the sample has a request")
   for person, it in copy register.people {
     if ["Margaret Ames", "Susan Okafor", "Dennis Calloway"].has(it.name) {
-      filing.file_paper(edit register, id, walter, Paper { person, day: today }, today)
+      requests.file_paper(edit register, id, walter, Paper { person, day: today }, today)
     }
   }
 
-  filing.close_request(edit register, id, walter, today, today)
+  closing.close_request(edit register, id, walter, today, today)
   register
 }
 

@@ -4,7 +4,8 @@ import random
 import time { Date }
 import ./archive { Archive }
 import ./bylaws { Bylaws, Kin, NoticeDays, Rank, Turn }
-import ./filing
+import ./burials
+import ./closing
 import ./finding { Finding, Flag }
 import ./missing { Missing }
 import ./register {
@@ -563,7 +564,7 @@ fn Trial.check_burial(self, funeral: Funeral) {
   expect finding.find(Archive(register, today), id, register.graves[id]) == @found
 
   expected = @model_burial(funeral)
-  filing.close_request(
+  closing.close_request(
     edit register,
     id,
     person,
@@ -618,7 +619,7 @@ fn Trial.buried_on(self, day: Int) -> Register? {
     papers: ids(everyone()).map(it => Paper { person: it }),
   }
 
-  filing.close_request(edit register, id, person, Date.from_day_number(day), today) catch _ {
+  closing.close_request(edit register, id, person, Date.from_day_number(day), today) catch _ {
     return none
   }
 
@@ -627,7 +628,7 @@ fn Trial.buried_on(self, day: Int) -> Register? {
 
 fn is_moved(take register: Register, to: Int) -> Bool {
   (person, date) = (PersonId(head_count), When.on(Date.from_day_number(to)))
-  filing.file_burial(edit register, GraveId(0), person, date, person, today) catch _ {
+  burials.file_burial(edit register, GraveId(0), person, date, person, today) catch _ {
     return false
   }
 
