@@ -1,13 +1,13 @@
 // Entering a past burial, and correcting any burial.
 import time { Date }
-import ./archive { Archive, Entry }
+import ./archive { Archive }
 import ./closing
 import ./consent
 import ./filing { change_grave, needs_exact_day }
 import ./finding
 import ./handover
 import ./integrity { Problem, insist }
-import ./register { Burial, Grave, GraveId, PersonId, Register }
+import ./register { Burial, Dossier, Grave, GraveId, PersonId, Register }
 import ./requests { insist_not_requested, is_requested }
 import ./when { When }
 import ./wording
@@ -26,7 +26,6 @@ pub fn file_burial(
 
   // A requested burial can't be passed off as a past one.
   claim if is_requested(was, burial.person) { fails }
-  claim if fails { identical(register, was) }
 
   // No grave gains a burial that can't have been before today, since nobody has consented to it.
   claim every other: GraveId {
@@ -63,11 +62,7 @@ pub fn file_burial(
   }
 
   // It takes the place of the burial that it corrects, and touches no other record.
-  claim identical(register, Register { ..was, graves: register.graves })
-  claim every other: GraveId {
-    other == id or register.graves.get(other) == was.graves.get(other)
-  }
-
+  claim if fails { identical(register, was) } else { filing.changes_only(id, was, register) }
   claim if succeeds {
     was.graves.get(id) is some(before)
       and register.graves.get(id) is some(after)
@@ -77,22 +72,10 @@ pub fn file_burial(
 
   earlier = burial_of(register, id, replacing)
   filed = Burial { person, date, dossier: earlier?.dossier }
-  if filed.dossier is some(dossier) {
-    insist(person == replacing, "This burial has papers, so its person can’t be changed.")
-    day = date.exact_day() else fail needs_exact_day
-    closing.insist_in_by(dossier, day)
-    if crossed_by_moving(register, id, person, day, today) is some(entry) {
-      fail Problem { message: wording.moved_across(register, entry.event) }
-    }
-  }
-
-  insist_not_requested(register, person)
-  if date.earliest is some(first) and first >= today and earlier != filed {
-    insist(
-      filed.dossier is none,
-      "A burial that has been recorded can’t be moved to today or later.",
-    )
-    fail Problem { message: "A burial today needs a request, and the holders' consent." }
+  if earlier is some(recorded) and recorded.dossier is some(dossier) {
+    verify_with_papers(register, id, recorded, dossier, filed, today)
+  } else {
+    verify_without_papers(register, earlier, filed, today)
   }
 
   change_grave(edit register, id, grave => {
@@ -103,21 +86,45 @@ pub fn file_burial(
   })
 }
 
+// A past burial has no papers, so any date that may be earlier than today is taken on trust.
+fn verify_without_papers(register: Register, earlier: Burial?, filed: Burial, today: Date) {
+  insist_not_requested(register, filed.person)
+  if filed != earlier and filed.date.earliest is some(first) {
+    insist(first < today, "A burial today needs a request, and the holders' consent.")
+  }
+}
+
+// A burial that was recorded on a request can only be moved to another day that its papers speak
+// for.
+fn verify_with_papers(
+  register: Register,
+  id: GraveId,
+  earlier: Burial,
+  dossier: Dossier,
+  filed: Burial,
+  today: Date,
+) {
+  insist(filed.person == earlier.person, "This burial has papers, so its person can’t be changed.")
+  day = filed.date.exact_day() else fail needs_exact_day
+  closing.insist_in_by(dossier, day)
+  from = earlier.date.exact_day()
+  if handover.crossed(Archive(register, today), id, register.graves[id], filed.person, from, day)
+      is some(entry) {
+    fail Problem { message: wording.moved_across(register, entry.event) }
+  }
+
+  insist_not_requested(register, filed.person)
+  insist(
+    filed == earlier or day < today,
+    "A burial that has been recorded can’t be moved to today or later.",
+  )
+}
+
 fn burial_of(register: Register, id: GraveId, person: PersonId?) -> Burial? {
   (try register.graves.get(id)).burials.first_where(it => it.person == person)
 }
 
-// What this person's burial would cross, if it were moved to this day.
-fn crossed_by_moving(
-  register: Register,
-  id: GraveId,
-  person: PersonId,
-  day: Date,
-  today: Date,
-) -> Entry? {
-  from = burial_of(register, id, person)?.date.exact_day()
-  handover.crossed(Archive(register, today), id, try register.graves.get(id), person, from, day)
-}
+// The rest is for the claims above, and never runs.
 
 spec fn suits_its_papers(burial: Burial, replacing: PersonId?) -> Bool {
   dossier = burial.dossier else return true
@@ -130,7 +137,15 @@ spec fn suits_its_papers(burial: Burial, replacing: PersonId?) -> Bool {
 spec fn is_moved_across(register: Register, id: GraveId, burial: Burial, today: Date) -> Bool {
   burial.dossier is not none
     and burial.date.earliest is some(day)
-    and crossed_by_moving(register, id, burial.person, day, today) is not none
+    and register.graves.get(id) is some(grave)
+    and handover.crossed(
+      Archive(register, today),
+      id,
+      grave,
+      burial.person,
+      burial_of(register, id, burial.person)?.date.exact_day(),
+      day,
+    ) is not none
 }
 
 spec fn is_followed(register: Register, id: GraveId, today: Date) -> Bool {

@@ -2,6 +2,7 @@
 import time { Date }
 import ./archive { Archive }
 import ./consent
+import ./filing
 import ./finding { Finding }
 import ./handover
 import ./integrity { Problem, insist }
@@ -41,12 +42,7 @@ pub fn close_request(
   }
 
   // The burial uses up the request and keeps the papers that counted, and nothing else changes.
-  claim if fails { identical(register, was) }
-  claim identical(register, Register { ..was, graves: register.graves })
-  claim every other: GraveId {
-    other == id or register.graves.get(other) == was.graves.get(other)
-  }
-
+  claim if fails { identical(register, was) } else { filing.changes_only(id, was, register) }
   claim if succeeds {
     was.graves.get(id) is some(before)
       and before.request is some(request)
@@ -94,6 +90,8 @@ pub fn insist_in_by(dossier: Dossier, day: Date) {
     fail Problem { message: wording.too_early(late) }
   }
 }
+
+// The rest is for the claims above, and never runs.
 
 // There's a request for this person and a space, every possible holder has a paper that counts, and
 // by that day all those papers were in and the grave had last been passed on.

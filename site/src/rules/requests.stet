@@ -44,17 +44,12 @@ pub fn open_request(edit register: Register, id: GraveId, person: PersonId) {
 
 // The clerk's yes to the request that she was shown doesn't cover a paper that has come since.
 pub fn withdraw_request(edit register: Register, id: GraveId, shown: Request) {
-  claim succeeds == ((old register).graves.get(id)?.request == shown)
-  claim if fails { identical(register, old register) }
-  claim identical(register, Register { ..old register, graves: register.graves })
+  spec was = old register
+  claim succeeds == (was.graves.get(id)?.request == shown)
+  claim if fails { identical(register, was) } else { filing.changes_only(id, was, register) }
   claim if succeeds {
-    every other: GraveId {
-      if other == id and (old register).graves.get(id) is some(was) {
-        register.graves.get(id) == Grave { ..was, request: none }
-      } else {
-        register.graves.get(other) == (old register).graves.get(other)
-      }
-    }
+    was.graves.get(id) is some(before)
+      and register.graves.get(id) == Grave { ..before, request: none }
   }
 
   insist(
@@ -73,7 +68,7 @@ pub fn file_paper(
   today: Date,
 ) {
   spec was = old register
-  claim if fails { identical(register, was) }
+  claim if fails { identical(register, was) } else { filing.changes_only(id, was, register) }
   claim if succeeds {
     was.graves.get(id) is some(grave)
       and grave.request is some(before)
@@ -100,7 +95,12 @@ pub fn file_paper(
         })
   }
 
-  claim has_only_new_papers(was, register, id)
+  // In that grave, nothing differs but the request's papers.
+  claim if was.graves.get(id) is some(before) {
+    register.graves.get(id) is some(after)
+      and after == Grave { ..before, request: after.request }
+      and after.request?.person == before.request?.person
+  }
 
   grave = register.graves.get(id) else fail is_gone
   request = grave.request else fail is_gone
@@ -153,6 +153,8 @@ pub fn insist_not_requested(register: Register, person: PersonId) {
   }
 }
 
+// The rest is for the claims, and never runs.
+
 pub spec fn is_requested(register: Register, person: PersonId) -> Bool {
   any _, grave in register.graves { grave.request is some(request) and request.person == person }
 }
@@ -161,17 +163,4 @@ pub spec fn is_requested(register: Register, person: PersonId) -> Bool {
 spec fn may_have_day(request: Request, paper: Paper, today: Date) -> Bool {
   if paper.day is some(day) { return day <= today }
   any it in request.papers { paper.replaces(it) and it.day is none }
-}
-
-// Nothing differs but the papers on this grave's request.
-spec fn has_only_new_papers(before: Register, after: Register, id: GraveId) -> Bool {
-  identical(after, Register { ..before, graves: after.graves }) and every other: GraveId {
-    if other == id and before.graves.get(id) is some(was) {
-      after.graves.get(id) is some(now)
-        and now == Grave { ..was, request: now.request }
-        and now.request?.person == was.request?.person
-    } else {
-      after.graves.get(other) == before.graves.get(other)
-    }
-  }
 }
