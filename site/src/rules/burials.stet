@@ -5,7 +5,7 @@ import ./closing
 import ./consent
 import ./filing { change_grave, needs_exact_day }
 import ./finding
-import ./handover
+import ./handover { Dating }
 import ./integrity { Problem, insist }
 import ./register { Burial, Dossier, Grave, GraveId, PersonId, Register }
 import ./requests { insist_not_requested, is_requested }
@@ -51,8 +51,7 @@ pub fn file_burial(
         Archive(was, today),
         id,
         was.graves[id],
-        burial_of(was, id, replacing)?.date.exact_day(),
-        day,
+        dating_of(was, id, replacing, day),
       )
   }
 
@@ -107,9 +106,18 @@ fn verify_with_papers(
   insist(filed.person == earlier.person, "This burial has papers, so its person can’t be changed.")
   day = filed.date.exact_day() else fail needs_exact_day
   closing.insist_in_by(dossier, day)
-  from = earlier.date.exact_day()
-  if handover.crossed(Archive(register, today), id, register.graves[id], filed.person, from, day)
-      is some(entry) {
+
+  // Only a backup can have a burial with papers and no exact day to move it from.
+  dating: Dating = if earlier.date.exact_day() is some(from) {
+    :moved(from, day)
+  } else {
+    :first(day)
+  }
+
+  archive = Archive(register, today)
+  grave = register.graves[id]
+  found = finding.find(archive, id, grave)
+  if handover.obstacle(archive, id, grave, found, filed.person, dating) is some(entry) {
     fail Problem { message: wording.moved_across(register, entry.event) }
   }
 
@@ -134,18 +142,19 @@ spec fn suits_its_papers(burial: Burial, replacing: PersonId?) -> Bool {
     and consent.is_in_by(dossier, day)
 }
 
+spec fn dating_of(register: Register, id: GraveId, person: PersonId?, day: Date) -> Dating {
+  from = burial_of(register, id, person)?.date.exact_day() else return :first(day)
+  :moved(from, day)
+}
+
 spec fn is_moved_across(register: Register, id: GraveId, burial: Burial, today: Date) -> Bool {
-  burial.dossier is not none
-    and burial.date.earliest is some(day)
-    and register.graves.get(id) is some(grave)
-    and handover.crossed(
-      Archive(register, today),
-      id,
-      grave,
-      burial.person,
-      burial_of(register, id, burial.person)?.date.exact_day(),
-      day,
-    ) is not none
+  if burial.dossier is none { return false }
+  day = burial.date.earliest else return false
+  grave = register.graves.get(id) else return false
+  archive = Archive(register, today)
+  found = finding.find(archive, id, grave)
+  dating = dating_of(register, id, burial.person, day)
+  handover.obstacle(archive, id, grave, found, burial.person, dating) is not none
 }
 
 spec fn is_followed(register: Register, id: GraveId, today: Date) -> Bool {

@@ -38,7 +38,7 @@ pub fn close_request(
   // Nor is the burial dated before a transfer or a death that passed the grave on.
   claim if succeeds {
     was.graves.get(id) is some(grave)
-      and handover.is_surely_quiet(Archive(was, today), id, grave, none, day)
+      and handover.is_surely_quiet(Archive(was, today), id, grave, :first(day))
   }
 
   // The burial uses up the request and keeps the papers that counted, and nothing else changes.
@@ -71,11 +71,10 @@ pub fn close_request(
   )
   dossier = consent.dossier(register, found, request.papers, today)
   insist_in_by(dossier, day)
-  if handover.between(register, found.inquiry, none, day) is some(entry) {
+  if handover.obstacle(archive, id, grave, found, person, :first(day)) is some(entry) {
     fail Problem { message: wording.dated_before(register, entry.event) }
   }
 
-  proof handover.readings_are_enough(archive, id, grave, found, none, day)
   proof clearance_is_enough(archive, id, grave, found, request.papers, today)
   proof consent.dossier_is_enough(register, grave, found, request.papers, today, dossier)
   proof clearance_is_enough(archive, id, grave, found, dossier.papers.map(it => it.paper), today)
@@ -108,7 +107,7 @@ spec fn is_ready(
   request.person == person
     and consent.is_clear(register, grave, found, request.papers, today)
     and consent.is_in_by(consent.dossier(register, found, request.papers, today), day)
-    and handover.is_quiet_in_each(register, found.inquiry, none, day)
+    and handover.is_quiet_in_each(register, found.inquiry, :first(day))
 }
 
 // The law gives this grave to someone, and however the missing dates turn out, each of its holders

@@ -17,8 +17,9 @@ pub fn change_grave(edit register: Register, id: GraveId, change: fn(edit Grave)
 
 // Nothing differs but this one grave.
 pub spec fn changes_only(id: GraveId, before: Register, after: Register) -> Bool {
-  identical(after, Register { ..before, graves: after.graves })
-    and every other: GraveId { other == id or after.graves.get(other) == before.graves.get(other) }
+  identical(after, Register { ..before, graves: after.graves }) and every other: GraveId {
+    other == id or after.graves.get(other) == before.graves.get(other)
+  }
 }
 
 // A corrected transfer keeps its place, since that orders the transfers of one day.

@@ -8,47 +8,44 @@ import ./readings { Inquiry }
 import ./register { Grave, GraveId, PersonId, Register }
 import ./succession { Trail }
 
-// The latest one, in any reading, that lies between these two days. A `from` that's none comes
-// after every event.
-pub fn between(register: Register, inquiry: Inquiry, from: Date?, to: Date) -> Entry? {
-  claim (result is none) == is_quiet_in_each(register, inquiry, from, to)
+// A burial is given its first day as it's recorded, and may be moved afterward.
+pub type Dating = first(Date) | moved(from: Date, to: Date)
 
-  latest(inquiry.readings.filter_map(it => in_trail(register, it.trail, from, to)))
-}
-
-fn in_trail(register: Register, trail: Trail, from: Date?, to: Date) -> Entry? {
-  claim (result is none) == is_quiet(register, trail, from, to)
-
-  steps = trail.steps.filter(step => {
-    (step.entry.cause is :death(_) or not step.effect.is_void())
-      and is_between(register, step.entry.cause, from, to)
-  })
-
-  latest(steps.map(step => step.entry))
-}
-
-// The latest one that this person's burial would cross, if it were moved from one day to the other.
-pub fn crossed(
+// The latest one that stands in the way of dating this person's burial so. That's one that comes
+// after a first day, or between the two days of a move.
+pub fn obstacle(
   archive: Archive,
   id: GraveId,
   grave: Grave,
+  found: Finding,
   buried: PersonId,
-  from: Date?,
-  to: Date,
+  dating: Dating,
 ) -> Entry? {
-  claim if finding.find(archive, id, grave) returns found and found.inquiry.is_complete() {
-    (result is none) == is_quiet_in_each(archive.register, found.inquiry, from, to)
-      and if result is none { is_surely_quiet(archive, id, grave, from, to) }
+  proved require archive.opening(id, grave) returns _
+  proved require found.inquiry.is_sound(archive, archive.opening(id, grave))
+  claim if found.inquiry.is_complete() {
+    (result is none) == is_quiet_in_each(archive.register, found.inquiry, dating)
+      and if result is none { is_surely_quiet(archive, id, grave, dating) }
   }
 
-  found = finding.find(archive, id, grave)
   if not found.inquiry.is_complete() {
     entries = conceivable(archive, id, grave, buried)
-    return latest(entries.filter(it => is_between(archive.register, it.cause, from, to)))
+    return latest(entries.filter(it => is_in_the_way(archive.register, it.cause, dating)))
   }
 
-  proof readings_are_enough(archive, id, grave, found, from, to)
-  between(archive.register, found.inquiry, from, to)
+  proof readings_are_enough(archive, id, grave, found, dating)
+  latest(found.inquiry.readings.filter_map(it => in_trail(archive.register, it.trail, dating)))
+}
+
+fn in_trail(register: Register, trail: Trail, dating: Dating) -> Entry? {
+  claim (result is none) == is_quiet(register, trail, dating)
+
+  steps = trail.steps.filter(step => {
+    (step.entry.cause is :death(_) or not step.effect.is_void())
+      and is_in_the_way(register, step.entry.cause, dating)
+  })
+
+  latest(steps.map(step => step.entry))
 }
 
 // Where the right couldn't be followed, any transfer may have passed it on, and so may the death of
@@ -77,14 +74,17 @@ fn conceivable(archive: Archive, id: GraveId, grave: Grave, buried: PersonId) ->
 fn latest(entries: [Entry]) -> Entry? { entries.max_by(entry => entry.event.earliest) }
 
 // It goes by the date as it was entered, and someone untraced has none for their death.
-fn is_between(register: Register, cause: Cause, from: Date?, to: Date) -> Bool {
+fn is_in_the_way(register: Register, cause: Cause, dating: Dating) -> Bool {
   date = match cause {
     :transfer(transfer) => transfer.date
     :death(holder) if register.people.get(holder)?.fate is some(:died(died)) => died
     :death(_) | :deed(_) => return false
   }
 
-  date.begins_after(to) != (from is some(day) and date.begins_after(day))
+  match dating {
+    :first(day) => date.begins_after(day)
+    :moved(from, to) => date.begins_after(from) != date.begins_after(to)
+  }
 }
 
 // The rest says what that has to come to. It never runs, and calls none of the code above.
@@ -106,44 +106,43 @@ spec fn passes_on(register: Register, step: Step) -> Date? {
   }
 }
 
-// The grave wasn't passed on between these two days. An event comes before a burial on its own day.
-spec fn is_quiet(register: Register, trail: Trail, from: Date?, to: Date) -> Bool {
+// The grave wasn't passed on after a first day, or between the two days of a move. An event comes
+// before a burial on its own day.
+spec fn is_quiet(register: Register, trail: Trail, dating: Dating) -> Bool {
   every step in trail.steps {
-    if passes_on(register, step) is some(day) { (day <= to) == (day <= (from else day)) }
-  }
-}
-
-pub spec fn is_quiet_in_each(register: Register, inquiry: Inquiry, from: Date?, to: Date) -> Bool {
-  every it in inquiry.readings { is_quiet(register, it.trail, from, to) }
-}
-
-// However the missing dates turn out, the law passes the grave on at no dated event in between.
-pub spec fn is_surely_quiet(
-  archive: Archive,
-  id: GraveId,
-  grave: Grave,
-  from: Date?,
-  to: Date,
-) -> Bool {
-  every trail: Trail {
-    if finding.is_possible(archive, archive.opening(id, grave), trail) {
-      is_quiet(archive.register, trail, from, to)
+    if passes_on(register, step) is some(day) {
+      match dating {
+        :first(burial) => day <= burial
+        :moved(from, to) => (day <= from) == (day <= to)
+      }
     }
   }
 }
 
-pub proof fn readings_are_enough(
+pub spec fn is_quiet_in_each(register: Register, inquiry: Inquiry, dating: Dating) -> Bool {
+  every it in inquiry.readings { is_quiet(register, it.trail, dating) }
+}
+
+// However the missing dates turn out, the law passes the grave on at no dated event in the way.
+pub spec fn is_surely_quiet(archive: Archive, id: GraveId, grave: Grave, dating: Dating) -> Bool {
+  every trail: Trail {
+    if finding.is_possible(archive, archive.opening(id, grave), trail) {
+      is_quiet(archive.register, trail, dating)
+    }
+  }
+}
+
+proof fn readings_are_enough(
   archive: Archive,
   id: GraveId,
   grave: Grave,
   found: Finding,
-  from: Date?,
-  to: Date,
+  dating: Dating,
 ) {
   require found.inquiry.is_sound(archive, archive.opening(id, grave))
   require found.inquiry.is_complete()
-  claim if is_quiet_in_each(archive.register, found.inquiry, from, to) {
-    is_surely_quiet(archive, id, grave, from, to)
+  claim if is_quiet_in_each(archive.register, found.inquiry, dating) {
+    is_surely_quiet(archive, id, grave, dating)
   }
 
   finding.every_trail_is_read(archive, archive.opening(id, grave), found)
