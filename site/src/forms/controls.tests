@@ -3,7 +3,7 @@ import ../visits { open_grave }
 
 with test_tabs
 
-fn papers(tab: BrowserTab) -> List<Text> { tab.texts(css("#papers .entry p")) }
+fn conveyances(tab: BrowserTab) -> List<Text> { tab.texts(css("#papers .entry p")) }
 
 test "whatever is typed or pasted in a field for people is kept as one name" {
   set_time_limit(120s)
@@ -18,7 +18,7 @@ test "whatever is typed or pasted in a field for people is kept as one name" {
     }
 
     tab.click("Save")
-    expect papers(tab)[at + 1].cut_text(" undated").0 == "{giver} to {recipient}"
+    expect conveyances(tab)[at + 1].cut_text(" undated").0 == "{giver} to {recipient}"
   }
 }
 
@@ -35,7 +35,7 @@ test "a field takes several people, whether they're typed or picked, and no half
   for key in ["down", "enter"] { tab.press(key) }
   tab.type("To", "Bob Lee")
   tab.click("Save")
-  expect papers(tab)[1].cut_text(" undated").0
+  expect conveyances(tab)[1].cut_text(" undated").0
     == "Colm Brennan to Joan Ashby, Ann Lee, Sheila Brennan and Bob Lee"
 }
 
@@ -47,7 +47,7 @@ test "a form opens at its first field, and a name can be taken out by the keyboa
   for key in ["shift+tab", "enter"] { tab.press(key) }
   tab.type("Granted to", "iris brennan")
   for _ in 0..2 { tab.press("enter") }
-  expect papers(tab)[0].starts_with("Deed to Iris Brennan 6 Jun 1953")
+  expect conveyances(tab)[0].starts_with("Deed to Iris Brennan 6 Jun 1953")
 }
 
 test "Escape closes a field's list, and not the form round it" {

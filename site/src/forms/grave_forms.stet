@@ -82,7 +82,7 @@ pub view DeedForm(id: GraveId, initial: Deed?) {
     on.remove={editing.save(it => change_grave(edit it, id, grave => grave.deed = none))}
   >
     <PeopleField label="Granted to" chosen={edit @grantees} autofocus/>
-    <PaperFields date={edit @date} reference={edit @reference}/>
+    <ConveyanceFields date={edit @date} reference={edit @reference}/>
   </FormDialog>
 }
 
@@ -125,11 +125,11 @@ pub view TransferForm(id: GraveId, initial: Transfer?) {
     <small class="muted hint">
       "The giver hands over their whole part. If they kept a share, name them on both sides."
     </small>
-    <PaperFields date={edit @date} reference={edit @reference}/>
+    <ConveyanceFields date={edit @date} reference={edit @reference}/>
   </FormDialog>
 }
 
-view PaperFields(edit date: Text, edit reference: Text) {
+view ConveyanceFields(edit date: Text, edit reference: Text) {
   <div class="pair">
     <DateField label="Date" text={edit @date}/>
     <label>"Where it’s filed" <input autocomplete="off" value={edit @reference}/></label>

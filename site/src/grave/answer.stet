@@ -43,7 +43,7 @@ pub view AnswerPanel(plot: Plot, edit reading: Int) {
         <Outcomes plot={plot} reading={edit @reading}/>
       }
     }
-    <Reminder people={plot.finding.assumed_families(office.register)}/>
+    <Reminder people={plot.finding.reminder_beside_answer(office.register)}/>
   </section>
 }
 

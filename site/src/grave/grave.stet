@@ -5,7 +5,7 @@ import ../office
 import ../rules/consent
 import ../rules/survey { Plot }
 import ./answer { AnswerPanel }
-import ./records { PapersPanel, SpacesPanel }
+import ./records { ConveyancesPanel, SpacesPanel }
 import ./request { RequestPanel }
 import ./trail { TrailPanel }
 
@@ -57,7 +57,7 @@ view GraveSheet(plot: Plot) {
     <div class="pile">
       <RequestPanel plot={plot}/>
       <SpacesPanel plot={plot}/>
-      <PapersPanel plot={plot}/>
+      <ConveyancesPanel plot={plot}/>
     </div>
   </div>
 }

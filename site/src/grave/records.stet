@@ -1,4 +1,4 @@
-// The panels for who lies in a grave, and for its papers.
+// The panels for who lies in a grave, and for its deed and transfers.
 import icons { Icon }
 import ../forms/editing { Form }
 import ../links { Name }
@@ -48,7 +48,8 @@ view KeptPapers(dossier: Dossier?) {
   </div>
 }
 
-pub view PapersPanel(plot: Plot) {
+// The screen calls these papers. In the code, a paper is always a consent or a notice.
+pub view ConveyancesPanel(plot: Plot) {
   <section id="papers" class="panel">
     <h2>"Papers on file"</h2>
     if plot.grave.deed is some(deed) {

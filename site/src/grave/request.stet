@@ -76,7 +76,7 @@ view OpenRequest(plot: Plot, request: Request) {
     />
   }
   if is_undecided {
-    <Reminder people={plot.finding.unconfirmed_families(office.register)}/>
+    <Reminder people={plot.finding.unticked_late_holders(office.register)}/>
   }
   if not @others.is_empty() { <h3>"Other papers on this request"</h3> }
   for person in @others {

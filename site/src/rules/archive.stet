@@ -99,18 +99,23 @@ pub data Entry { event: Event, cause: Cause }
 // Someone who wasn't a holder until this death made them one.
 pub data Newcomer { person: PersonId, since: Event }
 
-// Who holds a grave at some point, and which of its papers are still to come.
-pub data Standing { holders: List<PersonId>, papers: List<Entry>, newcomers: List<Newcomer> = [] }
+// Who holds a grave at some point, and which of its conveyances are still to come. Those are its
+// deed and its transfers.
+pub data Standing {
+  holders: List<PersonId>,
+  conveyances: List<Entry>,
+  newcomers: List<Newcomer> = [],
+}
 
 pub spec fn Archive.has_exact_lives(self) -> Bool {
   @chronology.tomorrow.is_exact()
     and every person: PersonId { @birth(person).is_exact() and @death(person).is_exact() }
 }
 
-// No birth, death or paper is left without a day.
+// No birth, death or conveyance is left without a day.
 pub spec fn Archive.is_exact(self, standing: Standing) -> Bool {
   @has_exact_lives()
-    and every paper in standing.papers { paper.event.is_exact() }
+    and every it in standing.conveyances { it.event.is_exact() }
     and every newcomer in standing.newcomers { newcomer.since.is_exact() }
 }
 
@@ -121,7 +126,7 @@ pub proof fn exact_records_stay_exact(register: Register, today: Date, id: Grave
   // Without these two steps, the proof takes over a minute's search.
   if Archive(register, today) returns archive {
     prove archive.has_exact_lives()
-    prove every paper in archive.opening(id, grave).papers { paper.event.is_exact() }
+    prove every it in archive.opening(id, grave).conveyances { it.event.is_exact() }
   }
 }
 
@@ -129,36 +134,37 @@ pub proof fn exact_records_stay_exact(register: Register, today: Date, id: Grave
 pub fn Archive.opening(self, id: GraveId, grave: Grave) -> Standing {
   claim law.is_opening(self, id, grave, result)
 
-  var papers = List<Entry>()
+  var conveyances = List<Entry>()
   if grave.deed is some(deed) {
-    papers.push(Entry { event: @chronology.event(:deed(id), deed.date), cause: :deed(deed) })
+    conveyances.push(Entry { event: @chronology.event(:deed(id), deed.date), cause: :deed(deed) })
   }
 
   for transfer in grave.transfers {
     event = @chronology.event(:transfer(id, transfer.id), transfer.date)
-    papers.push(Entry { event, cause: :transfer(transfer) })
+    conveyances.push(Entry { event, cause: :transfer(transfer) })
   }
 
-  Standing { holders: [], papers }
+  Standing { holders: [], conveyances }
 }
 
-// All that could move the right next. Things that share a day take effect in this order, so a paper
-// that was signed on the day of its giver's death counts.
+// All that could move the right next. Things that share a day take effect in this order, so a
+// conveyance that was signed on the day of its giver's death counts.
 pub fn Archive.agenda(self, standing: Standing) -> List<Entry> {
   claim @is_agenda(standing, result)
 
   holders = standing.holders.sorted_by(holder => Int(holder))
-  standing.papers + holders.map(holder => Entry { event: @death(holder), cause: :death(holder) })
+  standing.conveyances
+    + holders.map(holder => Entry { event: @death(holder), cause: :death(holder) })
 }
 
 pub spec fn Archive.is_agenda(self, standing: Standing, agenda: [Entry]) -> Bool {
-  papers = standing.papers.size
-  papers <= agenda.size
-    and every at in 0..papers { agenda[at] == standing.papers[at] }
+  count = standing.conveyances.size
+  count <= agenda.size
+    and every at in 0..count { agenda[at] == standing.conveyances[at] }
     and every holder in standing.holders {
-      any at in papers..agenda.size { agenda[at].cause == :death(holder) }
+      any at in count..agenda.size { agenda[at].cause == :death(holder) }
     }
-    and every at in papers..agenda.size {
+    and every at in count..agenda.size {
       agenda[at].cause is :death(holder)
         and standing.holders.has(holder)
         and agenda[at].event == @death(holder)

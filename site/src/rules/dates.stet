@@ -38,7 +38,7 @@ spec fn is_one_day(date: When) -> Bool {
   date.earliest is not none and date.earliest == date.latest
 }
 
-// Everyone's birth and any death, and this grave's papers, are dated to the day.
+// Everyone's birth and any death, and this grave's conveyances, are dated to the day.
 pub spec fn are_exact(register: Register, grave: Grave) -> Bool {
   every _, it in register.people {
     is_one_day(it.born) and (it.fate is :living or (it.fate is :died(date) and is_one_day(date)))

@@ -134,7 +134,7 @@ pub fn find(archive: Archive, id: GraveId, grave: Grave, limit: Int = most_readi
     if is_possible(archive, opening, trail) { result.flags_fairly(trail) }
   }
 
-  // Nobody is told that their paper is void while its giver may turn out to be a missing heir.
+  // Nobody is told that their transfer is void while its giver may turn out to be a missing heir.
   claim every trail: Trail {
     every transfer: TransferId {
       if is_possible(archive, opening, trail)
@@ -265,28 +265,29 @@ spec fn rests_on_family(register: Register, trail: Trail, id: PersonId) -> Bool 
     and any step in trail.steps { step.entry.cause == :death(id) }
 }
 
-// The people whose families the answer takes to be complete, once each.
-pub fn Finding.assumed_families(self, register: Register) -> List<PersonId> {
+// The people whose families the answer takes to be complete. An undecided grave has none.
+pub fn Finding.reminder_beside_answer(self, register: Register) -> List<PersonId> {
   claim every id: PersonId {
     result.has(id)
       == (@answer is :held(_)
         and any reading in @inquiry.readings { rests_on_family(register, reading.trail, id) })
   }
 
-  if @answer is :held(_) { @unconfirmed_families(register) } else { [] }
+  if @answer is :held(_) { @unticked_late_holders(register) } else { [] }
 }
 
-// The people whose families the readings take to be complete, whether or not they agree.
-pub fn Finding.unconfirmed_families(self, register: Register) -> List<PersonId> {
+// Everyone who dies holding the right in any reading, and whose search for relatives isn't ticked
+// as over, once each.
+pub fn Finding.unticked_late_holders(self, register: Register) -> List<PersonId> {
   claim every id: PersonId {
     result.has(id)
       == any reading in @inquiry.readings { rests_on_family(register, reading.trail, id) }
   }
 
-  united([], @inquiry.readings.flat_map(it => unconfirmed_deaths(register, it.trail)))
+  united([], @inquiry.readings.flat_map(it => unticked_deaths(register, it.trail)))
 }
 
-fn unconfirmed_deaths(register: Register, trail: Trail) -> List<PersonId> {
+fn unticked_deaths(register: Register, trail: Trail) -> List<PersonId> {
   claim every id: PersonId { result.has(id) == rests_on_family(register, trail, id) }
 
   trail.steps
@@ -305,7 +306,7 @@ pub proof fn assumes_no_family_silently(
   require is_possible(archive, archive.opening(id, grave), trail)
   require rests_on_family(archive.register, trail, person)
   claim if find(archive, id, grave) returns found and found.answer is :held(_) {
-    found.assumed_families(archive.register).has(person)
+    found.reminder_beside_answer(archive.register).has(person)
   }
 
   if find(archive, id, grave) returns found {
@@ -427,7 +428,7 @@ pub fn Finding.flag(self, transfer: TransferId) -> Flag? {
 
 fn may_void(reading: Reading, id: TransferId) -> Bool {
   voids(reading, id)
-    or reading.trail.end.papers.any(paper => paper.cause is :transfer(it) and it.id == id)
+    or reading.trail.end.conveyances.any(entry => entry.cause is :transfer(it) and it.id == id)
 }
 
 fn voids(reading: Reading, id: TransferId) -> Bool {

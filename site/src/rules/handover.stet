@@ -61,7 +61,7 @@ fn conceivable(archive: Archive, id: GraveId, grave: Grave, buried: PersonId) ->
     }
   }
 
-  var entries = archive.opening(id, grave).papers
+  var entries = archive.opening(id, grave).conveyances
   for person in related {
     if person != buried {
       entries.push(Entry { event: archive.death(person), cause: :death(person) })

@@ -101,20 +101,21 @@ pub spec fn has_effect(
   }
 }
 
-// Within a day, papers come in the order that they're listed, and before any death.
-spec fn is_paper_due(
+// Within a day, conveyances come in the order that they're listed, and before any death.
+spec fn is_conveyance_due(
   archive: Archive,
   timeline: Timeline,
   standing: Standing,
   entry: Entry,
 ) -> Bool {
-  (papers, day) = (standing.papers, timeline.day(entry.event))
-  is_first_of_its_day = any at in 0..papers.size {
-    papers[at] == entry and every earlier in 0..at { day < timeline.day(papers[earlier].event) }
+  (conveyances, day) = (standing.conveyances, timeline.day(entry.event))
+  is_first_of_its_day = any at in 0..conveyances.size {
+    conveyances[at] == entry
+      and every earlier in 0..at { day < timeline.day(conveyances[earlier].event) }
   }
 
   is_first_of_its_day
-    and every paper in papers { day <= timeline.day(paper.event) }
+    and every it in conveyances { day <= timeline.day(it.event) }
     and every holder in standing.holders { day <= timeline.day(archive.death(holder)) }
 }
 
@@ -129,7 +130,7 @@ spec fn is_death_due(
   day = timeline.day(entry.event)
   standing.holders.has(holder)
     and entry.event == archive.death(holder)
-    and every paper in standing.papers { day < timeline.day(paper.event) }
+    and every it in standing.conveyances { day < timeline.day(it.event) }
     and every other in standing.holders {
       other_day = timeline.day(archive.death(other))
       day < other_day or (day == other_day and Int(holder) <= Int(other))
@@ -139,7 +140,7 @@ spec fn is_death_due(
 // This entry has happened, and nothing else that could move the right came before it.
 pub spec fn is_due(archive: Archive, timeline: Timeline, standing: Standing, entry: Entry) -> Bool {
   timeline.day(entry.event) < timeline.day(archive.chronology.tomorrow)
-    and (is_paper_due(archive, timeline, standing, entry)
+    and (is_conveyance_due(archive, timeline, standing, entry)
       or is_death_due(archive, timeline, standing, entry))
 }
 
@@ -184,23 +185,23 @@ pub spec fn is_lawful_step(archive: Archive, timeline: Timeline, step: Step) -> 
     and has_effect(archive, timeline, step.before, step.entry, step.effect)
     and moves_the_right(step)
     and notes_newcomers(step)
-    and step.after.papers == step.before.papers.filter(paper => paper != step.entry)
+    and step.after.conveyances == step.before.conveyances.filter(it => it != step.entry)
 }
 
-// Nobody holds a grave at first. Its papers are any deed, and then the transfers as they were
+// Nobody holds a grave at first. Its conveyances are any deed, and then the transfers as they were
 // entered.
 pub spec fn is_opening(archive: Archive, id: GraveId, grave: Grave, standing: Standing) -> Bool {
-  (papers, chronology) = (standing.papers, archive.chronology)
+  (conveyances, chronology) = (standing.conveyances, archive.chronology)
   deeds = if grave.deed is none { 0 } else { 1 }
   standing.holders.is_empty()
     and standing.newcomers.is_empty()
-    and papers.size == deeds + grave.transfers.size
+    and conveyances.size == deeds + grave.transfers.size
     and every at, it in grave.transfers {
-      papers[deeds + at]
+      conveyances[deeds + at]
         == Entry { event: chronology.event(:transfer(id, it.id), it.date), cause: :transfer(it) }
     }
     and if grave.deed is some(deed) {
-      papers[0] == Entry { event: chronology.event(:deed(id), deed.date), cause: :deed(deed) }
+      conveyances[0] == Entry { event: chronology.event(:deed(id), deed.date), cause: :deed(deed) }
     }
 }
 
@@ -210,9 +211,9 @@ pub spec fn are_alive_today(archive: Archive, timeline: Timeline, people: [Perso
   }
 }
 
-// No paper is left to apply, and no holder has died.
+// No conveyance is left to apply, and no holder has died.
 pub spec fn is_up_to_date(archive: Archive, timeline: Timeline, standing: Standing) -> Bool {
-  is_all_to_come(archive, timeline, standing.papers)
+  is_all_to_come(archive, timeline, standing.conveyances)
     and are_alive_today(archive, timeline, standing.holders)
 }
 

@@ -404,9 +404,9 @@ fn Trial.check_flags(self) {
 fn Trial.check_reminder(self) {
   late = @history.unsearched.filter(it => @runs.any(run => run.late_holders.has(it)))
   expected = if @found.answer == :undecided { [] } else { late }
-  named = @found.assumed_families(@history.recorded(@blurs)).map(id => Int(id))
+  named = @found.reminder_beside_answer(@history.recorded(@blurs)).map(id => Int(id))
   expect (@seed, named.sorted()) == (@seed, expected)
-  on_request = @found.unconfirmed_families(@history.recorded(@blurs)).map(id => Int(id))
+  on_request = @found.unticked_late_holders(@history.recorded(@blurs)).map(id => Int(id))
   expect (@seed, on_request.sorted()) == (@seed, late)
 }
 

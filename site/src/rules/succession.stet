@@ -302,7 +302,7 @@ fn take_step(before: Standing, entry: Entry, effect: Effect) -> Step {
     effect.receivers().filter(it => entry.cause is :death(_) and not before.holders.has(it))
   after = Standing {
     holders: united(staying, effect.receivers()),
-    papers: before.papers.filter(paper => paper != entry),
+    conveyances: before.conveyances.filter(it => it != entry),
     newcomers: before.newcomers + arriving.map(person => Newcomer { person, since: entry.event }),
   }
 

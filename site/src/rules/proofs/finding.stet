@@ -4,8 +4,8 @@ spec fn tell_one_story(one: Trail, other: Trail) -> Bool {
   one.steps.size == other.steps.size and one_trail.begins_with(one, other)
 }
 
-// A transfer that's applied at some step was among the papers at every earlier one.
-proof fn papers_only_dwindle(
+// A transfer that's applied at some step was among the conveyances at every earlier one.
+proof fn conveyances_only_dwindle(
   archive: Archive,
   timeline: Timeline,
   opening: Standing,
@@ -16,10 +16,10 @@ proof fn papers_only_dwindle(
   require one_trail.is_lawful_start(archive, timeline, opening, trail)
   require 0 <= earlier <= at < trail.steps.size and trail.steps[at].entry.cause is :transfer(_)
   decreases at - earlier
-  claim trail.steps[earlier].before.papers.has(trail.steps[at].entry)
+  claim trail.steps[earlier].before.conveyances.has(trail.steps[at].entry)
 
   if earlier < at {
-    papers_only_dwindle(archive, timeline, opening, trail, earlier + 1, at)
+    conveyances_only_dwindle(archive, timeline, opening, trail, earlier + 1, at)
   }
 }
 
@@ -41,10 +41,10 @@ proof fn voids_are_foreseen(
   one_trail.trails_agree(archive, timeline, opening, reading.trail, trail)
   prove every at in done..trail.steps.size {
     if trail.steps[at].entry.cause is :transfer(_) {
-      reading.trail.end.papers.has(trail.steps[at].entry)
+      reading.trail.end.conveyances.has(trail.steps[at].entry)
     }
   } by {
-    papers_only_dwindle(archive, timeline, opening, trail, done, at)
+    conveyances_only_dwindle(archive, timeline, opening, trail, done, at)
   }
 }
 

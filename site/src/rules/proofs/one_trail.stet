@@ -9,7 +9,7 @@ import ../succession { Trail }
 import ../timeline { Timeline }
 
 pub spec fn stand_alike(one: Standing, other: Standing) -> Bool {
-  one.papers == other.papers
+  one.conveyances == other.conveyances
     and every it: PersonId { one.holders.has(it) == other.holders.has(it) }
     and every it: Newcomer { one.newcomers.has(it) == other.newcomers.has(it) }
 }
