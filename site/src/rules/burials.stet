@@ -118,7 +118,8 @@ fn verify_with_papers(
   grave = register.graves[id]
   found = finding.find(archive, id, grave)
   if handover.obstacle(archive, id, grave, found, filed.person, dating) is some(entry) {
-    fail Problem { message: wording.moved_across(register, entry.event) }
+    event = wording.dated_noun(register, entry.event)
+    fail Problem { message: "The burial can’t be moved across {event}." }
   }
 
   insist_not_requested(register, filed.person)

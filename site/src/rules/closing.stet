@@ -6,7 +6,7 @@ import ./filing
 import ./finding { Finding }
 import ./handover
 import ./integrity { Problem, insist }
-import ./register { Burial, Dossier, Grave, GraveId, Paper, PersonId, Register }
+import ./register { Burial, Dossier, Grave, GraveId, KeptPaper, Paper, PersonId, Register }
 import ./requests
 import ./succession { Trail }
 import ./when { When }
@@ -72,7 +72,8 @@ pub fn close_request(
   dossier = consent.dossier(register, found, request.papers, today)
   insist_in_by(dossier, day)
   if handover.obstacle(archive, id, grave, found, person, :first(day)) is some(entry) {
-    fail Problem { message: wording.dated_before(register, entry.event) }
+    event = wording.dated_noun(register, entry.event)
+    fail Problem { message: "The burial can’t be dated before {event}." }
   }
 
   proof clearance_is_enough(archive, id, grave, found, request.papers, today)
@@ -85,9 +86,18 @@ pub fn close_request(
 pub fn insist_in_by(dossier: Dossier, day: Date) {
   claim succeeds == consent.is_in_by(dossier, day)
 
-  if consent.still_to_come(dossier, day) is some(late) {
-    fail Problem { message: wording.too_early(late) }
+  if consent.still_to_come(dossier, day) is some(late) { fail Problem { message: too_early(late) } }
+}
+
+fn too_early(kept: KeptPaper) -> Text {
+  event = if kept.paper.kind == :consent {
+    "{kept.name}’s consent was signed"
+  } else {
+    "the notice for {kept.name} ran out"
   }
+
+  day = kept.counted_from() else panic("no day is too early for an undated consent")
+  "The burial can’t be dated before {event}, on {when.day_text(day)}."
 }
 
 // The rest is for the claims above, and never runs.

@@ -5,8 +5,7 @@ import ./consent
 import ./filing { change_grave, needs_exact_day }
 import ./finding
 import ./integrity { Problem, insist }
-import ./register { Grave, GraveId, Paper, PersonId, Register, Request }
-import ./wording
+import ./register { Grave, GraveId, Paper, Person, PersonId, Register, Request }
 
 pub const is_gone = Problem { message: "This request is no longer open." }
 
@@ -113,7 +112,8 @@ pub fn file_paper(
   }
 
   if consent.is_before_birth(register, paper) {
-    fail Problem { message: wording.before_birth(register.people[paper.person]) }
+    Person { name, born, .. } = register.people[paper.person]
+    fail Problem { message: "A paper can’t be dated before {name}’s birth ({born.text()})." }
   }
 
   if earlier is none {

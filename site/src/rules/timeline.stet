@@ -1,6 +1,7 @@
 // Events whose days may be uncertain, and what can be said about their order.
 import time
-import ./register { GraveId, PersonId, TransferId }
+import ./register { GraveId, PersonId, Register, TransferId }
+import ./when { When }
 
 pub type Day = time.DayNumber
 
@@ -25,6 +26,25 @@ pub fn Subject.code(self) -> Int {
     :transfer(_, transfer) => Int(transfer) * 8 + 5
     :sighting(person) => Int(person) * 8 + 6
   }
+}
+
+// The date as the clerk entered it.
+pub fn Subject.recorded_date(self, register: Register) -> When {
+  date = match self {
+    :birth(id) => register.people.get(id)?.born
+    :death(id) => if register.people.get(id)?.fate is some(:died(died)) { some(died) } else { none }
+    :sighting(id) => if register.people.get(id)?.fate is some(:untraced(seen)) {
+      some(seen)
+    } else {
+      none
+    }
+    :burial(grave, id) => register.graves[grave].burials.first_where(it => it.person == id)?.date
+    :deed(grave) => register.graves[grave].deed?.date
+    :transfer(grave, id) => register.graves[grave].transfers.first_where(it => it.id == id)?.date
+    :tomorrow => none
+  }
+
+  date else when.unknown
 }
 
 // Something that happened on one day, which the records put between these two.

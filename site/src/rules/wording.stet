@@ -1,9 +1,9 @@
-// Puts events, conditions and conflicts into sentences.
+// Puts events, conditions and conflicts into words. A refusal is written out where it's made.
 import ./chronology
 import ./consent { Clearance }
 import ./finding { Answer, Finding, Outcome }
 import ./missing { Missing }
-import ./register { Grave, KeptPaper, Paper, Person, PersonId, Register }
+import ./register { Grave, Paper, Person, PersonId, Register }
 import ./timeline { Event, Fact, Subject }
 import ./when { When }
 
@@ -119,25 +119,6 @@ fn year(date: When) -> Text {
   }
 }
 
-// The date as the clerk entered it.
-pub fn recorded_date(register: Register, subject: Subject) -> When {
-  date = match subject {
-    :birth(id) => register.people.get(id)?.born
-    :death(id) => if register.people.get(id)?.fate is some(:died(died)) { some(died) } else { none }
-    :sighting(id) => if register.people.get(id)?.fate is some(:untraced(seen)) {
-      some(seen)
-    } else {
-      none
-    }
-    :burial(grave, id) => register.graves[grave].burials.first_where(it => it.person == id)?.date
-    :deed(grave) => register.graves[grave].deed?.date
-    :transfer(grave, id) => register.graves[grave].transfers.first_where(it => it.id == id)?.date
-    :tomorrow => none
-  }
-
-  date else when.unknown
-}
-
 pub fn date_text(date: When) -> Text {
   if date == when.unknown { "undated" } else { date.text() }
 }
@@ -152,35 +133,12 @@ pub fn paper(it: Paper) -> Text {
   if it.reference == "" { dated } else { "{dated} · {it.reference}" }
 }
 
-pub fn too_early(kept: KeptPaper) -> Text {
-  event = if kept.paper.kind == :consent {
-    "{kept.name}’s consent was signed"
-  } else {
-    "the notice for {kept.name} ran out"
-  }
-
-  day = kept.counted_from() else panic("no day is too early for an undated consent")
-  "The burial can’t be dated before {event}, on {when.day_text(day)}."
-}
-
-pub fn dated_before(register: Register, handover: Event) -> Text {
-  "The burial can’t be dated before {dated_noun(register, handover)}."
-}
-
-pub fn moved_across(register: Register, handover: Event) -> Text {
-  "The burial can’t be moved across {dated_noun(register, handover)}."
-}
-
-pub fn before_birth(person: Person) -> Text {
-  "A paper can’t be dated before {person.name}’s birth ({person.born.text()})."
-}
-
 pub fn paper_name(register: Register, it: Paper) -> Text {
   "{if it.kind == :consent { "consent of" } else { "notice for" }} {register.name_of(it.person)}"
 }
 
 pub fn date_of(register: Register, event: Event) -> Text {
-  date_text(recorded_date(register, event.subject))
+  date_text(event.subject.recorded_date(register))
 }
 
 // An event as a noun, and as a clause.
@@ -203,9 +161,9 @@ fn phrases(register: Register, subject: Subject) -> (Text, Text) {
   }
 }
 
-fn dated_noun(register: Register, event: Event) -> Text {
+pub fn dated_noun(register: Register, event: Event) -> Text {
   noun = phrases(register, event.subject).0
-  date = recorded_date(register, event.subject)
+  date = event.subject.recorded_date(register)
   if date == when.unknown { noun } else { "{noun} ({date.text()})" }
 }
 
@@ -264,7 +222,7 @@ pub fn missing_record(register: Register, record: Missing) -> Text {
         return "What became of {register.name_of(id)}"
       }
 
-      is_blank = recorded_date(register, event.subject) == when.unknown
+      is_blank = event.subject.recorded_date(register) == when.unknown
       "{if is_blank { "The date of" } else { "A closer date for" }} {dated_noun(register, event)}"
     }
   }
