@@ -1,9 +1,9 @@
 // Reads what has been typed into a form's fields.
 import time { Date }
 import unicode
-import ../rules/integrity { Problem, insist }
-import ../rules/family { united }
 import ../rules/filing
+import ../rules/integrity { Problem, insist }
+import ../rules/lists { without_repeats }
 import ../rules/register { Fate, GraveId, Person, PersonId, Register }
 import ../rules/when { When }
 
@@ -40,7 +40,7 @@ pub fn people(
     }
   }
 
-  united([], found)
+  without_repeats(found)
 }
 
 // Spells a section as the other graves do, so that "yew walk" doesn't get a lawn of its own.

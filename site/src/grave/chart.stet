@@ -2,7 +2,7 @@
 import time { Date }
 import ../rules/archive { Archive, Step }
 import ../rules/chronology
-import ../rules/family { united }
+import ../rules/lists { without_repeats }
 import ../rules/register { PersonId }
 import ../rules/story { Chapter }
 
@@ -37,9 +37,8 @@ fn Scale.x(self, day: Int) -> Int {
 
 pub fn lay_out(archive: Archive, chapters: [Chapter]) -> Chart {
   scale = scale_for(chapters, archive.chronology.today)
-  people = united(
-    [],
-    chapters.flat_map(it => [story.source(it.step)].filter_map(id => id) + story.targets(it.step)),
+  people = without_repeats(
+    chapters.flat_map(it => [story.source(it.step)].filter_map(id => id) + story.targets(it.step))
   )
   heights =
     Map.of_pairs(List.filled_by(people.size, at => (people[at], top + 18 + at * row_height)))

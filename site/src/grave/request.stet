@@ -6,9 +6,9 @@ import ../forms/editing
 import ../links { Name }
 import ../office
 import ../rules/consent
-import ../rules/family { united }
-import ../rules/requests
+import ../rules/lists { without_repeats }
 import ../rules/register { GraveId, Paper, PersonId, Request }
+import ../rules/requests
 import ../rules/survey { Plot }
 import ../rules/when
 import ../rules/wording
@@ -41,7 +41,8 @@ view OpenRequest(plot: Plot, request: Request) {
   live awaited = consent.awaited(office.register, @holders, request.papers, office.today)
   live asked: List<PersonId> = if @is_barred { [] } else { @awaited }
   live to_sign = @asked.filter(it => consent.kind_for(office.register, it) == :consent)
-  live others = united([], request.papers.map(it => it.person)).filter(it => not @holders.has(it))
+  live others =
+    without_repeats(request.papers.map(it => it.person)).filter(it => not @holders.has(it))
 
   action withdraw(shown: Request) {
     skip if running

@@ -1,6 +1,7 @@
 // Who is related to whom. Nothing here looks at a date.
 import ./bylaws { Kin }
 import ./kinship
+import ./lists { without_repeats }
 import ./register { PersonId, Register }
 
 // Someone who might inherit. If they'd stand in for others, `in_place_of` has those, eldest first.
@@ -76,21 +77,7 @@ fn follow(ties: Ties, people: [PersonId]) -> List<PersonId> {
     result.has(to) == any from in people { is_tied(ties, from, to) }
   }
 
-  united([], people.flat_map(person => ties.get(person) else []))
-}
-
-// Adds to `people` those of `more` who aren't among them yet.
-pub fn united(people: [PersonId], more: [PersonId]) -> List<PersonId> {
-  claim every person: PersonId {
-    result.has(person) == (people.has(person) or more.has(person))
-  }
-
-  var all: List<PersonId> = people
-  for person in more {
-    if not all.has(person) { all.push(person) }
-  }
-
-  all
+  without_repeats(people.flat_map(person => ties.get(person) else []))
 }
 
 // One shared parent makes a brother or a sister. The other holders aren't family, so it has none.

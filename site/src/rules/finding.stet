@@ -3,8 +3,8 @@
 import time { Date }
 import ./archive { Archive, Standing, Step }
 import ./dates
-import ./family { united }
 import ./law
+import ./lists { without_repeats }
 import ./proofs/one_trail
 import ./readings { Inquiry, Reading }
 import ./register { Grave, GraveId, PersonId, Register, TransferId }
@@ -284,7 +284,7 @@ pub fn Finding.unticked_late_holders(self, register: Register) -> List<PersonId>
       == any reading in @inquiry.readings { rests_on_family(register, reading.trail, id) }
   }
 
-  united([], @inquiry.readings.flat_map(it => unticked_deaths(register, it.trail)))
+  without_repeats(@inquiry.readings.flat_map(it => unticked_deaths(register, it.trail)))
 }
 
 fn unticked_deaths(register: Register, trail: Trail) -> List<PersonId> {
@@ -325,7 +325,7 @@ pub spec fn Finding.may_hold(self, person: PersonId) -> Bool {
 pub fn Finding.possible_holders(self) -> List<PersonId> {
   claim every id: PersonId { result.has(id) == @may_hold(id) }
 
-  people = united([], @inquiry.readings.flat_map(it => it.trail.end.holders))
+  people = without_repeats(@inquiry.readings.flat_map(it => it.trail.end.holders))
   if @answer == :undecided { people.sorted_by(id => Int(id)) } else { people }
 }
 

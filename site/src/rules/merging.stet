@@ -1,8 +1,8 @@
 // Makes one record of two that turn out to be the same person's.
 import time { Date }
-import ./family { united }
 import ./integrity { Problem, insist }
 import ./kinship
+import ./lists { without_repeats }
 import ./register {
   Burial, Deed, Dossier, Fate, Grave, GraveId, KeptPaper, Marriage, Paper, Person, PersonId,
   Register, Request, Transfer,
@@ -57,7 +57,7 @@ fn Merge.renamed(self, id: PersonId) -> PersonId {
 }
 
 fn Merge.in_list(self, people: [PersonId]) -> List<PersonId> {
-  united([], people.map(id => @renamed(id)))
+  without_repeats(people.map(id => @renamed(id)))
 }
 
 fn Merge.in_people(

@@ -3,6 +3,7 @@ import ./archive { Archive }
 import ./examples { Examples, Lean }
 import ./finding { Finding, Outcome }
 import ./inference
+import ./lists { without_repeats }
 import ./readings { Reading }
 import ./register { Grave, PersonId }
 import ./timeline { Event, Fact }
@@ -27,11 +28,8 @@ pub fn records(archive: Archive, grave: Grave, finding: Finding) -> List<Missing
 // seen to change where it ends up, with the vaguest first.
 fn deciding_dates(archive: Archive, finding: Finding, outcomes: [Outcome]) -> List<Event> {
   readings = finding.inquiry.readings
-  var doubted = List<Event>()
-  for event in inference.vague_events(readings.flat_map(it => it.premises.supposed)) {
-    if not doubted.has(event) { doubted.push(event) }
-  }
-
+  var doubted =
+    without_repeats(inference.vague_events(readings.flat_map(it => it.premises.supposed)))
   doubted.sort_by(event => event.earliest - event.latest)
   if not finding.inquiry.is_complete() { return doubted }
   if outcomes.size == 1 { return [] }

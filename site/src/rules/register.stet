@@ -2,7 +2,7 @@
 import json { Json }
 import time { Date }
 import ./bylaws { Bylaws }
-import ./family { united }
+import ./lists { without_repeats }
 import ./when { When }
 
 pub type PersonId = distinct Int
@@ -72,7 +72,10 @@ pub data Request { person: PersonId, papers: List<Paper> = [] }
 pub Request is Json {
   version = 2
   fn upgrade(take old: TickedRequest) -> Request {
-    Request { person: old.person, papers: united([], old.consents).map(person => Paper { person }) }
+    Request {
+      person: old.person,
+      papers: without_repeats(old.consents).map(person => Paper { person }),
+    }
   }
 }
 

@@ -2,8 +2,9 @@
 // as `assumed`, and fails with a Doubt if it needs one more.
 import ./archive { Archive, Effect, Entry, Newcomer, Standing, Step }
 import ./bylaws
-import ./family { Relative, united }
+import ./family { Relative }
 import ./law
+import ./lists { united }
 import ./register { PersonId }
 import ./timeline { Event, Fact, Timeline, are_so, is_so }
 
