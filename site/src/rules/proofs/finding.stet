@@ -128,3 +128,78 @@ proof fn every_heir_is_allowed_for(archive: Archive, opening: Standing, finding:
     }
   }
 }
+
+// If all the readings were followed, the possible holders include everyone who holds the grave
+// under the law, however the missing dates turn out.
+pub proof fn misses_no_holder(archive: Archive, id: GraveId, grave: Grave, found: Finding) {
+  spec opening = archive.opening(id, grave)
+
+  require found.inquiry.is_sound(archive, opening)
+  require found.inquiry.is_complete() and archive.conflict is none
+
+  claim any trail: Trail { is_possible(archive, opening, trail) }
+  claim every trail: Trail {
+    if is_possible(archive, opening, trail) {
+      any reading in found.inquiry.readings {
+        ends_with(trail, reading.trail.end.holders)
+          and is_search_over(archive.register, trail)
+            == is_search_over(archive.register, reading.trail)
+      }
+    }
+  } by {
+    every_trail_is_read(archive, opening, found)
+    if found.inquiry.readings.first_where(it => tell_one_story(trail, it.trail)) is some(reading) {
+      one_story_searches_alike(archive.register, trail, reading.trail)
+    }
+  }
+}
+
+// However the missing dates turn out, no answer rests on a family that the clerk isn't told of.
+pub proof fn assumes_no_family_silently(
+  archive: Archive,
+  id: GraveId,
+  grave: Grave,
+  trail: Trail,
+  person: PersonId,
+) {
+  require is_possible(archive, archive.opening(id, grave), trail)
+  require rests_on_family(archive.register, trail, person)
+  claim if find(archive, id, grave) returns found and found.answer is :held(_) {
+    found.reminder_beside_answer(archive.register).has(person)
+  }
+
+  if find(archive, id, grave) returns found {
+    every_trail_is_read(archive, archive.opening(id, grave), found)
+    if found.inquiry.readings.first_where(it => tell_one_story(trail, it.trail)) is some(reading) {
+      prove rests_on_family(archive.register, reading.trail, person)
+    }
+  }
+}
+
+// However the missing dates turn out, nobody who's named as a holder is over 125 today.
+pub proof fn names_nobody_too_old(
+  register: Register,
+  today: Date,
+  id: GraveId,
+  grave: Grave,
+  timeline: Timeline,
+) {
+  spec day = today.day_number()
+
+  require dates.fits(register, day, timeline)
+
+  claim if Archive(register, today) returns archive
+      and find(archive, id, grave) returns found
+      and found.answer is :held(holders) {
+    every holder in holders {
+      day - timeline.day(dates.birth(register, day, holder)) <= 45_656
+    }
+  }
+
+  // Holders are alive, so it's enough that nobody alive is too old. This saves a long search.
+  prove every it: PersonId {
+    if timeline.day(dates.death(register, day, it)) > day {
+      day - timeline.day(dates.birth(register, day, it)) <= 45_656
+    }
+  }
+}
