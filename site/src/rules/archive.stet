@@ -3,7 +3,7 @@ import time { Date }
 import ./bylaws { Kin }
 import ./chronology { Chronology }
 import ./dates
-import ./examples { Leeway }
+import ./examples { Deadlines }
 import ./family { Family, Relative }
 import ./law
 import ./register { Deed, Grave, GraveId, PersonId, Register, Transfer }
@@ -14,7 +14,7 @@ pub type Archive {
   pub readonly family: Family,
   pub readonly chronology: Chronology,
   pub readonly conflict: Fact?,
-  pub readonly leeway: Leeway,
+  pub readonly deadlines: Deadlines,
 }
   claim identical(@family.register, @register)
   claim if @conflict is none {
@@ -36,7 +36,7 @@ pub fn Archive.new(register: Register, today: Date) -> Archive {
     register,
     family: Family(register),
     conflict: chronology.conflict(),
-    leeway: Leeway(chronology),
+    deadlines: Deadlines(chronology),
     chronology,
   }
 }

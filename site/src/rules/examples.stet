@@ -3,56 +3,56 @@
 // bears on.
 import ./chronology { Chronology }
 import ./inference
-import ./schedule
+import ./readings { Premises }
+import ./schedule { Schedule }
 import ./timeline { Event, Fact }
 
-// The first and last days that some facts leave for the vague events that they bear on, by their
-// subjects' codes.
-pub type Leeway { firsts: Map<Int, Int> = Map(), lasts: Map<Int, Int> = Map() }
+// The last days that some facts leave for the vague events that they bear on, by their subjects'
+// codes.
+pub type Deadlines { days: Map<Int, Int> = Map() }
 
 // What the records leave by themselves.
-pub fn Leeway.new(chronology: Chronology) -> Leeway {
-  var leeway = Leeway {}
-  for subject, day in chronology.earliest.days { leeway.firsts[subject.code()] = day }
+pub fn Deadlines.new(chronology: Chronology) -> Deadlines {
+  var deadlines = Deadlines {}
   for subject, day in inference.latest_timeline(chronology.facts).days {
-    leeway.lasts[subject.code()] = day
+    deadlines.days[subject.code()] = day
   }
 
-  leeway
+  deadlines
 }
 
-// `narrowed` has just the days that the reading changes from those in `recorded`.
-pub type Examples { recorded: read Leeway, narrowed: Leeway }
+// The first days are in the reading's own schedule, which was worked out as it was followed. The
+// last days are the `recorded` ones, apart from those that the reading has `narrowed`.
+pub type Examples {
+  chronology: read Chronology,
+  schedule: read Schedule,
+  recorded: read Deadlines,
+  narrowed: Deadlines = Deadlines {},
+}
 
-pub fn Examples.new(recorded: Leeway, chronology: Chronology, assumed: [Fact]) -> Examples {
-  var examples = Examples { recorded, narrowed: Leeway {} }
+pub fn Examples.new(recorded: Deadlines, chronology: Chronology, premises: Premises) -> Examples {
+  var examples = Examples { chronology, schedule: premises.schedule, recorded }
+  examples.narrow_by(premises.assumed)
+  examples
+}
 
+// Brings last days forward until they keep these facts too.
+fn Examples.narrow_by(edit self, assumed: [Fact]) {
   // An event that only the reading mentions starts from the end of its recorded date.
   for event in inference.vague_events(assumed) {
     code = event.subject.code()
-    if not recorded.lasts.has(code) { examples.narrowed.lasts[code] = event.latest }
+    if not @recorded.days.has(code) { @narrowed.days[code] = event.latest }
   }
 
   var waiting = Deque.of(assumed)
   while waiting.pop_front() is some(fact) {
-    first = min(examples.day(:early, fact.first) + fact.gap, fact.then.latest)
-    if first > examples.day(:early, fact.then) {
-      examples.narrowed.firsts[fact.then.subject.code()] = first
-      for other in schedule.facts_about(fact.then, assumed, chronology) {
-        if other.first == fact.then { waiting.push_back(other) }
-      }
-    }
-
-    last = max(examples.day(:late, fact.then) - fact.gap, fact.first.earliest)
-    if last < examples.day(:late, fact.first) {
-      examples.narrowed.lasts[fact.first.subject.code()] = last
-      for other in schedule.facts_about(fact.first, assumed, chronology) {
-        if other.then == fact.first { waiting.push_back(other) }
-      }
+    last = max(@day(:late, fact.then) - fact.gap, fact.first.earliest)
+    if last >= @day(:late, fact.first) { continue }
+    @narrowed.days[fact.first.subject.code()] = last
+    for other in schedule.facts_about(fact.first, assumed, @chronology) {
+      if other.then == fact.first { waiting.push_back(other) }
     }
   }
-
-  examples
 }
 
 // One example has every event as early as it can be, one as late, and one midway between.
@@ -61,10 +61,12 @@ pub type Lean = middle | early | late
 // An event that no fact mentions is on its first day in all three.
 fn Examples.day(self, lean: Lean, event: Event) -> Int {
   if event.is_exact() { return event.earliest }
-  code = event.subject.code()
   match lean {
-    :early => @narrowed.firsts.get(code) else @recorded.firsts.get(code) else event.earliest
-    :late => @narrowed.lasts.get(code) else @recorded.lasts.get(code) else event.earliest
+    :early => @schedule.day(event, @chronology)
+    :late => {
+      code = event.subject.code()
+      @narrowed.days.get(code) else @recorded.days.get(code) else event.earliest
+    }
     :middle => (@day(:early, event) + @day(:late, event)).floor_div(2)
   }
 }

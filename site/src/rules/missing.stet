@@ -58,7 +58,7 @@ fn tipping_dates(
     rivals = outcomes.filter(other => other != outcome).flat_map(other => other.readings)
     for at in outcome.readings {
       if doubted.all(event => tipping.has(event)) { return tipping }
-      examples = Examples(archive.leeway, archive.chronology, readings[at].premises.assumed)
+      examples = Examples(archive.deadlines, archive.chronology, readings[at].premises)
       for lean in Lean.all {
         is_broken = facts.map(fact => not examples.keeps(lean, fact))
         for rival in rivals {

@@ -65,7 +65,7 @@ pub fn Schedule.facts_behind(
   found
 }
 
-fn Schedule.day(self, event: Event, chronology: Chronology) -> Int {
+pub fn Schedule.day(self, event: Event, chronology: Chronology) -> Int {
   @delays.get(event.subject.code()) else chronology.earliest.day(event)
 }
 
