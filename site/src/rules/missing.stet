@@ -1,5 +1,6 @@
 // Works out which records stand between the clerk and an answer.
 import ./archive { Archive }
+import ./chronology { Chronology }
 import ./examples { Examples, Lean }
 import ./finding { Finding, Outcome }
 import ./inference
@@ -46,33 +47,51 @@ fn tipping_dates(
   outcomes: [Outcome],
   doubted: [Event],
 ) -> Set<Event> {
-  // The readings share most of their suppositions, so an example is tried against each just once.
-  var numbers = Map<Fact, Int>(), supposed = List<List<Int>>()
-  for reading in readings {
-    supposed.push(reading.premises.supposed.map(it => numbers.get_or_insert(it, numbers.size)))
-  }
-
-  facts = numbers.keys()
-  var tipping = Set<Event>()
+  var search = Search(archive.chronology, readings)
   for outcome in outcomes {
     rivals = outcomes.filter(other => other != outcome).flat_map(other => other.readings)
     for at in outcome.readings {
-      if doubted.all(event => tipping.has(event)) { return tipping }
+      if doubted.all(event => search.tipping.has(event)) { return search.tipping }
       examples = Examples(archive.deadlines, archive.chronology, readings[at].premises)
-      for lean in Lean.all {
-        is_broken = facts.map(fact => not examples.keeps(lean, fact))
-        for rival in rivals {
-          broken = supposed[rival].filter(number => is_broken[number])
-          fact = facts[broken.first() else continue]
-          for event in [fact.first, fact.then] {
-            if not broken.all(it => facts[it].mentions(event)) or tipping.has(event) { continue }
-            wanted = readings[rival].premises.supposed + archive.chronology.facts_about(event)
-            if examples.can_move(lean, event, wanted) { tipping.add(event) }
-          }
-        }
-      }
+      for lean in Lean.all { search.try_example(examples, lean, rivals) }
     }
   }
 
-  tipping
+  search.tipping
+}
+
+// The readings share most of their suppositions, so `facts` has each once, and an example is tried
+// against it just once. `positions` says, for each reading, where its own are in that list.
+type Search {
+  chronology: read Chronology,
+  readings: [Reading],
+  facts: List<Fact>,
+  positions: List<List<Int>>,
+  tipping: Set<Event> = Set(),
+}
+
+fn Search.new(chronology: Chronology, readings: [Reading]) -> Search {
+  var position_of = Map<Fact, Int>(), positions = List<List<Int>>()
+  for reading in readings {
+    positions.push(
+      reading.premises.supposed.map(fact => position_of.get_or_insert(fact, position_of.size))
+    )
+  }
+
+  Search { chronology, readings, facts: position_of.keys(), positions }
+}
+
+// Notes each date that could take this example to one of the rival readings by moving alone.
+fn Search.try_example(edit self, examples: Examples, lean: Lean, rivals: [Size]) {
+  is_broken = @facts.map(fact => not examples.keeps(lean, fact))
+  for rival in rivals {
+    // The date has to mend every supposition that's broken, so it's one of the first one's two.
+    broken = @positions[rival].filter(at => is_broken[at])
+    Fact { first, then, .. } = @facts[broken.first() else continue]
+    for event in [first, then] {
+      if not broken.all(at => @facts[at].mentions(event)) or @tipping.has(event) { continue }
+      wanted = @readings[rival].premises.supposed + @chronology.facts_about(event)
+      if examples.can_move(lean, event, wanted) { @tipping.add(event) }
+    }
+  }
 }
