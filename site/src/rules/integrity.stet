@@ -2,9 +2,7 @@
 import unicode
 import ./bylaws { Kin }
 import ./register { Grave, Person, PersonId, Register }
-
-// Subject.code makes room for eight kinds of event with each id.
-const largest_id = Int.max_value() / 8 - 1
+import ./timeline
 
 // Says what's wrong, in words for the clerk.
 pub data Problem { message: Text }
@@ -41,7 +39,7 @@ fn verify_ids(register: Register) {
   }
 
   insist(
-    0 <= register.last_id <= largest_id
+    0 <= register.last_id <= timeline.largest_id
       and are_distinct(ids)
       and ids.all(id => 0 <= id <= register.last_id),
     "The records are misnumbered.",

@@ -15,16 +15,20 @@ pub type Subject =
   | transfer(GraveId, TransferId)
   | tomorrow
 
+// Each id has room for this many kinds of subject, so a larger id's codes wouldn't fit in an Int.
+const codes_per_id = 8
+pub const largest_id = Int.max_value() / codes_per_id - 1
+
 // A number for a subject, which makes a much quicker key in a browser than the subject itself.
 pub fn Subject.code(self) -> Int {
   match self {
     :tomorrow => 0
-    :birth(person) => Int(person) * 8 + 1
-    :death(person) => Int(person) * 8 + 2
-    :burial(_, person) => Int(person) * 8 + 3
-    :deed(grave) => Int(grave) * 8 + 4
-    :transfer(_, transfer) => Int(transfer) * 8 + 5
-    :sighting(person) => Int(person) * 8 + 6
+    :birth(person) => Int(person) * codes_per_id + 1
+    :death(person) => Int(person) * codes_per_id + 2
+    :burial(_, person) => Int(person) * codes_per_id + 3
+    :deed(grave) => Int(grave) * codes_per_id + 4
+    :transfer(_, transfer) => Int(transfer) * codes_per_id + 5
+    :sighting(person) => Int(person) * codes_per_id + 6
   }
 }
 
