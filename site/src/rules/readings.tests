@@ -13,7 +13,13 @@ test "every reading of a village's records could really have happened" {
       inquiry = inquire(archive, archive.opening(id, grave), 20)
       for reading in inquiry.readings + inquiry.unfinished {
         facts = archive.chronology.facts + reading.premises.assumed
-        expect (seed, inference.earliest_timeline(facts).keeps_all(facts)) == (seed, true)
+        earliest = inference.earliest_timeline(facts)
+        expect (seed, earliest.keeps_all(facts)) == (seed, true)
+
+        // examples.stet takes the reading's schedule for this timeline.
+        events = inference.vague_events(facts)
+        expect (seed, events.map(it => reading.premises.schedule.day(it, archive.chronology)))
+          == (seed, events.map(it => earliest.day(it)))
         count += 1
       }
     }
