@@ -1,6 +1,6 @@
 // Entering a past burial, and correcting any burial.
 import time { Date }
-import ./archive { Archive }
+import ./archive { Archive, Entry }
 import ./closing
 import ./consent
 import ./filing { change_grave, needs_exact_day }
@@ -106,18 +106,7 @@ fn verify_with_papers(
   insist(filed.person == earlier.person, "This burial has papers, so its person can’t be changed.")
   day = filed.date.exact_day() else fail needs_exact_day
   closing.insist_in_by(dossier, day)
-
-  // Only a backup can have a burial with papers and no exact day to move it from.
-  dating: Dating = if earlier.date.exact_day() is some(from) {
-    :moved(from, day)
-  } else {
-    :first(day)
-  }
-
-  archive = Archive(register, today)
-  grave = register.graves[id]
-  found = finding.find(archive, id, grave)
-  if handover.obstacle(archive, id, grave, found, filed.person, dating) is some(entry) {
+  if obstacle_to_move(register, id, earlier, day, today) is some(entry) {
     event = wording.dated_noun(register, entry.event)
     fail Problem { message: "The burial can’t be moved across {event}." }
   }
@@ -127,6 +116,20 @@ fn verify_with_papers(
     filed == earlier or day < today,
     "A burial that has been recorded can’t be moved to today or later.",
   )
+}
+
+fn obstacle_to_move(
+  register: Register,
+  id: GraveId,
+  burial: Burial,
+  to: Date,
+  today: Date,
+) -> Entry? {
+  // Only a backup can have a burial with papers and no exact day to move it from.
+  dating: Dating = if burial.date.exact_day() is some(from) { :moved(from, to) } else { :first(to) }
+  archive = Archive(register, today)
+  grave = try register.graves.get(id)
+  handover.obstacle(archive, id, grave, finding.find(archive, id, grave), burial.person, dating)
 }
 
 fn burial_of(register: Register, id: GraveId, person: PersonId?) -> Burial? {
@@ -149,13 +152,10 @@ spec fn dating_of(register: Register, id: GraveId, person: PersonId?, day: Date)
 }
 
 spec fn is_moved_across(register: Register, id: GraveId, burial: Burial, today: Date) -> Bool {
-  if burial.dossier is none { return false }
-  day = burial.date.earliest else return false
-  grave = register.graves.get(id) else return false
-  archive = Archive(register, today)
-  found = finding.find(archive, id, grave)
-  dating = dating_of(register, id, burial.person, day)
-  handover.obstacle(archive, id, grave, found, burial.person, dating) is not none
+  burial.dossier is not none
+    and burial.date.earliest is some(day)
+    and burial_of(register, id, burial.person) is some(earlier)
+    and obstacle_to_move(register, id, earlier, day, today) is not none
 }
 
 spec fn is_followed(register: Register, id: GraveId, today: Date) -> Bool {
